@@ -1,0 +1,3 @@
+# standby
+
+Says whether a hospital network's standby site could cope if production were lost.

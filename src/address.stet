@@ -1,0 +1,87 @@
+// Network addresses, reduced to one spelling each so that they can be compared.
+import addr
+import url
+
+// A name is in lower case with no final dot, and an IPv4 address is never in its IPv6 form.
+pub type Host = ip(addr.Addr) | name(Text)
+
+const name_characters = ascii_set_where(c => c is 'a'..='z' | '0'..='9' | '-' | '_')
+
+// Reads a host, a host with a port, or a URL. Only the host is kept, so that a password in a URL
+// can't reach the report.
+pub fn Host.read(text: Str) -> Host? {
+  if text.contains("://") {
+    parts = try url.parse(text.trim_prefix("jdbc:"))
+    return bare_host(try parts.normalized_host())
+  }
+
+  if addr.parse(text) is not none { return bare_host(text) }
+  (host, _) = try addr.split_host_port(text)
+  bare_host(host)
+}
+
+fn bare_host(text: Str) -> Host? {
+  if addr.parse(text.trim_prefix("[").trim_suffix("]")) is some(ip) { return :ip(ip.destination()) }
+  :name(try host_name(text))
+}
+
+fn host_name(text: Str) -> Text? {
+  name = text.trim_suffix(".").lower_ascii()
+  if not name.split('.').all(is_label) { return none }
+
+  // Programs disagree on what 10.1 or 010.0.0.1 means, so it's neither an IP address nor a name.
+  if name.bytes.all(c => c.is_digit() or c == '.') { return none }
+  name
+}
+
+fn is_label(label: Str) -> Bool {
+  not label.is_empty() and label.bytes.all(c => name_characters.has(c))
+}
+
+pub Host is Shown {
+  fn text(self) -> Text {
+    match self {
+      :ip(ip) => "{ip}"
+      :name(name) => name
+    }
+  }
+}
+
+// Whether this is a machine's address for itself.
+pub fn Host.is_loopback(self) -> Bool {
+  match self {
+    :ip(ip) => ip.scope() is :loopback
+    :name(name) => name == "localhost"
+  }
+}
+
+// One host, a network such as 10.1.0.0/16, or all the names in a domain, as in *.main.example.
+pub type Pattern = host(Host) | network(addr.Net) | domain(Text)
+
+pub Pattern is Shown {
+  fn text(self) -> Text {
+    match self {
+      :host(host) => "{host}"
+      :network(network) => "{network}"
+      :domain(domain) => "*.{domain}"
+    }
+  }
+}
+
+pub Pattern is FromText {
+  misfit = "must be an address, a network such as 10.1.0.0/16, or *.DOMAIN"
+
+  fn read(text: Str) -> Pattern? {
+    if text.strip_prefix("*.") is some(domain) { return :domain(try host_name(domain)) }
+    if addr.parse_net_masked(text) is some(network) { return :network(network) }
+    :host(try Host.read(text))
+  }
+}
+
+pub fn Pattern.matches(self, host: Host) -> Bool {
+  match self {
+    :host(only) => host == only
+    :network(network) => host is :ip(ip) and network.contains(ip)
+    :domain(domain) => host is :name(name) and (name == domain or name.ends_with(".{domain}"))
+  }
+}

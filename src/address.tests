@@ -1,0 +1,64 @@
+fn host(text: Str) -> Host { Host.read(text) else panic("not a host") }
+
+fn matches(pattern: Str, text: Str) -> Bool {
+  (Pattern.read(pattern) else panic("not a pattern")).matches(host(text))
+}
+
+test "every spelling of a name is the same host" {
+  spelling = each(
+    "DB.Main.Example",
+    "db.main.example.",
+    "db.main.example:1433",
+    "ldaps://DB.main.example:636/dc=main",
+    "postgres://app:secret@db.main.example./records?ssl=true",
+    "jdbc:postgresql://db.main.example:5432/records",
+  )
+  expect "{host(spelling)}" == "db.main.example"
+}
+
+test "every spelling of an IP address is the same host" {
+  spelling = each(
+    "10.1.2.3",
+    "10.1.2.3:104",
+    "https://10.1.2.3/",
+    "::ffff:10.1.2.3",
+    "[::ffff:a01:203]:443",
+    "https://[::ffff:10.1.2.3]:8443/",
+  )
+  expect "{host(spelling)}" == "10.1.2.3"
+  expect host("FD00:0:0::0001") == host("[fd00::1]:53")
+}
+
+test "text that could mean another host, or several, is refused" {
+  text = each(
+    "",
+    "a..b",
+    "old san",
+    "10.1",
+    "010.1.2.3",
+    "hl7://010.1.2.3",
+    "10.1.0.0/16",
+    "db,10.1.2.3",
+    "mongodb://dr-db,10.1.2.3/records",
+    "jdbc:sqlserver://dr-db;failoverPartner=10.1.2.3",
+    "Server=10.1.2.3;Database=records",
+    "file:///etc/hosts",
+  )
+  expect Host.read(text) is none
+}
+
+test "a network holds just its own addresses" {
+  expect matches("10.1.0.0/16", "10.1.0.0") and matches("10.1.0.0/16", "10.1.255.255:80")
+  expect not matches("10.1.0.0/16", "10.2.0.0") and not matches("10.1.0.0/16", "db")
+  expect matches("10.1.2.3/16", "10.1.9.9") and matches("fd00::/8", "fd12::1")
+}
+
+test "a domain holds just its own names" {
+  expect matches("*.Main.Example", "a.b.main.example") and matches("*.main.example", "main.example")
+  expect not matches("*.main.example", "domain.example")
+  expect not matches("*.main.example", "main.example.org")
+}
+
+expect matches("db:1433", "DB:5432") and not matches("db", "db2")
+expect host("localhost:80").is_loopback() and host("::1").is_loopback()
+expect not host("10.0.0.1").is_loopback()
