@@ -1,0 +1,61 @@
+// Short ways to write inventories in tests.
+import ./address { Pattern }
+import ./inventory { Capacity, Production, Role, Server, Service, Standby, System }
+import ./sites { Sites }
+import ./span { Span }
+
+pub fn span(length: Duration) -> Span { Span { length } }
+
+pub fn patterns(texts: [Str]) -> List<Pattern> {
+  texts.map(text => Pattern.read(text) else panic("not a pattern"))
+}
+
+fn names(texts: [Str]) -> List<inventory.Name> { texts.map(text => inventory.Name(text)) }
+
+fn role_named(text: Str) -> Role { Role.read(text) else panic("not a role") }
+
+pub fn capacity(cpus: Int, memory: Int = 0) -> Capacity {
+  var amounts: Capacity = Map()
+  if cpus > 0 { amounts["cpus"] = cpus }
+  if memory > 0 { amounts["memory"] = memory }
+  amounts
+}
+
+pub fn service(name: Str, tier: Int, depends_on: [Str]) -> Service {
+  Service { name, tier, depends_on: names(depends_on) }
+}
+
+pub fn system(name: Str, role: Str, depends_on: [Str] = [], cpus: Int = 0) -> System {
+  System {
+    name,
+    role: role_named(role),
+    version: "1",
+    capacity: capacity(cpus),
+    depends_on: names(depends_on),
+  }
+}
+
+pub fn server(
+  name: Str,
+  role: Str,
+  depends_on: [Str] = [],
+  cpus: Int = 0,
+  start_time: Duration = 10m,
+) -> Server {
+  Server {
+    name,
+    role: role_named(role),
+    version: "1",
+    capacity: capacity(cpus),
+    start_time: span(start_time),
+    depends_on: names(depends_on),
+  }
+}
+
+// Production has the network 10.1.0.0/16, and *.vendor.example is outside both sites.
+pub fn sites_of(services: [Service], systems: [System], servers: [Server]) -> Sites {
+  Sites.new(
+    Production { addresses: patterns(["10.1.0.0/16"]), services, systems },
+    Standby { outside: patterns(["*.vendor.example"]), systems: servers },
+  )
+}

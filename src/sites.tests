@@ -1,0 +1,83 @@
+import ./samples { patterns, server, service, sites_of, system }
+
+// What a standby server that has these entries is found to depend on.
+fn followed(entries: [Str]) -> Text {
+  sites = sites_of(
+    [service("Records", 1, ["db"])],
+    [
+      System { ..system("db", "sql"), addresses: patterns(["192.0.2.7", "db.vendor.example"]) },
+      system("dns", "dns"),
+      system("Main SAN", "storage"),
+    ],
+    [
+      Server { ..server("dr-app", "app", entries), addresses: patterns(["10.2.0.1"]) },
+      Server { ..server("dr-db", "sql"), addresses: patterns(["10.2.0.2", "10.2.0.9"]) },
+      Server { ..server("dns", "dns"), addresses: patterns(["10.1.0.53", "10.2.0.9"]) },
+      server("Spare SAN", "storage"),
+    ],
+  )
+  id = ServerId.at(sites.servers, 0)
+  var found = sites.dependencies[:server(id)].map(part => "{sites.name(part)}")
+  for stray in sites.strays.get(id) else [] {
+    found.push(match stray {
+      :production(target, some(owner)) => "production {target} of {sites.systems[owner].name}"
+      :production(target, none) => "production {target}"
+      :unknown(target) => "unknown {target}"
+    })
+  }
+
+  found.join(", ")
+}
+
+test "a standby server is found by its name or its address" {
+  expect followed(["DR-DB", "dr-db:1433", " 10.2.0.2 ", "spare san"]) == "dr-db, Spare SAN"
+}
+
+test "a shared address needs all that have it" { expect followed(["10.2.0.9"]) == "dr-db, dns" }
+
+test "a name that both sites use means the standby one" { expect followed(["dns"]) == "dns" }
+
+test "a server's own address, and what's outside both sites, need nothing" {
+  expect followed(["dr-app", "10.2.0.1", "localhost:80", "https://api.vendor.example/v1"]) == ""
+}
+
+test "production is found by a system's address, the site's network or a system's name" {
+  expect followed(["192.0.2.7:1433"]) == "production 192.0.2.7 of db"
+  expect followed(["10.1.9.9", "https://10.1.9.9/"]) == "production 10.1.9.9"
+  expect followed(["sql://user:secret@DB/records"]) == "production db of db"
+  expect followed(["Main SAN"]) == "production Main SAN of Main SAN"
+}
+
+test "the standby inventory can't hide a production address" {
+  expect followed(["10.1.0.53"]) == "production 10.1.0.53"
+  expect followed(["db.vendor.example"]) == "production db.vendor.example of db"
+}
+
+test "an address that nobody has is kept" { expect followed(["10.3.0.1"]) == "unknown 10.3.0.1" }
+
+test "an entry that can't be read is refused, and isn't repeated" {
+  expect followed(["dns", "Server=10.1.0.1;Password=secret"]) fails Mistake {
+    site: :standby,
+    message: "systems[0].depends_on[1]: must be a system's name or one address",
+  }
+}
+
+test "production can only depend on what it lists" {
+  expect sites_of([service("Records", 1, ["bd"])], [system("db", "sql")], []) fails Mistake {
+    site: :production,
+    message: `"Records" depends on "bd", which isn't a service or a system`,
+  }
+}
+
+test "a name means one thing at a site" {
+  expect sites_of([service("PACS", 1, ["pacs"])], [system("pacs", "images")], []) fails Mistake {
+    site: :production,
+    message: `the name "pacs" is used twice`,
+  }
+
+  expect sites_of(
+    [service("A", 1, ["A"])],
+    [],
+    [server("b", "x"), server("B ", "y")],
+  ) fails Mistake { site: :standby, .. }
+}
