@@ -1,7 +1,8 @@
 // Short ways to write inventories in tests.
 import ./address { Pattern }
 import ./inventory { Capacity, Production, Role, Server, Service, Standby, System }
-import ./sites { Sites }
+import ./pairing { Pairing }
+import ./sites { ServerId, Sites, SystemId }
 import ./span { Span }
 
 pub fn span(length: Duration) -> Span { Span { length } }
@@ -58,4 +59,14 @@ pub fn sites_of(services: [Service], systems: [System], servers: [Server]) -> Si
     Production { addresses: patterns(["10.1.0.0/16"]), services, systems },
     Standby { outside: patterns(["*.vendor.example"]), systems: servers },
   )
+}
+
+// Pairs servers with systems by their positions, as (server, system).
+pub fn pairing_of(sites: Sites, pairs: [(Int, Int)]) -> Pairing {
+  var pairing = Pairing.new()
+  for (server_at, system_at) in pairs {
+    pairing.promise(ServerId.at(sites.servers, server_at), SystemId.at(sites.systems, system_at))
+  }
+
+  pairing
 }

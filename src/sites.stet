@@ -1,7 +1,7 @@
 // Both inventories together, with every dependency resolved to the thing that it names.
 import unicode
 import ./address { Host, Pattern }
-import ./inventory { Mistake, Production, Server, Service, Standby, System }
+import ./inventory { Mistake, Production, Role, Server, Service, Standby, System }
 
 pub type ServiceId = index of Sites.services
 pub type SystemId = index of Sites.systems
@@ -21,6 +21,8 @@ pub type Sites {
   pub readonly dependencies: Map<Part, List<Part>> = Map(),
   // Only a server that has strays has an entry.
   pub readonly strays: Map<ServerId, List<Stray>> = Map(),
+  pub readonly systems_by_role: Map<Role, List<SystemId>> = Map(),
+  pub readonly servers_by_role: Map<Role, List<ServerId>> = Map(),
 }
 
 pub fn Sites.new(production: Production, standby: Standby) -> Sites {
@@ -38,6 +40,7 @@ pub fn Sites.new(production: Production, standby: Standby) -> Sites {
 
   for id: SystemId, system in sites.systems {
     sites.dependencies[:system(id)] = production_side.find_all(system.name, system.depends_on)
+    sites.systems_by_role.get_or_insert(system.role, []).push(id)
   }
 
   for id: ServerId, server in sites.servers {
@@ -58,6 +61,7 @@ pub fn Sites.new(production: Production, standby: Standby) -> Sites {
     }
 
     sites.dependencies[:server(id)] = dependencies
+    sites.servers_by_role.get_or_insert(server.role, []).push(id)
   }
 
   sites
@@ -70,6 +74,8 @@ pub fn Sites.name(self, part: Part) -> Str {
     :server(id) => @servers[id].name
   }
 }
+
+pub fn Sites.strays_of(self, server: ServerId) -> [Stray] { @strays.get(server) else [] }
 
 // The services, most critical first. Within a tier they keep the inventory's order.
 pub fn Sites.services_by_tier(self) -> List<ServiceId> {

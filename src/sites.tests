@@ -18,7 +18,7 @@ fn followed(entries: [Str]) -> Text {
   )
   id = ServerId.at(sites.servers, 0)
   var found = sites.dependencies[:server(id)].map(part => "{sites.name(part)}")
-  for stray in sites.strays.get(id) else [] {
+  for stray in sites.strays_of(id) {
     found.push(match stray {
       :production(target, some(owner)) => "production {target} of {sites.systems[owner].name}"
       :production(target, none) => "production {target}"

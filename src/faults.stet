@@ -1,0 +1,92 @@
+// What can be wrong with a production system's counterparts, or with a standby server.
+import ./inventory { Server, System }
+import ./pairing { Pairing }
+import ./sites { Part, ServerId, Sites, Stray, SystemId }
+
+pub type Fault =
+  | unpaired
+  | wrong_version(ServerId)
+  | stale_backup(ServerId)
+  | too_small(resource: Text)
+  | stray(Stray)
+  | outdated
+
+fn has_version(server: Server, system: System) -> Bool {
+  server.version == system.version or system.also_accepts.has(server.version)
+}
+
+fn has_backup(server: Server, system: System) -> Bool {
+  limit = system.max_backup_age else return true
+  server.backup_age is some(age) and age.length <= limit.length
+}
+
+// Whether a server of the system's role could take on its work, if it were large enough.
+pub fn suits(server: Server, system: System) -> Bool {
+  has_version(server, system) and has_backup(server, system)
+}
+
+pub fn amount(server: Server, resource: Str) -> Int { server.capacity.get(resource) else 0 }
+
+pub fn total(sites: Sites, group: [ServerId], resource: Str) -> i128 {
+  group.sum(id => i128(amount(sites.servers[id], resource)))
+}
+
+// All that a system asks of the servers that stand in for it.
+pub spec fn can_stand_in(sites: Sites, group: [ServerId], system: System) -> Bool {
+  1 <= group.size <= system.max_servers
+    and every id in group { is_right_kind(sites.servers[id], system) }
+    and every resource, needed in system.capacity {
+      group.sum(id => sites.servers[id].capacity.get(resource) else 0) >= needed
+    }
+}
+
+pub spec fn is_right_kind(server: Server, system: System) -> Bool {
+  server.role == system.role
+    and (server.version == system.version or system.also_accepts.has(server.version))
+    and if system.max_backup_age is some(limit) {
+      server.backup_age is some(age) and age.length <= limit.length
+    }
+}
+
+pub fn of_counterparts(sites: Sites, group: [ServerId], system: System) -> List<Fault> {
+  // The planner pairs servers that fall short, to show what they lack, but never breaks these.
+  require group.size <= system.max_servers
+  require group.all(id => sites.servers[id].role == system.role)
+  claim result.is_empty() == can_stand_in(sites, group, system)
+
+  if group.is_empty() { return [:unpaired] }
+  var faults = List<Fault>()
+  for id in group {
+    if not has_version(sites.servers[id], system) { faults.push(:wrong_version(id)) }
+    if not has_backup(sites.servers[id], system) { faults.push(:stale_backup(id)) }
+  }
+
+  for resource, needed in system.capacity {
+    if total(sites, group, resource) < needed { faults.push(:too_small(resource)) }
+  }
+
+  faults
+}
+
+// Whether production has systems in this server's role, and it suits none of them.
+pub fn is_outdated(sites: Sites, server: Server) -> Bool {
+  peers = sites.systems_by_role.get(server.role) else return false
+  not peers.any(id => suits(server, sites.systems[id]))
+}
+
+pub fn of_part(sites: Sites, pairing: Pairing, part: Part) -> List<Fault> {
+  match part {
+    :service(_) => []
+    :system(id) => of_counterparts(sites, pairing.counterparts(id), sites.systems[id])
+    :server(id) => {
+      var faults = sites.strays_of(id).map(stray => Fault.stray(stray))
+
+      // If it's paired, the same thing is a fault of the system that it stands in for.
+      if not pairing.holders.has(id) and is_outdated(sites, sites.servers[id]) {
+        faults.push(:outdated)
+      }
+
+      faults
+    }
+  }
+}
