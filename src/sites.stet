@@ -67,6 +67,14 @@ pub fn Sites.new(production: Production, standby: Standby) -> Sites {
   sites
 }
 
+pub spec fn Sites.has(self, part: Part) -> Bool {
+  @dependencies.has(part) and match part {
+    :service(id) => Int(id) < @services.size
+    :system(id) => Int(id) < @systems.size
+    :server(id) => Int(id) < @servers.size
+  }
+}
+
 pub fn Sites.name(self, part: Part) -> Str {
   match part {
     :service(id) => @services[id].name

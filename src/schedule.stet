@@ -1,0 +1,147 @@
+// What could start at the standby site under a pairing, and how soon. Each part starts as soon as
+// all that it waits for is ready, and any number can start at once.
+import graph
+import ./faults { Fault, can_stand_in }
+import ./pairing { Pairing }
+import ./sites { Part, Sites }
+
+pub data Step { waits_for: List<Part>, takes: Duration, faults: List<Fault> }
+
+pub data Schedule {
+  steps: Map<Part, Step>,
+  // A part that can't start has no entry.
+  ready_after: Map<Part, Duration>,
+  // The groups of parts that wait for each other, so that none of them can be first.
+  circles: List<List<Part>>,
+}
+
+// What has to be true of anything that's called ready after `time`.
+pub spec fn is_ready_by(
+  sites: Sites,
+  pairing: Pairing,
+  ready_after: Map<Part, Duration>,
+  part: Part,
+  time: Duration,
+) -> Bool {
+  if not sites.has(part) { return false }
+  own_time = start_time(sites, part)
+  is_sound(sites, pairing, part)
+    and own_time <= time
+    and every needed in needs(sites, pairing, part) {
+      ready_after.get(needed) is some(earlier) and earlier + own_time <= time
+    }
+}
+
+// What a part's inventory says it depends on, and for a production system, its counterparts too.
+pub spec fn needs(sites: Sites, pairing: Pairing, part: Part) -> [Part] {
+  listed = sites.dependencies.get(part) else return []
+  :system(id) = part else return listed
+  listed + pairing.counterparts(id).map(server => Part.server(server))
+}
+
+// Whether a part could start, if all that it needs were ready.
+pub spec fn is_sound(sites: Sites, pairing: Pairing, part: Part) -> Bool {
+  sites.has(part) and match part {
+    :service(_) => true
+    :system(id) => can_stand_in(sites, pairing.counterparts(id), sites.systems[id])
+    :server(id) => sites.strays_of(id).is_empty()
+  }
+}
+
+spec fn describes(step: Step, sites: Sites, pairing: Pairing, part: Part) -> Bool {
+  sites.has(part)
+    and step.takes == start_time(sites, part)
+    and (not step.faults.is_empty() or is_sound(sites, pairing, part))
+    and every needed in needs(sites, pairing, part) { step.waits_for.has(needed) }
+}
+
+pub fn Schedule.new(sites: Sites, pairing: Pairing) -> Schedule {
+  claim every part, time in result.ready_after {
+    is_ready_by(sites, pairing, result.ready_after, part, time)
+  }
+
+  var steps = Map<Part, Step>(), edges = List<(Part, Part)>()
+  for part, _ in sites.dependencies {
+    invariant every done, its_step in steps { describes(its_step, sites, pairing, done) }
+
+    step = step_of(sites, pairing, part)
+    for needed in step.waits_for { edges.push((part, needed)) }
+    steps[part] = step
+  }
+
+  groups = graph.strongly_connected_components(steps.keys(), edges)
+  circles = groups.filter(group => group.size > 1 or steps[group[0]].waits_for.has(group[0]))
+  ready_after = ready_times(steps, groups.flat_map(group => group))
+  Schedule { steps, ready_after, circles }
+}
+
+fn step_of(sites: Sites, pairing: Pairing, part: Part) -> Step {
+  claim describes(result, sites, pairing, part)
+
+  Step {
+    waits_for: sites.dependencies[part] + paired_dependencies(sites, pairing, part),
+    takes: start_time(sites, part),
+    faults: faults.of_part(sites, pairing, part),
+  }
+}
+
+// A system takes no time beyond what its servers take.
+pub fn start_time(sites: Sites, part: Part) -> Duration {
+  match part {
+    :service(id) => sites.services[id].start_time.length
+    :system(_) => 0s
+    :server(id) => sites.servers[id].start_time.length
+  }
+}
+
+// The dependencies that the pairing adds to those in the inventories.
+fn paired_dependencies(sites: Sites, pairing: Pairing, part: Part) -> List<Part> {
+  match part {
+    :service(_) => []
+    :system(id) => pairing.counterparts(id).map(server => Part.server(server))
+    :server(id) => {
+      // To do a system's work, it needs all that the system needs.
+      holder = pairing.holders.get(id)
+      var parts = List<Part>()
+      if holder is some(system) { parts.extend(sites.dependencies[:system(system)]) }
+
+      // Another server is only of use if it can do the work that it's promised for.
+      for needed in sites.dependencies[part] {
+        if needed is :server(other) and pairing.holders.get(other) is some(system) {
+          if holder != system { parts.push(:system(system)) }
+        }
+      }
+
+      parts
+    }
+  }
+}
+
+// `order` has dependencies first.
+fn ready_times(steps: Map<Part, Step>, order: [Part]) -> Map<Part, Duration> {
+  claim every part, time in result { steps.has(part) and fits(steps[part], result, time) }
+
+  var times = Map<Part, Duration>()
+  for part in order {
+    invariant every done, time in times { steps.has(done) and fits(steps[done], times, time) }
+
+    if not times.has(part) and ready_time(steps[part], times) is some(time) { times[part] = time }
+  }
+
+  times
+}
+
+spec fn fits(step: Step, times: Map<Part, Duration>, time: Duration) -> Bool {
+  step.faults.is_empty() and step.takes <= time and every needed in step.waits_for {
+    times.get(needed) is some(earlier) and earlier + step.takes <= time
+  }
+}
+
+fn ready_time(step: Step, times: Map<Part, Duration>) -> Duration? {
+  claim if result is some(time) { fits(step, times, time) }
+
+  if not step.faults.is_empty() { return none }
+  var start = 0s
+  for needed in step.waits_for { start = max(start, try times.get(needed)) }
+  start + step.takes
+}
