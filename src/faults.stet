@@ -10,6 +10,7 @@ pub type Fault =
   | too_small(resource: Text)
   | stray(Stray)
   | outdated
+  | circle(List<Part>)
 
 fn has_version(server: Server, system: System) -> Bool {
   server.version == system.version or system.also_accepts.has(server.version)
@@ -34,7 +35,9 @@ pub fn total(sites: Sites, group: [ServerId], resource: Str) -> i128 {
 // All that a system asks of the servers that stand in for it.
 pub spec fn can_stand_in(sites: Sites, group: [ServerId], system: System) -> Bool {
   1 <= group.size <= system.max_servers
-    and every id in group { is_right_kind(sites.servers[id], system) }
+    and every id in group {
+      Int(id) < sites.servers.size and is_right_kind(sites.servers[id], system)
+    }
     and every resource, needed in system.capacity {
       group.sum(id => sites.servers[id].capacity.get(resource) else 0) >= needed
     }

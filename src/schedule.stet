@@ -48,16 +48,23 @@ pub spec fn is_sound(sites: Sites, pairing: Pairing, part: Part) -> Bool {
   }
 }
 
-spec fn describes(step: Step, sites: Sites, pairing: Pairing, part: Part) -> Bool {
+pub spec fn describes(step: Step, sites: Sites, pairing: Pairing, part: Part) -> Bool {
   sites.has(part)
     and step.takes == start_time(sites, part)
     and (not step.faults.is_empty() or is_sound(sites, pairing, part))
     and every needed in needs(sites, pairing, part) { step.waits_for.has(needed) }
+    and if part is :server(id) {
+      every stray in sites.strays_of(id) { step.faults.has(:stray(stray)) }
+    }
 }
 
 pub fn Schedule.new(sites: Sites, pairing: Pairing) -> Schedule {
   claim every part, time in result.ready_after {
     is_ready_by(sites, pairing, result.ready_after, part, time)
+  }
+
+  claim every part, _ in sites.dependencies {
+    result.steps.get(part) is some(step) and describes(step, sites, pairing, part)
   }
 
   var steps = Map<Part, Step>(), edges = List<(Part, Part)>()

@@ -87,8 +87,10 @@ pub fn Sites.strays_of(self, server: ServerId) -> [Stray] { @strays.get(server) 
 
 // The services, most critical first. Within a tier they keep the inventory's order.
 pub fn Sites.services_by_tier(self) -> List<ServiceId> {
-  var ids = List<ServiceId>()
-  for id: ServiceId, _ in @services { ids.push(id) }
+  claim every id: ServiceId { Int(id) >= @services.size or result.has(id) }
+
+  ids = List.filled_by(@services.size, at => ServiceId.at(@services, at))
+  prove every id: ServiceId { Int(id) >= @services.size or ids[Int(id)] == id }
   ids.sorted_by(id => @services[id].tier)
 }
 
