@@ -1,0 +1,218 @@
+// Shares out the standby servers of one role. Servers and requests are numbered from 0.
+//
+// A request that has been met stays met, but may be moved to make room for a later one. While every
+// request is for one server, that's a bipartite matching, and is always solved. Sharing out groups
+// is bin covering, which is NP-hard, so that search gives up after some number of dead ends.
+
+// An amount of each of the role's resources.
+pub type Amounts = List<Int>
+
+// `options` has the servers that are acceptable apart from their size, best first.
+pub data Request { needs: Amounts, max_servers: Int, options: List<Int> }
+
+pub type Outcome = placed | no_room | gave_up
+
+// The large parts are shared, so that it's cheap to keep a copy to go back to.
+pub type Pool {
+  sizes: Frozen<List<Amounts>>,
+  requests: List<Frozen<Request>> = [],
+  // The request that has each server.
+  pub readonly holders: List<Int?>,
+  // Servers of one kind have the same size and suit the same requests, so a search tries only one.
+  kinds: List<Int>,
+}
+
+pub fn Pool.new(sizes: [Amounts]) -> Pool {
+  Pool { sizes: Frozen.of(copy sizes), holders: sizes.map(_ => none), kinds: number_alike(sizes) }
+}
+
+// Unless the request is placed, the pool is left as it was.
+pub fn Pool.add(edit self, request: Request, max_dead_ends: Int) -> Outcome {
+  if not @has_room_in_total(request) { return :no_room }
+  options = @useful_options(request)
+  if not @could_meet_alone(request, options) { return :no_room }
+
+  accepted = Set.of(options)
+  kinds = number_alike(List.filled_by(@kinds.size, at => (@kinds[at], accepted.has(at))))
+  @requests.push(Frozen.of(Request { ..request, options }))
+  var search = Search { holders: @holders, kinds, dead_ends_left: max_dead_ends }
+  if not search.place_newest(self) {
+    _ = @requests.pop()
+    return if search.has_given_up() { :gave_up } else { :no_room }
+  }
+
+  @holders = search.holders
+  @kinds = search.kinds
+  :placed
+}
+
+// Gives equal items the same number.
+fn number_alike<T: Key + Copy + Owned>(items: [T]) -> List<Int> {
+  var numbers = Map<T, Int>(), result = List<Int>()
+  for item in items {
+    next = numbers.size
+    result.push(numbers.get_or_insert(item, next))
+  }
+
+  result
+}
+
+fn Pool.has_room_in_total(self, request: Request) -> Bool {
+  for resource, need in request.needs {
+    promised = @requests.sum(other => i128(other.needs[resource]))
+    if promised + need > @sizes.sum(size => i128(size[resource])) { return false }
+  }
+
+  @requests.size < @sizes.size
+}
+
+// For a group, free servers come first so that others stay put, and then the largest.
+fn Pool.useful_options(self, request: Request) -> List<Int> {
+  if request.max_servers == 1 {
+    return request.options.filter(server => is_within(request.needs, @sizes[server]))
+  }
+
+  request.options.sorted_by(server => {
+    (@holders[server] is not none, -share_met(request.needs, @sizes[server]))
+  })
+}
+
+fn is_within(needs: Amounts, size: Amounts) -> Bool {
+  every resource in 0..needs.size { needs[resource] <= size[resource] }
+}
+
+fn share_met(needs: Amounts, size: Amounts) -> F64 {
+  var share = 0.0
+  for resource, need in needs {
+    if need > 0 { share += F64(min(size[resource], need)) / F64(need) }
+  }
+
+  share
+}
+
+fn Pool.could_meet_alone(self, request: Request, options: [Int]) -> Bool {
+  if request.max_servers == 1 { return not options.is_empty() }
+  for resource, need in request.needs {
+    amounts = options.map(server => @sizes[server][resource]).sorted()
+    largest = amounts.last_items(min(request.max_servers, amounts.size))
+    if largest.sum(amount => i128(amount)) < need { return false }
+  }
+
+  not options.is_empty()
+}
+
+fn Pool.is_group(self, request: Int) -> Bool { @requests[request].max_servers > 1 }
+
+type Search { holders: List<Int?>, kinds: List<Int>, dead_ends_left: Int }
+
+fn Search.has_given_up(self) -> Bool { @dead_ends_left < 0 }
+
+// Tries with the earlier groups left as they are, and then with all of them made afresh.
+fn Search.place_newest(edit self, pool: Pool) -> Bool {
+  newest = pool.requests.size - 1
+  if @place(pool, [newest]) { return true }
+
+  groups = List.filled_by(newest, request => request).filter(request => pool.is_group(request))
+  if groups.is_empty() or @has_given_up() { return false }
+  for edit holder in @holders {
+    if holder is some(request) and pool.is_group(request) { holder = none }
+  }
+
+  @place(pool, [newest] + groups)
+}
+
+fn Search.place(edit self, pool: Pool, waiting: [Int]) -> Bool {
+  request = waiting.first() else return true
+  if not pool.is_group(request) { return @seat(pool, request) and @place(pool, waiting[1..]) }
+  @complete_group(pool, waiting, Group { surplus: pool.requests[request].needs.map(n => -i128(n)) })
+}
+
+fn Search.is_in_group(self, pool: Pool, server: Int) -> Bool {
+  @holders[server] is some(request) and pool.is_group(request)
+}
+
+// Finds one server for a request, by moving as few other one-server requests as it can.
+fn Search.seat(edit self, pool: Pool, request: Int) -> Bool {
+  // For each server that was reached, the one that its taker would leave, or none for `request`.
+  var left_for: List<Int?> = List.filled(@holders.size, none)
+  var is_reached = List.filled(@holders.size, false)
+  var movers = Deque<(Int, Int?)>()
+  movers.push_back((request, none))
+  while movers.pop_front() is some((mover, leaving)) {
+    for server in pool.requests[mover].options {
+      if is_reached[server] or @is_in_group(pool, server) { continue }
+      is_reached[server] = true
+      left_for[server] = leaving
+      if @holders[server] is some(holder) {
+        movers.push_back((holder, server))
+        continue
+      }
+
+      var vacant = server
+      while left_for[vacant] is some(previous) {
+        @holders[vacant] = @holders[previous]
+        vacant = previous
+      }
+
+      @holders[vacant] = request
+      return true
+    }
+  }
+
+  false
+}
+
+// A group that's being made. `surplus` is what it has less what it needs.
+type Group { servers: List<Int> = [], surplus: List<i128>, next_option: Int = 0 }
+
+// Adds to the group of the first waiting request until it's enough, and then places the rest.
+fn Search.complete_group(edit self, pool: Pool, waiting: [Int], group: Group) -> Bool {
+  request = pool.requests[waiting[0]]
+  if not group.servers.is_empty() and group.is_enough() {
+    return not group.has_spare(pool) and @place(pool, waiting[1..])
+  }
+
+  if group.servers.size == request.max_servers { return false }
+  var tried_kinds = Set<Int>()
+  for at in group.next_option..request.options.size {
+    server = request.options[at]
+    if @is_in_group(pool, server) or not group.can_use(pool.sizes[server]) { continue }
+    if not tried_kinds.add(@kinds[server]) { continue }
+    if @take_for_group(pool, server, waiting[0]) {
+      if @complete_group(pool, waiting, group.adding(pool, server, at + 1)) { return true }
+      @holders[server] = none
+    }
+
+    @dead_ends_left -= 1
+    if @has_given_up() { return false }
+  }
+
+  false
+}
+
+// A one-server request that has the server has to be seated elsewhere.
+fn Search.take_for_group(edit self, pool: Pool, server: Int, request: Int) -> Bool {
+  displaced = replace(edit @holders[server], request) else return true
+  if @seat(pool, displaced) { return true }
+  @holders[server] = displaced
+  false
+}
+
+fn Group.is_enough(self) -> Bool { @surplus.all(amount => amount >= 0) }
+
+// A group that needs nothing still needs one server.
+fn Group.can_use(self, size: Amounts) -> Bool {
+  @is_enough() or any resource in 0..size.size { @surplus[resource] < 0 and size[resource] > 0 }
+}
+
+fn Group.has_spare(self, pool: Pool) -> Bool {
+  @servers.size > 1 and @servers.any(server => {
+    every resource in 0..@surplus.size { pool.sizes[server][resource] <= @surplus[resource] }
+  })
+}
+
+fn Group.adding(self, pool: Pool, server: Int, next_option: Int) -> Group {
+  size = pool.sizes[server]
+  surplus = List.filled_by(size.size, resource => @surplus[resource] + size[resource])
+  Group { servers: @servers + [server], surplus, next_option }
+}
