@@ -81,7 +81,8 @@ fn is_within(needs: Amounts, size: Amounts) -> Bool {
   every resource in 0..needs.size { needs[resource] <= size[resource] }
 }
 
-fn share_met(needs: Amounts, size: Amounts) -> F64 {
+// How much of each need a server meets, from 0 to 1, added up.
+pub fn share_met(needs: Amounts, size: Amounts) -> F64 {
   var share = 0.0
   for resource, need in needs {
     if need > 0 { share += F64(min(size[resource], need)) / F64(need) }

@@ -3,12 +3,14 @@
 import graph
 import ./faults { Fault, can_stand_in }
 import ./pairing { Pairing }
-import ./sites { Part, Sites }
+import ./sites { Part, ServiceId, Sites }
 
 pub data Step { waits_for: List<Part>, takes: Duration, faults: List<Fault> }
 
 pub data Schedule {
   steps: Map<Part, Step>,
+  // Every part, after those that it waits for, except within a circle.
+  order: List<Part>,
   // A part that can't start has no entry.
   ready_after: Map<Part, Duration>,
   // The groups of parts that wait for each other, so that none of them can be first.
@@ -78,8 +80,23 @@ pub fn Schedule.new(sites: Sites, pairing: Pairing) -> Schedule {
 
   groups = graph.strongly_connected_components(steps.keys(), edges)
   circles = groups.filter(group => group.size > 1 or steps[group[0]].waits_for.has(group[0]))
-  ready_after = ready_times(steps, groups.flat_map(group => group))
-  Schedule { steps, ready_after, circles }
+  order = groups.flat_map(group => group)
+  ready_after = ready_times(steps, order)
+  Schedule { steps, order, ready_after, circles }
+}
+
+// From best to worst.
+pub type Status = ready | late | blocked
+
+pub fn Schedule.status(self, sites: Sites, service: ServiceId) -> Status {
+  claim (result == :blocked) == not @ready_after.has(:service(service))
+
+  time = @ready_after.get(:service(service)) else return :blocked
+  if sites.services[service].target is some(target) and time > target.length {
+    :late
+  } else {
+    :ready
+  }
 }
 
 fn step_of(sites: Sites, pairing: Pairing, part: Part) -> Step {
@@ -124,7 +141,6 @@ fn paired_dependencies(sites: Sites, pairing: Pairing, part: Part) -> List<Part>
   }
 }
 
-// `order` has dependencies first.
 fn ready_times(steps: Map<Part, Step>, order: [Part]) -> Map<Part, Duration> {
   claim every part, time in result { steps.has(part) and fits(steps[part], result, time) }
 

@@ -1,6 +1,5 @@
 import ./inventory { Server, Service, System }
 import ./samples { pairing_of, server, service, sites_of, span, system }
-import ./sites { ServiceId }
 
 // The schedule for a service that needs "app", where the first servers stand in for the systems.
 fn schedule_of(systems: [System], servers: [Server]) -> (Duration?, List<Text>) {
@@ -69,4 +68,12 @@ test "a circle can run through both inventories" {
 
 test "a system that depends on itself is a circle" {
   expect schedule_of([system("app", "app", ["app"])], []).1 == ["app"]
+}
+
+test "a service is late only after its target" {
+  (target, status) = each((10m, Status.ready), (10m - 1s, Status.late))
+  records = Service { ..service("Records", 1, ["app"]), target: span(target) }
+  sites = sites_of([records], [system("app", "app")], [server("a", "app", start_time: 10m)])
+  schedule = Schedule.new(sites, pairing_of(sites, [(0, 0)]))
+  expect schedule.status(sites, ServiceId.at(sites.services, 0)) == status
 }
