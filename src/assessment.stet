@@ -151,3 +151,9 @@ fn blocks_more(sites: Sites, one: Gap, other: Gap) -> Bool {
 pub fn Gap.points_to_production(self) -> Bool {
   @faults.any(fault => fault is :stray(:production(_, _)))
 }
+
+// Whether every service could start in time, and nothing at the standby site points to production.
+pub fn Assessment.is_all_clear(self, sites: Sites) -> Bool {
+  sites.services_by_tier().all(id => @schedule.status(sites, id) == :ready)
+    and not @gaps.any(gap => gap.points_to_production())
+}

@@ -1,5 +1,15 @@
 // standby PRODUCTION STANDBY
+//
+// Exits with 0 if all is well, 1 if a service is late or blocked or the standby site points to
+// production, 2 if the input can't be used, and 3 if output was lost.
 import cli
+import io
+import system
+import ./assessment { Assessment }
+import ./inventory { Mistake }
+import ./planner { Plan }
+import ./report
+import ./sites { Sites }
 
 // Reports which services could start at the standby site, and what blocks the others.
 data Options {
@@ -9,7 +19,34 @@ data Options {
 
 Options is cli.Cli { production as "PRODUCTION", standby as "STANDBY" }
 
+fn read_sites(options: Options) -> Sites {
+  production = inventory.read_production(io.read(options.production.path()))
+  standby = inventory.read_standby(io.read(options.standby.path()))
+  Sites.new(production, standby)
+}
+
+fn report_error(exit_code: u8, message: Str) -> u8 {
+  io.report(exit_code, "standby: {system.unquoted_line(message)}")
+}
+
 fn main() -> u8 {
-  _ = cli.read<Options>("standby") catch e { return cli.report(e) }
-  0
+  options = cli.read<Options>("standby") catch e { return cli.report(e) }
+  sites = read_sites(options) catch e {
+    return report_error(2, match e {
+      io.Error(error) => "{error.unquoted()}"
+      Mistake(mistake) => {
+        file = if mistake.site == :production { options.production } else { options.standby }
+        "{file.text()}: {mistake.message}"
+      }
+    })
+  }
+
+  plan = Plan.new(sites)
+  assessment = Assessment.new(sites, plan.pairing)
+  text = report.full(sites, plan, assessment)
+  io.with_stdout(add => add(text)) catch e {
+    return report_error(3, "the report is incomplete: {e.text()}")
+  }
+
+  if assessment.is_all_clear(sites) { 0 } else { 1 }
 }

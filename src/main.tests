@@ -1,9 +1,98 @@
 // These tests run the real main on a simulated machine.
-import server/scenarios { run_command }
+import server/scenarios { CommandResult, run_command, start_command, write_file }
 
-test "it takes two inventories" with scenarios {
-  scenarios.run(main, autostart: false, () => {
-    expect run_command("--help").stdout.contains("PRODUCTION STANDBY")
-    expect run_command("production.json").exit_code == 2
+const example_production: Str = embed "../example/production.json"
+const example_standby: Str = embed "../example/standby.json"
+const example_report: Str = embed "../example/report.txt"
+
+// The files p and s start as the example's inventories.
+fn with_tool(scene: fn()) {
+  files = [("p", example_production), ("s", example_standby)]
+  scenarios.run(main, autostart: false, files: files.map(x => (x.0, x.1.bytes)), scene)
+}
+
+const one_service = `
+  {"addresses": ["10.1.0.0/16"],
+   "services": [{"name": "Records", "tier": 1, "target": "1h", "depends_on": ["db"]}],
+   "systems": [{"name": "db", "role": "sql", "version": "1"}]}
+  `
+const good_server = `{"name": "dr", "role": "sql", "version": "1", "start_time": "1h"}`
+
+fn run_with(servers: Str, production: Str = one_service) -> CommandResult {
+  write_file("p", production)
+  write_file("s", `{"systems": [` + servers + "]}")
+  run_command("p s")
+}
+
+test "the example's report" with scenarios {
+  with_tool(() => {
+    expect run_command("p s") == CommandResult { exit_code: 1, stdout: example_report }
+  })
+}
+
+test "a site that could cope exits with 0" with scenarios {
+  expected = """
+    The standby site could cope.
+    Of 1 service: 1 ready, 0 late, 0 blocked.
+
+    SERVICES
+    Tier  Service  Status  Up after  Target  Gaps
+    1     Records  ready   1h        1h      -
+
+    PAIRS
+    Production  Role  Up after  Standby  Backup age
+    db          sql   1h        dr       -
+
+    """
+  with_tool(() => {
+    expect run_with(good_server) == CommandResult { stdout: expected }
+  })
+}
+
+test "a late service, or an empty site, exits with 1" with scenarios {
+  with_tool(() => {
+    result = run_with(each(good_server.replace("1h", "61m"), ""))
+    expect result.exit_code == 1 and result.stdout.starts_with("The standby site could NOT cope.")
+  })
+}
+
+test "a spare that points to production is reported, and exits with 1" with scenarios {
+  spare = `{"name": "x", "role": "y", "version": "1", "start_time": "0s", "depends_on": ["db"]}`
+  with_tool(() => {
+    result = run_with("{good_server}, {spare}")
+    expect result.exit_code == 1
+    expect result.stdout.contains("\n1 standby system still points to production.\n")
+    expect result.stdout.contains(
+      "   STILL POINTS TO PRODUCTION: db (db).\n   Blocks no service.\n"
+    )
+  })
+}
+
+test "a name can't forge a line or reach the terminal" with scenarios {
+  with_tool(() => {
+    report = run_with("", one_service.replace("Records", `A\u001b[2J\nforged`)).stdout
+    expect report.contains("forged") and not report.contains("\nforged") and not report.has(27)
+  })
+}
+
+test "input that can't be used exits with 2, and names the file" with scenarios {
+  with_tool(() => {
+    expect run_command("p x")
+      == CommandResult { exit_code: 2, stderr: "standby: x: no such file or folder\n" }
+    expect run_command("p").exit_code == 2
+    expect run_command("s p").stderr.starts_with("standby: s: outside: ")
+    expect run_with(good_server.replace("1h", "1")) == CommandResult {
+      exit_code: 2,
+      stderr: "standby: s: line 1: systems[0].start_time: "
+        + "must be a time in whole seconds, such as 45s, 1h 30m or 7d\n",
+    }
+  })
+}
+
+test "a reader that goes away ends the tool with 141" with scenarios {
+  with_tool(() => {
+    process = start_command("p s")
+    process.close_output()
+    expect process.wait_for_exit(1m) == 141
   })
 }
