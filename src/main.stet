@@ -1,4 +1,4 @@
-// standby PRODUCTION STANDBY
+// standby PRODUCTION STANDBY [--explain SERVICE]
 //
 // Exits with 0 if all is well, 1 if a service is late or blocked or the standby site points to
 // production, 2 if the input can't be used, and 3 if output was lost.
@@ -9,15 +9,18 @@ import ./assessment { Assessment }
 import ./inventory { Mistake }
 import ./planner { Plan }
 import ./report
-import ./sites { Sites }
+import ./sites { ServiceId, Sites }
 
 // Reports which services could start at the standby site, and what blocks the others.
 data Options {
   production: cli.File,  // the production inventory
   standby: cli.File,     // the standby inventory
+  explain: Text?,        // end with why this service is blocked, or what takes its time
 }
 
-Options is cli.Cli { production as "PRODUCTION", standby as "STANDBY" }
+Options is cli.Cli {
+  production as "PRODUCTION", standby as "STANDBY", explain as "--explain SERVICE"
+}
 
 fn read_sites(options: Options) -> Sites {
   production = inventory.read_production(io.read(options.production.path()))
@@ -41,9 +44,15 @@ fn main() -> u8 {
     })
   }
 
+  var explained: ServiceId? = none
+  if options.explain is some(name) {
+    explained = sites.find_service(name) else return report_error(2, "no service is named {name}")
+  }
+
   plan = Plan.new(sites)
   assessment = Assessment.new(sites, plan.pairing)
-  text = report.full(sites, plan, assessment)
+  var text = report.full(sites, plan, assessment)
+  if explained is some(service) { text.add(report.explanation(sites, assessment, service)) }
   io.with_stdout(add => add(text)) catch e {
     return report_error(3, "the report is incomplete: {e.text()}")
   }

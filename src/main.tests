@@ -30,6 +30,38 @@ test "the example's report" with scenarios {
   })
 }
 
+test "a blocked service is explained by a chain to each of its gaps" with scenarios {
+  explanation = """
+
+    EXPLANATION
+    Pharmacy is blocked through these dependencies:
+    Gap 1: Pharmacy -> rx-01 -> hl7-01 -> dr-link
+    Gap 2: Pharmacy -> rx-01
+
+    """
+  with_tool(() => {
+    expect run_command("p s --explain pharmacy").stdout == example_report + explanation
+  })
+}
+
+test "a service that could start is explained by its slowest chain" with scenarios {
+  explanation = """
+
+    EXPLANATION
+    Imaging would be up after 5h 10m. Its slowest chain is:
+    Start                              Takes  Up after
+    dr-san (standby storage)           10m    10m
+    dr-images (standby image-archive)  5h     5h 10m
+    Imaging (service)                  0s     5h 10m
+
+    """
+  with_tool(() => {
+    expect run_command("p s --explain Imaging").stdout == example_report + explanation
+    expect run_command("p s --explain dc-01")
+      == CommandResult { exit_code: 2, stderr: "standby: no service is named dc-01\n" }
+  })
+}
+
 test "a site that could cope exits with 0" with scenarios {
   expected = """
     The standby site could cope.

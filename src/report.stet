@@ -2,9 +2,10 @@
 import printf
 import unicode
 import ./assessment { Assessment, Gap }
+import ./chains { Routes }
 import ./pairing { Pairing }
 import ./planner { Plan }
-import ./schedule { Status }
+import ./schedule { Schedule, Status }
 import ./sites { Part, ServerId, ServiceId, Sites, SystemId }
 import ./span
 import ./wording
@@ -138,5 +139,37 @@ fn Page.spares(edit self, sites: Sites, pairing: Pairing) {
 
   if rows.size == 1 { return }
   @section("UNPAIRED STANDBY SYSTEMS")
+  @table(rows)
+}
+
+// A section that says why one service is blocked, or why it takes as long as it does.
+pub fn explanation(sites: Sites, assessment: Assessment, service: ServiceId) -> Text {
+  var page = Page {}
+  name = sites.services[service].name
+  page.section("EXPLANATION")
+  if assessment.schedule.ready_after.get(:service(service)) is some(time) {
+    page.line("{name} would be up after {span.show(time)}. Its slowest chain is:")
+    page.slowest_chain(sites, assessment.schedule, service)
+    return page.text
+  }
+
+  page.line("{name} is blocked through these dependencies:")
+  routes = Routes.new(assessment.schedule, :service(service))
+  for at, gap in assessment.gaps {
+    if not gap.blocked.has(service) { continue }
+    page.line("Gap {at + 1}: {routes.to(gap.part).map(part => "{sites.name(part)}").join(" -> ")}")
+  }
+
+  page.text
+}
+
+fn Page.slowest_chain(edit self, sites: Sites, schedule: Schedule, service: ServiceId) {
+  var rows: List<List<Text>> = [["Start", "Takes", "Up after"]]
+  for part in chains.slowest(schedule, :service(service)) {
+    if part is :system(_) { continue }  // Its time is its servers'.
+    takes = span.show(schedule.steps[part].takes)
+    rows.push([wording.label(sites, part), takes, span.show(schedule.ready_after[part])])
+  }
+
   @table(rows)
 }

@@ -85,6 +85,11 @@ pub fn Sites.name(self, part: Part) -> Str {
 
 pub fn Sites.strays_of(self, server: ServerId) -> [Stray] { @strays.get(server) else [] }
 
+pub fn Sites.find_service(self, name: Str) -> ServiceId? {
+  key = unicode.name_key(name)
+  ServiceId.at(@services, try @services.find_where(each => unicode.name_key(each.name) == key))
+}
+
 // The services, most critical first. Within a tier they keep the inventory's order.
 pub fn Sites.services_by_tier(self) -> List<ServiceId> {
   claim every id: ServiceId { Int(id) >= @services.size or result.has(id) }
