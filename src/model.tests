@@ -1,0 +1,190 @@
+// Compares the whole assessment with a slow, plain model, on small random sites. The model works
+// from the names in the inventories, and calls none of the program's rules.
+import random
+import ./assessment { Assessment }
+import ./inventory { Server, Service, System }
+import ./planner { Plan }
+import ./report
+import ./samples { capacity, server, service, sites_of, span, system }
+import ./sites { ServerId }
+
+const production_address = "10.1.0.1"
+
+type World { services: List<Service>, systems: List<System>, servers: List<Server> }
+
+// The name of the system that each server is promised to.
+type Holders = List<Text?>
+
+fn some_of(edit rng: random.Rng, prefix: Str, count: Int, one_in: Int) -> List<inventory.Name> {
+  var names = List<inventory.Name>()
+  for at in 0..count {
+    if rng.below(one_in) == 0 { names.push("{prefix}{at}") }
+  }
+
+  names
+}
+
+// A tangled world also has circles, targets and dependencies between standby servers.
+fn World.random(seed: Int, is_tangled: Bool) -> World {
+  var rng = random.new(u64(seed)), world = World { services: [], systems: [], servers: [] }
+  for at in 0..3 {
+    var entry = service("v{at}", 1 + rng.below(3), ["p{rng.below(4)}"])
+    entry.depends_on =
+      entry.depends_on + some_of(edit rng, "p", 4, 8) + some_of(edit rng, "v", at, 5)
+    entry.start_time = span(rng.below(2) * 1m)
+    if is_tangled and rng.below(2) == 0 { entry.target = span(rng.below(9) * 1m) }
+    world.services.push(entry)
+  }
+
+  for at in 0..4 {
+    var entry = system("p{at}", "r{rng.below(2)}")
+    entry.depends_on = some_of(edit rng, "p", at, 5)
+    if is_tangled { entry.depends_on += some_of(edit rng, "v", 3, 30) }
+    entry.capacity = capacity(rng.below(5), rng.below(2))
+    entry.max_servers = 1 + rng.below(2)
+    if rng.below(3) == 0 { entry.also_accepts = ["2"] }
+    if rng.below(4) == 0 { entry.max_backup_age = span(1h) }
+    world.systems.push(entry)
+  }
+
+  for at in 0..6 {
+    var entry = server("s{at}", "r{rng.below(2)}", start_time: rng.below(5) * 1m)
+    if is_tangled { entry.depends_on = some_of(edit rng, "s", 6, 12) }
+    if rng.below(8) == 0 { entry.depends_on.push(production_address) }
+    entry.capacity = capacity(1 + rng.below(4), rng.below(4))
+    if rng.below(6) == 0 { entry.version = "2" }
+    if rng.below(4) > 0 { entry.backup_age = span(rng.below(4) * 30m) }
+    world.servers.push(entry)
+  }
+
+  world
+}
+
+fn position(name: Str) -> Int {
+  name[1..].to_int() else panic("a name is a letter and a number")
+}
+
+fn group_of(holders: Holders, name: Str) -> List<Int> {
+  List.filled_by(holders.size, at => at).filter(at => holders[at] == name)
+}
+
+fn is_current(standby: Server, wanted: System) -> Bool {
+  if standby.version != "1" and wanted.also_accepts.is_empty() { return false }
+  wanted.max_backup_age is none or (standby.backup_age is some(age) and age.length <= 1h)
+}
+
+fn World.is_broken(self, holders: Holders, name: Str) -> Bool {
+  if name.starts_with("v") { return false }
+  if name.starts_with("s") {
+    standby = @servers[position(name)]
+    peers = @systems.filter(each => each.role == standby.role)
+    is_old = not peers.is_empty() and not peers.any(peer => is_current(standby, peer))
+    return standby.depends_on.has(production_address)
+      or (is_old and holders[position(name)] is none)
+  }
+
+  wanted = @systems[position(name)]
+  group = group_of(holders, name).map(at => @servers[at])
+  group.is_empty()
+    or group.size > wanted.max_servers
+    or group.any(each => each.role != wanted.role or not is_current(each, wanted))
+    or wanted.capacity.any((key, need) => group.sum(each => each.capacity.get(key) else 0) < need)
+}
+
+fn World.waits_for(self, holders: Holders, name: Str) -> List<Text> {
+  at = position(name)
+  if name.starts_with("v") { return @services[at].depends_on.map(each => "{each}") }
+  if name.starts_with("p") {
+    return @systems[at].depends_on.map(each => "{each}") + group_of(holders, name).map(n => "s{n}")
+  }
+
+  var names = List<Text>()
+  if holders[at] is some(holder) {
+    names = @systems[position(holder)].depends_on.map(each => "{each}")
+  }
+
+  for other in @servers[at].depends_on {
+    if other == name or other == production_address { continue }
+    names.push(other)
+    if holders[position(other)] is some(holder) and holders[at] != holder { names.push(holder) }
+  }
+
+  names
+}
+
+// `path` has the names that are waiting for this one.
+fn World.time(self, holders: Holders, name: Str, path: [Text] = []) -> Duration? {
+  if path.has("{name}") or @is_broken(holders, name) { return none }
+  var time = 0s
+  for other in @waits_for(holders, name) {
+    time = max(time, try @time(holders, other, path + ["{name}"]))
+  }
+
+  if name.starts_with("v") { time += @services[position(name)].start_time.length }
+  if name.starts_with("s") { time += @servers[position(name)].start_time.length }
+  time
+}
+
+fn World.leads_to(self, holders: Holders, name: Str, goal: Str, path: [Text] = []) -> Bool {
+  name == goal
+    or (not path.has("{name}")
+      and @waits_for(holders, name)
+        .any(other => @leads_to(holders, other, goal, path + ["{name}"])))
+}
+
+test "times, gaps and the services that they block agree with the model" {
+  world = World.random(each(0..1500), is_tangled: true)
+  sites = sites_of(world.services, world.systems, world.servers)
+  plan = Plan.new(sites)
+  assessment = Assessment.new(sites, plan.pairing)
+  holders: Holders = List.filled_by(6, at => {
+    plan.pairing.holders.get(ServerId.at(sites.servers, at)).map(id => "p{Int(id)}")
+  })
+
+  for part, _ in sites.dependencies {
+    name = sites.name(part)
+    expect assessment.schedule.ready_after.get(part) == world.time(holders, name)
+    is_listed = assessment.gaps.any(gap => gap.part == part and gap.faults is not [:circle(_)])
+    is_needed = world.services.any(each => world.leads_to(holders, each.name, name))
+    always_matters =
+      part is not :server(_) or world.servers[position(name)].depends_on.has(production_address)
+    expect is_listed == (world.is_broken(holders, name) and (is_needed or always_matters))
+  }
+
+  for id in sites.services_by_tier() {
+    name = sites.services[id].name
+    for gap in assessment.gaps {
+      expect gap.blocked.has(id) == world.leads_to(holders, name, sites.name(gap.part))
+    }
+
+    is_blocked = world.time(holders, name) is none
+    expect assessment.gaps.any(gap => gap.blocked.has(id)) == is_blocked
+    expect report.explanation(sites, assessment, id).contains("\nGap ") == is_blocked
+  }
+
+  pointing = world.servers.count(each => each.depends_on.has(production_address))
+  expect report.full(sites, plan, assessment).count("STILL POINTS TO PRODUCTION") == pointing
+}
+
+// Tries every way to give out the remaining servers, and returns which of `names` start under the
+// one that's best for the first name, then for the second, and so on.
+fn World.best(self, names: [Text], holders: Holders) -> List<Bool> {
+  if holders.size == @servers.size { return names.map(name => @time(holders, name) is not none) }
+  var best = @best(names, holders + [none])
+  for wanted in @systems {
+    if wanted.role != @servers[holders.size].role { continue }
+    outcome = @best(names, holders + [some("{wanted.name}")])
+    if outcome > best { best = outcome }
+  }
+
+  best
+}
+
+test "no pairing starts a more critical service than the planner's does" {
+  world = World.random(each(0..400), is_tangled: false)
+  sites = sites_of(world.services, world.systems, world.servers)
+  ready_after = Assessment.new(sites, Plan.new(sites).pairing).schedule.ready_after
+  names = world.services.sorted_by(each => each.tier).map(each => "{each.name}")
+  started = ready_after.keys().map(part => "{sites.name(part)}")
+  expect names.map(name => started.has(name)) == world.best(names, [])
+}
