@@ -11,7 +11,7 @@ import ./sites { Part, ServerId, ServiceId, Sites, SystemId }
 // `unsettled` has the roles whose search was cut short, so that a better pairing may exist.
 pub data Plan { pairing: Pairing, unsettled: Set<Role> }
 
-pub fn Plan.new(sites: Sites, max_dead_ends: Int = 10_000) -> Plan {
+pub fn Plan.new(sites: Sites, max_dead_ends: Int = 100_000) -> Plan {
   var planner = Planner.new(sites, max_dead_ends)
 
   // First the services that can be brought up whole, so that none waits on a server that's held

@@ -28,7 +28,8 @@ pub fn Pool.new(sizes: [Amounts]) -> Pool {
 
 // Unless the request is placed, the pool is left as it was.
 pub fn Pool.add(edit self, request: Request, max_dead_ends: Int) -> Outcome {
-  if not @has_room_in_total(request) { return :no_room }
+  slack = @slack_after(request)
+  if @requests.size == @sizes.size or slack.any(amount => amount < 0) { return :no_room }
   options = @useful_options(request)
   if not @could_meet_alone(request, options) { return :no_room }
 
@@ -36,7 +37,7 @@ pub fn Pool.add(edit self, request: Request, max_dead_ends: Int) -> Outcome {
   kinds = number_alike(List.filled_by(@kinds.size, at => (@kinds[at], accepted.has(at))))
   @requests.push(Frozen.of(Request { ..request, options }))
   var search = Search { holders: @holders, kinds, dead_ends_left: max_dead_ends }
-  if not search.place_newest(self) {
+  if not search.place_newest(self, slack) {
     _ = @requests.pop()
     return if search.has_given_up() { :gave_up } else { :no_room }
   }
@@ -57,13 +58,12 @@ fn number_alike<T: Key + Copy + Owned>(items: [T]) -> List<Int> {
   result
 }
 
-fn Pool.has_room_in_total(self, request: Request) -> Bool {
-  for resource, need in request.needs {
+// How much of each resource can go to waste, if one more request is to be met.
+fn Pool.slack_after(self, request: Request) -> List<i128> {
+  List.filled_by(request.needs.size, resource => {
     promised = @requests.sum(other => i128(other.needs[resource]))
-    if promised + need > @sizes.sum(size => i128(size[resource])) { return false }
-  }
-
-  @requests.size < @sizes.size
+    @sizes.sum(size => i128(size[resource])) - promised - request.needs[resource]
+  })
 }
 
 // For a group, free servers come first so that others stay put, and then the largest.
@@ -109,9 +109,9 @@ type Search { holders: List<Int?>, kinds: List<Int>, dead_ends_left: Int }
 fn Search.has_given_up(self) -> Bool { @dead_ends_left < 0 }
 
 // Tries with the earlier groups left as they are, and then with all of them made afresh.
-fn Search.place_newest(edit self, pool: Pool) -> Bool {
+fn Search.place_newest(edit self, pool: Pool, slack: [i128]) -> Bool {
   newest = pool.requests.size - 1
-  if @place(pool, [newest]) { return true }
+  if @place(pool, [newest], slack) { return true }
 
   groups = List.filled_by(newest, request => request).filter(request => pool.is_group(request))
   if groups.is_empty() or @has_given_up() { return false }
@@ -119,13 +119,18 @@ fn Search.place_newest(edit self, pool: Pool) -> Bool {
     if holder is some(request) and pool.is_group(request) { holder = none }
   }
 
-  @place(pool, [newest] + groups)
+  @place(pool, [newest] + groups, slack)
 }
 
-fn Search.place(edit self, pool: Pool, waiting: [Int]) -> Bool {
+fn Search.place(edit self, pool: Pool, waiting: [Int], slack: [i128]) -> Bool {
   request = waiting.first() else return true
-  if not pool.is_group(request) { return @seat(pool, request) and @place(pool, waiting[1..]) }
-  @complete_group(pool, waiting, Group { surplus: pool.requests[request].needs.map(n => -i128(n)) })
+  if not pool.is_group(request) {
+    return @seat(pool, request) and @place(pool, waiting[1..], slack)
+  }
+
+  @complete_group(pool, waiting, slack, Group {
+    surplus: pool.requests[request].needs.map(need => -i128(need)),
+  })
 }
 
 fn Search.is_in_group(self, pool: Pool, server: Int) -> Bool {
@@ -167,10 +172,18 @@ fn Search.seat(edit self, pool: Pool, request: Int) -> Bool {
 type Group { servers: List<Int> = [], surplus: List<i128>, next_option: Int = 0 }
 
 // Adds to the group of the first waiting request until it's enough, and then places the rest.
-fn Search.complete_group(edit self, pool: Pool, waiting: [Int], group: Group) -> Bool {
+fn Search.complete_group(
+  edit self,
+  pool: Pool,
+  waiting: [Int],
+  slack: [i128],
+  group: Group,
+) -> Bool {
+  if any resource in 0..slack.size { group.surplus[resource] > slack[resource] } { return false }
   request = pool.requests[waiting[0]]
   if not group.servers.is_empty() and group.is_enough() {
-    return not group.has_spare(pool) and @place(pool, waiting[1..])
+    slack_left = List.filled_by(slack.size, resource => slack[resource] - group.surplus[resource])
+    return not group.has_spare(pool) and @place(pool, waiting[1..], slack_left)
   }
 
   if group.servers.size == request.max_servers { return false }
@@ -180,7 +193,7 @@ fn Search.complete_group(edit self, pool: Pool, waiting: [Int], group: Group) ->
     if @is_in_group(pool, server) or not group.can_use(pool.sizes[server]) { continue }
     if not tried_kinds.add(@kinds[server]) { continue }
     if @take_for_group(pool, server, waiting[0]) {
-      if @complete_group(pool, waiting, group.adding(pool, server, at + 1)) { return true }
+      if @complete_group(pool, waiting, slack, group.adding(pool, server, at + 1)) { return true }
       @holders[server] = none
     }
 
