@@ -53,6 +53,8 @@ type Planner {
   unpaired: Schedule,
   ranks: Map<Part, Int>,
   in_circles: Set<Part>,
+  // The roles that depend directly on each system or server, at its own site.
+  client_roles: Map<Part, Set<Role>>,
   // Only a role that both sites have has a share.
   shares: Map<Role, Share> = Map(),
   placed: Set<SystemId> = Set(),
@@ -63,7 +65,14 @@ fn Planner.new(sites: Sites, max_dead_ends: Int) -> Planner {
   unpaired = Schedule.new(sites, Pairing.new())
   ranks = Map.of_pairs(List.filled_by(unpaired.order.size, at => (unpaired.order[at], at)))
   in_circles = Set.of(unpaired.circles.flat_map(members => members))
-  var planner = Planner { max_dead_ends, unpaired, ranks, in_circles }
+  var planner = Planner {
+    max_dead_ends,
+    unpaired,
+    ranks,
+    in_circles,
+    client_roles: client_roles(sites),
+  }
+
   for role, systems in sites.systems_by_role {
     servers = sites.servers_by_role.get(role) else continue
     resources = Set.of(systems.flat_map(id => sites.systems[id].capacity.keys())).keys()
@@ -72,6 +81,21 @@ fn Planner.new(sites: Sites, max_dead_ends: Int) -> Planner {
   }
 
   planner
+}
+
+fn client_roles(sites: Sites) -> Map<Part, Set<Role>> {
+  var roles = Map<Part, Set<Role>>()
+  for part, dependencies in sites.dependencies {
+    role = match part {
+      :service(_) => continue
+      :system(id) => sites.systems[id].role
+      :server(id) => sites.servers[id].role
+    }
+
+    for needed in dependencies { roles.get_or_insert(needed, Set()).add(role) }
+  }
+
+  roles
 }
 
 fn amounts(capacity: inventory.Capacity, resources: [Text]) -> Amounts {
@@ -131,20 +155,29 @@ fn Planner.place(edit self, sites: Sites, id: SystemId, choice: Choice) -> Bool 
   false
 }
 
-// The servers that a system may have, best first.
+// The servers that a system may have. Those that are wired as it is come first, and then the
+// fastest.
 fn Planner.options(self, sites: Sites, id: SystemId, choice: Choice) -> List<Int> {
   system = sites.systems[id]
   needed = systems_among(sites.dependencies[:system(id)])
   needed_roles = needed.map(each => sites.systems[each].role)
-  var ranked = List<(Bool, Int, Duration, Int)>()
+  var ranked = List<(Bool, Int, Int, Duration, Int)>()
   for at, server in sites.servers_by_role[system.role] {
     time = @unpaired.ready_after.get(:server(server))
     if time is none and choice == :working { continue }
     if not faults.suits(sites.servers[server], system) { continue }
-    ranked.push((time is none, @wired_elsewhere(sites, server, needed_roles), time else 0s, at))
+    miswired = @wired_elsewhere(sites, server, needed_roles)
+    ranked.push((time is none, miswired, -@shared_clients(id, server), time else 0s, at))
   }
 
-  ranked.sorted().map(rank => rank.3)
+  ranked.sorted().map(rank => rank.4)
+}
+
+// How many roles depend both on the system in production and on the server at the standby site.
+fn Planner.shared_clients(self, id: SystemId, server: ServerId) -> Int {
+  of_system = @client_roles.get(:system(id)) else return 0
+  of_server = @client_roles.get(:server(server)) else return 0
+  of_system.count(role => of_server.has(role))
 }
 
 // How many of a server's dependencies are in these roles, but aren't the ones that were chosen for

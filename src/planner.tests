@@ -72,6 +72,18 @@ test "servers that are wired together are paired together" {
   expect paired(services, systems, servers) == "app-a=x app-b=w db-a=y db-b=z"
 }
 
+test "a system gets the server that its dependents' counterparts are wired to" {
+  services = [service("Records", 1, ["app"]), service("Mail", 2, ["db-b"])]
+  systems = [
+    system("app", "app", ["db-a"]),
+    system("db-a", "sql"),
+    system("db-b", "sql", ["lost"]),
+    system("lost", "absent"),
+  ]
+  servers = [server("x", "app", ["z"]), server("y", "sql", start_time: 1m), server("z", "sql")]
+  expect paired(services, systems, servers) == "app=x db-a=z db-b=y"
+}
+
 test "a system that can't be placed is paired with what comes nearest" {
   services = [service("Records", 1, ["a"])]
   old = Server { ..server("old", "sql", cpus: 8), version: "0" }
