@@ -1,0 +1,107 @@
+#!/usr/bin/env python3
+"""Runs the built program, $PROGRAM, on inventories as large as a hospital network's, or larger."""
+import json
+import os
+import random
+import subprocess
+import time
+
+
+def service(name, depends_on, tier=1):
+    return {"name": name, "tier": tier, "depends_on": depends_on}
+
+
+def system(name, role, **rest):
+    return {"name": name, "role": role, "version": "1", **rest}
+
+
+def server(name, role, **rest):
+    return system(name, role, **{"start_time": "1m", **rest})
+
+
+def run(title, services, systems, servers, *options):
+    with open("production.json", "w") as file:
+        json.dump({"addresses": ["10.1.0.0/16"], "services": services, "systems": systems}, file)
+    with open("standby.json", "w") as file:
+        json.dump({"systems": servers}, file)
+    began = time.time()
+    command = [os.environ["PROGRAM"], "production.json", "standby.json", *options]
+    result = subprocess.run(command, capture_output=True, text=True, timeout=120)
+    print(f"{title}: {time.time() - began:.1f} s")
+    # A development build says so when it skips a library's slow precondition.
+    errors = [line for line in result.stderr.splitlines() if not line.startswith("note: Testing a `require`")]
+    assert errors == [], errors
+    can_cope = result.stdout.startswith("The standby site could cope.")
+    assert result.returncode == (0 if can_cope and "STILL POINTS" not in result.stdout else 1)
+    return result.stdout
+
+
+def long_chain():
+    count = 50_000
+    systems = [system(f"p{n}", f"r{n}", depends_on=[f"p{n - 1}"] if n else []) for n in range(count)]
+    servers = [server(f"s{n}", f"r{n}") for n in range(count)]
+    report = run("chain", [service("v", [f"p{count - 1}"])], systems, servers, "--explain", "v")
+    assert "v would be up after 34d 17h 20m." in report
+
+
+def one_address_blocks_everything():
+    count = 5000
+    services = [service(f"v{n}", [f"p{n}"], 1 + n % 4) for n in range(count)]
+    systems = [system(f"p{n}", f"r{n // 10}") for n in range(count)]
+    servers = [server(f"s{n}", f"r{n // 10}", depends_on=["san"]) for n in range(count)]
+    servers.append(server("san", "storage", depends_on=["10.1.0.1"]))
+    report = run("one address", services, systems, servers)
+    gap = report[report.index("1. san"):report.index("PAIRS")]
+    assert {each["name"] for each in services} <= set(gap.replace(",", " ").split())
+
+
+def farm_one_server_short():
+    count = 1000
+    farm = [f"p{n}" for n in range(count)]
+    services = [service(f"v{n}", farm) for n in range(50)]
+    servers = [server(f"s{n}", "desktop") for n in range(count - 1)]
+    report = run("farm", services, [system(name, "desktop") for name in farm], servers)
+    assert "0 ready, 0 late, 50 blocked" in report and "\n2. " not in report
+
+
+def one_huge_group():
+    count = 5000
+    systems = [system("p", "grid", capacity={"cpus": count}, max_servers=count)]
+    servers = [server(f"s{n}", "grid", capacity={"cpus": 1}) for n in range(count)]
+    assert "1 ready" in run("group", [service("v", ["p"])], systems, servers)
+
+
+def drifted_network(title, roles, count):
+    """Every system has a twin, but some have drifted and some are split in two."""
+    rng = random.Random(1)
+    systems, servers = [], []
+    for n in range(count):
+        role, cpus, memory = f"r{rng.randrange(roles)}", rng.choice([2, 4, 8, 16]), 2 * rng.randint(2, 32)
+        needs = [f"p{rng.randrange(n // 4 + 1)}" for _ in range(2)] if n > 20 else []
+        pieces = 2 if rng.random() < 0.1 else 1
+        systems.append(system(f"p{n}", role, capacity={"cpus": cpus, "memory": memory},
+                              max_servers=pieces, depends_on=needs))
+        for piece in range(pieces):
+            twin = server(f"s{n}-{piece}", role, start_time=f"{rng.randint(1, 90)}m",
+                          capacity={"cpus": cpus // pieces, "memory": memory // pieces})
+            drift = rng.random()
+            if drift < 0.02:
+                twin["version"] = "0"
+            elif drift < 0.03:
+                twin["depends_on"] = ["10.1.0.1"]
+            servers.append(twin)
+    services = [service(f"v{n}", [f"p{rng.randrange(count)}" for _ in range(5)], rng.randint(1, 4))
+                for n in range(count // 5)]
+    for each in services:
+        each["target"] = f"{rng.randint(4, 12)}h"
+    report = run(title, services, systems, servers)
+    assert report.count("STILL POINTS") == sum("depends_on" in each for each in servers)
+    print("  " + report.splitlines()[1], report.count("too many groupings"), "roles cut short")
+
+
+long_chain()
+one_address_blocks_everything()
+farm_one_server_short()
+one_huge_group()
+drifted_network("many roles", roles=600, count=3000)
+drifted_network("few roles", roles=10, count=1000)
