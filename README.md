@@ -1,3 +1,80 @@
 # standby
 
-Says whether a hospital network's standby site could cope if production were lost.
+Says whether a hospital network's standby site could cope if production were lost. It pairs each
+production system with standby systems of the same role, and reports which services could start, how
+long they would take, and which gaps block the most critical ones. It only reads its two files.
+
+    stet build
+    tmp/main example/production.json example/standby.json
+    tmp/main example/production.json example/standby.json --explain Pharmacy
+
+[example/report.txt](example/report.txt) is the whole report. Its worst gap is:
+
+    1. dr-link (standby interface-engine)
+       STILL POINTS TO PRODUCTION: 10.1.4.7 (ehr-db).
+       Blocks tier 1: Lab results, Pharmacy
+       Blocks tier 3: Billing
+
+`--explain SERVICE` ends the report with the chain from that service to each of its gaps, or, if it
+could start, with the chain that takes longest.
+
+It exits with 0 if every service could start within its target and nothing points to production, and
+otherwise with 1. It exits with 2 if the input can't be used, and with 3 if output was lost.
+
+## The inventories
+Both are JSON, as in [example/](example). Fields in bold are required, and an unknown field is
+refused. Times are written as `45s`, `1h 30m` or `7d`. Names, roles and hosts ignore case.
+
+| Production | |
+|-|-|
+| `addresses` | The site's hosts, networks (`10.1.0.0/16`) and domains (`*.main.example`) |
+| **`services`** | |
+| - **`name`**, **`tier`** | Tier 1 is the most critical |
+| - **`depends_on`** | Names of systems and other services |
+| - `start_time` | Its own time once those are up, such as for checks |
+| - `target` | It's late if it takes longer than this in all |
+| **`systems`** | |
+| - **`name`**, **`role`** | Systems of one role can use each other's counterparts, so give different data different roles |
+| - **`version`**, `also_accepts` | A counterpart needs this exact version, or one from the list |
+| - `capacity` | Whole amounts of any resources, as in `{"cpus": 32, "memory_gb": 256}` |
+| - `max_servers` | How many standby systems may add up to that capacity. The default is 1 |
+| - `max_backup_age` | Without it, a counterpart needs no backup |
+| - `addresses` | As for the site |
+| - `depends_on` | Names of systems and services |
+
+| Standby | |
+|-|-|
+| `outside` | Hosts, networks and domains at neither site, which are taken to be working |
+| **`systems`** | |
+| - **`name`**, **`role`**, **`version`** | |
+| - **`start_time`** | How long it takes once its dependencies are up, including any restore |
+| - `capacity` | A resource that isn't listed counts as 0 |
+| - `backup_age` | Without it, it has no backup |
+| - `addresses` | As in production |
+| - `depends_on` | What it's set up to use: names of systems, hosts, `host:port` or URLs |
+
+Each thing starts as soon as all that it depends on is up, and any number can start at once.
+
+## What's proved, and what isn't
+These are proved for any pairing, starting from the dependencies as they were read:
+- A service or system is ready only if all that it depends on is ready, and no sooner than those
+  are, plus its own start time.
+- A production system is ready only if its counterparts are, and they have an accepted version, a
+  fresh enough backup and enough capacity between them.
+- A standby system that was found to point to production is never ready, and always has a gap that
+  names each such address.
+- A gap lists every service that needs it, through any chain of dependencies and counterparts.
+- No standby system is paired with two production systems, or counted twice for one.
+
+A pairing that promised a system twice, crossed roles or went over `max_servers` would stop the
+program. That's checked on every run.
+
+The rest is only tested: reading the files, recognizing a production address, printing the report,
+that times are no longer than they need be, that nothing is blocked without a gap, and that a gap
+lists no extra service. So is the choice of pairing, which is compared with trying every pairing on
+small sites that have no targets and no dependencies between standby systems.
+
+The pairing is chosen to start the most critical services. It prefers fast systems that are wired as
+production is, but doesn't search for the fastest or the best-wired plan, so a result can be too
+gloomy. If a role has too many groupings to try, the report says so. A network of 5,000 systems with
+1,000 services took 13 s, and the time grows with the square of the size.

@@ -154,6 +154,14 @@ pub fn Gap.points_to_production(self) -> Bool {
 
 // Whether every service could start in time, and nothing at the standby site points to production.
 pub fn Assessment.is_all_clear(self, sites: Sites) -> Bool {
+  claim every id: ServiceId {
+    if result and Int(id) < sites.services.size { @schedule.ready_after.has(:service(id)) }
+  }
+
+  claim if result {
+    every gap in @gaps { not gap.points_to_production() }
+  }
+
   sites.services_by_tier().all(id => @schedule.status(sites, id) == :ready)
     and not @gaps.any(gap => gap.points_to_production())
 }
