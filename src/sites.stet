@@ -95,7 +95,6 @@ pub fn Sites.services_by_tier(self) -> List<ServiceId> {
   claim every id: ServiceId { Int(id) >= @services.size or result.has(id) }
 
   ids = List.filled_by(@services.size, at => ServiceId.at(@services, at))
-  prove every id: ServiceId { Int(id) >= @services.size or ids[Int(id)] == id }
   ids.sorted_by(id => @services[id].tier)
 }
 
