@@ -66,8 +66,8 @@ These are proved for any pairing, starting from the dependencies as they were re
 - A gap lists every service that needs it, through any chain of dependencies and counterparts.
 - No standby system is paired with two production systems, or counted twice for one.
 
-A pairing that promised a system twice, crossed roles or went over `max_servers` would stop the
-program. That's checked on every run.
+A pairing that promised a standby system twice, crossed roles or went over `max_servers` would stop
+the program. That's checked on every run.
 
 The rest is only tested: reading the files, recognizing a production address, printing the report,
 that times are no longer than they need be, that nothing is blocked without a gap, and that a gap

@@ -111,6 +111,10 @@ fn step_of(sites: Sites, pairing: Pairing, part: Part) -> Step {
 
 // A system takes no time beyond what its servers take.
 pub fn start_time(sites: Sites, part: Part) -> Duration {
+  claim if part is :service(id) { result == sites.services[id].start_time.length }
+  claim if part is :server(id) { result == sites.servers[id].start_time.length }
+  claim result >= 0s
+
   match part {
     :service(id) => sites.services[id].start_time.length
     :system(_) => 0s

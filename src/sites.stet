@@ -83,7 +83,11 @@ pub fn Sites.name(self, part: Part) -> Str {
   }
 }
 
-pub fn Sites.strays_of(self, server: ServerId) -> [Stray] { @strays.get(server) else [] }
+pub fn Sites.strays_of(self, server: ServerId) -> [Stray] {
+  claim if @strays.has(server) { result == @strays[server] }
+
+  @strays.get(server) else []
+}
 
 pub fn Sites.find_service(self, name: Str) -> ServiceId? {
   key = unicode.name_key(name)
