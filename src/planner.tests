@@ -1,5 +1,5 @@
 import ./inventory { Server, Service, System }
-import ./samples { server, service, sites_of, span, system }
+import ./samples { capacity, server, service, sites_of, span, system }
 
 // Each paired system, as "system=server+server".
 fn paired(services: [Service], systems: [System], servers: [Server]) -> Text {
@@ -101,4 +101,13 @@ test "a role whose search was cut short is named" {
   sites = sites_of([service("Records", 1, ["a", "b"])], systems, servers)
   expect Plan.new(sites, max_dead_ends: 0).unsettled.keys() == [systems[0].role]
   expect Plan.new(sites).unsettled.is_empty()
+}
+
+test "a group that falls short keeps no member that the others make needless" {
+  wanted = System { ..system("a", "sql"), capacity: capacity(4, 4), max_servers: 3 }
+  servers = [("x", 3, 3), ("y", 4, 0), ("z", 0, 4)].map(((name, cpus, memory)) => {
+    Server { ..server(name, "sql"), capacity: capacity(cpus, memory), version: "0" }
+  })
+
+  expect paired([service("Records", 1, ["a"])], [wanted], servers) == "a=y+z"
 }
