@@ -6,7 +6,7 @@ import ./inventory { Server, Service, System }
 import ./planner { Plan }
 import ./report
 import ./samples { capacity, server, service, sites_of, span, system }
-import ./sites { ServerId }
+import ./sites { ServerId, Sites }
 
 const production_address = "10.1.0.1"
 
@@ -137,10 +137,7 @@ test "times, gaps and the services that they block agree with the model" {
   sites = sites_of(world.services, world.systems, world.servers)
   plan = Plan.new(sites)
   assessment = Assessment.new(sites, plan.pairing)
-  holders: Holders = List.filled_by(6, at => {
-    plan.pairing.holders.get(ServerId.at(sites.servers, at)).map(id => "p{Int(id)}")
-  })
-
+  holders = holders_in(sites, plan)
   for part, _ in sites.dependencies {
     name = sites.name(part)
     expect assessment.schedule.ready_after.get(part) == world.time(holders, name)
@@ -187,4 +184,61 @@ test "no pairing starts a more critical service than the planner's does" {
   names = world.services.sorted_by(each => each.tier).map(each => "{each.name}")
   started = ready_after.keys().map(part => "{sites.name(part)}")
   expect names.map(name => started.has(name)) == world.best(names, [])
+}
+
+// A tangled world whose systems compete for the same servers, often in groups.
+fn World.crowded(seed: Int) -> World {
+  var rng = random.new(u64(seed) + 1_000_000), world = World.random(seed, is_tangled: true)
+  for edit entry in world.services {
+    if rng.below(2) == 0 { entry.target = span((2 + rng.below(6)) * 1m) }
+  }
+
+  for edit entry in world.systems {
+    entry.max_servers = 1 + rng.below(3)
+    if rng.below(3) == 0 {
+      entry.capacity = capacity(3 + rng.below(3), 3 + rng.below(3))
+    }
+  }
+
+  for edit entry in world.servers {
+    if rng.below(3) == 0 { entry.capacity = capacity(rng.below(6), rng.below(6)) }
+    if rng.below(4) == 0 { entry.depends_on.push("s{rng.below(6)}") }
+  }
+
+  world
+}
+
+// How much of each of a system's needs these servers meet.
+fn World.met(self, wanted: System, group: [Int]) -> List<Int> {
+  wanted.capacity.map((key, need) => {
+    min(need, group.sum(at => Int(@servers[at].capacity.get(key) else 0)))
+  })
+}
+
+// Whether a pairing counts. No system goes without while a server of its role is unpaired, and no
+// group has a member that it doesn't need.
+fn World.allows(self, holders: Holders) -> Bool {
+  for wanted in @systems {
+    group = group_of(holders, wanted.name)
+    if group.size > wanted.max_servers { return false }
+    for at, standby in @servers {
+      if group.is_empty() and standby.role == wanted.role and holders[at] is none { return false }
+      if group.size < 2 or not group.has(at) { continue }
+      if @met(wanted, group.filter(each => each != at)) == @met(wanted, group) { return false }
+    }
+  }
+
+  true
+}
+
+fn holders_in(sites: Sites, plan: Plan) -> Holders {
+  List.filled_by(sites.servers.size, at => {
+    plan.pairing.holders.get(ServerId.at(sites.servers, at)).map(id => "p{Int(id)}")
+  })
+}
+
+test "no group is padded, and no system goes without while its role has a spare" {
+  world = World.crowded(each(0..3000))
+  sites = sites_of(world.services, world.systems, world.servers)
+  expect world.allows(holders_in(sites, Plan.new(sites)))
 }
