@@ -227,17 +227,21 @@ fn pairing_of(sites: Sites, shares: Map<Role, Share>) -> Pairing {
 fn Planner.pair_nearest(self, sites: Sites, edit pairing: Pairing, id: SystemId) {
   system = sites.systems[id]
   share = @shares.get(system.role) else return
-  var lacking = amounts(system.capacity, share.resources)
-  while pairing.counterparts(id).size < system.max_servers {
-    free = sites.servers_by_role[system.role].filter(server => not pairing.holders.has(server))
-    nearest = free.min_by(server => {
+  needs = amounts(system.capacity, share.resources)
+  var free = sites.servers_by_role[system.role].filter(server => not pairing.holders.has(server))
+  var lacking = copy needs, group = List<ServerId>(), sizes = List<Amounts>()
+  while group.size < system.max_servers {
+    nearest = free.find_min_by(server => {
       size = amounts(sites.servers[server].capacity, share.resources)
       (-pool.share_met(lacking, size), not faults.suits(sites.servers[server], system))
-    }) else return
+    }) else break
 
-    size = amounts(sites.servers[nearest].capacity, share.resources)
-    if not pairing.counterparts(id).is_empty() and pool.share_met(lacking, size) == 0.0 { return }
-    pairing.promise(nearest, id)
+    size = amounts(sites.servers[free[nearest]].capacity, share.resources)
+    if not group.is_empty() and pool.share_met(lacking, size) == 0.0 { break }
     for resource, amount in size { lacking[resource] = max(lacking[resource] - amount, 0) }
+    group.push(free.remove(nearest))
+    sizes.push(size)
   }
+
+  for at in pool.needed_members(needs, sizes) { pairing.promise(group[at], id) }
 }

@@ -91,6 +91,23 @@ pub fn share_met(needs: Amounts, size: Amounts) -> F64 {
   share
 }
 
+// The positions of a group's members, less any that the others make needless. A group that needs
+// nothing still needs one server.
+pub fn needed_members(needs: Amounts, sizes: [Amounts]) -> List<Int> {
+  var surplus = List.filled_by(needs.size, at => sizes.sum(size => i128(size[at])) - needs[at])
+  var kept = List<Int>()
+  for member, size in reverse sizes {
+    is_needed = any at in 0..needs.size { size[at] > max(surplus[at], 0) }
+    if is_needed or (member == 0 and kept.is_empty()) {
+      kept.push(member)
+    } else {
+      for at, amount in size { surplus[at] -= amount }
+    }
+  }
+
+  kept.reversed()
+}
+
 fn Pool.could_meet_alone(self, request: Request, options: [Int]) -> Bool {
   if request.max_servers == 1 { return not options.is_empty() }
   for resource, need in request.needs {
