@@ -111,3 +111,102 @@ test "a group that falls short keeps no member that the others make needless" {
 
   expect paired([service("Records", 1, ["a"])], [wanted], servers) == "a=y+z"
 }
+
+// Each service's status, most critical first.
+fn statuses(services: [Service], systems: [System], servers: [Server]) -> Text {
+  sites = sites_of(services, systems, servers)
+  schedule = Schedule.new(sites, Plan.new(sites).pairing)
+  sites.services_by_tier().map(id => schedule.status(sites, id).name).join(" ")
+}
+
+fn due(name: Str, tier: Int, depends_on: [Str], target: Duration) -> Service {
+  Service { ..service(name, tier, depends_on), target: span(target) }
+}
+
+test "an exact copy is paired with its twins, even if one points to production" {
+  (stray, expected) = each(("localhost", "ready ready ready"), ("10.1.4.7", "ready ready blocked"))
+  services = [
+    service("Results", 1, ["lab"]),
+    service("Records", 1, ["ehr"]),
+    service("Patients", 3, ["portal"]),
+  ]
+  systems = [
+    system("lab", "app", cpus: 8),
+    system("ehr", "app", cpus: 16),
+    system("portal", "app", ["lab", "ehr"], cpus: 16),
+  ]
+  servers = [
+    server("x", "app", cpus: 8, start_time: 20m),
+    server("y", "app", cpus: 16, start_time: 10m),
+    server("z", "app", ["x", "y", stray], cpus: 16, start_time: 15m),
+  ]
+  expect statuses(services, systems, servers) == expected
+  expect paired(services, systems, servers) == "lab=x ehr=y portal=z"
+}
+
+test "a service with time to spare leaves the fast server to one without" {
+  services = [due("Imaging", 1, ["a"], 4h), due("Paging", 1, ["b"], 15m)]
+  systems = [system("a", "web"), system("b", "web")]
+  servers = [server("slow", "web", start_time: 1h), server("fast", "web", start_time: 5m)]
+  expect statuses(services, systems, servers) == "ready ready"
+  expect paired(services, systems, servers) == "a=slow b=fast"
+}
+
+test "of two services that need the only fast server, the more critical gets it" {
+  services = [
+    due("Intranet", 3, ["c"], 15m),
+    service("Archive", 1, ["a"]),
+    due("Paging", 2, ["b"], 15m),
+  ]
+  systems = [system("a", "web", cpus: 8), system("b", "web", cpus: 4), system("c", "web", cpus: 4)]
+  servers = [
+    server("x", "web", cpus: 8, start_time: 5m),
+    server("y", "web", cpus: 8, start_time: 1h),
+    server("z", "web", cpus: 4, start_time: 2h),
+  ]
+  expect statuses(services, systems, servers) == "ready ready late"
+  expect paired(services, systems, servers) == "a=y b=x c=z"
+}
+
+test "a system is split to be on time, even if that blocks a less critical service" {
+  services = [due("Records", 1, ["ehr"], 30m), service("Billing", 2, ["bill"])]
+  systems = [
+    System { ..system("ehr", "app", cpus: 16), max_servers: 2 },
+    System { ..system("bill", "app", cpus: 8), max_backup_age: span(24h) },
+  ]
+  servers = [
+    server("big", "app", cpus: 16, start_time: 2h),
+    Server { ..server("x", "app", cpus: 8, start_time: 10m), backup_age: span(1h) },
+    server("y", "app", cpus: 8, start_time: 15m),
+  ]
+  expect statuses(services[..1], systems[..1], servers) == "ready"
+  expect paired(services[..1], systems[..1], servers) == "ehr=x+y"
+  expect statuses(services, systems, servers) == "ready blocked"
+  expect paired(services, systems, servers) == "ehr=x+y bill=big"
+}
+
+test "a stale database blocks only the services that need it" {
+  services = [due("Imaging", 1, ["pacs"], 8h), due("Pharmacy", 2, ["rx"], 1h)]
+  systems = [
+    System { ..system("images", "image-db"), max_backup_age: span(1h) },
+    system("drugs", "drug-db"),
+    system("pacs", "web", ["images"], cpus: 4),
+    system("rx", "web", ["drugs"], cpus: 4),
+  ]
+  servers = [
+    Server { ..server("w", "image-db", start_time: 5h), backup_age: span(72h) },
+    server("x", "drug-db", start_time: 20m),
+    server("y", "web", ["w"], cpus: 4, start_time: 5m),
+    server("z", "web", ["x"], cpus: 4, start_time: 10m),
+  ]
+  expect statuses(services, systems, servers) == "blocked ready"
+  expect paired(services, systems, servers) == "images=w drugs=x pacs=y rx=z"
+}
+
+test "a system isn't left unpaired to hide that its server is too small" {
+  services = [service("Results", 1, ["app"])]
+  systems = [system("app", "app"), system("db", "sql", cpus: 16)]
+  servers = [server("x", "app", ["y"]), server("y", "sql", cpus: 8, start_time: 20m)]
+  expect statuses(services, systems, servers) == "blocked"
+  expect paired(services, systems, servers) == "app=x db=y"
+}
