@@ -242,3 +242,37 @@ test "no group is padded, and no system goes without while its role has a spare"
   sites = sites_of(world.services, world.systems, world.servers)
   expect world.allows(holders_in(sites, Plan.new(sites)))
 }
+
+// Each service's status, most critical first: 0 if it's ready, 1 if it's late and 2 if it's
+// blocked.
+fn World.statuses(self, holders: Holders) -> List<Int> {
+  @services.sorted_by(each => each.tier).map(each => {
+    time = @time(holders, each.name) else return 2
+    if each.target is some(target) and time > target.length { 1 } else { 0 }
+  })
+}
+
+// Tries every way to give out the remaining servers, and returns the best of those that count.
+fn World.best_statuses(self, holders: Holders = []) -> List<Int>? {
+  if holders.size == @servers.size {
+    return if @allows(holders) { @statuses(holders) } else { none }
+  }
+
+  takers = @systems.filter(wanted => {
+    wanted.role == @servers[holders.size].role
+      and group_of(holders, wanted.name).size < wanted.max_servers
+  })
+
+  choices: Holders = [none] + takers.map(wanted => some("{wanted.name}"))
+  choices.filter_map(holder => @best_statuses(holders + [holder])).min()
+}
+
+test "on a small site no pairing is better than the one reported, and the report is sure of it" {
+  seed = each(0..1000)
+  world = each(World.random(seed, is_tangled: true), World.crowded(seed))
+  sites = sites_of(world.services, world.systems, world.servers)
+  plan = Plan.new(sites)
+  expect world.allows(holders_in(sites, plan))
+  expect world.statuses(holders_in(sites, plan)) == world.best_statuses()
+  expect not report.full(sites, plan, Assessment.new(sites, plan.pairing)).contains("may exist")
+}

@@ -1,0 +1,72 @@
+// Standby sites that are exact copies of production, under other names and in another order.
+import random
+import ./assessment { Assessment }
+import ./inventory { Server, Service, System }
+import ./planner { Plan }
+import ./report
+import ./samples { server, service, sites_of, span, system }
+
+// Each application has a database with a role of its own, an app server and a web server. `uses`
+// has the applications whose databases each one needs, directly or not.
+type Network {
+  services: List<Service> = [],
+  systems: List<System> = [],
+  servers: List<Server> = [],
+  up_after: Map<Text, Duration> = Map(),
+  uses: List<Set<Int>> = [],
+}
+
+fn Network.random(seed: Int, applications: Int) -> Network {
+  var rng = random.new(u64(seed)), network = Network {}
+  for at in 0..applications {
+    others = List.filled_by(min(at, rng.below(3)), _ => rng.below(at))
+    network.add(edit rng, "db{at}", "data{at}", [])
+    network.add(edit rng, "app{at}", "app", others.map(other => "app{other}") + ["db{at}"])
+    network.add(edit rng, "web{at}", "web", ["app{at}"])
+    network.uses.push(Set.of(others.flat_map(other => network.uses[other].keys()) + [at]))
+    target = span(network.up_after["web{at}"] * 5 / 4)
+    network.services.push(Service { ..service("{at}", 1 + rng.below(3), ["web{at}"]), target })
+  }
+
+  rng.shuffle(edit network.systems)
+  rng.shuffle(edit network.servers)
+  network
+}
+
+// Adds a system and its twin.
+fn Network.add(edit self, edit rng: random.Rng, name: Str, role: Str, depends_on: [Text]) {
+  cpus = 2 << rng.below(4)
+  start_time = (1 + rng.below(60)) * 1m
+  wanted = system(name, role, depends_on.map(each => each[..]), cpus)
+  wired_to = depends_on.map(each => "dr-{each}")
+  twin = server("dr-{name}", role, wired_to.map(each => each[..]), cpus, start_time)
+  @systems.push(System { ..wanted, max_backup_age: span(1h) })
+  @servers.push(Server { ..twin, backup_age: span(1h) })
+  @up_after[name] = (depends_on.map(each => @up_after[each]).max() else 0s) + start_time
+}
+
+test "an exact copy could cope" {
+  network = Network.random(each(0..40), applications: each(2, 5, 11, 30))
+  sites = sites_of(network.services, network.systems, network.servers)
+  plan = Plan.new(sites)
+  text = report.full(sites, plan, Assessment.new(sites, plan.pairing))
+  expect text.starts_with("The standby site could cope.") and not text.contains("may exist")
+}
+
+test "a stale database in a copy is the only gap, and blocks just the services that need it" {
+  seed = each(0..40)
+  var network = Network.random(seed, applications: each(2, 5, 11, 30))
+  stale = seed % network.services.size
+  for edit twin in network.servers {
+    if twin.name == "dr-db{stale}" { twin.backup_age = span(2h) }
+  }
+
+  sites = sites_of(network.services, network.systems, network.servers)
+  assessment = Assessment.new(sites, Plan.new(sites).pairing)
+  for id in sites.services_by_tier() {
+    needs_it = network.uses[Int(id)].has(stale)
+    expect assessment.schedule.status(sites, id) == if needs_it { :blocked } else { :ready }
+  }
+
+  expect assessment.gaps.map(gap => sites.name(gap.part)) == ["db{stale}"]
+}
