@@ -3,6 +3,7 @@
 import graph
 import ./faults
 import ./inventory { Role }
+import ./outline { amounts, resources_of }
 import ./pairing { Pairing }
 import ./pool { Amounts, Pool, Request }
 import ./schedule { Schedule }
@@ -73,9 +74,9 @@ fn Planner.new(sites: Sites, max_dead_ends: Int) -> Planner {
     client_roles: client_roles(sites),
   }
 
-  for role, systems in sites.systems_by_role {
+  for role, _ in sites.systems_by_role {
     servers = sites.servers_by_role.get(role) else continue
-    resources = Set.of(systems.flat_map(id => sites.systems[id].capacity.keys())).keys()
+    resources = resources_of(sites, role)
     pool = Pool.new(servers.map(id => amounts(sites.servers[id].capacity, resources)))
     planner.shares[role] = Share { resources, pool }
   }
@@ -96,10 +97,6 @@ fn client_roles(sites: Sites) -> Map<Part, Set<Role>> {
   }
 
   roles
-}
-
-fn amounts(capacity: inventory.Capacity, resources: [Text]) -> Amounts {
-  resources.map(resource => Int(capacity.get(resource) else 0))
 }
 
 fn systems_among(parts: [Part]) -> List<SystemId> {

@@ -77,7 +77,7 @@ fn Pool.useful_options(self, request: Request) -> List<Int> {
   })
 }
 
-fn is_within(needs: Amounts, size: Amounts) -> Bool {
+pub fn is_within(needs: Amounts, size: Amounts) -> Bool {
   every resource in 0..needs.size { needs[resource] <= size[resource] }
 }
 

@@ -1,7 +1,11 @@
 // Short ways to write inventories in tests.
 import ./address { Pattern }
+import ./effort { Effort }
+import ./faults
 import ./inventory { Capacity, Production, Role, Server, Service, Standby, System }
+import ./outline { Outline }
 import ./pairing { Pairing }
+import ./schedule { Schedule }
 import ./sites { ServerId, Sites, SystemId }
 import ./span { Span }
 
@@ -69,4 +73,13 @@ pub fn pairing_of(sites: Sites, pairs: [(Int, Int)]) -> Pairing {
   }
 
   pairing
+}
+
+// Each system prefers the servers that suit it in the inventory's order.
+pub fn outline_of(sites: Sites, max_steps: Int = 1_000_000) -> Outline {
+  var effort = Effort.new(max_steps)
+  Outline.new(sites, Schedule.new(sites, Pairing.new()), edit effort, id => {
+    servers = sites.servers_by_role.get(sites.systems[id].role) else []
+    servers.filter(each => faults.suits(sites.servers[each], sites.systems[id]))
+  })
 }

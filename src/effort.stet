@@ -1,0 +1,12 @@
+// Limits a search by counting its steps. A clock would give different reports on different runs.
+
+pub type Effort { pub readonly left: Int }
+
+pub type Exhausted {}
+
+pub fn Effort.new(steps: Int) -> Effort { Effort { left: steps } }
+
+pub fn Effort.spend(edit self, steps: Int) {
+  @left -= steps
+  if @left < 0 { fail Exhausted {} }
+}
