@@ -7,6 +7,8 @@ import ./effort { Effort }
 import ./outline { Outline, Wait, no_time }
 import ./pool { Amounts }
 
+part narrowing
+
 // A spare is a server that stays unpaired, so that others can depend on it freely.
 pub type Holder = undecided | spare | system(Int)
 
@@ -200,4 +202,21 @@ pub fn Sketch.is_hopeless(self, outline: Outline) -> Bool {
 pub fn needed_members(outline: Outline, system: Int, group: [Int]) -> List<Int> {
   sizes = group.map(server => outline.servers[server].size)
   pool.needed_members(outline.systems[system].needs, sizes).map(at => group[at])
+}
+
+// Adds nothing more to any group, and tells whether every demand is met. The servers that have to
+// start and that no system has become spares.
+pub fn Sketch.close(edit self, outline: Outline, edit effort: Effort) -> Bool {
+  for edit options in @options { options.clear() }
+  @retime(outline, edit effort)
+  for server in 0..@holders.size {
+    if @is_unsettled(server) { @decide(outline, server, :spare) }
+  }
+
+  not @is_hopeless(outline)
+}
+
+// Whether a server has to start, and it's still open who has it.
+pub fn Sketch.is_unsettled(self, server: Int) -> Bool {
+  @holders[server] == :undecided and @has_to_start(server)
 }
