@@ -34,7 +34,9 @@ fn Sketch.drop_options(edit self, outline: Outline, system: Int, edit effort: Ef
   effort.spend(6 * @options[system].size * @lacking[system].size)
   places = outline.systems[system].max_servers - @groups[system].size
   if places == 1 {
-    @options[system].retain(server => pool.is_within(@lacking[system], outline.servers[server].size))
+    @options[system].retain(
+      server => pool.is_within(@lacking[system], outline.servers[server].size)
+    )
   } else if not (@fewest_to_add(outline, system) is some(count) and count <= places) {
     @options[system].clear()
   }

@@ -1,44 +1,116 @@
-// Proposes a pairing. The schedule judges it from the inventories, so a poor choice here can make a
-// service look blocked, but can't make one look ready.
+// Proposes a pairing: a quick draft, and then a search for a better one unless every service is
+// ready. The schedule judges it from the inventories, so a poor choice here can make a service look
+// blocked, but can't make one look ready.
 import graph
+import ./effort { Effort, Exhausted }
 import ./faults
 import ./inventory { Role }
-import ./outline { amounts, resources_of }
+import ./outline { Outline, amounts, resources_of }
 import ./pairing { Pairing }
 import ./pool { Amounts, Pool, Request }
-import ./schedule { Schedule }
+import ./schedule { Schedule, Status }
 import ./sites { Part, ServerId, ServiceId, Sites, SystemId }
+import ./sketch { Holder }
+import ./wishes { Granter }
 
-// `unsettled` has the roles whose search was cut short, so that a better pairing may exist.
-pub data Plan { pairing: Pairing, unsettled: Set<Role> }
+// Unless `is_best`, the search was cut short, so that a better pairing may exist.
+pub data Plan { pairing: Pairing, is_best: Bool }
 
-pub fn Plan.new(sites: Sites, max_dead_ends: Int = 100_000) -> Plan {
-  var planner = Planner.new(sites, max_dead_ends)
+// With no more systems than this on either side, the search always runs to its end.
+const max_small_site = 6
 
+const max_dead_ends = 100_000
+
+// `max_steps` limits the search on a larger site.
+pub fn Plan.new(sites: Sites, max_steps: Int = 1_000_000_000) -> Plan {
+  var planner = Planner.new(sites)
+  draft = planner.draft(sites)
+  drafted = statuses(sites, draft)
+  if drafted.all(status => status == :ready) { return Plan { pairing: draft, is_best: true } }
+
+  is_small = sites.systems.size <= max_small_site and sites.servers.size <= max_small_site
+  effort = Effort.new(if is_small { Int.max_value() } else { max_steps })
+  planner.improve(sites, draft, drafted, effort) catch Exhausted(_) {
+    Plan { pairing: draft, is_best: false }
+  }
+}
+
+// Each service's status, most critical first.
+fn statuses(sites: Sites, pairing: Pairing) -> List<Status> {
+  schedule = Schedule.new(sites, pairing)
+  sites.services_by_tier().map(id => schedule.status(sites, id))
+}
+
+// Places one system at a time, on the servers that it prefers.
+fn Planner.draft(edit self, sites: Sites) -> Pairing {
   // First the services that can be brought up whole, so that none waits on a server that's held
   // for a service that couldn't start anyway.
-  var by_urgency = Set<SystemId>()
   for service in sites.services_by_tier() {
-    parts = planner.needed_by(sites, service)
+    parts = @needed_by(sites, service)
     systems = systems_among(parts)
-    by_urgency.extend(systems)
-    if not parts.any(part => planner.in_circles.has(part)) {
-      _ = planner.place_all(sites, systems, :working)
-    }
+    @by_urgency.extend(systems)
+    if not parts.any(part => @in_circles.has(part)) { _ = @place_all(sites, systems, :working) }
   }
 
   // The rest are paired as well as they can be, so that the report shows what's really lacking.
-  for id: SystemId, _ in sites.systems { by_urgency.add(id) }
-  for id in by_urgency {
-    if not planner.place_all(sites, [id], :working) { _ = planner.place_all(sites, [id], :any) }
+  for id: SystemId, _ in sites.systems { @by_urgency.add(id) }
+  for id in @by_urgency.keys() {
+    if not @place_all(sites, [id], :working) { _ = @place_all(sites, [id], :any) }
   }
 
-  var pairing = pairing_of(sites, planner.shares)
-  for id in by_urgency {
-    if not planner.placed.has(id) { planner.pair_nearest(sites, edit pairing, id) }
+  var pairing = pairing_of(sites, @shares)
+  @pair_the_rest(sites, edit pairing, spares: Set())
+  pairing
+}
+
+// Searches for a pairing that's better than the draft, which stays if there's none.
+fn Planner.improve(
+  self,
+  sites: Sites,
+  draft: Pairing,
+  drafted: [Status],
+  take effort: Effort,
+) -> Plan {
+  outline = Outline.new(sites, @unpaired, edit effort, id => {
+    servers = sites.servers_by_role.get(sites.systems[id].role) else return []
+    @options(sites, id, :any).map(at => servers[at])
+  })
+
+  var granter = Granter.new(outline, good_groups(sites, draft), effort)
+  bounds = granter.serve(sites, outline)
+  if drafted == bounds { return Plan { pairing: draft, is_best: true } }
+
+  granter.equip(outline, @by_urgency.map(id => Int(id)))
+  pairing = @filled_in(sites, granter.solution.holders)
+  found = statuses(sites, pairing)
+  if found.map(status => Int(status)) < drafted.map(status => Int(status)) {
+    Plan { pairing, is_best: found == bounds }
+  } else {
+    Plan { pairing: draft, is_best: false }
+  }
+}
+
+// Each system's group if it's good enough, and otherwise an empty one.
+fn good_groups(sites: Sites, pairing: Pairing) -> List<List<Int>> {
+  List.filled_by(sites.systems.size, at => {
+    group = pairing.counterparts(SystemId.at(sites.systems, at))
+    if not faults.of_counterparts(sites, group, sites.systems[at]).is_empty() { return [] }
+    group.map(server => Int(server))
+  })
+}
+
+fn Planner.filled_in(self, sites: Sites, holders: [Holder]) -> Pairing {
+  var pairing = Pairing.new(), spares = Set<ServerId>()
+  for id: ServerId, _ in sites.servers {
+    match holders[Int(id)] {
+      :system(at) => pairing.promise(id, SystemId.at(sites.systems, at))
+      :spare => { spares.add(id) }
+      :undecided => {}
+    }
   }
 
-  Plan { pairing, unsettled: planner.unsettled }
+  @pair_the_rest(sites, edit pairing, spares)
+  pairing
 }
 
 // Which of the servers that suit a system it may have. A working one could start by itself.
@@ -49,7 +121,6 @@ type Choice = working | any
 type Share { resources: List<Text>, pool: Pool, systems: List<SystemId> = [] }
 
 type Planner {
-  max_dead_ends: Int,
   // What the servers could do with nothing paired.
   unpaired: Schedule,
   ranks: Map<Part, Int>,
@@ -59,20 +130,15 @@ type Planner {
   // Only a role that both sites have has a share.
   shares: Map<Role, Share> = Map(),
   placed: Set<SystemId> = Set(),
-  unsettled: Set<Role> = Set(),
+  // The systems, those of the most critical services first.
+  by_urgency: Set<SystemId> = Set(),
 }
 
-fn Planner.new(sites: Sites, max_dead_ends: Int) -> Planner {
+fn Planner.new(sites: Sites) -> Planner {
   unpaired = Schedule.new(sites, Pairing.new())
   ranks = Map.of_pairs(List.filled_by(unpaired.order.size, at => (unpaired.order[at], at)))
   in_circles = Set.of(unpaired.circles.flat_map(members => members))
-  var planner = Planner {
-    max_dead_ends,
-    unpaired,
-    ranks,
-    in_circles,
-    client_roles: client_roles(sites),
-  }
+  var planner = Planner { unpaired, ranks, in_circles, client_roles: client_roles(sites) }
 
   for role, _ in sites.systems_by_role {
     servers = sites.servers_by_role.get(role) else continue
@@ -140,16 +206,9 @@ fn Planner.place(edit self, sites: Sites, id: SystemId, choice: Choice) -> Bool 
   }
 
   edit share = @shares[system.role]
-  match share.pool.add(request, @max_dead_ends) {
-    :placed => {
-      share.systems.push(id)
-      return true
-    }
-    :no_room => {}
-    :gave_up => { @unsettled.add(system.role) }
-  }
-
-  false
+  if share.pool.add(request, max_dead_ends) != :placed { return false }
+  share.systems.push(id)
+  true
 }
 
 // The servers that a system may have. Those that are wired as it is come first, and then the
@@ -219,26 +278,49 @@ fn pairing_of(sites: Sites, shares: Map<Role, Share>) -> Pairing {
   pairing
 }
 
-// Pairs a system that couldn't be placed with the leftover servers that come nearest. Size counts
-// most, since a server that's fallen behind is likelier to be the intended one than a tiny one is.
-fn Planner.pair_nearest(self, sites: Sites, edit pairing: Pairing, id: SystemId) {
+// Gives the leftover servers, apart from `spares`, to the systems that have none.
+fn Planner.pair_the_rest(self, sites: Sites, edit pairing: Pairing, spares: Set<ServerId>) {
+  waiting = @by_urgency.keys().filter(id => pairing.counterparts(id).is_empty())
+  for role, systems in waiting.group_by(id => sites.systems[id].role) {
+    servers = sites.servers_by_role.get(role) else continue
+    has_spare = servers.any(server => spares.has(server))
+    var free = servers.filter(server => not pairing.holders.has(server) and not spares.has(server))
+    for at, id in systems {
+      // While a server stays unpaired, every system of its role has to get one.
+      held_back = if has_spare { systems.size - at - 1 } else { 0 }
+      max_servers = min(sites.systems[id].max_servers, free.size - held_back)
+      for server in @nearest(sites, id, free, max_servers) { pairing.promise(server, id) }
+      free.retain(server => not pairing.holders.has(server))
+    }
+  }
+}
+
+// The servers that come nearest to what a system needs. Size counts most, since a server that's
+// fallen behind is likelier to be the intended one than a tiny one is.
+fn Planner.nearest(
+  self,
+  sites: Sites,
+  id: SystemId,
+  servers: [ServerId],
+  max_servers: Int,
+) -> List<ServerId> {
   system = sites.systems[id]
-  share = @shares.get(system.role) else return
-  needs = amounts(system.capacity, share.resources)
-  var free = sites.servers_by_role[system.role].filter(server => not pairing.holders.has(server))
-  var lacking = copy needs, group = List<ServerId>(), sizes = List<Amounts>()
-  while group.size < system.max_servers {
+  resources = @shares[system.role].resources
+  needs = amounts(system.capacity, resources)
+  var free = copy servers, lacking = copy needs
+  var group = List<ServerId>(), sizes = List<Amounts>()
+  while group.size < max_servers {
     nearest = free.find_min_by(server => {
-      size = amounts(sites.servers[server].capacity, share.resources)
+      size = amounts(sites.servers[server].capacity, resources)
       (-pool.share_met(lacking, size), not faults.suits(sites.servers[server], system))
     }) else break
 
-    size = amounts(sites.servers[free[nearest]].capacity, share.resources)
+    size = amounts(sites.servers[free[nearest]].capacity, resources)
     if not group.is_empty() and pool.share_met(lacking, size) == 0.0 { break }
     for resource, amount in size { lacking[resource] = max(lacking[resource] - amount, 0) }
     group.push(free.remove(nearest))
     sizes.push(size)
   }
 
-  for at in pool.needed_members(needs, sizes) { pairing.promise(group[at], id) }
+  pool.needed_members(needs, sizes).map(at => group[at])
 }

@@ -1,4 +1,6 @@
+import ./assessment { Assessment }
 import ./inventory { Server, Service, System }
+import ./report
 import ./samples { capacity, server, service, sites_of, span, system }
 
 // Each paired system, as "system=server+server".
@@ -94,15 +96,6 @@ test "a system that can't be placed is paired with what comes nearest" {
   expect paired(services, [System { ..whole, max_servers: 9 }], small) == "a=x+y"
 }
 
-test "a role whose search was cut short is named" {
-  systems = ["a", "b"].map(name => System { ..system(name, "web", cpus: 8), max_servers: 2 })
-  servers =
-    [("w", 5), ("x", 5), ("y", 3), ("z", 3)].map(((name, cpus)) => server(name, "web", cpus: cpus))
-  sites = sites_of([service("Records", 1, ["a", "b"])], systems, servers)
-  expect Plan.new(sites, max_dead_ends: 0).unsettled.keys() == [systems[0].role]
-  expect Plan.new(sites).unsettled.is_empty()
-}
-
 test "a group that falls short keeps no member that the others make needless" {
   wanted = System { ..system("a", "sql"), capacity: capacity(4, 4), max_servers: 3 }
   servers = [("x", 3, 3), ("y", 4, 0), ("z", 0, 4)].map(((name, cpus, memory)) => {
@@ -113,7 +106,7 @@ test "a group that falls short keeps no member that the others make needless" {
 }
 
 // Each service's status, most critical first.
-fn statuses(services: [Service], systems: [System], servers: [Server]) -> Text {
+fn outcome(services: [Service], systems: [System], servers: [Server]) -> Text {
   sites = sites_of(services, systems, servers)
   schedule = Schedule.new(sites, Plan.new(sites).pairing)
   sites.services_by_tier().map(id => schedule.status(sites, id).name).join(" ")
@@ -140,7 +133,7 @@ test "an exact copy is paired with its twins, even if one points to production" 
     server("y", "app", cpus: 16, start_time: 10m),
     server("z", "app", ["x", "y", stray], cpus: 16, start_time: 15m),
   ]
-  expect statuses(services, systems, servers) == expected
+  expect outcome(services, systems, servers) == expected
   expect paired(services, systems, servers) == "lab=x ehr=y portal=z"
 }
 
@@ -148,7 +141,7 @@ test "a service with time to spare leaves the fast server to one without" {
   services = [due("Imaging", 1, ["a"], 4h), due("Paging", 1, ["b"], 15m)]
   systems = [system("a", "web"), system("b", "web")]
   servers = [server("slow", "web", start_time: 1h), server("fast", "web", start_time: 5m)]
-  expect statuses(services, systems, servers) == "ready ready"
+  expect outcome(services, systems, servers) == "ready ready"
   expect paired(services, systems, servers) == "a=slow b=fast"
 }
 
@@ -164,7 +157,7 @@ test "of two services that need the only fast server, the more critical gets it"
     server("y", "web", cpus: 8, start_time: 1h),
     server("z", "web", cpus: 4, start_time: 2h),
   ]
-  expect statuses(services, systems, servers) == "ready ready late"
+  expect outcome(services, systems, servers) == "ready ready late"
   expect paired(services, systems, servers) == "a=y b=x c=z"
 }
 
@@ -179,9 +172,9 @@ test "a system is split to be on time, even if that blocks a less critical servi
     Server { ..server("x", "app", cpus: 8, start_time: 10m), backup_age: span(1h) },
     server("y", "app", cpus: 8, start_time: 15m),
   ]
-  expect statuses(services[..1], systems[..1], servers) == "ready"
+  expect outcome(services[..1], systems[..1], servers) == "ready"
   expect paired(services[..1], systems[..1], servers) == "ehr=x+y"
-  expect statuses(services, systems, servers) == "ready blocked"
+  expect outcome(services, systems, servers) == "ready blocked"
   expect paired(services, systems, servers) == "ehr=x+y bill=big"
 }
 
@@ -199,7 +192,7 @@ test "a stale database blocks only the services that need it" {
     server("y", "web", ["w"], cpus: 4, start_time: 5m),
     server("z", "web", ["x"], cpus: 4, start_time: 10m),
   ]
-  expect statuses(services, systems, servers) == "blocked ready"
+  expect outcome(services, systems, servers) == "blocked ready"
   expect paired(services, systems, servers) == "images=w drugs=x pacs=y rx=z"
 }
 
@@ -207,6 +200,23 @@ test "a system isn't left unpaired to hide that its server is too small" {
   services = [service("Results", 1, ["app"])]
   systems = [system("app", "app"), system("db", "sql", cpus: 16)]
   servers = [server("x", "app", ["y"]), server("y", "sql", cpus: 8, start_time: 20m)]
-  expect statuses(services, systems, servers) == "blocked"
+  expect outcome(services, systems, servers) == "blocked"
   expect paired(services, systems, servers) == "app=x db=y"
+}
+
+// A site with `count` systems on each side, whose draft gives the fast server to the wrong one.
+fn contested(count: Int, target: Duration) -> Sites {
+  systems = List.filled_by(count, at => system("p{at}", "web"))
+  servers = List.filled_by(count, at => server("s{at}", "web", start_time: (at + 1) * 1m))
+  sites_of([service("Records", 1, ["p0"]), due("Paging", 1, ["p1"], target)], systems, servers)
+}
+
+test "a search that's cut short says so, unless all is ready or the site is small" {
+  (count, target, is_best) = each((7, 1m, false), (7, 2m, true), (6, 1m, true), (6, 0s, true))
+  sites = contested(count, target)
+  plan = Plan.new(sites, max_steps: 0)
+  lines = report.full(sites, plan, Assessment.new(sites, plan.pairing)).lines()
+  expect plan.is_best == is_best
+  expect lines[2].ends_with(", so a better pairing may exist.") == not is_best
+  expect Plan.new(sites).is_best
 }

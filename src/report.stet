@@ -25,7 +25,10 @@ fn Page.table(edit self, rows: [List<Text>]) { @text.add(unicode.format_table(ro
 pub fn full(sites: Sites, plan: Plan, assessment: Assessment) -> Text {
   var page = Page {}
   page.summary(sites, assessment)
-  page.cautions(plan)
+  if not plan.is_best {
+    page.line("There were too many pairings to try, so a better pairing may exist.")
+  }
+
   page.services(sites, assessment)
   if not assessment.gaps.is_empty() { page.section("GAPS, WORST FIRST") }
   for at, gap in assessment.gaps {
@@ -50,12 +53,6 @@ fn Page.summary(edit self, sites: Sites, assessment: Assessment) {
   if pointing > 0 {
     subject = pointing.with_noun("standby system still points", "standby systems still point")
     @line("{subject} to production.")
-  }
-}
-
-fn Page.cautions(edit self, plan: Plan) {
-  for role in plan.unsettled {
-    @line("The role {role} had too many groupings to try, so a better pairing may exist.")
   }
 }
 

@@ -54,6 +54,8 @@ pub fn Sketch.new(outline: Outline) -> Sketch {
 // A system's place in `times` and `deadlines`.
 pub fn Sketch.node(self, system: Int) -> Int { @holders.size + system }
 
+pub fn Sketch.cost_of_copy(self) -> Int { 30 * @times.size + @option_count() }
+
 pub fn Sketch.demand(edit self, demand: Demand) {
   @is_demanded[demand.system] = true
   node = @node(demand.system)
@@ -118,7 +120,7 @@ pub fn Sketch.retime(edit self, outline: Outline, edit effort: Effort) {
     })
   })
 
-  effort.spend(30 * @times.size + 10 * lags.size + 2 * @options.sum(options => options.size))
+  effort.spend(30 * @times.size + 10 * lags.size + 2 * @option_count())
   order = waits.postorder(List.filled_by(@times.size, node => node))
   for node in reverse order {
     if not @has_to_start(node) { continue }

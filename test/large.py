@@ -96,7 +96,7 @@ def drifted_network(title, roles, count):
         each["target"] = f"{rng.randint(4, 12)}h"
     report = run(title, services, systems, servers)
     assert report.count("STILL POINTS") == sum("depends_on" in each for each in servers)
-    print("  " + report.splitlines()[1], report.count("too many groupings"), "roles cut short")
+    print("  " + report.splitlines()[1], "(cut short)" if "may exist" in report else "")
 
 
 long_chain()

@@ -1,0 +1,118 @@
+// Finds a best pairing by granting wishes in order of importance: that the most critical service
+// starts, then that it's on time, and so on. A wish is refused if no pairing meets it along with
+// those that were granted before it.
+import ./effort { Effort, Exhausted }
+import ./outline { Outline, no_time }
+import ./schedule { Status }
+import ./search
+import ./sites { Sites }
+import ./sketch { Demand, Sketch }
+
+type Wish = List<Demand>
+
+// It's unsure if the effort ran out.
+type Answer = granted | refused | unsure
+
+pub type Granter {
+  // What has been granted, and what follows from it.
+  promised: Sketch,
+  // A closed sketch that meets all that has been granted.
+  pub readonly solution: Sketch,
+  refused: Set<Wish> = Set(),
+  effort: Effort,
+}
+
+// `groups` has a group that's good enough, or else an empty one, for each system. They're kept for
+// as long as they meet the wishes.
+pub fn Granter.new(outline: Outline, groups: [List<Int>], take effort: Effort) -> Granter {
+  var promised = Sketch.new(outline), solution = Sketch.new(outline)
+  for system, group in groups {
+    for server in group { solution.decide(outline, server, :system(system)) }
+  }
+
+  _ = promised.narrow(outline, edit effort)
+  Granter { promised, solution, effort }
+}
+
+// Does the best it can for each service in turn, and returns for each the best status that it
+// didn't rule out. So a pairing that has just those statuses is a best one.
+pub fn Granter.serve(edit self, sites: Sites, outline: Outline) -> List<Status> {
+  // Each wish has its service's position, and the status that's left if it's refused.
+  var bounds = List<Status>(), wishes = List<Wish>(), stakes = List<(Int, Status)>()
+  for at, id in sites.services_by_tier() {
+    bounds.push(if outline.services[id] is none { :blocked } else { :ready })
+    waits = outline.services[id] else continue
+    wishes.push(waits.map(wait => Demand { system: wait.system, deadline: no_time - 1 }))
+    stakes.push((at, :blocked))
+
+    limit = (sites.services[id].target else continue).length.seconds()
+    wishes.push(waits.map(wait => Demand { system: wait.system, deadline: limit - wait.lag }))
+    stakes.push((at, :late))
+  }
+
+  for at, answer in @grant(outline, wishes) {
+    (service, status) = stakes[at]
+    if answer == :refused and bounds[service] != :blocked { bounds[service] = status }
+  }
+
+  bounds
+}
+
+// Gives each system in turn a group that's good enough, if that takes nothing from those before.
+pub fn Granter.equip(edit self, outline: Outline, systems: [Int]) {
+  _ = @grant(outline, systems.map(system => [Demand { system, deadline: no_time }]))
+}
+
+// Most wishes can be granted, so they're tried in batches. One that fails is halved.
+fn Granter.grant(edit self, outline: Outline, wishes: [Wish]) -> List<Answer> {
+  var answers = List<Answer>(), batch_size = wishes.size
+  while answers.size < wishes.size {
+    batch = wishes[answers.size..].first_items(batch_size)
+    is_open = batch.map(wish => not @is_ruled_out(wish))
+    open = batch.filter(wish => not @is_ruled_out(wish))
+    answer = @attempt(outline, open.flat_map(wish => wish), is_alone: open.size == 1)
+    if answer != :granted and open.size > 1 {
+      batch_size = batch.size / 2
+      continue
+    }
+
+    if answer == :refused { @refused.extend(open) }
+    answers.extend(is_open.map(was_tried => if was_tried { answer } else { :refused }))
+    batch_size = if answer == :granted { 2 * batch.size } else { 1 }
+  }
+
+  answers
+}
+
+fn Granter.is_ruled_out(self, wish: Wish) -> Bool {
+  @refused.has(wish)
+    or wish.any(demand => @promised.times[@promised.node(demand.system)] > demand.deadline)
+}
+
+// Only a share of the effort goes on one attempt, so that a hard wish doesn't starve the rest.
+fn Granter.attempt(edit self, outline: Outline, demands: [Demand], is_alone: Bool) -> Answer {
+  if demands.is_empty() { return :granted }
+  allowed = @effort.left / if is_alone { 4 } else { 8 }
+  var effort = Effort.new(allowed)
+  answer = @meet(outline, demands, edit effort) catch Exhausted(_) { Answer.unsure }
+  @effort = Effort.new(@effort.left - (allowed - effort.left))
+  answer
+}
+
+fn Granter.meet(edit self, outline: Outline, demands: [Demand], edit effort: Effort) -> Answer {
+  effort.spend(demands.size + @promised.cost_of_copy())
+  var promised = copy @promised, solution = copy @solution
+  for demand in demands {
+    promised.demand(demand)
+    solution.demand(demand)
+  }
+
+  if not promised.narrow(outline, edit effort) { return :refused }
+  if not solution.close(outline, edit effort) {
+    solution = search.solve(outline, promised, edit effort) else return :refused
+  }
+
+  @promised = promised
+  @solution = solution
+  :granted
+}
