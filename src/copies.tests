@@ -53,7 +53,7 @@ test "an exact copy could cope" {
   expect text.starts_with("The standby site could cope.") and not text.contains("may exist")
 }
 
-test "a stale database in a copy is the only gap, and blocks just the services that need it" {
+test "a stale database in a copy is the worst gap, and blocks just the services that need it" {
   seed = each(0..40)
   var network = Network.random(seed, applications: each(2, 5, 11, 30))
   stale = seed % network.services.size
@@ -68,5 +68,5 @@ test "a stale database in a copy is the only gap, and blocks just the services t
     expect assessment.schedule.status(sites, id) == if needs_it { :blocked } else { :ready }
   }
 
-  expect assessment.gaps.map(gap => sites.name(gap.part)) == ["db{stale}"]
+  expect sites.name(assessment.gaps[0].part) == "db{stale}"
 }

@@ -76,11 +76,12 @@ fn Planner.improve(
     @options(sites, id, :any).map(at => servers[at])
   })
 
-  var granter = Granter.new(outline, good_groups(sites, draft), effort)
+  by_urgency = @by_urgency.map(id => Int(id))
+  var granter = Granter.new(outline, good_groups(sites, draft), by_urgency, effort)
   bounds = granter.serve(sites, outline)
   if drafted == bounds { return Plan { pairing: draft, is_best: true } }
 
-  granter.equip(outline, @by_urgency.map(id => Int(id)))
+  granter.equip(outline)
   pairing = @filled_in(sites, granter.solution.holders)
   found = statuses(sites, pairing)
   if found.map(status => Int(status)) < drafted.map(status => Int(status)) {
@@ -317,7 +318,7 @@ fn Planner.nearest(
 
     size = amounts(sites.servers[free[nearest]].capacity, resources)
     if not group.is_empty() and pool.share_met(lacking, size) == 0.0 { break }
-    for resource, amount in size { lacking[resource] = max(lacking[resource] - amount, 0) }
+    pool.take_off(edit lacking, size)
     group.push(free.remove(nearest))
     sizes.push(size)
   }

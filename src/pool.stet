@@ -81,6 +81,11 @@ pub fn is_within(needs: Amounts, size: Amounts) -> Bool {
   every resource in 0..needs.size { needs[resource] <= size[resource] }
 }
 
+// Lessens what's lacking by what a server has.
+pub fn take_off(edit lacking: Amounts, size: Amounts) {
+  for resource, amount in size { lacking[resource] = max(lacking[resource] - amount, 0) }
+}
+
 // How much of each need a server meets, from 0 to 1, added up.
 pub fn share_met(needs: Amounts, size: Amounts) -> F64 {
   var share = 0.0

@@ -13,7 +13,9 @@ fn solved(
   outline = outline_of(sites_of([service("Records", 1, [systems[0].name])], systems, servers))
   var sketch = Sketch.new(outline), effort = Effort.new(max_steps)
   for at, deadline in deadlines { sketch.demand(Demand { system: at, deadline }) }
-  solution = try solve(outline, sketch, edit effort)
+  by_urgency = List.filled_by(systems.size, at => at)
+  hints = Hints { holders: sketch.holders, by_urgency, lead: :wiring }
+  solution = try solve(outline, sketch, hints, edit effort)
   solution.holders
 }
 
@@ -34,7 +36,7 @@ test "a choice that ends in a circle is taken back" {
 test "a server that's depended on stays spare only if its role can do without it" {
   systems = [system("a", "web"), system("b", "sql", ["lost"]), system("lost", "absent")]
   servers = [server("x", "web", ["y"]), server("y", "sql"), server("z", "sql")]
-  expect solved(systems, servers, [9999]) == [Holder.system(0), :spare, :undecided]
+  expect solved(systems, servers, [9999]) == [Holder.system(0), :spare, :system(1)]
   expect solved(systems, servers[..2], [9999]) is none
 }
 

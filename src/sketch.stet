@@ -26,7 +26,7 @@ pub type Sketch {
   may_be_spare: List<Bool>,
   // How many servers each role has left over, once each of its systems has a group or one server.
   leftovers: List<Int>,
-  lacking: List<Amounts>,
+  pub readonly lacking: List<Amounts>,
   pub readonly times: List<Int>,
   pub readonly deadlines: List<Int>,
   // Every server and system, after those that it waits for, except within a circle.
@@ -93,10 +93,7 @@ pub fn Sketch.decide(edit self, outline: Outline, server: Int, holder: Holder) {
   if not @groups[system].is_empty() { @leftovers[role] -= 1 }
   @groups[system].push(server)
   @is_demanded[system] = true
-  for resource, amount in outline.servers[server].size {
-    @lacking[system][resource] = max(@lacking[system][resource] - amount, 0)
-  }
-
+  pool.take_off(edit @lacking[system], outline.servers[server].size)
   if @is_complete(system) or @groups[system].size == outline.systems[system].max_servers {
     @options[system].clear()
   }
@@ -207,14 +204,22 @@ pub fn needed_members(outline: Outline, system: Int, group: [Int]) -> List<Int> 
 }
 
 // Adds nothing more to any group, and tells whether every demand is met. The servers that have to
-// start and that no system has become spares.
+// start and that no system has become spares, if they can.
 pub fn Sketch.close(edit self, outline: Outline, edit effort: Effort) -> Bool {
   for edit options in @options { options.clear() }
   @retime(outline, edit effort)
+  var has_lost_one = false
   for server in 0..@holders.size {
-    if @is_unsettled(server) { @decide(outline, server, :spare) }
+    if not @is_unsettled(server) { continue }
+    if @can_spare(outline, server) {
+      @decide(outline, server, :spare)
+    } else {
+      @times[server] = no_time
+      has_lost_one = true
+    }
   }
 
+  if has_lost_one { @retime(outline, edit effort) }
   not @is_hopeless(outline)
 }
 

@@ -2,6 +2,7 @@
 // starts, then that it's on time, and so on. A wish is refused if no pairing meets it along with
 // those that were granted before it.
 import ./effort { Effort, Exhausted }
+import ./guess { Hints, Lead }
 import ./outline { Outline, no_time }
 import ./schedule { Status }
 import ./search
@@ -19,19 +20,25 @@ pub type Granter {
   // A closed sketch that meets all that has been granted.
   pub readonly solution: Sketch,
   refused: Set<Wish> = Set(),
+  by_urgency: List<Int>,
   effort: Effort,
 }
 
 // `groups` has a group that's good enough, or else an empty one, for each system. They're kept for
 // as long as they meet the wishes.
-pub fn Granter.new(outline: Outline, groups: [List<Int>], take effort: Effort) -> Granter {
+pub fn Granter.new(
+  outline: Outline,
+  groups: [List<Int>],
+  by_urgency: [Int],
+  take effort: Effort,
+) -> Granter {
   var promised = Sketch.new(outline), solution = Sketch.new(outline)
   for system, group in groups {
     for server in group { solution.decide(outline, server, :system(system)) }
   }
 
   _ = promised.narrow(outline, edit effort)
-  Granter { promised, solution, effort }
+  Granter { promised, solution, by_urgency, effort }
 }
 
 // Does the best it can for each service in turn, and returns for each the best status that it
@@ -59,8 +66,8 @@ pub fn Granter.serve(edit self, sites: Sites, outline: Outline) -> List<Status> 
 }
 
 // Gives each system in turn a group that's good enough, if that takes nothing from those before.
-pub fn Granter.equip(edit self, outline: Outline, systems: [Int]) {
-  _ = @grant(outline, systems.map(system => [Demand { system, deadline: no_time }]))
+pub fn Granter.equip(edit self, outline: Outline) {
+  _ = @grant(outline, @by_urgency.map(system => [Demand { system, deadline: no_time }]))
 }
 
 // Most wishes can be granted, so they're tried in batches. One that fails is halved.
@@ -89,17 +96,29 @@ fn Granter.is_ruled_out(self, wish: Wish) -> Bool {
     or wish.any(demand => @promised.times[@promised.node(demand.system)] > demand.deadline)
 }
 
-// Only a share of the effort goes on one attempt, so that a hard wish doesn't starve the rest.
+// Only a share of the effort goes on one attempt, so that a hard wish doesn't starve the rest. A
+// search that goes by the wiring suits a close copy, and one that keeps to the solution so far
+// suits a site that has drifted.
 fn Granter.attempt(edit self, outline: Outline, demands: [Demand], is_alone: Bool) -> Answer {
   if demands.is_empty() { return :granted }
-  allowed = @effort.left / if is_alone { 4 } else { 8 }
-  var effort = Effort.new(allowed)
-  answer = @meet(outline, demands, edit effort) catch Exhausted(_) { Answer.unsure }
-  @effort = Effort.new(@effort.left - (allowed - effort.left))
-  answer
+  for lead in [Lead.wiring, :earlier_pairing] {
+    allowed = @effort.left / if is_alone { 8 } else { 16 }
+    var effort = Effort.new(allowed)
+    answer = @meet(outline, demands, lead, edit effort) catch Exhausted(_) { Answer.unsure }
+    @effort = Effort.new(@effort.left - (allowed - effort.left))
+    if answer != :unsure { return answer }
+  }
+
+  :unsure
 }
 
-fn Granter.meet(edit self, outline: Outline, demands: [Demand], edit effort: Effort) -> Answer {
+fn Granter.meet(
+  edit self,
+  outline: Outline,
+  demands: [Demand],
+  lead: Lead,
+  edit effort: Effort,
+) -> Answer {
   effort.spend(demands.size + @promised.cost_of_copy())
   var promised = copy @promised, solution = copy @solution
   for demand in demands {
@@ -109,7 +128,8 @@ fn Granter.meet(edit self, outline: Outline, demands: [Demand], edit effort: Eff
 
   if not promised.narrow(outline, edit effort) { return :refused }
   if not solution.close(outline, edit effort) {
-    solution = search.solve(outline, promised, edit effort) else return :refused
+    hints = Hints { holders: @solution.holders, by_urgency: @by_urgency, lead }
+    solution = search.solve(outline, promised, hints, edit effort) else return :refused
   }
 
   @promised = promised
