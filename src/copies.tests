@@ -16,16 +16,20 @@ type Network {
   uses: List<Set<Int>> = [],
 }
 
-fn Network.random(seed: Int, applications: Int) -> Network {
+// Unless it `is_anchored`, an app server doesn't name its database, and only the service does. Then
+// no role of its own tells one application's servers from another's.
+fn Network.random(seed: Int, applications: Int, is_anchored: Bool = true) -> Network {
   var rng = random.new(u64(seed)), network = Network {}
   for at in 0..applications {
     others = List.filled_by(min(at, rng.below(3)), _ => rng.below(at))
     network.add(edit rng, "db{at}", "data{at}", [])
-    network.add(edit rng, "app{at}", "app", others.map(other => "app{other}") + ["db{at}"])
+    anchors: List<Text> = if is_anchored { ["db{at}"] } else { [] }
+    network.add(edit rng, "app{at}", "app", others.map(other => "app{other}") + anchors)
     network.add(edit rng, "web{at}", "web", ["app{at}"])
     network.uses.push(Set.of(others.flat_map(other => network.uses[other].keys()) + [at]))
-    target = span(network.up_after["web{at}"] * 5 / 4)
-    network.services.push(Service { ..service("{at}", 1 + rng.below(3), ["web{at}"]), target })
+    target = span(max(network.up_after["web{at}"], network.up_after["db{at}"]) * 5 / 4)
+    entry = service("{at}", 1 + rng.below(3), ["web{at}", "db{at}"])
+    network.services.push(Service { ..entry, target })
   }
 
   rng.shuffle(edit network.systems)
@@ -45,12 +49,19 @@ fn Network.add(edit self, edit rng: random.Rng, name: Str, role: Str, depends_on
   @up_after[name] = (depends_on.map(each => @up_after[each]).max() else 0s) + start_time
 }
 
-test "an exact copy could cope" {
-  network = Network.random(each(0..40), applications: each(2, 5, 11, 30))
+fn could_cope(network: Network) -> Bool {
   sites = sites_of(network.services, network.systems, network.servers)
   plan = Plan.new(sites)
   text = report.full(sites, plan, Assessment.new(sites, plan.pairing))
-  expect text.starts_with("The standby site could cope.") and not text.contains("may exist")
+  text.starts_with("The standby site could cope.") and not text.contains("may exist")
+}
+
+test "an exact copy could cope" {
+  expect could_cope(Network.random(each(0..40), applications: each(2, 5, 11, 30)))
+}
+
+test "an exact copy could cope, even if its databases don't tell its applications apart" {
+  expect could_cope(Network.random(each(0..4), applications: each(11, 166), is_anchored: false))
 }
 
 test "a stale database in a copy is the worst gap, and blocks just the services that need it" {

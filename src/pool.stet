@@ -48,7 +48,7 @@ pub fn Pool.add(edit self, request: Request, max_dead_ends: Int) -> Outcome {
 }
 
 // Gives equal items the same number.
-fn number_alike<T: Key + Copy + Owned>(items: [T]) -> List<Int> {
+pub fn number_alike<T: Key + Copy + Owned>(items: [T]) -> List<Int> {
   var numbers = Map<T, Int>(), result = List<Int>()
   for item in items {
     next = numbers.size

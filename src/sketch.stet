@@ -107,6 +107,11 @@ pub fn Sketch.forbid(edit self, server: Int, holder: Holder) {
   }
 }
 
+// Forbids each pair of a system and a server that `is_allowed` refuses.
+pub fn Sketch.restrict(edit self, is_allowed: fn(Int, Int) -> Bool) {
+  for system, edit options in @options { options.retain(server => is_allowed(system, server)) }
+}
+
 // Passes the deadlines down to what's waited for, and the times up to what waits.
 pub fn Sketch.retime(edit self, outline: Outline, edit effort: Effort) {
   var lags = List<Int>()

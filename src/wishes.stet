@@ -8,11 +8,17 @@ import ./schedule { Status }
 import ./search
 import ./sites { Sites }
 import ./sketch { Demand, Sketch }
+import ./twins { Kinds }
 
 type Wish = List<Demand>
 
 // It's unsure if the effort ran out.
 type Answer = granted | refused | unsure
+
+// Ways to search. Going by the wiring suits a close copy, keeping to twins suits an exact copy
+// whose wiring says little at first, and keeping to the solution so far suits a site that has
+// drifted.
+type Tactic = by_wiring | among_twins | from_solution
 
 pub type Granter {
   // What has been granted, and what follows from it.
@@ -21,6 +27,7 @@ pub type Granter {
   pub readonly solution: Sketch,
   refused: Set<Wish> = Set(),
   by_urgency: List<Int>,
+  kinds: Kinds?,
   effort: Effort,
 }
 
@@ -38,7 +45,8 @@ pub fn Granter.new(
   }
 
   _ = promised.narrow(outline, edit effort)
-  Granter { promised, solution, by_urgency, effort }
+  kinds = Kinds.of(outline, edit effort)
+  Granter { promised, solution, by_urgency, kinds, effort }
 }
 
 // Does the best it can for each service in turn, and returns for each the best status that it
@@ -96,15 +104,14 @@ fn Granter.is_ruled_out(self, wish: Wish) -> Bool {
     or wish.any(demand => @promised.times[@promised.node(demand.system)] > demand.deadline)
 }
 
-// Only a share of the effort goes on one attempt, so that a hard wish doesn't starve the rest. A
-// search that goes by the wiring suits a close copy, and one that keeps to the solution so far
-// suits a site that has drifted.
+// Only a share of the effort goes on one attempt, so that a hard wish doesn't starve the rest.
 fn Granter.attempt(edit self, outline: Outline, demands: [Demand], is_alone: Bool) -> Answer {
   if demands.is_empty() { return :granted }
-  for lead in [Lead.wiring, :earlier_pairing] {
+  for tactic in Tactic.all {
+    if tactic == :among_twins and @kinds is none { continue }
     allowed = @effort.left / if is_alone { 8 } else { 16 }
     var effort = Effort.new(allowed)
-    answer = @meet(outline, demands, lead, edit effort) catch Exhausted(_) { Answer.unsure }
+    answer = @meet(outline, demands, tactic, edit effort) catch Exhausted(_) { Answer.unsure }
     @effort = Effort.new(@effort.left - (allowed - effort.left))
     if answer != :unsure { return answer }
   }
@@ -116,7 +123,7 @@ fn Granter.meet(
   edit self,
   outline: Outline,
   demands: [Demand],
-  lead: Lead,
+  tactic: Tactic,
   edit effort: Effort,
 ) -> Answer {
   effort.spend(demands.size + @promised.cost_of_copy())
@@ -128,11 +135,29 @@ fn Granter.meet(
 
   if not promised.narrow(outline, edit effort) { return :refused }
   if not solution.close(outline, edit effort) {
-    hints = Hints { holders: @solution.holders, by_urgency: @by_urgency, lead }
-    solution = search.solve(outline, promised, hints, edit effort) else return :refused
+    solution = @search(outline, promised, tactic, edit effort) else {
+      // There may still be a pairing that isn't of twins.
+      return if tactic == :among_twins { :unsure } else { :refused }
+    }
   }
 
   @promised = promised
   @solution = solution
   :granted
+}
+
+fn Granter.search(
+  self,
+  outline: Outline,
+  take sketch: Sketch,
+  tactic: Tactic,
+  edit effort: Effort,
+) -> Sketch? {
+  if tactic == :among_twins and @kinds is some(kinds) {
+    sketch.restrict((system, server) => kinds.of_systems[system] == kinds.of_servers[server])
+  }
+
+  lead: Lead = if tactic == :from_solution { :earlier_pairing } else { :wiring }
+  hints = Hints { holders: @solution.holders, by_urgency: @by_urgency, lead }
+  search.solve(outline, sketch, hints, edit effort)
 }
