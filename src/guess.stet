@@ -125,10 +125,12 @@ fn Guess.rank(self, system: Int, server: Int) -> (Bool, Int, Int, Int) {
     else => 2
   }
 
+  // Nothing is gained by keeping to a server that's down, and a crossed one may show a false gap.
   is_down = @sketch.times[server] == no_time
-  match @hints.lead {
-    :earlier_pairing => (is_down, upheaval, crossed, -matched)
-    :wiring => (is_down, crossed, -matched, upheaval)
+  if @hints.lead == :wiring or is_down {
+    (is_down, crossed, -matched, upheaval)
+  } else {
+    (is_down, upheaval, crossed, -matched)
   }
 }
 

@@ -123,7 +123,7 @@ fn waits_in_production(sites: Sites, order: [Part], edit effort: Effort) -> Map<
         waits[needed]
       }
 
-      effort.spend(30 * behind.size)
+      effort.spend(300 * behind.size)
       for wait in behind {
         lags[wait.system] = max(wait.lag, lags.get(wait.system) else 0)
       }

@@ -220,3 +220,22 @@ test "a search that's cut short says so, unless all is ready or the site is smal
   expect lines[2].ends_with(", so a better pairing may exist.") == not is_best
   expect Plan.new(sites).is_best
 }
+
+test "a system that the search needn't move keeps the server that it prefers" {
+  services = [service("Records", 1, ["a", "app"]), due("Paging", 1, ["b"], 5m)]
+  systems = [
+    system("a", "web"),
+    system("b", "web"),
+    system("app", "app", ["db"]),
+    system("db", "sql"),
+  ]
+  servers = [
+    server("slow", "web", start_time: 1h),
+    server("fast", "web", start_time: 5m),
+    server("x", "app", ["z"], start_time: 1h),
+    server("y", "app"),
+    server("z", "sql"),
+  ]
+  expect paired(services[..1], systems, servers) == "a=fast b=slow app=y db=z"
+  expect paired(services, systems, servers) == "a=slow b=fast app=y db=z"
+}

@@ -15,10 +15,9 @@ type Wish = List<Demand>
 // It's unsure if the effort ran out.
 type Answer = granted | refused | unsure
 
-// Ways to search. Going by the wiring suits a close copy, keeping to twins suits an exact copy
-// whose wiring says little at first, and keeping to the solution so far suits a site that has
-// drifted.
-type Tactic = by_wiring | among_twins | from_solution
+// Ways to search, in the order that they're tried. The first changes least. Going by the wiring
+// suits a close copy, and keeping to twins suits an exact copy whose wiring says little at first.
+type Tactic = from_solution | by_wiring | among_twins
 
 pub type Granter {
   // What has been granted, and what follows from it.
