@@ -276,3 +276,18 @@ test "on a small site no pairing is better than the one reported, and the report
   expect world.statuses(holders_in(sites, plan)) == world.best_statuses()
   expect not report.full(sites, plan, Assessment.new(sites, plan.pairing)).contains("may exist")
 }
+
+test "a search that's cut short gives a pairing that counts, and is sure only of a best one" {
+  var world = World.crowded(each(0..500))
+  world.servers.push(server("s6", "other"))  // So the site isn't small.
+  sites = sites_of(world.services, world.systems, world.servers)
+  best = world.best_statuses()
+  drafted = world.statuses(holders_in(sites, Plan.new(sites, max_steps: 0)))
+  for max_steps in [5000, 30_000, 60_000, 100_000, 200_000, 1_000_000] {
+    plan = Plan.new(sites, max_steps)
+    holders = holders_in(sites, plan)
+    expect world.allows(holders) and world.statuses(holders) <= drafted
+    expect not plan.is_best or world.statuses(holders) == best
+    expect plan.is_best or world.statuses(holders).any(status => status > 0)
+  }
+}

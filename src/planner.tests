@@ -239,3 +239,16 @@ test "a system that the search needn't move keeps the server that it prefers" {
   expect paired(services[..1], systems, servers) == "a=fast b=slow app=y db=z"
   expect paired(services, systems, servers) == "a=slow b=fast app=y db=z"
 }
+
+test "beside a server that's kept spare, a group that falls short leaves one for the next system" {
+  services = [service("Records", 1, ["app"])]
+  huge = ["a", "b"].map(name => System { ..system(name, "sql", cpus: 99), max_servers: 3 })
+  servers = [
+    server("w", "app", ["x"]),
+    server("x", "sql", cpus: 3),
+    server("y", "sql", cpus: 2),
+    server("z", "sql", cpus: 1),
+  ]
+  expect outcome(services, huge + [system("app", "app")], servers) == "ready"
+  expect paired(services, huge + [system("app", "app")], servers) == "a=y b=z app=w"
+}

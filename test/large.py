@@ -6,6 +6,8 @@ import random
 import subprocess
 import time
 
+CAUTION = "so a better pairing may exist."
+
 
 def service(name, depends_on, tier=1):
     return {"name": name, "tier": tier, "depends_on": depends_on}
@@ -32,6 +34,7 @@ def run(title, services, systems, servers, *options):
     errors = [line for line in result.stderr.splitlines() if not line.startswith("note: Testing a `require`")]
     assert errors == [], errors
     can_cope = result.stdout.startswith("The standby site could cope.")
+    assert not (can_cope and CAUTION in result.stdout)
     assert result.returncode == (0 if can_cope and "STILL POINTS" not in result.stdout else 1)
     return result.stdout
 
@@ -62,6 +65,7 @@ def farm_one_server_short():
     servers = [server(f"s{n}", "desktop") for n in range(count - 1)]
     report = run("farm", services, [system(name, "desktop") for name in farm], servers)
     assert "0 ready, 0 late, 50 blocked" in report and "\n2. " not in report
+    assert CAUTION not in report
 
 
 def one_huge_group():
@@ -96,7 +100,58 @@ def drifted_network(title, roles, count):
         each["target"] = f"{rng.randint(4, 12)}h"
     report = run(title, services, systems, servers)
     assert report.count("STILL POINTS") == sum("depends_on" in each for each in servers)
-    print("  " + report.splitlines()[1], "(cut short)" if "may exist" in report else "")
+    print("  " + report.splitlines()[1], "(cut short)" if CAUTION in report else "")
+
+
+def exact_copy(seed, stale=None):
+    """Each application has a database with a role of its own, an app server and a web server."""
+    rng = random.Random(seed)
+    services, systems, servers, up_after, blocked = [], [], [], {}, set()
+
+    def add(name, role, needs):
+        minutes, capacity = 4 * rng.randint(1, 20), {"cpus": rng.choice([2, 4, 8, 16])}
+        systems.append(system(name, role, capacity=capacity, depends_on=needs, max_backup_age="1h"))
+        servers.append(server(f"dr-{name}", role, capacity=capacity, start_time=f"{minutes}m",
+                              depends_on=[f"dr-{each}" for each in needs],
+                              backup_age="2d" if name == stale else "1h"))
+        up_after[name] = minutes + max([0] + [up_after[each] for each in needs])
+        if name == stale or blocked.intersection(needs):
+            blocked.add(name)
+
+    for n in range(166):
+        add(f"db{n}", f"data{n}", [])
+        add(f"app{n}", "app", [f"db{n}"] + [f"app{rng.randrange(n)}" for _ in range(min(n, rng.randrange(3)))])
+        add(f"web{n}", "web", [f"app{n}"])
+        target = f"{up_after[f'web{n}'] * 5 // 4}m"
+        services.append({**service(f"web{n}-service", [f"web{n}"], rng.randint(1, 3)), "target": target})
+    rng.shuffle(systems)
+    rng.shuffle(servers)
+    report = run(f"copy with {stale or 'nothing'} stale", services, systems, servers)
+    rows = [line.split() for line in report.split("\n\n")[1].splitlines()[2:]]
+    assert {row[1]: row[2] for row in rows} == {
+        f"web{n}-service": "blocked" if f"web{n}" in blocked else "ready" for n in range(166)}
+    assert CAUTION not in report
+
+
+def too_many_pairings():
+    """Sharing out servers of odd sizes among groups uses up the search's steps."""
+    rng = random.Random(1)
+    sizes = lambda low, high: {"cpus": rng.randint(low, high), "memory": rng.randint(low, high)}
+    systems = [system(f"p{n}", "grid", capacity=sizes(50, 100), max_servers=3) for n in range(100)]
+    servers = [server(f"s{n}", "grid", capacity=sizes(10, 50)) for n in range(240)]
+    services = [service(f"v{n}", [f"p{n}"]) for n in range(100)]
+    report = run("too many pairings", services, systems, servers)
+    assert report.splitlines()[2].endswith(CAUTION)
+    assert run("the same again", services, systems, servers) == report
+
+
+def small_site_with_many_services():
+    rng = random.Random(1)
+    systems = [system(f"p{n}", "web", capacity={"cpus": 2}, max_servers=2) for n in range(6)]
+    servers = [server(f"s{n}", "web", capacity={"cpus": 1 + n % 3}, start_time=f"{10 * n}m") for n in range(6)]
+    services = [{**service(f"v{n}", [f"p{rng.randrange(6)}" for _ in range(2)]), "target": f"{3600 - n}s"}
+                for n in range(3000)]
+    assert CAUTION not in run("small site", services, systems, servers)
 
 
 long_chain()
@@ -105,3 +160,8 @@ farm_one_server_short()
 one_huge_group()
 drifted_network("many roles", roles=600, count=3000)
 drifted_network("few roles", roles=10, count=1000)
+exact_copy(1)
+exact_copy(2, stale="db3")
+exact_copy(3, stale="db100")
+too_many_pairings()
+small_site_with_many_services()
