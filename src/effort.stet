@@ -1,4 +1,5 @@
 // Limits a search by counting its steps. A clock would give different reports on different runs.
+// A step is meant to take a nanosecond or two, and each loop charges its own rough cost in them.
 
 pub type Effort { pub readonly left: Int }
 

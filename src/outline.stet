@@ -106,7 +106,7 @@ pub fn amounts(capacity: Capacity, resources: [Text]) -> Amounts {
 fn cost_of_ranking(sites: Sites, role: Role, resource_count: Int) -> Int {
   systems = sites.systems_by_role.get(role) else []
   servers = sites.servers_by_role.get(role) else []
-  systems.size * servers.sum(id => 60 + resource_count + 10 * sites.dependencies[:server(id)].size)
+  systems.size * servers.sum(id => 130 + resource_count + 25 * sites.dependencies[:server(id)].size)
 }
 
 // What each service and system waits for. One that a circle holds up has no entry.
