@@ -1,15 +1,8 @@
 # Notes
 
 ## Open questions
-SPEC.md is a short brief, so these were decided without the owner. Each takes the cautious side.
-
-- **May one large standby server carry two production systems?** Not here. A server is promised
-  whole, since it has one role, one version and one backup. List a host's virtual machines instead.
-- **Is a newer version good enough?** Not unless the production system lists it.
-- **Can things that depend on each other start?** Not here. The standby site starts cold, so a
-  circle of dependencies is a gap.
-- **What about an address that neither inventory knows?** It's a gap, since it may be a production
-  address that nobody wrote down, unless the standby inventory lists it as outside both sites.
+- **When is a member of a group that falls short not needed?** Here, when the others meet as much of
+  every resource without it. Versions and backups don't count toward that.
 
 ## Rules that must always hold
 1. A service is called ready only if everything it depends on is ready at the standby site.
@@ -20,14 +13,24 @@ SPEC.md is a short brief, so these were decided without the owner. Each takes th
    fresh enough backup and enough capacity, and on several only where that's permitted.
 5. Nothing is said to be up sooner than what it waits for, plus its own start time.
 6. A service that can't start is always traced to a gap that somebody can fix.
-7. When servers are short, they go to the most critical services that could start on them.
+7. Unless the report says that a better pairing may exist, no service is called late or blocked when
+   another pairing would do better for it and no worse for any service ahead of it.
+8. No system goes without a counterpart while a server of its role is unpaired, and no group has a
+   member that it doesn't need.
+9. The same inventories always give the same report.
 
 ## Other rules
-- Within a tier, the service that's earlier in the inventory is served first.
+- A server is promised whole, to one system. List a host's virtual machines instead.
+- A newer version is good enough only if the production system lists it.
+- A circle of dependencies is a gap, since the standby site starts cold.
+- An address that neither inventory knows is a gap, unless the standby inventory lists it as
+  outside both sites.
 - A service that couldn't start anyway holds no server that another service could start on.
-- A system is moved to another server to make room, unless that makes a service late or blocked.
+- Among equally good pairings, a system prefers servers that could start, then those that are wired
+  as it is, and then the fastest. It's moved to make room, unless a service loses by that.
 - A system with no good counterpart is paired with the leftover servers of its role that are nearest
-  in size, so that the report can say what they lack.
+  in size, so that the report can say what they lack. A server that a started service depends on may
+  be left unpaired instead, if every system of its role still gets one.
 - A paired server waits for its own dependencies and for its production system's.
 - A server that depends on a paired server waits for the production system that it stands in for.
 - A server that depends on an unpaired one is blocked if production has that role and the unpaired

@@ -55,6 +55,24 @@ refused. Times are written as `45s`, `1h 30m` or `7d`. Names, roles and hosts ig
 
 Each thing starts as soon as all that it depends on is up, and any number can start at once.
 
+## Which pairing is reported
+A best one. To compare two, take the services by tier, and within a tier in the inventory's order.
+At the first whose status differs, ready beats late, and late beats blocked. A pairing doesn't count
+if it leaves a system without a counterpart while a standby system of its role is unpaired, or pads
+a group. Among equally good pairings it prefers fast systems that are wired as production is, but
+doesn't search for the fastest or the best-wired.
+
+With at most six systems on each side, the search always runs to its end. On a larger site it's
+limited to a billion steps, which took up to 2 s, and it may spend only a share of those on any one
+service. It counts steps and not time, so the same inventories always give the same report. If the
+limit leaves any doubt, the report has the best pairing that was found, and says under the counts:
+
+    There were too many pairings to try, so a better pairing may exist.
+
+That line never appears when every service is ready. Where the limit is met depends on the site more
+than on its size. The search settles an exact copy of 500 systems in under a second, but a few dozen
+systems that compete for groups of odd-sized servers can be too many for it.
+
 ## What's proved, and what isn't
 These are proved for any pairing, starting from the dependencies as they were read:
 - A service or system is ready only if all that it depends on is ready, and no sooner than those
@@ -72,9 +90,8 @@ the program. That's checked on every run.
 The rest is only tested: reading the files, recognizing a production address, printing the report,
 that times are no longer than they need be, that nothing is blocked without a gap, and that a gap
 lists no extra service. So is the choice of pairing, which is compared with trying every pairing on
-small sites that have no targets and no dependencies between standby systems.
+small random sites, with targets, groups and dependencies between standby systems, and is checked on
+exact copies of up to 500 systems, with and without a stale database.
 
-The pairing is chosen to start the most critical services. It prefers fast systems that are wired as
-production is, but doesn't search for the fastest or the best-wired plan, so a result can be too
-gloomy. If a role has too many groupings to try, the report says so. A network of 5,000 systems with
-1,000 services took 13 s, and the time grows with the square of the size.
+A network of 5,000 systems with 1,000 services took 13 s, not counting the search, and that time
+grows with the square of the size.
