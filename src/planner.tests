@@ -2,6 +2,7 @@ import ./assessment { Assessment }
 import ./inventory { Server, Service, System }
 import ./report
 import ./samples { capacity, server, service, sites_of, span, system }
+import ./wording
 
 // Each paired system, as "system=server+server".
 fn paired(services: [Service], systems: [System], servers: [Server]) -> Text {
@@ -251,4 +252,65 @@ test "beside a server that's kept spare, a group that falls short leaves one for
   ]
   expect outcome(services, huge + [system("app", "app")], servers) == "ready"
   expect paired(services, huge + [system("app", "app")], servers) == "a=y b=z app=w"
+}
+
+// Each gap's heading and the services that it blocks, worst first.
+fn gaps(services: [Service], systems: [System], servers: [Server]) -> List<Text> {
+  sites = sites_of(services, systems, servers)
+  Assessment.new(sites, Plan.new(sites).pairing).gaps.map(gap => {
+    "{wording.heading(sites, gap)}: {gap.blocked.map(id => sites.services[id].name).join(", ")}"
+  })
+}
+
+fn lab_and_portal() -> List<Service> {
+  [service("Results", 1, ["lab"]), service("Patients", 3, ["portal"])]
+}
+
+test "one small or old server is one gap, and no circle" {
+  systems = [system("lab", "app", cpus: 16), system("portal", "app", ["lab"], cpus: 16)]
+  small = server("x", "app", cpus: 8)
+  old = Server { ..server("x", "app", cpus: 16), version: "0" }
+  good = server("y", "app", ["x"], cpus: 16)
+  servers = each([small, good], [good, old])
+  expect gaps(lab_and_portal(), systems, servers) == ["lab (production app): Results, Patients"]
+  expect paired(lab_and_portal(), systems, servers) == "lab=x portal=y"
+}
+
+test "one small server under a chain of three is one gap" {
+  services = lab_and_portal() + [service("Sign-in", 1, ["dc"]), service("Billing", 3, ["bill"])]
+  systems = [
+    system("dc", "directory", cpus: 4),
+    system("lab", "app", ["dc"], cpus: 16),
+    system("portal", "app", ["lab"], cpus: 16),
+    system("bill", "app", ["portal"], cpus: 16),
+  ]
+  servers = [
+    server("z", "app", ["y"], cpus: 16),
+    server("w", "directory", cpus: 4, start_time: 5m),
+    server("x", "app", ["w"], cpus: 8),
+    server("y", "app", ["x"], cpus: 16),
+  ]
+  expect gaps(services, systems, servers) == ["lab (production app): Results, Patients, Billing"]
+  expect paired(services, systems, servers) == "dc=w lab=x portal=y bill=z"
+}
+
+test "a production address beside a small server blocks only what needs it" {
+  systems = [system("lab", "app", cpus: 16), system("portal", "app", ["lab"], cpus: 16)]
+  servers = [server("x", "app", cpus: 8), server("y", "app", ["x", "10.1.2.3"], cpus: 16)]
+  expect gaps(lab_and_portal(), systems, servers)
+    == ["lab (production app): Results, Patients", "y (standby app): Patients"]
+}
+
+test "a circle stays if removing it would leave one more system short" {
+  systems = [system("lab", "app", cpus: 16), system("portal", "app", ["lab"], cpus: 8)]
+  servers = [server("x", "app", ["y"], cpus: 16), server("y", "app", cpus: 8)]
+  expect gaps(lab_and_portal(), systems, servers) == ["A circle of dependencies: Results, Patients"]
+  expect paired(lab_and_portal(), systems, servers) == "lab=x portal=y"
+}
+
+test "a small server that nothing is wired to goes to the less critical system" {
+  systems = [system("lab", "app", cpus: 16), system("portal", "app", ["lab"], cpus: 16)]
+  servers = [server("x", "app", cpus: 8), server("y", "app", cpus: 16)]
+  expect gaps(lab_and_portal(), systems, servers) == ["portal (production app): Patients"]
+  expect paired(lab_and_portal(), systems, servers) == "lab=y portal=x"
 }
