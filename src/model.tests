@@ -1,5 +1,6 @@
 // Compares the whole assessment with a slow, plain model, on small random sites. The model works
 // from the names in the inventories, and calls none of the program's rules.
+import graph
 import random
 import ./assessment { Assessment }
 import ./inventory { Server, Service, System }
@@ -289,5 +290,115 @@ test "a search that's cut short gives a pairing that counts, and is sure only of
     expect world.allows(holders) and world.statuses(holders) <= drafted
     expect not plan.is_best or world.statuses(holders) == best
     expect plan.is_best or world.statuses(holders).any(status => status > 0)
+  }
+}
+
+// A world whose systems depend on others of their role, and whose servers copy that wiring, but
+// have drifted. Many of its pairings have circles.
+fn World.drifted(seed: Int, count: Int) -> World {
+  var rng = random.new(u64(seed)), world = World { services: [], systems: [], servers: [] }
+  for at in 0..1 + rng.below(3) {
+    var entry = service("v{at}", 1 + rng.below(3), ["p{rng.below(count)}"])
+    if rng.below(2) == 0 { entry.target = span(rng.below(9) * 1m) }
+    world.services.push(entry)
+  }
+
+  for at in 0..count {
+    var entry = system("p{at}", if rng.below(5) == 0 { "r1" } else { "r0" })
+    entry.depends_on = some_of(edit rng, "p", at, 3)
+    entry.capacity = capacity(2 + rng.below(2), rng.below(2))
+    entry.max_servers = 1 + rng.below(2)
+    world.systems.push(entry)
+  }
+
+  for at in 0..count - 1 + rng.below(3) {
+    original = world.systems[if at < count { at } else { rng.below(count) }]
+    var entry = server("s{at}", "{original.role}", start_time: rng.below(5) * 1m)
+    entry.depends_on = original.depends_on.map(name => inventory.Name("s{position(name)}"))
+    entry.depends_on += some_of(edit rng, "s", count - 1, 4 * count)
+    entry.capacity = if rng.below(3) == 0 { capacity(1, rng.below(2)) } else { original.capacity }
+    if rng.below(12) == 0 { entry.version = "2" }
+    if rng.below(20) == 0 { entry.depends_on.push(production_address) }
+    world.servers.push(entry)
+  }
+
+  for edit entry in world.systems {
+    entry.depends_on += some_of(edit rng, "p", count, 12 * count) + some_of(edit rng, "v", 1, 20)
+  }
+
+  world
+}
+
+// All that `name` waits for, however indirectly. That includes itself only if it's in a circle.
+fn World.all_behind(self, holders: Holders, name: Str) -> Set<Text> {
+  graph.reachable(@waits_for(holders, name), other => @waits_for(holders, other))
+}
+
+fn World.is_in_circle(self, holders: Holders, name: Str) -> Bool {
+  @all_behind(holders, name).has(name)
+}
+
+fn World.count_in_circles(self, holders: Holders) -> Int {
+  @systems.count(each => @is_in_circle(holders, each.name))
+}
+
+// Whether `after` counts, sets no service back, and leaves no more systems with gaps of their own.
+fn World.loses_nothing(self, before: Holders, after: Holders) -> Bool {
+  (earlier, later) = (@statuses(before), @statuses(after))
+  @allows(after)
+    and every at in 0..earlier.size { later[at] <= earlier[at] }
+    and @systems.count(each => @is_broken(after, each.name))
+      <= @systems.count(each => @is_broken(before, each.name))
+}
+
+// The pairings that one exchange of two systems' counterparts should turn this one into.
+fn World.exchanges(self, holders: Holders) -> List<Holders> {
+  var found = List<Holders>()
+  for one in @systems.filter(each => @is_in_circle(holders, each.name)) {
+    for other in @systems.filter(each => each.role == one.role) {
+      var after = copy holders
+      for at in group_of(holders, one.name) { after[at] = "{other.name}" }
+      for at in group_of(holders, other.name) { after[at] = "{one.name}" }
+      if @count_in_circles(after) < @count_in_circles(holders) and @loses_nothing(holders, after) {
+        found.push(after)
+      }
+    }
+  }
+
+  found
+}
+
+test "no circle is reported that one exchange would remove or shrink" {
+  seed = each(0..1500)
+  world = each(World.drifted(seed, 2 + seed % 7), World.crowded(seed))
+  sites = sites_of(world.services, world.systems, world.servers)
+  plan = Plan.new(sites)
+  expect plan.is_best and world.allows(holders_in(sites, plan))
+  expect world.exchanges(holders_in(sites, plan)) == []
+}
+
+test "a circle that either inventory has by itself is always reported" {
+  world = World.drifted(each(0..1500), 6)
+  sites = sites_of(world.services, world.systems, world.servers)
+  gaps = Assessment.new(sites, Plan.new(sites).pairing).gaps
+  unpaired: Holders = world.servers.map(_ => none)
+  for part, _ in sites.dependencies {
+    if not world.is_in_circle(unpaired, sites.name(part)) { continue }
+    expect gaps.any(gap => gap.faults is [:circle(members)] and members.has(part))
+  }
+}
+
+test "an exchange is only left undone with a caution, on a large site with a service behind" {
+  seed = each(0..600)
+  world = World.drifted(seed, 5 + seed % 4)
+  sites = sites_of(world.services, world.systems, world.servers)
+  plan = Plan.new(sites, max_steps: each(0, 5000, 30_000, 200_000))
+  holders = holders_in(sites, plan)
+  expect world.allows(holders)
+  if plan.is_best {
+    expect world.exchanges(holders) == []
+  } else {
+    expect max(world.systems.size, world.servers.size) > 6
+    expect world.statuses(holders).any(status => status > 0)
   }
 }
