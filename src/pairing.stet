@@ -21,6 +21,23 @@ pub fn Pairing.promise(edit self, server: ServerId, system: SystemId) {
   @groups.get_or_insert(system, []).push(server)
 }
 
+// Gives each of two systems all of the other's counterparts.
+pub fn Pairing.exchange(edit self, one: SystemId, other: SystemId) {
+  require one != other
+  claim @counterparts(one) == (old self).counterparts(other)
+  claim @counterparts(other) == (old self).counterparts(one)
+  claim every system: SystemId {
+    system == one or system == other or @counterparts(system) == (old self).counterparts(system)
+  }
+
+  for_other = copy @counterparts(one)
+  for_one = copy @counterparts(other)
+  for server in for_one { @holders[server] = one }
+  for server in for_other { @holders[server] = other }
+  @groups[one] = for_one
+  @groups[other] = for_other
+}
+
 // The servers that stand in for a system.
 pub fn Pairing.counterparts(self, system: SystemId) -> [ServerId] { @groups.get(system) else [] }
 
