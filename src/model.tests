@@ -3,10 +3,14 @@
 import graph
 import random
 import ./assessment { Assessment }
+import ./effort { Exhausted }
+import ./exchanges
 import ./inventory { Server, Service, System }
+import ./pairing { Pairing }
 import ./planner { Plan }
 import ./report
-import ./samples { capacity, server, service, sites_of, span, system }
+import ./samples { capacity, pairing_of, server, service, sites_of, span, system }
+import ./schedule { Schedule }
 import ./sites { ServerId, Sites }
 
 const production_address = "10.1.0.1"
@@ -401,4 +405,37 @@ test "an exchange is only left undone with a caution, on a large site with a ser
     expect max(world.systems.size, world.servers.size) > 6
     expect world.statuses(holders).any(status => status > 0)
   }
+}
+
+// Gives each server to any system of its role that has room, however badly that turns out.
+fn World.any_pairs(self, seed: Int) -> List<(Int, Int)> {
+  var rng = random.new(u64(seed) + 2_000_000), pairs = List<(Int, Int)>()
+  for at, standby in @servers {
+    takers = List.filled_by(@systems.size, taker => taker).filter(taker => {
+      @systems[taker].role == standby.role
+        and pairs.count(pair => pair.1 == taker) < @systems[taker].max_servers
+    })
+
+    if rng.choice(takers) is some(taker) { pairs.push((at, taker)) }
+  }
+
+  pairs
+}
+
+test "from any pairing that counts, only the model's exchanges are made, and none is left" {
+  seed = each(0..4000)
+  world = World.drifted(seed, 3 + seed % 4)
+  sites = sites_of(world.services, world.systems, world.servers)
+  var plan = Plan { pairing: pairing_of(sites, world.any_pairs(seed)), is_best: true }
+  before = holders_in(sites, plan)
+  if not world.allows(before) { return }
+
+  ranks = Schedule.new(sites, Pairing.new()).ranks()
+  exchanges.untangle(sites, ranks, edit plan.pairing, each(seed, 10_000_000)) catch Exhausted(_) {
+    plan.is_best = false
+  }
+
+  after = holders_in(sites, plan)
+  expect graph.reachable([before], holders => world.exchanges(holders)).has(after)
+  expect not plan.is_best or world.exchanges(after) == []
 }

@@ -1,8 +1,9 @@
-// Proposes a pairing: a quick draft, and then a search for a better one unless every service is
-// ready. The schedule judges it from the inventories, so a poor choice here can make a service look
-// blocked, but can't make one look ready.
+// Proposes a pairing: a quick draft, a search for a better one unless every service is ready, and
+// then the exchanges that shrink its circles. The schedule judges it from the inventories, so a
+// poor choice here can make a service look blocked, but can't make one look ready.
 import graph
 import ./effort { Effort, Exhausted }
+import ./exchanges { untangle }
 import ./faults
 import ./inventory { Role }
 import ./outline { Outline, amounts, resources_of }
@@ -13,26 +14,51 @@ import ./sites { Part, ServerId, ServiceId, Sites, SystemId }
 import ./sketch { Holder }
 import ./wishes { Granter }
 
-// Unless `is_best`, the search was cut short, so that a better pairing may exist.
+// Unless `is_best`, the search or the exchanges were cut short, so that a better pairing may exist.
 pub data Plan { pairing: Pairing, is_best: Bool }
 
-// With no more systems than this on either side, the search always runs to its end.
+// With no more systems than this on either side, nothing is cut short.
 const max_small_site = 6
 
 const max_dead_ends = 100_000
 
-// `max_steps` limits the search on a larger site.
+const unlimited = Int.max_value()
+
+// On a larger site, `max_steps` limits the search, and the exchanges get as many again.
 pub fn Plan.new(sites: Sites, max_steps: Int = 1_000_000_000) -> Plan {
+  is_small = sites.systems.size <= max_small_site and sites.servers.size <= max_small_site
+  steps = if is_small { unlimited } else { max_steps }
   var planner = Planner.new(sites)
-  draft = planner.draft(sites)
+  var plan = planner.best_for_services(sites, steps)
+  if not is_all_ready(sites, plan.pairing) {
+    untangle(sites, planner.ranks, edit plan.pairing, steps) catch Exhausted(_) {
+      plan.is_best = false
+    }
+
+    // If the search was cut short, an exchange may have helped the last service that was behind.
+    if plan.is_best or not is_all_ready(sites, plan.pairing) { return plan }
+  }
+
+  // With every service ready, the report can't say that it was cut short, so it mustn't be.
+  untangle(sites, planner.ranks, edit plan.pairing, unlimited) catch Exhausted(_) {
+    panic("an unlimited effort doesn't run out")
+  }
+
+  Plan { pairing: plan.pairing, is_best: true }
+}
+
+fn Planner.best_for_services(edit self, sites: Sites, max_steps: Int) -> Plan {
+  draft = @draft(sites)
   drafted = statuses(sites, draft)
   if drafted.all(status => status == :ready) { return Plan { pairing: draft, is_best: true } }
 
-  is_small = sites.systems.size <= max_small_site and sites.servers.size <= max_small_site
-  effort = Effort.new(if is_small { Int.max_value() } else { max_steps })
-  planner.improve(sites, draft, drafted, effort) catch Exhausted(_) {
+  @improve(sites, draft, drafted, Effort.new(max_steps)) catch Exhausted(_) {
     Plan { pairing: draft, is_best: false }
   }
+}
+
+fn is_all_ready(sites: Sites, pairing: Pairing) -> Bool {
+  statuses(sites, pairing).all(status => status == :ready)
 }
 
 // Each service's status, most critical first.
@@ -137,7 +163,7 @@ type Planner {
 
 fn Planner.new(sites: Sites) -> Planner {
   unpaired = Schedule.new(sites, Pairing.new())
-  ranks = Map.of_pairs(List.filled_by(unpaired.order.size, at => (unpaired.order[at], at)))
+  ranks = unpaired.ranks()
   in_circles = Set.of(unpaired.circles.flat_map(members => members))
   var planner = Planner { unpaired, ranks, in_circles, client_roles: client_roles(sites) }
 

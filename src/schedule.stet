@@ -85,13 +85,23 @@ pub fn Schedule.new(sites: Sites, pairing: Pairing) -> Schedule {
   Schedule { steps, order, ready_after, circles }
 }
 
+// Each part's position in `order`.
+pub fn Schedule.ranks(self) -> Map<Part, Int> {
+  Map.of_pairs(List.filled_by(@order.size, at => (@order[at], at)))
+}
+
 // From best to worst.
 pub type Status = ready | late | blocked
 
 pub fn Schedule.status(self, sites: Sites, service: ServiceId) -> Status {
   claim (result == :blocked) == not @ready_after.has(:service(service))
 
-  time = @ready_after.get(:service(service)) else return :blocked
+  status_after(sites, service, @ready_after.get(:service(service)))
+}
+
+// `ready_after` is none for a service that can't start.
+pub fn status_after(sites: Sites, service: ServiceId, ready_after: Duration?) -> Status {
+  time = ready_after else return :blocked
   if sites.services[service].target is some(target) and time > target.length {
     :late
   } else {
@@ -99,7 +109,7 @@ pub fn Schedule.status(self, sites: Sites, service: ServiceId) -> Status {
   }
 }
 
-fn step_of(sites: Sites, pairing: Pairing, part: Part) -> Step {
+pub fn step_of(sites: Sites, pairing: Pairing, part: Part) -> Step {
   claim describes(result, sites, pairing, part)
 
   Step {
@@ -164,7 +174,7 @@ spec fn fits(step: Step, times: Map<Part, Duration>, time: Duration) -> Bool {
   }
 }
 
-fn ready_time(step: Step, times: Map<Part, Duration>) -> Duration? {
+pub fn ready_time(step: Step, times: Map<Part, Duration>) -> Duration? {
   claim if result is some(time) { fits(step, times, time) }
 
   if not step.faults.is_empty() { return none }
