@@ -74,6 +74,24 @@ pub fn Circles.new(sites: Sites, pairing: Pairing) -> Circles {
 // A number that the systems of one circle share, or none for a system that's in no circle.
 pub fn Circles.around(self, system: SystemId) -> Int? { @leaders[Int(system)] }
 
+// Those of these systems that are in circles, a list for each circle.
+pub fn Circles.among(self, systems: [SystemId]) -> List<List<SystemId>> {
+  systems.filter(id => @around(id) is not none).group_by(id => @around(id)).values()
+}
+
+// Whether a system is in a circle, and nothing in that circle depends on it in production.
+pub fn Circles.is_on_top(self, system: SystemId) -> Bool {
+  circle = @around(system) else return false
+  @production.dependents.successors(Int(system)).all(node => @leaders[node] != circle)
+}
+
+// The same, for its group at the standby site.
+pub fn Circles.has_group_on_top(self, system: SystemId) -> Bool {
+  circle = @around(system) else return false
+  dependents = @standby.dependents.successors(@group_at[Int(system)])
+  dependents.all(group => @leaders[@node_of_group[group]] != circle)
+}
+
 // If an exchange would leave fewer systems in circles, returns the two systems' region as it would
 // be then. Nothing outside that region changes.
 pub fn Circles.try_exchange(

@@ -1,6 +1,7 @@
 import random
 import ./samples { pairing_of, server, service, sites_of, system }
 import ./schedule { Schedule }
+import ./sites { systems_among }
 
 // Six systems and eight servers of one role, with each side wired at random.
 fn random_sites(edit rng: random.Rng) -> Sites {
@@ -22,9 +23,7 @@ fn random_sites(edit rng: random.Rng) -> Sites {
 
 // The schedule's circles, cut down to their systems.
 fn scheduled_circles(sites: Sites, pairing: Pairing) -> List<List<SystemId>> {
-  Schedule.new(sites, pairing).circles.map(members => {
-    members.filter_map(part => if part is :system(id) { id } else { none })
-  })
+  Schedule.new(sites, pairing).circles.map(members => systems_among(members))
 }
 
 test "the circles are the schedule's, through any run of exchanges" {

@@ -2,110 +2,135 @@
 // counterparts. An exchange has to leave fewer systems in circles, no service worse off, no more
 // systems with a gap of their own, and no group that's padded or too large.
 import ./circles { Circles, Region }
-import ./effort { Effort }
+import ./effort { Effort, Exhausted }
 import ./faults
 import ./inventory { System }
 import ./outline { amounts }
 import ./pairing { Pairing }
 import ./pool
 import ./schedule { Schedule, ready_time, status_after, step_of }
-import ./sites { Part, ServerId, Sites, SystemId }
+import ./sites { Part, ServerId, Sites, SystemId, systems_among }
 
-// Makes exchanges until none is left. If the steps run out first, `pairing` keeps those that were
-// made. `ranks` numbers the parts so that each comes after what its own inventory says it needs.
-pub fn untangle(sites: Sites, ranks: Map<Part, Int>, edit pairing: Pairing, max_steps: Int) {
+// Makes exchanges until none is left, or returns false if the steps run out first. `ranks` numbers
+// the parts so that each comes after what its own inventory says it needs.
+pub fn untangle(
+  sites: Sites,
+  ranks: Map<Part, Int>,
+  edit pairing: Pairing,
+  max_steps: Int,
+) -> Bool {
   start = Schedule.new(sites, pairing)
-  if start.circles.is_empty() { return }
+  if start.circles.is_empty() { return true }
 
-  var effort = Effort.new(max_steps)
   var exchanger = Exchanger {
     pairing,
     circles: Circles.new(sites, pairing),
     times: start.ready_after,
     ranks,
+    effort: Effort.new(max_steps),
   }
 
-  loop {
-    within = exchanger.sweep(sites, :same_circle, edit pairing, edit effort)
-    beyond = exchanger.sweep(sites, :elsewhere, edit pairing, edit effort)
-    if within + beyond == 0 { return }
-  }
+  var has_finished = true
+  exchanger.run(sites) catch Exhausted(_) { has_finished = false }
+  for (one, other) in exchanger.made { pairing.exchange(one, other) }
+  has_finished
 }
 
-// Where a system looks for a partner. Its own circle comes first, since that's where a crossed pair
-// is, and an exchange there moves no system that could start.
-type Partners = same_circle | elsewhere
-
 type Exchanger {
-  // Exchanges are tried on this copy, since the effort can run out in the middle of one.
+  // The effort can run out in the middle of an exchange, and then only this field is of any use.
+  made: List<(SystemId, SystemId)> = [],
   pairing: Pairing,
   circles: Circles,
   // As in the schedule, except that a blocked system's servers may have no entry.
   times: Map<Part, Duration>,
   ranks: Map<Part, Int>,
+  effort: Effort,
 }
 
-// Tries each system that's in a circle with each partner, and returns how many exchanges it made.
-fn Exchanger.sweep(
-  edit self,
-  sites: Sites,
-  partners: Partners,
-  edit settled: Pairing,
-  edit effort: Effort,
-) -> Int {
-  var count = 0
+// Where a system looks for a partner. Its own circle comes first, since an exchange there moves no
+// system that could start.
+type Partners = same_circle | elsewhere
+
+fn Exchanger.run(edit self, sites: Sites) {
+  @peel(sites, systems_among(@circles.parts))
+  loop {
+    count = @made.size
+    for partners in Partners.all { @sweep(sites, partners) }
+    if @made.size == count { return }
+  }
+}
+
+// Tries each system that's in a circle with each partner.
+fn Exchanger.sweep(edit self, sites: Sites, partners: Partners) {
   for one: SystemId, system in sites.systems {
+    @effort.spend(30)
     for other in sites.systems_by_role[system.role] {
       circle = @circles.around(one) else break
-      effort.spend(5)
+      @effort.spend(5)
       if (@circles.around(other) == circle) != (partners == :same_circle) { continue }
 
       // Two systems that are both in circles are tried when it's the earlier one's turn.
       if other <= one and @circles.around(other) is not none { continue }
-      if @try_exchange(sites, one, other, edit effort) {
-        settled.exchange(one, other)
-        count += 1
-      }
+      region = @try_exchange(sites, one, other) else continue
+      @peel(sites, systems_among(region.nodes.map(node => @circles.parts[node])))
     }
   }
-
-  count
 }
 
-// Makes an exchange if it meets all the conditions. The cheapest are tested first.
-fn Exchanger.try_exchange(
-  edit self,
-  sites: Sites,
-  one: SystemId,
-  other: SystemId,
-  edit effort: Effort,
-) -> Bool {
-  if not groups_allow(sites, @pairing, one, other, edit effort) { return false }
-  region = @circles.try_exchange(one, other, edit effort) else return false
+// A system that's on top of a circle leaves it by taking a group that's on top of it too. A sweep
+// would find these exchanges, but on a long chain it would try every pair for each of them.
+fn Exchanger.peel(edit self, sites: Sites, systems: [SystemId]) {
+  var waiting = @circles.among(systems)
+  while waiting.pop() is some(members) {
+    @effort.spend(100 * members.size)
+    count = @made.size
+    var givers = members.filter(id => @circles.has_group_on_top(id))
+    for one in members.filter(id => @circles.is_on_top(id)) {
+      if @take_from_any(sites, one, givers) is some(at) { _ = givers.remove(at) }
+    }
+
+    if @made.size > count { waiting.extend(@circles.among(members)) }
+  }
+}
+
+// Tries the givers that share a system's role and circle, and returns the position of the one that
+// it exchanged with.
+fn Exchanger.take_from_any(edit self, sites: Sites, one: SystemId, givers: [SystemId]) -> Int? {
+  circle = try @circles.around(one)
+  for at, other in givers {
+    @effort.spend(20)
+    if other == one or @circles.around(other) != circle { continue }
+    if sites.systems[other].role != sites.systems[one].role { continue }
+    if @try_exchange(sites, one, other) is not none { return at }
+  }
+
+  none
+}
+
+// Makes an exchange if it meets all the conditions, and returns the region that it affects. The
+// cheapest conditions are tested first.
+fn Exchanger.try_exchange(edit self, sites: Sites, one: SystemId, other: SystemId) -> Region? {
+  if not @groups_allow(sites, one, other) { return none }
+  region = try @circles.try_exchange(one, other, edit @effort)
   @pairing.exchange(one, other)
-  if not @retime(sites, region, edit effort) {
+  if not @retime(sites, region) {
     @pairing.exchange(one, other)
-    return false
+    return none
   }
 
   @circles.exchange(region)
-  true
+  @made.push((one, other))
+  region
 }
 
 // Whether two systems may have each other's groups, and no more of them would then fall short.
-fn groups_allow(
-  sites: Sites,
-  pairing: Pairing,
-  one: SystemId,
-  other: SystemId,
-  edit effort: Effort,
-) -> Bool {
+fn Exchanger.groups_allow(edit self, sites: Sites, one: SystemId, other: SystemId) -> Bool {
   var added_gaps = 0
   for (taker, giver) in [(one, other), (other, one)] {
     system = sites.systems[taker]
-    had = pairing.counterparts(taker)
-    gets = pairing.counterparts(giver)
-    effort.spend(50 + (had.size + gets.size) * (30 + 30 * system.capacity.size))
+    had = @pairing.counterparts(taker)
+    gets = @pairing.counterparts(giver)
+    @effort.spend(50 + (had.size + gets.size) * (30 + 30 * system.capacity.size))
     if gets.size > system.max_servers or is_padded(sites, gets, system) { return false }
     if not faults.of_counterparts(sites, had, system).is_empty() { added_gaps -= 1 }
     if not faults.of_counterparts(sites, gets, system).is_empty() { added_gaps += 1 }
@@ -123,7 +148,7 @@ fn is_padded(sites: Sites, group: [ServerId], system: System) -> Bool {
 
 // Brings the times up to date after an exchange. If a service would have a worse status, it leaves
 // them as they were and returns false.
-fn Exchanger.retime(edit self, sites: Sites, region: Region, edit effort: Effort) -> Bool {
+fn Exchanger.retime(edit self, sites: Sites, region: Region) -> Bool {
   var replaced = List<(Part, Duration?)>(), is_stale = List.filled(region.nodes.size, false)
   for place in reverse region.components.order {
     has_exchanged = place < 2
@@ -133,7 +158,7 @@ fn Exchanger.retime(edit self, sites: Sites, region: Region, edit effort: Effort
     var has_changed = has_exchanged
     for part in @with_counterparts(@circles.parts[region.nodes[place]]) {
       step = step_of(sites, @pairing, part)
-      effort.spend(300 + 50 * step.waits_for.size)
+      @effort.spend(300 + 50 * step.waits_for.size)
       before: Duration? = @times.get(part)
       after = if is_in_circle { none } else { ready_time(step, @times) }
       if after == before { continue }

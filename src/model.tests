@@ -3,7 +3,6 @@
 import graph
 import random
 import ./assessment { Assessment }
-import ./effort { Exhausted }
 import ./exchanges
 import ./inventory { Server, Service, System }
 import ./pairing { Pairing }
@@ -431,10 +430,7 @@ test "from any pairing that counts, only the model's exchanges are made, and non
   if not world.allows(before) { return }
 
   ranks = Schedule.new(sites, Pairing.new()).ranks()
-  exchanges.untangle(sites, ranks, edit plan.pairing, each(seed, 10_000_000)) catch Exhausted(_) {
-    plan.is_best = false
-  }
-
+  plan.is_best = exchanges.untangle(sites, ranks, edit plan.pairing, each(seed, 10_000_000))
   after = holders_in(sites, plan)
   expect graph.reachable([before], holders => world.exchanges(holders)).has(after)
   expect not plan.is_best or world.exchanges(after) == []

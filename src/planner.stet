@@ -10,7 +10,7 @@ import ./outline { Outline, amounts, resources_of }
 import ./pairing { Pairing }
 import ./pool { Amounts, Pool, Request }
 import ./schedule { Schedule, Status }
-import ./sites { Part, ServerId, ServiceId, Sites, SystemId }
+import ./sites { Part, ServerId, ServiceId, Sites, SystemId, systems_among }
 import ./sketch { Holder }
 import ./wishes { Granter }
 
@@ -30,21 +30,14 @@ pub fn Plan.new(sites: Sites, max_steps: Int = 1_000_000_000) -> Plan {
   steps = if is_small { unlimited } else { max_steps }
   var planner = Planner.new(sites)
   var plan = planner.best_for_services(sites, steps)
-  if not is_all_ready(sites, plan.pairing) {
-    untangle(sites, planner.ranks, edit plan.pairing, steps) catch Exhausted(_) {
-      plan.is_best = false
-    }
-
-    // If the search was cut short, an exchange may have helped the last service that was behind.
-    if plan.is_best or not is_all_ready(sites, plan.pairing) { return plan }
-  }
+  if not untangle(sites, planner.ranks, edit plan.pairing, steps) { plan.is_best = false }
 
   // With every service ready, the report can't say that it was cut short, so it mustn't be.
-  untangle(sites, planner.ranks, edit plan.pairing, unlimited) catch Exhausted(_) {
-    panic("an unlimited effort doesn't run out")
+  if not plan.is_best and statuses(sites, plan.pairing).all(status => status == :ready) {
+    plan.is_best = untangle(sites, planner.ranks, edit plan.pairing, unlimited)
   }
 
-  Plan { pairing: plan.pairing, is_best: true }
+  plan
 }
 
 fn Planner.best_for_services(edit self, sites: Sites, max_steps: Int) -> Plan {
@@ -55,10 +48,6 @@ fn Planner.best_for_services(edit self, sites: Sites, max_steps: Int) -> Plan {
   @improve(sites, draft, drafted, Effort.new(max_steps)) catch Exhausted(_) {
     Plan { pairing: draft, is_best: false }
   }
-}
-
-fn is_all_ready(sites: Sites, pairing: Pairing) -> Bool {
-  statuses(sites, pairing).all(status => status == :ready)
 }
 
 // Each service's status, most critical first.
@@ -190,10 +179,6 @@ fn client_roles(sites: Sites) -> Map<Part, Set<Role>> {
   }
 
   roles
-}
-
-fn systems_among(parts: [Part]) -> List<SystemId> {
-  parts.filter_map(part => if part is :system(id) { id } else { none })
 }
 
 // A service and all that it depends on in production, with dependencies first.

@@ -10,6 +10,10 @@ pub type ServerId = index of Sites.servers
 // Anything that has to start.
 pub type Part = service(ServiceId) | system(SystemId) | server(ServerId)
 
+pub fn systems_among(parts: [Part]) -> List<SystemId> {
+  parts.filter_map(part => if part is :system(id) { id } else { none })
+}
+
 // Something that a standby server points to, and that the standby site doesn't have.
 pub type Stray = production(target: Text, owner: SystemId?) | unknown(target: Text)
 

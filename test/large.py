@@ -7,6 +7,7 @@ import subprocess
 import time
 
 CAUTION = "so a better pairing may exist."
+CIRCLE = "A circle of dependencies"
 
 
 def service(name, depends_on, tier=1):
@@ -154,6 +155,53 @@ def small_site_with_many_services():
     assert CAUTION not in run("small site", services, systems, servers)
 
 
+def copied_chain_on_a_small_server(is_needed):
+    """The draft pairs the whole chain into one circle. Unless it's needed, every service is ready."""
+    count, rng = 500, random.Random(1)
+    systems = [system(f"p{n}", "app", capacity={"cpus": 16}, depends_on=[f"p{n - 1}"] if n else [])
+               for n in range(count)]
+    servers = [server(f"s{n}", "app", capacity={"cpus": 16 if n else 8}, depends_on=[f"s{n - 1}"] if n else [])
+               for n in range(count)]
+    rng.shuffle(systems)
+    rng.shuffle(servers)
+    services = [service("v", [f"p{count - 1}" if is_needed else "dc"])]
+    report = run("copied chain", services, systems + [system("dc", "dc")], servers + [server("dr-dc", "dc")])
+    assert "1. p0 (production app)" in report and "\n2. " not in report
+    assert CAUTION not in report
+
+
+def many_crossed_pairs():
+    services, systems, servers = [], [], []
+    for n in range(2500):
+        services.append(service(f"v{n}", [f"portal{n}"]))
+        systems.append(system(f"lab{n}", f"r{n}", capacity={"cpus": 16}))
+        systems.append(system(f"portal{n}", f"r{n}", capacity={"cpus": 16}, depends_on=[f"lab{n}"]))
+        servers.append(server(f"x{n}", f"r{n}", capacity={"cpus": 8}))
+        servers.append(server(f"y{n}", f"r{n}", capacity={"cpus": 16}, depends_on=[f"x{n}"]))
+    report = run("crossed pairs", services, systems, servers)
+    assert CIRCLE not in report and CAUTION not in report
+
+
+def ring_at_both_sites():
+    count = 1000
+    systems = [system(f"p{n}", "app", depends_on=[f"p{(n + 1) % count}"]) for n in range(count)]
+    servers = [server(f"s{n}", "app", depends_on=[f"s{(n + 1) % count}"]) for n in range(count)]
+    report = run("ring", [service("v", ["p0"])], systems, servers)
+    assert report.count(CIRCLE) == 1 and CAUTION not in report
+
+
+def too_many_exchanges():
+    """The two sites' wiring is unrelated. No pairing helps the service, so the search is sure."""
+    count, rng = 3000, random.Random(1)
+    wiring = lambda prefix, n: [f"{prefix}{rng.randrange(n)}" for _ in range(min(n, 2))]
+    roles = [f"r{n % 100}" for n in range(count)]
+    systems = [system(f"p{n}", roles[n], depends_on=wiring("p", n)) for n in range(count)]
+    rng.shuffle(roles)
+    servers = [server(f"s{n}", roles[n], depends_on=wiring("s", n)) for n in range(count)]
+    report = run("too many exchanges", [service("v", ["lost"])], systems + [system("lost", "absent")], servers)
+    assert CIRCLE in report and report.splitlines()[2].endswith(CAUTION)
+
+
 long_chain()
 one_address_blocks_everything()
 farm_one_server_short()
@@ -165,3 +213,8 @@ exact_copy(2, stale="db3")
 exact_copy(3, stale="db100")
 too_many_pairings()
 small_site_with_many_services()
+copied_chain_on_a_small_server(is_needed=True)
+copied_chain_on_a_small_server(is_needed=False)
+many_crossed_pairs()
+ring_at_both_sites()
+too_many_exchanges()
