@@ -9,11 +9,14 @@ import ./pairing { Pairing }
 import ./sites { Part, Sites, SystemId }
 
 // One inventory's own dependencies, each leading from what's needed to what needs it.
-type Side { dependents: Graph, is_in_circle: List<Bool> }
+type Side { dependents: Graph, is_in_circle: List<Bool>, is_wired: List<Bool> }
 
 fn Side.new(dependents: [List<Int>]) -> Side {
   edges = Graph.of_lists(dependents)
-  Side { dependents: edges, is_in_circle: edges.cycles().map(circle => circle is not none) }
+  is_in_circle = edges.cycles().map(circle => circle is not none)
+  var is_wired = dependents.map(nodes => not nodes.is_empty())
+  for node in edges.targets { is_wired[node] = true }
+  Side { dependents: edges, is_in_circle, is_wired }
 }
 
 pub type Circles {
@@ -132,8 +135,11 @@ fn Circles.is_stuck(self, node: Int, group: Int) -> Bool {
   @production.is_in_circle[node] or @standby.is_in_circle[group]
 }
 
-// A quick test, so that no time goes on a large circle that one inventory has by itself.
+// A quick test, so that no time goes on two nodes that one side can't tell apart, or on a large
+// circle that one inventory has by itself.
 fn Circles.may_shrink(self, one: Int, other: Int) -> Bool {
+  if not [one, other].any(node => @production.is_wired[node]) { return false }
+  if not [one, other].any(node => @standby.is_wired[@group_at[node]]) { return false }
   if [one, other].any(node => @leaders[node] is some(leader) and @is_loose[leader]) { return true }
   before = [@is_stuck(one, @group_at[one]), @is_stuck(other, @group_at[other])]
   after = [@is_stuck(one, @group_at[other]), @is_stuck(other, @group_at[one])]

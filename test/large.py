@@ -190,6 +190,15 @@ def ring_at_both_sites():
     assert report.count(CIRCLE) == 1 and CAUTION not in report
 
 
+def chain_closed_by_one_wrong_wire():
+    count = 1000
+    roles = ["database"] + ["app"] * (count - 2) + ["web"]
+    systems = [system(f"p{n}", roles[n], depends_on=[f"p{n - 1}"] if n else []) for n in range(count)]
+    servers = [server(f"s{n}", roles[n], depends_on=[] if n else [f"s{count - 1}"]) for n in range(count)]
+    report = run("wrong wire", [service("v", ["lost"])], systems + [system("lost", "absent")], servers)
+    assert report.count(CIRCLE) == 1 and CAUTION not in report
+
+
 def too_many_exchanges():
     """The two sites' wiring is unrelated. No pairing helps the service, so the search is sure."""
     count, rng = 3000, random.Random(1)
@@ -217,4 +226,5 @@ copied_chain_on_a_small_server(is_needed=True)
 copied_chain_on_a_small_server(is_needed=False)
 many_crossed_pairs()
 ring_at_both_sites()
+chain_closed_by_one_wrong_wire()
 too_many_exchanges()
