@@ -22,14 +22,7 @@ pub fn untangle(
   start = Schedule.new(sites, pairing)
   if start.circles.is_empty() { return true }
 
-  var exchanger = Exchanger {
-    pairing,
-    circles: Circles.new(sites, pairing),
-    times: start.ready_after,
-    ranks,
-    effort: Effort.new(max_steps),
-  }
-
+  var exchanger = Exchanger.new(sites, ranks, pairing, start.ready_after, max_steps)
   var has_finished = true
   exchanger.run(sites) catch Exhausted(_) { has_finished = false }
   for (one, other) in exchanger.made { pairing.exchange(one, other) }
@@ -45,6 +38,17 @@ type Exchanger {
   times: Map<Part, Duration>,
   ranks: Map<Part, Int>,
   effort: Effort,
+}
+
+fn Exchanger.new(
+  sites: Sites,
+  ranks: Map<Part, Int>,
+  pairing: Pairing,
+  times: Map<Part, Duration>,
+  max_steps: Int,
+) -> Exchanger {
+  circles = Circles.new(sites, pairing)
+  Exchanger { pairing, circles, times, ranks, effort: Effort.new(max_steps) }
 }
 
 // Where a system looks for a partner. Its own circle comes first, since an exchange there moves no
@@ -155,6 +159,7 @@ fn Exchanger.retime(edit self, sites: Sites, region: Region) -> Bool {
     is_in_circle = region.is_in_circle(place)
     if not (has_exchanged or is_in_circle or is_stale[place]) { continue }
 
+    // A group's dependents now wait for another system, even if neither system's time changes.
     var has_changed = has_exchanged
     for part in @with_counterparts(@circles.parts[region.nodes[place]]) {
       step = step_of(sites, @pairing, part)
