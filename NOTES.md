@@ -1,8 +1,9 @@
 # Notes
 
 ## Open questions
-- **When is a member of a group that falls short not needed?** Here, when the others meet as much of
-  every resource without it. Versions and backups don't count toward that.
+- **What should give way when every service is ready, and there are too many exchanges to try in two
+  seconds?** The report may neither say that a better pairing may exist, nor leave an exchange
+  undone without saying so. Here the time gives way, and the run goes on until none is left.
 
 ## Rules that must always hold
 1. A service is called ready only if everything it depends on is ready at the standby site.
@@ -18,10 +19,16 @@
 8. No system goes without a counterpart while a server of its role is unpaired, and no group has a
    member that it doesn't need.
 9. The same inventories always give the same report.
+10. Unless the report says that a better pairing may exist, it shows no circle that one exchange, as
+    README.md defines it, would remove or shrink.
+11. No exchange gives a service a worse status, and a circle that either inventory has by itself is
+    always reported.
 
 ## Other rules
 - A server is promised whole, to one system. List a host's virtual machines instead.
 - A newer version is good enough only if the production system lists it.
+- A member of a group that falls short is needless when the others meet as much of every resource
+  without it. Versions and backups don't count toward that.
 - A circle of dependencies is a gap, since the standby site starts cold.
 - An address that neither inventory knows is a gap, unless the standby inventory lists it as
   outside both sites.
@@ -31,6 +38,10 @@
 - A system with no good counterpart is paired with the leftover servers of its role that are nearest
   in size, so that the report can say what they lack. A server that a started service depends on may
   be left unpaired instead, if every system of its role still gets one.
+- An exchange that shrinks a circle overrides those preferences. It may slow a service whose status
+  stays the same, or move a gap, even having no counterpart, to a more critical system.
+- Where several exchanges are possible, the first that's found is made, and those within one circle
+  are tried first.
 - A paired server waits for its own dependencies and for its production system's.
 - A server that depends on a paired server waits for the production system that it stands in for.
 - A server that depends on an unpaired one is blocked if production has that role and the unpaired

@@ -73,6 +73,27 @@ That line never appears when every service is ready. Where the limit is met depe
 than on its size. The search settles an exact copy of 500 systems in under a second, but a few dozen
 systems that compete for groups of odd-sized servers can be too many for it.
 
+## Circles
+A circle of dependencies that either inventory has by itself is always reported. One can also come
+from the pairing, when neither site has it: a depends on b in production, and b's counterpart
+depends on a's. So after the search, two production systems of one role, at least one of them in a
+circle, exchange their whole sets of counterparts if afterwards:
+- fewer production systems are in circles,
+- no service has a worse status,
+- no more production systems have a gap of their own (no counterpart, or a version, backup or
+  capacity that falls short), and
+- no group is padded or larger than permitted.
+
+That goes on until no such exchange is left. Any other circle is reported, and may still come from
+the pairing, so look at the PAIRS table as well as the wiring.
+
+On a site of more than six systems on a side, the exchanges have a billion steps of their own, which
+took up to 1 s. If those run out, the report says that a better pairing may exist. When every service
+is ready it can't say so, and the exchanges run to their end. That took under a second on close
+copies of up to 5,000 systems, but takes longer if many hundreds of systems that no service needs are
+in one stubborn circle. With unrelated wiring at the two sites, 1,000 systems took 3 s, and 3,000
+took 19 s.
+
 ## What's proved, and what isn't
 These are proved for any pairing, starting from the dependencies as they were read:
 - A service or system is ready only if all that it depends on is ready, and no sooner than those
@@ -91,7 +112,8 @@ The rest is only tested: reading the files, recognizing a production address, pr
 that times are no longer than they need be, that nothing is blocked without a gap, and that a gap
 lists no extra service. So is the choice of pairing, which is compared with trying every pairing on
 small random sites, with targets, groups and dependencies between standby systems, and is checked on
-exact copies of up to 500 systems, with and without a stale database.
+exact copies of up to 500 systems, with and without a stale database. Finding circles and making
+exchanges are only tested too, against trying every exchange on small random sites.
 
 A network of 5,000 systems with 1,000 services took 13 s, not counting the search, and that time
 grows with the square of the size.
