@@ -149,18 +149,23 @@ fn blocks_more(sites: Sites, one: Gap, other: Gap) -> Bool {
 }
 
 pub fn Gap.points_to_production(self) -> Bool {
+  claim result == any fault in @faults { fault is :stray(:production(_, _)) }
+
   @faults.any(fault => fault is :stray(:production(_, _)))
 }
 
-// Whether every service could start in time, and nothing at the standby site points to production.
-pub fn Assessment.is_all_clear(self, sites: Sites) -> Bool {
-  claim every id: ServiceId {
-    if result and Int(id) < sites.services.size { @schedule.ready_after.has(:service(id)) }
+// Whether every service could start in time, and no gap is a production address.
+pub spec fn Assessment.has_no_trouble(self, sites: Sites) -> Bool {
+  every id: ServiceId {
+    Int(id) >= sites.services.size or @schedule.is_on_time(sites, id)
   }
+    and every gap in @gaps {
+      every fault in gap.faults { fault is not :stray(:production(_, _)) }
+    }
+}
 
-  claim if result {
-    every gap in @gaps { not gap.points_to_production() }
-  }
+pub fn Assessment.is_all_clear(self, sites: Sites) -> Bool {
+  claim result == @has_no_trouble(sites)
 
   sites.services_by_tier().all(id => @schedule.status(sites, id) == :ready)
     and not @gaps.any(gap => gap.points_to_production())

@@ -33,6 +33,14 @@ fn report_error(exit_code: u8, message: Str) -> u8 {
 }
 
 fn main() -> u8 {
+  // Apart from --help, 0 means that the sites that were read have no trouble, and 1 that they do.
+  claim cli.report called
+    or result >= 2
+    or any Assessment.new(assessed, _) returned found {
+      any read_sites returned given { identical(given, assessed) }
+        and (result == 0) == found.has_no_trouble(assessed)
+    }
+
   options = cli.read<Options>("standby") catch e { return cli.report(e) }
   sites = read_sites(options) catch e {
     return report_error(2, match e {

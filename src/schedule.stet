@@ -93,7 +93,16 @@ pub fn Schedule.ranks(self) -> Map<Part, Int> {
 // From best to worst.
 pub type Status = ready | late | blocked
 
+// Whether a service could start, and within its target if it has one.
+pub spec fn Schedule.is_on_time(self, sites: Sites, id: ServiceId) -> Bool {
+  service = sites.services.get(Int(id)) else return false
+  time = @ready_after.get(:service(id)) else return false
+  target = service.target else return true
+  time <= target.length
+}
+
 pub fn Schedule.status(self, sites: Sites, service: ServiceId) -> Status {
+  claim (result == :ready) == @is_on_time(sites, service)
   claim (result == :blocked) == not @ready_after.has(:service(service))
 
   status_after(sites, service, @ready_after.get(:service(service)))

@@ -100,7 +100,7 @@ pub fn Sites.find_service(self, name: Str) -> ServiceId? {
 
 // The services, most critical first. Within a tier they keep the inventory's order.
 pub fn Sites.services_by_tier(self) -> List<ServiceId> {
-  claim every id: ServiceId { Int(id) >= @services.size or result.has(id) }
+  claim every id: ServiceId { result.has(id) == (Int(id) < @services.size) }
 
   ids = List.filled_by(@services.size, at => ServiceId.at(@services, at))
   ids.sorted_by(id => @services[id].tier)
