@@ -15,8 +15,7 @@ pub data Assessment { schedule: Schedule, gaps: List<Gap> }
 
 // Whether each part in the chain needs the next.
 pub spec fn is_chain(sites: Sites, pairing: Pairing, chain: [Part]) -> Bool {
-  chain.size > 0
-    and every at in 1..chain.size { needs(sites, pairing, chain[at - 1]).has(chain[at]) }
+  chain.size > 0 and every at in 1..chain.size { needs(sites, pairing, chain[at - 1], chain[at]) }
 }
 
 // Whether `listed` has every service that needs `part`, however indirectly.

@@ -11,6 +11,10 @@ pub type Pairing {
       @holders.get(server) == system and group.count_of(server) == 1
     }
   }
+  // A server that's promised is in its system's group.
+  claim every server, system in @holders {
+    @groups.get(system) is some(group) and group.has(server)
+  }
 
 pub fn Pairing.new() -> Pairing { Pairing {} }
 
@@ -34,6 +38,16 @@ pub fn Pairing.exchange(edit self, one: SystemId, other: SystemId) {
   for_one = copy @counterparts(other)
   for server in for_one { @holders[server] = one }
   for server in for_other { @holders[server] = other }
+  prove every server, system in @holders {
+    if for_other.has(server) {
+      system == other
+    } else if for_one.has(server) {
+      system == one
+    } else {
+      (old @holders).get(server) == system
+    }
+  }
+
   @groups[one] = for_one
   @groups[other] = for_other
 }

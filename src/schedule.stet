@@ -3,7 +3,7 @@
 import graph
 import ./faults { Fault, can_stand_in }
 import ./pairing { Pairing }
-import ./sites { Part, ServiceId, Sites }
+import ./sites { Part, ServerId, ServiceId, Sites, SystemId }
 
 pub data Step { waits_for: List<Part>, takes: Duration, faults: List<Fault> }
 
@@ -27,18 +27,42 @@ pub spec fn is_ready_by(
 ) -> Bool {
   if not sites.has(part) { return false }
   own_time = start_time(sites, part)
-  is_sound(sites, pairing, part)
-    and own_time <= time
-    and every needed in needs(sites, pairing, part) {
+  is_sound(sites, pairing, part) and own_time <= time and every needed: Part {
+    if needs(sites, pairing, part, needed) {
       ready_after.get(needed) is some(earlier) and earlier + own_time <= time
     }
+  }
 }
 
-// What a part's inventory says it depends on, and for a production system, its counterparts too.
-pub spec fn needs(sites: Sites, pairing: Pairing, part: Part) -> [Part] {
-  listed = sites.dependencies.get(part) else return []
-  :system(id) = part else return listed
-  listed + pairing.counterparts(id).map(server => Part.server(server))
+// Whether a part has to wait for another, because its inventory says so or because of the pairing.
+pub spec fn needs(sites: Sites, pairing: Pairing, part: Part, needed: Part) -> Bool {
+  sites.has(part) and (sites.lists(part, needed) or pairing_adds(sites, pairing, part, needed))
+}
+
+pub spec fn pairing_adds(sites: Sites, pairing: Pairing, part: Part, needed: Part) -> Bool {
+  match part {
+    :service(_) => false
+    :system(id) => needed is :server(server) and pairing.counterparts(id).has(server)
+    :server(id) => inherits(sites, pairing, id, needed)
+      or (needed is :system(system) and uses_counterpart(sites, pairing, id, system))
+  }
+}
+
+// Whether a server stands in for a system that depends on `needed`.
+pub spec fn inherits(sites: Sites, pairing: Pairing, id: ServerId, needed: Part) -> Bool {
+  pairing.holders.get(id) is some(system) and sites.lists(:system(system), needed)
+}
+
+// Whether a server depends on one of a system's counterparts, and isn't one of them itself.
+pub spec fn uses_counterpart(
+  sites: Sites,
+  pairing: Pairing,
+  id: ServerId,
+  system: SystemId,
+) -> Bool {
+  pairing.holders.get(id) != system and any used: ServerId {
+    sites.lists(:server(id), :server(used)) and pairing.holders.get(used) == system
+  }
 }
 
 // Whether a part could start, if all that it needs were ready.
@@ -54,7 +78,9 @@ pub spec fn describes(step: Step, sites: Sites, pairing: Pairing, part: Part) ->
   sites.has(part)
     and step.takes == start_time(sites, part)
     and (not step.faults.is_empty() or is_sound(sites, pairing, part))
-    and every needed in needs(sites, pairing, part) { step.waits_for.has(needed) }
+    and every needed: Part {
+      step.waits_for.has(needed) == needs(sites, pairing, part, needed)
+    }
     and if part is :server(id) {
       every stray in sites.strays_of(id) { step.faults.has(:stray(stray)) }
     }
@@ -132,6 +158,7 @@ pub fn step_of(sites: Sites, pairing: Pairing, part: Part) -> Step {
 pub fn start_time(sites: Sites, part: Part) -> Duration {
   claim if part is :service(id) { result == sites.services[id].start_time.length }
   claim if part is :server(id) { result == sites.servers[id].start_time.length }
+  claim if part is :system(_) { result == 0s }
   claim result >= 0s
 
   match part {
@@ -143,6 +170,10 @@ pub fn start_time(sites: Sites, part: Part) -> Duration {
 
 // The dependencies that the pairing adds to those in the inventories.
 fn paired_dependencies(sites: Sites, pairing: Pairing, part: Part) -> List<Part> {
+  claim every needed: Part {
+    result.has(needed) == pairing_adds(sites, pairing, part, needed)
+  }
+
   match part {
     :service(_) => []
     :system(id) => pairing.counterparts(id).map(server => Part.server(server))
@@ -153,7 +184,15 @@ fn paired_dependencies(sites: Sites, pairing: Pairing, part: Part) -> List<Part>
       if holder is some(system) { parts.extend(sites.dependencies[:system(system)]) }
 
       // Another server is only of use if it can do the work that it's promised for.
-      for needed in sites.dependencies[part] {
+      for at, needed in sites.dependencies[part] {
+        invariant every added in parts { pairing_adds(sites, pairing, part, added) }
+        invariant every added: Part { parts.has(added) or not inherits(sites, pairing, id, added) }
+        invariant every done in sites.dependencies[part][..at] {
+          if done is :server(used) and pairing.holders.get(used) is some(owner) {
+            holder == owner or parts.has(:system(owner))
+          }
+        }
+
         if needed is :server(other) and pairing.holders.get(other) is some(system) {
           if holder != system { parts.push(:system(system)) }
         }

@@ -79,6 +79,11 @@ pub spec fn Sites.has(self, part: Part) -> Bool {
   }
 }
 
+// Whether a part's own inventory says that it depends on another.
+pub spec fn Sites.lists(self, part: Part, needed: Part) -> Bool {
+  @dependencies.get(part) is some(listed) and listed.has(needed)
+}
+
 pub fn Sites.name(self, part: Part) -> Str {
   match part {
     :service(id) => @services[id].name
