@@ -75,6 +75,8 @@ pub data Production is Json {
 
 pub data Standby is Json { outside: List<Pattern> = [], systems: List<Server> }
 
+pub data Inventories { production: Production, standby: Standby }
+
 pub type Site = production | standby
 
 // A mistake in one site's inventory.

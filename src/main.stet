@@ -6,7 +6,7 @@ import cli
 import io
 import system
 import ./assessment { Assessment }
-import ./inventory { Mistake }
+import ./inventory { Inventories, Mistake }
 import ./planner { Plan }
 import ./report
 import ./sites { ServiceId, Sites }
@@ -25,7 +25,7 @@ Options is cli.Cli {
 fn read_sites(options: Options) -> Sites {
   production = inventory.read_production(io.read(options.production.path()))
   standby = inventory.read_standby(io.read(options.standby.path()))
-  Sites.new(production, standby)
+  Sites.new(Inventories { production, standby })
 }
 
 fn report_error(exit_code: u8, message: Str) -> u8 {

@@ -2,7 +2,7 @@
 import ./address { Pattern }
 import ./effort { Effort }
 import ./faults
-import ./inventory { Capacity, Production, Role, Server, Service, Standby, System }
+import ./inventory { Capacity, Inventories, Production, Role, Server, Service, Standby, System }
 import ./outline { Outline }
 import ./pairing { Pairing }
 import ./schedule { Schedule }
@@ -59,10 +59,10 @@ pub fn server(
 
 // Production has the network 10.1.0.0/16, and *.vendor.example is outside both sites.
 pub fn sites_of(services: [Service], systems: [System], servers: [Server]) -> Sites {
-  Sites.new(
-    Production { addresses: patterns(["10.1.0.0/16"]), services, systems },
-    Standby { outside: patterns(["*.vendor.example"]), systems: servers },
-  )
+  Sites.new(Inventories {
+    production: Production { addresses: patterns(["10.1.0.0/16"]), services, systems },
+    standby: Standby { outside: patterns(["*.vendor.example"]), systems: servers },
+  })
 }
 
 // Pairs servers with systems by their positions, as (server, system).

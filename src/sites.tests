@@ -1,3 +1,4 @@
+import ./inventory { Mistake }
 import ./samples { patterns, server, service, sites_of, system }
 
 // What a standby server that has these entries is found to depend on.
