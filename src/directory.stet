@@ -2,6 +2,7 @@
 import unicode
 import ./address { Host, Pattern }
 import ./inventory { Inventories, Mistake, Site }
+import ./meaning { are_named, is_named, key_of, site_of }
 import ./sites { Part, ServerId, ServiceId, Sites, Stray, SystemId }
 
 // The names and addresses of one site. An address that's the site's, but no system's, has no part.
@@ -12,11 +13,40 @@ pub type Directory {
   ranges: List<(Pattern, Part?)> = [],
 }
 
+// Whether it has just the names that a site's inventory does.
+pub spec fn Directory.is_of(self, given: Inventories, site: Site) -> Bool {
+  @site == site and every key: Text {
+    every part: Part {
+      (@names.get(key) == part) == (site_of(part) == site and key_of(given, part) == key)
+    }
+  }
+}
+
 pub fn Directory.of_production(sites: Sites, given: Inventories) -> Directory {
+  proved require sites.has_parts_of(given)
+  claim if succeeds { result.is_of(given, :production) }
+
   var directory = Directory { site: :production }
-  for id: ServiceId, service in sites.services { directory.add(:service(id), service.name, []) }
+  for id: ServiceId, service in sites.services {
+    invariant every key: Text {
+      every part: Part {
+        (directory.names.get(key) == part)
+          == (key_of(given, part) == key and (part is :service(done) and Int(done) < Int(id)))
+      }
+    }
+
+    directory.add(:service(id), service.name, [])
+  }
 
   for id: SystemId, system in sites.systems {
+    invariant every key: Text {
+      every part: Part {
+        (directory.names.get(key) == part)
+          == (key_of(given, part) == key
+            and (part is :service(_) or (part is :system(done) and Int(done) < Int(id))))
+      }
+    }
+
     directory.add(:system(id), system.name, system.addresses)
   }
 
@@ -24,9 +54,19 @@ pub fn Directory.of_production(sites: Sites, given: Inventories) -> Directory {
   directory
 }
 
-pub fn Directory.of_standby(sites: Sites) -> Directory {
+pub fn Directory.of_standby(sites: Sites, given: ProofOnly<Inventories>) -> Directory {
+  proved require sites.has_parts_of(given)
+  claim if succeeds { result.is_of(given, :standby) }
+
   var directory = Directory { site: :standby }
   for id: ServerId, server in sites.servers {
+    invariant every key: Text {
+      every part: Part {
+        (directory.names.get(key) == part)
+          == (key_of(given, part) == key and (part is :server(done) and Int(done) < Int(id)))
+      }
+    }
+
     directory.add(:server(id), server.name, server.addresses)
   }
 
@@ -34,6 +74,16 @@ pub fn Directory.of_standby(sites: Sites) -> Directory {
 }
 
 fn Directory.add(edit self, part: Part, name: Str, addresses: [Pattern]) {
+  claim @site == old @site
+  claim if succeeds {
+    every key: Text {
+      every other: Part {
+        (@names.get(key) == other)
+          == ((old @names).get(key) == other or (other == part and key == unicode.name_key(name)))
+      }
+    }
+  }
+
   if @find(name) is not none {
     fail Mistake { site: @site, message: "the name \"{name}\" is used twice" }
   }
@@ -51,8 +101,20 @@ fn Directory.add(edit self, part: Part, name: Str, addresses: [Pattern]) {
 fn Directory.find(self, name: Str) -> Part? { try @names.get(unicode.name_key(name)) }
 
 pub fn Directory.find_all(self, dependent: Str, names: [inventory.Name]) -> List<Part> {
+  claim every given: Inventories {
+    if succeeds and @is_of(given, @site) { are_named(given, @site, result, names) }
+  }
+
   var parts = Set<Part>()
-  for name in names {
+  for at, name in names {
+    invariant every done in 0..at {
+      @names.get(unicode.name_key(names[done])) is some(found) and parts.has(found)
+    }
+
+    invariant every found in parts {
+      any done in 0..at { @names.get(unicode.name_key(names[done])) == found }
+    }
+
     part = @find(name) else fail Mistake {
       site: @site,
       message: "\"{dependent}\" depends on \"{name}\", which isn't a service or a system",

@@ -2,6 +2,7 @@
 import unicode
 import ./directory { Directory, Wiring }
 import ./inventory { Inventories, Role, Server, Service, System }
+import ./meaning { are_named }
 
 pub type ServiceId = index of Sites.services
 pub type SystemId = index of Sites.systems
@@ -29,7 +30,30 @@ pub type Sites {
   pub readonly servers_by_role: Map<Role, List<ServerId>> = Map(),
 }
 
+pub spec fn Sites.has_parts_of(self, given: Inventories) -> Bool {
+  identical(@services, given.production.services)
+    and identical(@systems, given.production.systems)
+    and identical(@servers, given.standby.systems)
+}
+
 pub fn Sites.new(given: Inventories) -> Sites {
+  claim if succeeds { result.has_parts_of(given) }
+
+  // A service or a system depends on all that its inventory names, and on nothing else.
+  claim every id: ServiceId {
+    if succeeds and given.production.services.get(Int(id)) is some(service) {
+      result.dependencies.get(:service(id)) is some(parts)
+        and are_named(given, :production, parts, service.depends_on)
+    }
+  }
+
+  claim every id: SystemId {
+    if succeeds and given.production.systems.get(Int(id)) is some(system) {
+      result.dependencies.get(:system(id)) is some(parts)
+        and are_named(given, :production, parts, system.depends_on)
+    }
+  }
+
   sites = Sites {
     services: given.production.services,
     systems: given.production.systems,
@@ -37,14 +61,28 @@ pub fn Sites.new(given: Inventories) -> Sites {
   }
 
   production = Directory.of_production(sites, given)
-  standby = Directory.of_standby(sites)
+  standby = Directory.of_standby(sites, proof_only(given))
   var dependencies = Map<Part, List<Part>>(), strays = Map<ServerId, List<Stray>>()
   var systems_by_role = Map<Role, List<SystemId>>(), servers_by_role = Map<Role, List<ServerId>>()
   for id: ServiceId, service in sites.services {
+    invariant every done: ServiceId {
+      if Int(done) < Int(id) and given.production.services.get(Int(done)) is some(earlier) {
+        dependencies.get(:service(done)) is some(parts)
+          and are_named(given, :production, parts, earlier.depends_on)
+      }
+    }
+
     dependencies[:service(id)] = production.find_all(service.name, service.depends_on)
   }
 
   for id: SystemId, system in sites.systems {
+    invariant every done: SystemId {
+      if Int(done) < Int(id) and given.production.systems.get(Int(done)) is some(earlier) {
+        dependencies.get(:system(done)) is some(parts)
+          and are_named(given, :production, parts, earlier.depends_on)
+      }
+    }
+
     dependencies[:system(id)] = production.find_all(system.name, system.depends_on)
     systems_by_role.get_or_insert(system.role, []).push(id)
   }
