@@ -78,6 +78,11 @@ pub Pattern is FromText {
   }
 }
 
+// What `matches` says, for claims.
+pub spec fn Pattern.covers(self, host: Host) -> Bool {
+  if self is :host(only) { host == only } else { @matches(host) }
+}
+
 pub fn Pattern.matches(self, host: Host) -> Bool {
   match self {
     :host(only) => host == only

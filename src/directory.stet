@@ -2,7 +2,10 @@
 import unicode
 import ./address { Host, Pattern }
 import ./inventory { Inventories, Mistake, Site }
-import ./meaning { are_named, is_named, key_of, site_of }
+import ./meaning {
+  answers_at, are_named, is_address_of, is_known_name, is_wired, keeps, key_of, leads_to,
+  lists_address, means, name_means, site_of,
+}
 import ./sites { Part, ServerId, ServiceId, Sites, Stray, SystemId }
 
 // The names and addresses of one site. An address that's the site's, but no system's, has no part.
@@ -12,9 +15,28 @@ pub type Directory {
   hosts: Map<Host, List<Part>> = Map(),
   ranges: List<(Pattern, Part?)> = [],
 }
+  claim every _, parts in @hosts { not parts.is_empty() }
+  claim every range in @ranges { range.0 is not :host(_) or range.1 is none }
 
-// Whether it has just the names that a site's inventory does.
-pub spec fn Directory.is_of(self, given: Inventories, site: Site) -> Bool {
+pub spec fn Directory.lists(self, owner: Part?, pattern: Pattern) -> Bool {
+  if pattern is :host(host) and owner is some(part) {
+    @hosts.get(host) is some(parts) and parts.has(part)
+  } else {
+    @ranges.has((pattern, owner))
+  }
+}
+
+pub spec fn Directory.has_addresses_of(self, given: Inventories, site: Site) -> Bool {
+  opaque
+  every owner: Part? {
+    every pattern: Pattern {
+      @lists(owner, pattern) == lists_address(given, site, owner, pattern)
+    }
+  }
+}
+
+pub spec fn Directory.has_names_of(self, given: Inventories, site: Site) -> Bool {
+  opaque
   @site == site and every key: Text {
     every part: Part {
       (@names.get(key) == part) == (site_of(part) == site and key_of(given, part) == key)
@@ -24,7 +46,8 @@ pub spec fn Directory.is_of(self, given: Inventories, site: Site) -> Bool {
 
 pub fn Directory.of_production(sites: Sites, given: Inventories) -> Directory {
   proved require sites.has_parts_of(given)
-  claim if succeeds { result.is_of(given, :production) }
+  claim if succeeds { result.has_names_of(given, :production) }
+  claim if succeeds { result.has_addresses_of(given, :production) }
 
   var directory = Directory { site: :production }
   for id: ServiceId, service in sites.services {
@@ -33,6 +56,10 @@ pub fn Directory.of_production(sites: Sites, given: Inventories) -> Directory {
         (directory.names.get(key) == part)
           == (key_of(given, part) == key and (part is :service(done) and Int(done) < Int(id)))
       }
+    }
+
+    invariant every owner: Part? {
+      every pattern: Pattern { not directory.lists(owner, pattern) }
     }
 
     directory.add(:service(id), service.name, [])
@@ -47,16 +74,39 @@ pub fn Directory.of_production(sites: Sites, given: Inventories) -> Directory {
       }
     }
 
+    invariant every owner: Part? {
+      every pattern: Pattern {
+        directory.lists(owner, pattern)
+          == (owner is some(:system(done))
+            and Int(done) < Int(id)
+            and lists_address(given, :production, owner, pattern))
+      }
+    }
+
     directory.add(:system(id), system.name, system.addresses)
   }
 
-  for pattern in given.production.addresses { directory.ranges.push((pattern, none)) }
+  for at, address in given.production.addresses {
+    invariant every part: Part {
+      every pattern: Pattern {
+        directory.lists(part, pattern) == lists_address(given, :production, part, pattern)
+      }
+    }
+
+    invariant every pattern: Pattern {
+      directory.lists(none, pattern) == given.production.addresses[..at].has(pattern)
+    }
+
+    directory.ranges.push((address, none))
+  }
+
   directory
 }
 
 pub fn Directory.of_standby(sites: Sites, given: ProofOnly<Inventories>) -> Directory {
   proved require sites.has_parts_of(given)
-  claim if succeeds { result.is_of(given, :standby) }
+  claim if succeeds { result.has_names_of(given, :standby) }
+  claim if succeeds { result.has_addresses_of(given, :standby) }
 
   var directory = Directory { site: :standby }
   for id: ServerId, server in sites.servers {
@@ -64,6 +114,15 @@ pub fn Directory.of_standby(sites: Sites, given: ProofOnly<Inventories>) -> Dire
       every part: Part {
         (directory.names.get(key) == part)
           == (key_of(given, part) == key and (part is :server(done) and Int(done) < Int(id)))
+      }
+    }
+
+    invariant every owner: Part? {
+      every pattern: Pattern {
+        directory.lists(owner, pattern)
+          == (owner is some(:server(done))
+            and Int(done) < Int(id)
+            and lists_address(given, :standby, owner, pattern))
       }
     }
 
@@ -80,6 +139,15 @@ fn Directory.add(edit self, part: Part, name: Str, addresses: [Pattern]) {
       every other: Part {
         (@names.get(key) == other)
           == ((old @names).get(key) == other or (other == part and key == unicode.name_key(name)))
+      }
+    }
+  }
+
+  claim if succeeds {
+    every owner: Part? {
+      every pattern: Pattern {
+        @lists(owner, pattern)
+          == ((old self).lists(owner, pattern) or (owner == part and addresses.has(pattern)))
       }
     }
   }
@@ -102,7 +170,7 @@ fn Directory.find(self, name: Str) -> Part? { try @names.get(unicode.name_key(na
 
 pub fn Directory.find_all(self, dependent: Str, names: [inventory.Name]) -> List<Part> {
   claim every given: Inventories {
-    if succeeds and @is_of(given, @site) { are_named(given, @site, result, names) }
+    if succeeds and @has_names_of(given, @site) { are_named(given, @site, result, names) }
   }
 
   var parts = Set<Part>()
@@ -128,9 +196,43 @@ pub fn Directory.find_all(self, dependent: Str, names: [inventory.Name]) -> List
 
 // The parts that answer at an address, or none if the address isn't this site's at all.
 fn Directory.owners(self, host: Host) -> List<Part>? {
-  if @hosts.get(host) is some(parts) { return parts }
+  claim every given: Inventories {
+    if @has_addresses_of(given, @site) { (result is not none) == is_address_of(given, @site, host) }
+  }
+
+  claim every given: Inventories {
+    if @has_addresses_of(given, @site) and result is some(parts) {
+      every part: Part { parts.has(part) == answers_at(given, @site, part, host) }
+    }
+  }
+
+  if @hosts.get(host) is some(parts) {
+    prove @lists(parts[0], :host(host)) and Pattern.host(host).covers(host)
+    prove every part: Part { parts.has(part) == @lists(part, :host(host)) }
+    return parts
+  }
+
   ranges = @ranges.filter(((pattern, _)) => pattern.matches(host))
+  prove every part: Part { not @lists(part, :host(host)) }
+  prove every owner: Part? {
+    every pattern: Pattern {
+      ranges.has((pattern, owner)) == (@lists(owner, pattern) and pattern.covers(host))
+    }
+  }
+
+  prove ranges.is_empty() or (@lists(ranges[0].1, ranges[0].0) and ranges[0].0.covers(host))
   if ranges.is_empty() { none } else { ranges.filter_map(((_, part)) => part) }
+}
+
+pub spec fn are_directories_of(
+  given: Inventories,
+  production: Directory,
+  standby: Directory,
+) -> Bool {
+  production.has_names_of(given, :production)
+    and production.has_addresses_of(given, :production)
+    and standby.has_names_of(given, :standby)
+    and standby.has_addresses_of(given, :standby)
 }
 
 // The other servers that a server depends on, and what it points to that the standby site lacks.
@@ -142,8 +244,26 @@ pub fn Wiring.of(
   standby: Directory,
   id: ServerId,
 ) -> Wiring {
+  proved require are_directories_of(given, production, standby)
+  claim if succeeds { is_wired(given, id, result.parts, result.strays) }
+
+  entries = given.standby.systems[Int(id)].depends_on
   var wiring = Wiring {}
-  for index, entry in given.standby.systems[Int(id)].depends_on {
+  for index, entry in entries {
+    invariant every done in 0..index {
+      any found: Link {
+        means(given, entries[done], found) and keeps(id, wiring.parts, wiring.strays, found)
+      }
+    }
+
+    invariant every part in wiring.parts {
+      part != :server(id) and any each in entries { leads_to(given, each, part) }
+    }
+
+    invariant every stray in wiring.strays {
+      any each in entries { means(given, each, :stray(stray)) }
+    }
+
     link = follow(given, production, standby, entry) else fail Mistake {
       site: :standby,
       // The entry itself is left out, since it may be a connection string with a password.
@@ -157,6 +277,16 @@ pub fn Wiring.of(
 }
 
 fn Wiring.add(edit self, id: ServerId, link: Link) {
+  claim every part: Part {
+    @parts.has(part)
+      == ((old @parts).has(part)
+        or (link is :parts(parts) and parts.has(part) and part != :server(id)))
+  }
+
+  claim every stray: Stray {
+    @strays.has(stray) == ((old @strays).has(stray) or link == :stray(stray))
+  }
+
   match link {
     :parts(parts) => for part in parts {
       if part != :server(id) { @parts.push_unique(part) }
@@ -165,11 +295,19 @@ fn Wiring.add(edit self, id: ServerId, link: Link) {
   }
 }
 
-type Link = parts(List<Part>) | stray(Stray)
+pub type Link = parts(List<Part>) | stray(Stray)
 
 // Finds what an entry in a standby server's `depends_on` means, or returns none if it's unreadable.
 // Production is asked before the standby site and `outside`, so that neither can hide its address.
 fn follow(given: Inventories, production: Directory, standby: Directory, entry: Str) -> Link? {
+  proved require are_directories_of(given, production, standby)
+  claim if result is some(link) {
+    means(given, entry, link)
+  } else {
+    Host.read(unicode.trim(entry)) is none and not is_known_name(given, unicode.trim(entry))
+  }
+
+  prove production.site == :production and standby.site == :standby
   text = unicode.trim(entry)
   host = Host.read(text) else return follow_name(text, production, standby)
   if host.is_loopback() { return :parts([]) }
@@ -178,7 +316,12 @@ fn follow(given: Inventories, production: Directory, standby: Directory, entry: 
     return :stray(:production("{host}", owner))
   }
 
-  if standby.owners(host) is some(servers) { return :parts(servers) }
+  if standby.owners(host) is some(servers) {
+    prove is_address_of(given, :standby, host) and not is_address_of(given, :production, host)
+    prove every part: Part { servers.has(part) == answers_at(given, :standby, part, host) }
+    return :parts(servers)
+  }
+
   if follow_name(text, production, standby) is some(link) { return link }
   if follow_name("{host}", production, standby) is some(link) { return link }
   if given.standby.outside.any(pattern => pattern.matches(host)) { return :parts([]) }
@@ -186,6 +329,13 @@ fn follow(given: Inventories, production: Directory, standby: Directory, entry: 
 }
 
 fn follow_name(name: Str, production: Directory, standby: Directory) -> Link? {
+  claim every given: Inventories {
+    if are_directories_of(given, production, standby) {
+      (result is not none) == is_known_name(given, name)
+        and if result is some(link) { name_means(given, name, link) }
+    }
+  }
+
   if standby.find(name) is some(server) { return :parts([server]) }
   :system(id) = try production.find(name) else return none
   :stray(:production(name, id))

@@ -1,8 +1,10 @@
 // What the inventories' names and addresses mean, for claims. Nothing here is built. It looks
 // through the inventories as they were read, and shares no table with the code.
 import unicode
+import ./address { Host, Pattern }
+import ./directory { Link }
 import ./inventory { Inventories, Name, Site }
-import ./sites { Part }
+import ./sites { Part, ServerId, Stray }
 
 pub spec fn site_of(part: Part) -> Site {
   if part is :server(_) { :standby } else { :production }
@@ -30,4 +32,116 @@ pub spec fn are_named(given: Inventories, site: Site, parts: [Part], names: [Nam
     and every part: Part {
       parts.has(part) == any name in names { is_named(given, site, part, name) }
     }
+}
+
+// Whether a site's inventory gives an address to a part, or with no owner, to the site as a whole.
+pub spec fn lists_address(given: Inventories, site: Site, owner: Part?, pattern: Pattern) -> Bool {
+  part = owner else return site == :production and given.production.addresses.has(pattern)
+  site_of(part) == site and match part {
+    :service(_) => false
+    :system(id) =>
+      given.production.systems.get(Int(id)) is some(system) and system.addresses.has(pattern)
+    :server(id) =>
+      given.standby.systems.get(Int(id)) is some(server) and server.addresses.has(pattern)
+  }
+}
+
+pub spec fn is_address_of(given: Inventories, site: Site, host: Host) -> Bool {
+  opaque
+  any owner: Part? {
+    any pattern: Pattern {
+      lists_address(given, site, owner, pattern) and pattern.covers(host)
+    }
+  }
+}
+
+pub spec fn points_to_production(given: Inventories, id: ServerId, host: Host) -> Bool {
+  server = given.standby.systems.get(Int(id)) else return false
+  is_address_of(given, :production, host)
+    and not host.is_loopback()
+    and any entry in server.depends_on { Host.read(unicode.trim(entry)) == host }
+}
+
+// A part's network or domain counts only if no part of its site lists the host itself.
+pub spec fn answers_at(given: Inventories, site: Site, part: Part, host: Host) -> Bool {
+  opaque
+  if any other: Part { lists_address(given, site, other, :host(host)) } {
+    lists_address(given, site, part, :host(host))
+  } else {
+    any pattern: Pattern {
+      lists_address(given, site, part, pattern) and pattern.covers(host)
+    }
+  }
+}
+
+// Whether a standby server could mean something by this name.
+pub spec fn is_known_name(given: Inventories, name: Str) -> Bool {
+  opaque
+  any part: Part {
+    part is not :service(_) and is_named(given, site_of(part), part, name)
+  }
+}
+
+// A name that both sites use is the standby site's.
+pub spec fn name_means(given: Inventories, name: Str, link: Link) -> Bool {
+  opaque
+  if any server: Part { is_named(given, :standby, server, name) } {
+    link is :parts([server]) and is_named(given, :standby, server, name)
+  } else {
+    link is :stray(:production(target, some(id)))
+      and target == name
+      and is_named(given, :production, :system(id), name)
+  }
+}
+
+// Whether an entry in a standby server's `depends_on` means this link.
+pub spec fn means(given: Inventories, entry: Str, link: Link) -> Bool {
+  text = unicode.trim(entry)
+  host = Host.read(text) else return name_means(given, text, link)
+  if host.is_loopback() {
+    link is :parts([])
+  } else if is_address_of(given, :production, host) {
+    link is :stray(:production(target, _)) and target == host.text()
+  } else if is_address_of(given, :standby, host) {
+    link is :parts(parts)
+      and every part: Part { parts.has(part) == answers_at(given, :standby, part, host) }
+  } else if is_known_name(given, text) {
+    name_means(given, text, link)
+  } else if is_known_name(given, host.text()) {
+    name_means(given, host.text(), link)
+  } else if any pattern in given.standby.outside { pattern.covers(host) } {
+    link is :parts([])
+  } else {
+    link is :stray(:unknown(target)) and target == host.text()
+  }
+}
+
+// Whether a server's dependencies and strays have all that a link leads to, other than itself.
+pub spec fn keeps(id: ServerId, parts: [Part], strays: [Stray], link: Link) -> Bool {
+  match link {
+    :parts(found) => every part in found { part == :server(id) or parts.has(part) }
+    :stray(stray) => strays.has(stray)
+  }
+}
+
+// Whether a server's dependencies and strays are all that its entries mean, and nothing else.
+pub spec fn is_wired(given: Inventories, id: ServerId, parts: [Part], strays: [Stray]) -> Bool {
+  opaque
+  server = given.standby.systems.get(Int(id)) else return false
+  entries = server.depends_on
+  every entry in entries {
+    any link: Link { means(given, entry, link) and keeps(id, parts, strays, link) }
+  }
+    and every part in parts {
+      part != :server(id) and any entry in entries { leads_to(given, entry, part) }
+    }
+    and every stray in strays {
+      any entry in entries { means(given, entry, :stray(stray)) }
+    }
+}
+
+pub spec fn leads_to(given: Inventories, entry: Str, part: Part) -> Bool {
+  any link: Link {
+    means(given, entry, link) and link is :parts(found) and found.has(part)
+  }
 }

@@ -1,8 +1,9 @@
 // Both inventories together, with every dependency resolved to the thing that it names.
 import unicode
+import ./address { Host }
 import ./directory { Directory, Wiring }
 import ./inventory { Inventories, Role, Server, Service, System }
-import ./meaning { are_named }
+import ./meaning { are_named, is_wired, points_to_production }
 
 pub type ServiceId = index of Sites.services
 pub type SystemId = index of Sites.systems
@@ -54,6 +55,24 @@ pub fn Sites.new(given: Inventories) -> Sites {
     }
   }
 
+  // Every entry of a server's is followed, and all that it leads to is kept.
+  claim every id: ServerId {
+    if succeeds and Int(id) < given.standby.systems.size {
+      result.dependencies.get(:server(id)) is some(parts)
+        and is_wired(given, id, parts, result.strays.get(id) else [])
+    }
+  }
+
+  // No production address is lost, whatever else either inventory says.
+  claim every id: ServerId {
+    every host: Host {
+      if succeeds and points_to_production(given, id, host) {
+        result.strays.get(id) is some(found)
+          and any stray in found { stray is :production(target, _) and target == host.text() }
+      }
+    }
+  }
+
   sites = Sites {
     services: given.production.services,
     systems: given.production.systems,
@@ -88,6 +107,14 @@ pub fn Sites.new(given: Inventories) -> Sites {
   }
 
   for id: ServerId, server in sites.servers {
+    invariant every done, _ in strays { Int(done) < Int(id) }
+    invariant every done: ServerId {
+      if Int(done) < Int(id) {
+        dependencies.get(:server(done)) is some(parts)
+          and is_wired(given, done, parts, strays.get(done) else [])
+      }
+    }
+
     wiring = Wiring.of(given, production, standby, id)
     dependencies[:server(id)] = wiring.parts
     if not wiring.strays.is_empty() { strays[id] = wiring.strays }
