@@ -206,22 +206,28 @@ fn Directory.owners(self, host: Host) -> List<Part>? {
     }
   }
 
-  if @hosts.get(host) is some(parts) {
-    prove @lists(parts[0], :host(host)) and Pattern.host(host).covers(host)
-    prove every part: Part { parts.has(part) == @lists(part, :host(host)) }
-    return parts
-  }
-
+  listed = @hosts.get(host) else []
   ranges = @ranges.filter(((pattern, _)) => pattern.matches(host))
-  prove every part: Part { not @lists(part, :host(host)) }
+  prove Pattern.host(host).covers(host)
   prove every owner: Part? {
     every pattern: Pattern {
-      ranges.has((pattern, owner)) == (@lists(owner, pattern) and pattern.covers(host))
+      (@lists(owner, pattern) and pattern.covers(host))
+        == (ranges.has((pattern, owner))
+          or (pattern == :host(host) and owner is some(part) and listed.has(part)))
     }
   }
 
+  prove every part in listed { @lists(part, :host(host)) }
+  prove every range in ranges { @lists(range.1, range.0) and range.0.covers(host) }
+  prove listed.is_empty() or @lists(listed[0], :host(host))
   prove ranges.is_empty() or (@lists(ranges[0].1, ranges[0].0) and ranges[0].0.covers(host))
-  if ranges.is_empty() { none } else { ranges.filter_map(((_, part)) => part) }
+  if listed.is_empty() and ranges.is_empty() { return none }
+  in_range = ranges.filter_map(((_, part)) => part)
+  prove every range in ranges {
+    if range.1 is some(part) { in_range.has(part) }
+  }
+
+  listed + in_range
 }
 
 pub spec fn are_directories_of(

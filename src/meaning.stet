@@ -62,15 +62,10 @@ pub spec fn points_to_production(given: Inventories, id: ServerId, host: Host) -
     and any entry in server.depends_on { Host.read(unicode.trim(entry)) == host }
 }
 
-// A part's network or domain counts only if no part of its site lists the host itself.
 pub spec fn answers_at(given: Inventories, site: Site, part: Part, host: Host) -> Bool {
   opaque
-  if any other: Part { lists_address(given, site, other, :host(host)) } {
-    lists_address(given, site, part, :host(host))
-  } else {
-    any pattern: Pattern {
-      lists_address(given, site, part, pattern) and pattern.covers(host)
-    }
+  any pattern: Pattern {
+    lists_address(given, site, part, pattern) and pattern.covers(host)
   }
 }
 

@@ -7,7 +7,10 @@ fn followed(entries: [Str]) -> Text {
     [service("Records", 1, ["db"])],
     [
       System { ..system("db", "sql"), addresses: patterns(["192.0.2.7", "db.vendor.example"]) },
-      system("dns", "dns"),
+      System {
+        ..system("dns", "dns"),
+        addresses: patterns(["198.51.100.0/24", "*.ns.dr.example"]),
+      },
       system("Main SAN", "storage"),
     ],
     [
@@ -15,6 +18,11 @@ fn followed(entries: [Str]) -> Text {
       Server { ..server("dr-db", "sql"), addresses: patterns(["10.2.0.2", "10.2.0.9"]) },
       Server { ..server("dns", "dns"), addresses: patterns(["10.1.0.53", "10.2.0.9"]) },
       server("Spare SAN", "storage"),
+      Server {
+        ..server("vm", "host"),
+        addresses: patterns(["10.4.0.2", "10.4.0.3:80", "vm.dr.example"]),
+      },
+      Server { ..server("rack", "host"), addresses: patterns(["10.4.0.0/24", "*.dr.example"]) },
     ],
   )
   id = ServerId.at(sites.servers, 0)
@@ -36,6 +44,11 @@ test "a standby server is found by its name or its address" {
 
 test "a shared address needs all that have it" { expect followed(["10.2.0.9"]) == "dr-db, dns" }
 
+test "a server's network or domain counts, even if another server lists the host itself" {
+  expect followed([each("10.4.0.77", "a.dr.example")]) == "rack"
+  expect followed([each("10.4.0.2", "10.4.0.3", "vm.dr.example")]) == "vm, rack"
+}
+
 test "a name that both sites use means the standby one" { expect followed(["dns"]) == "dns" }
 
 test "a server's own address, and what's outside both sites, need nothing" {
@@ -46,11 +59,13 @@ test "production is found by a system's address, the site's network or a system'
   expect followed(["192.0.2.7:1433"]) == "production 192.0.2.7 of db"
   expect followed(["10.1.9.9", "https://10.1.9.9/"]) == "production 10.1.9.9"
   expect followed(["sql://user:secret@DB/records"]) == "production db of db"
+  expect followed(["198.51.100.9"]) == "production 198.51.100.9 of dns"
   expect followed(["Main SAN"]) == "production Main SAN of Main SAN"
 }
 
 test "the standby inventory can't hide a production address" {
   expect followed(["10.1.0.53"]) == "production 10.1.0.53"
+  expect followed(["a.ns.dr.example"]) == "production a.ns.dr.example of dns"
   expect followed(["db.vendor.example"]) == "production db.vendor.example of db"
 }
 
