@@ -44,8 +44,11 @@ pub spec fn can_stand_in(sites: Sites, group: [ServerId], system: System) -> Boo
 }
 
 pub spec fn is_right_kind(server: Server, system: System) -> Bool {
-  server.role == system.role
-    and (server.version == system.version or system.also_accepts.has(server.version))
+  server.role == system.role and is_current(server, system)
+}
+
+pub spec fn is_current(server: Server, system: System) -> Bool {
+  (server.version == system.version or system.also_accepts.has(server.version))
     and if system.max_backup_age is some(limit) {
       server.backup_age is some(age) and age.length <= limit.length
     }
@@ -72,7 +75,15 @@ pub fn of_counterparts(sites: Sites, group: [ServerId], system: System) -> List<
 }
 
 // Whether production has systems in this server's role, and it suits none of them.
+pub spec fn suits_no_peer(sites: Sites, server: Server) -> Bool {
+  sites.systems_by_role.get(server.role) is some(peers) and every id in peers {
+    Int(id) < sites.systems.size and not is_current(server, sites.systems[id])
+  }
+}
+
 pub fn is_outdated(sites: Sites, server: Server) -> Bool {
+  claim result == suits_no_peer(sites, server)
+
   peers = sites.systems_by_role.get(server.role) else return false
   not peers.any(id => suits(server, sites.systems[id]))
 }

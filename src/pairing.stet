@@ -53,7 +53,11 @@ pub fn Pairing.exchange(edit self, one: SystemId, other: SystemId) {
 }
 
 // The servers that stand in for a system.
-pub fn Pairing.counterparts(self, system: SystemId) -> [ServerId] { @groups.get(system) else [] }
+pub fn Pairing.counterparts(self, system: SystemId) -> [ServerId] {
+  claim every server: ServerId { result.has(server) == (@holders.get(server) == system) }
+
+  @groups.get(system) else []
+}
 
 pub proof fn nothing_is_promised_twice(pairing: Pairing, one: SystemId, other: SystemId) {
   claim every server in pairing.counterparts(one) {

@@ -1,7 +1,7 @@
 // What could start at the standby site under a pairing, and how soon. Each part starts as soon as
 // all that it waits for is ready, and any number can start at once.
 import graph
-import ./faults { Fault, can_stand_in }
+import ./faults { Fault, can_stand_in, suits_no_peer }
 import ./pairing { Pairing }
 import ./sites { Part, ServerId, ServiceId, Sites, SystemId }
 
@@ -71,19 +71,28 @@ pub spec fn is_sound(sites: Sites, pairing: Pairing, part: Part) -> Bool {
     :service(_) => true
     :system(id) => can_stand_in(sites, pairing.counterparts(id), sites.systems[id])
     :server(id) => sites.strays_of(id).is_empty()
+      and (pairing.holders.has(id) or not suits_no_peer(sites, sites.servers[id]))
   }
 }
 
 pub spec fn describes(step: Step, sites: Sites, pairing: Pairing, part: Part) -> Bool {
   sites.has(part)
     and step.takes == start_time(sites, part)
-    and (not step.faults.is_empty() or is_sound(sites, pairing, part))
+    and step.faults.is_empty() == is_sound(sites, pairing, part)
     and every needed: Part {
       step.waits_for.has(needed) == needs(sites, pairing, part, needed)
     }
     and if part is :server(id) {
       every stray in sites.strays_of(id) { step.faults.has(:stray(stray)) }
     }
+}
+
+// Whether a step that ends at `time` starts at the outset, or as soon as something it needs is
+// ready.
+pub spec fn starts_at_once(step: Step, times: Map<Part, Duration>, time: Duration) -> Bool {
+  time == step.takes or any needed in step.waits_for {
+    times.get(needed) is some(earlier) and earlier + step.takes == time
+  }
 }
 
 pub fn Schedule.new(sites: Sites, pairing: Pairing) -> Schedule {
@@ -93,6 +102,13 @@ pub fn Schedule.new(sites: Sites, pairing: Pairing) -> Schedule {
 
   claim every part, _ in sites.dependencies {
     result.steps.get(part) is some(step) and describes(step, sites, pairing, part)
+  }
+
+  claim every part, step in result.steps { describes(step, sites, pairing, part) }
+
+  // No time is longer than it need be.
+  claim every part, time in result.ready_after {
+    result.steps.get(part) is some(step) and starts_at_once(step, result.ready_after, time)
   }
 
   var steps = Map<Part, Step>(), edges = List<(Part, Part)>()
@@ -205,10 +221,16 @@ fn paired_dependencies(sites: Sites, pairing: Pairing, part: Part) -> List<Part>
 
 fn ready_times(steps: Map<Part, Step>, order: [Part]) -> Map<Part, Duration> {
   claim every part, time in result { steps.has(part) and fits(steps[part], result, time) }
+  claim every part, time in result {
+    steps.has(part) and starts_at_once(steps[part], result, time)
+  }
 
   var times = Map<Part, Duration>()
   for part in order {
     invariant every done, time in times { steps.has(done) and fits(steps[done], times, time) }
+    invariant every done, time in times {
+      steps.has(done) and starts_at_once(steps[done], times, time)
+    }
 
     if not times.has(part) and ready_time(steps[part], times) is some(time) { times[part] = time }
   }
@@ -223,7 +245,13 @@ spec fn fits(step: Step, times: Map<Part, Duration>, time: Duration) -> Bool {
 }
 
 pub fn ready_time(step: Step, times: Map<Part, Duration>) -> Duration? {
-  claim if result is some(time) { fits(step, times, time) }
+  claim if result is some(time) {
+    fits(step, times, time) and starts_at_once(step, times, time)
+  }
+
+  claim if result is none {
+    not step.faults.is_empty() or any needed in step.waits_for { not times.has(needed) }
+  }
 
   if not step.faults.is_empty() { return none }
   var start = 0s

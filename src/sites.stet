@@ -37,6 +37,16 @@ pub spec fn Sites.has_parts_of(self, given: Inventories) -> Bool {
     and identical(@servers, given.standby.systems)
 }
 
+pub spec fn are_by_role(systems: [System], by_role: Map<Role, List<SystemId>>) -> Bool {
+  every role, ids in by_role {
+    not ids.is_empty()
+      and every id in ids { Int(id) < systems.size and systems[Int(id)].role == role }
+  }
+    and every id: SystemId {
+      Int(id) >= systems.size or (by_role.get(systems[Int(id)].role) is some(ids) and ids.has(id))
+    }
+}
+
 pub fn Sites.new(given: Inventories) -> Sites {
   claim if succeeds { result.has_parts_of(given) }
 
@@ -73,6 +83,11 @@ pub fn Sites.new(given: Inventories) -> Sites {
     }
   }
 
+  // The index of roles, which the claims about outdated servers read, is right.
+  claim if succeeds {
+    are_by_role(given.production.systems, result.systems_by_role)
+  }
+
   sites = Sites {
     services: given.production.services,
     systems: given.production.systems,
@@ -101,6 +116,8 @@ pub fn Sites.new(given: Inventories) -> Sites {
           and are_named(given, :production, parts, earlier.depends_on)
       }
     }
+
+    invariant are_by_role(given.production.systems[..Int(id)], systems_by_role)
 
     dependencies[:system(id)] = production.find_all(system.name, system.depends_on)
     systems_by_role.get_or_insert(system.role, []).push(id)
@@ -146,7 +163,7 @@ pub fn Sites.name(self, part: Part) -> Str {
 }
 
 pub fn Sites.strays_of(self, server: ServerId) -> [Stray] {
-  claim if @strays.has(server) { result == @strays[server] }
+  claim if @strays.has(server) { result == @strays[server] } else { result.is_empty() }
 
   @strays.get(server) else []
 }
