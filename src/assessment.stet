@@ -1,11 +1,9 @@
 // Traces each gap at the standby site to the services that it blocks.
-import graph
 import ./faults { Fault }
 import ./pairing { Pairing }
-import ./schedule { Schedule, Step, is_ready_by, needs }
+import ./schedule { Schedule, is_ready_by }
 import ./sites { Part, ServerId, ServiceId, Sites }
-
-part proofs/assessment
+import ./tracing { Tracer, relies_on }
 
 // `blocked` has the most critical services first.
 pub data Gap { part: Part, faults: List<Fault>, blocked: List<ServiceId> }
@@ -13,22 +11,11 @@ pub data Gap { part: Part, faults: List<Fault>, blocked: List<ServiceId> }
 // `gaps` has the one that blocks the most critical services first.
 pub data Assessment { schedule: Schedule, gaps: List<Gap> }
 
-// Whether each part in the chain needs the next.
-pub spec fn is_chain(sites: Sites, pairing: Pairing, chain: [Part]) -> Bool {
-  chain.size > 0 and every at in 1..chain.size { needs(sites, pairing, chain[at - 1], chain[at]) }
-}
-
-// Whether `listed` has every service that needs `part`, however indirectly.
-pub spec fn lists_dependents(
-  sites: Sites,
-  pairing: Pairing,
-  part: Part,
-  listed: [ServiceId],
-) -> Bool {
-  every chain: List<Part> {
-    if is_chain(sites, pairing, chain) and chain.last() == part and chain[0] is :service(id) {
-      Int(id) >= sites.services.size or listed.has(id)
-    }
+// Whether a gap lists every service that relies on its part, and no other.
+pub spec fn Gap.is_traced(self, sites: Sites, pairing: Pairing) -> Bool {
+  every id: ServiceId {
+    @blocked.has(id)
+      == (Int(id) < sites.services.size and relies_on(sites, pairing, :service(id), @part))
   }
 }
 
@@ -48,20 +35,14 @@ pub fn Assessment.new(sites: Sites, pairing: Pairing) -> Assessment {
     }
   }
 
-  claim every gap in result.gaps { lists_dependents(sites, pairing, gap.part, gap.blocked) }
+  claim every gap in result.gaps { gap.is_traced(sites, pairing) }
 
   schedule = Schedule.new(sites, pairing)
-  var gaps = find_gaps(schedule, sites.services_by_tier())
+  var gaps = find_gaps(sites, proof_only(pairing), schedule)
   prove every server: ServerId {
     if sites.has(:server(server)) and not sites.strays_of(server).is_empty() {
       schedule.steps[:server(server)].faults.has(:stray(sites.strays_of(server)[0]))
         and any gap in gaps { reports_strays(sites, server, gap) and not gap.is_harmless() }
-    }
-  }
-
-  prove every gap in gaps { lists_dependents(sites, pairing, gap.part, gap.blocked) } by {
-    prove every chain: List<Part> {
-      if is_chain(sites, pairing, chain) { waits_along(schedule.steps, chain) }
     }
   }
 
@@ -70,64 +51,45 @@ pub fn Assessment.new(sites: Sites, pairing: Pairing) -> Assessment {
   Assessment { schedule, gaps }
 }
 
-fn find_gaps(schedule: Schedule, services: [ServiceId]) -> List<Gap> {
+fn find_gaps(sites: Sites, pairing: ProofOnly<Pairing>, schedule: Schedule) -> List<Gap> {
+  proved require schedule.has_steps_for(sites, pairing)
   claim every part, step in schedule.steps {
     step.faults.is_empty() or any gap in result { gap.part == part and gap.faults == step.faults }
   }
 
-  claim every gap in result { is_traced(schedule.steps, services, gap) }
+  claim every gap in result { gap.is_traced(sites, pairing) }
 
-  dependents = dependents_in(schedule.steps)
+  services = sites.services_by_tier()
+  tracer = Tracer.new(proof_only(sites), pairing, schedule)
   var gaps = List<Gap>()
   for part, step in schedule.steps {
-    invariant every gap in gaps { is_traced(schedule.steps, services, gap) }
+    invariant every gap in gaps { gap.is_traced(sites, pairing) }
 
     if step.faults.is_empty() { continue }
-    gaps.push(Gap.traced(part, step.faults, dependents, services))
+    gaps.push(Gap { part, faults: step.faults, blocked: among(services, tracer.relying_on(part)) })
   }
 
   // Whatever needs one member of a circle needs them all, so any of them can stand for it.
   for members in schedule.circles {
-    invariant every gap in gaps { is_traced(schedule.steps, services, gap) }
+    invariant every gap in gaps { gap.is_traced(sites, pairing) }
 
-    gaps.push(Gap.traced(members[0], [:circle(members)], dependents, services))
+    affected = tracer.relying_on(members[0])
+    gaps.push(Gap {
+      part: members[0],
+      faults: [:circle(members)],
+      blocked: among(services, affected),
+    })
   }
 
   gaps
 }
 
-// The parts that wait directly for each part.
-type Dependents = Map<Part, List<Part>>
-
-fn dependents_in(steps: Map<Part, Step>) -> Dependents {
-  claim every part, step in steps {
-    every needed in step.waits_for { is_dependent(result, part, needed) }
+fn among(services: [ServiceId], parts: Set<Part>) -> List<ServiceId> {
+  claim every id: ServiceId {
+    result.has(id) == (services.has(id) and parts.has(:service(id)))
   }
 
-  var dependents: Dependents = Map()
-  for part, step in steps {
-    for needed in step.waits_for { dependents.get_or_insert(needed, []).push(part) }
-  }
-
-  dependents
-}
-
-fn Gap.traced(part: Part, faults: [Fault], dependents: Dependents, services: [ServiceId]) -> Gap {
-  claim result.part == part and result.faults == faults
-  claim every chain: List<Part> {
-    if runs_through(dependents, chain) and chain.last() == part and chain[0] is :service(id) {
-      not services.has(id) or result.blocked.has(id)
-    }
-  }
-
-  affected = graph.reachable([part], needed => dependents.get(needed) else [])
-  prove every chain: List<Part> {
-    if runs_through(dependents, chain) and chain.last() == part { affected.has(chain[0]) }
-  } by {
-    reaches_back(dependents, affected, chain, 0)
-  }
-
-  Gap { part, faults, blocked: services.filter(id => affected.has(:service(id))) }
+  services.filter(id => parts.has(:service(id)))
 }
 
 // An old spare server is no gap unless something needs it.

@@ -223,8 +223,10 @@ fn Directory.owners(self, host: Host) -> List<Part>? {
   prove ranges.is_empty() or (@lists(ranges[0].1, ranges[0].0) and ranges[0].0.covers(host))
   if listed.is_empty() and ranges.is_empty() { return none }
   in_range = ranges.filter_map(((_, part)) => part)
-  prove every range in ranges {
-    if range.1 is some(part) { in_range.has(part) }
+  prove every part: Part {
+    every pattern: Pattern {
+      if @lists(part, pattern) and pattern.covers(host) { listed.has(part) or in_range.has(part) }
+    }
   }
 
   listed + in_range

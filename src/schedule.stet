@@ -40,6 +40,7 @@ pub spec fn needs(sites: Sites, pairing: Pairing, part: Part, needed: Part) -> B
 }
 
 pub spec fn pairing_adds(sites: Sites, pairing: Pairing, part: Part, needed: Part) -> Bool {
+  opaque
   match part {
     :service(_) => false
     :system(id) => needed is :server(server) and pairing.counterparts(id).has(server)
@@ -87,6 +88,11 @@ pub spec fn describes(step: Step, sites: Sites, pairing: Pairing, part: Part) ->
     }
 }
 
+pub spec fn Schedule.has_steps_for(self, sites: Sites, pairing: Pairing) -> Bool {
+  every part, _ in sites.dependencies { @steps.has(part) }
+    and every part, step in @steps { describes(step, sites, pairing, part) }
+}
+
 // Whether a step that ends at `time` starts at the outset, or as soon as something it needs is
 // ready.
 pub spec fn starts_at_once(step: Step, times: Map<Part, Duration>, time: Duration) -> Bool {
@@ -100,11 +106,7 @@ pub fn Schedule.new(sites: Sites, pairing: Pairing) -> Schedule {
     is_ready_by(sites, pairing, result.ready_after, part, time)
   }
 
-  claim every part, _ in sites.dependencies {
-    result.steps.get(part) is some(step) and describes(step, sites, pairing, part)
-  }
-
-  claim every part, step in result.steps { describes(step, sites, pairing, part) }
+  claim result.has_steps_for(sites, pairing)
 
   // No time is longer than it need be.
   claim every part, time in result.ready_after {
