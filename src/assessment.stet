@@ -1,9 +1,13 @@
 // Traces each gap at the standby site to the services that it blocks.
 import ./faults { Fault }
 import ./pairing { Pairing }
-import ./schedule { Schedule, is_ready_by }
+import ./schedule {
+  Schedule, blocks_every_knot, blocks_only_for_cause, is_ready_by, is_sound, needs, starts_at_once,
+}
 import ./sites { Part, ServerId, ServiceId, Sites }
 import ./tracing { Tracer, relies_on }
+
+part proofs/assessment
 
 // `blocked` has the most critical services first.
 pub data Gap { part: Part, faults: List<Fault>, blocked: List<ServiceId> }
@@ -17,6 +21,14 @@ pub spec fn Gap.is_traced(self, sites: Sites, pairing: Pairing) -> Bool {
     @blocked.has(id)
       == (Int(id) < sites.services.size and relies_on(sites, pairing, :service(id), @part))
   }
+}
+
+// Whether a gap's part has something wrong with it, or is truly in a circle.
+pub spec fn Gap.is_real(self, sites: Sites, pairing: Pairing) -> Bool {
+  (not @faults.is_empty() and sites.has(@part) and not is_sound(sites, pairing, @part))
+    or (@faults is [:circle(_)] and any next: Part {
+      needs(sites, pairing, @part, next) and relies_on(sites, pairing, next, @part)
+    })
 }
 
 pub spec fn reports_strays(sites: Sites, server: ServerId, gap: Gap) -> Bool {
@@ -37,7 +49,39 @@ pub fn Assessment.new(sites: Sites, pairing: Pairing) -> Assessment {
 
   claim every gap in result.gaps { gap.is_traced(sites, pairing) }
 
+  claim every gap in result.gaps { gap.is_real(sites, pairing) }
+
+  // A service is blocked just when a gap lists it.
+  claim every id: ServiceId {
+    if sites.has(:service(id)) {
+      result.schedule.ready_after.has(:service(id))
+        == every gap in result.gaps { not gap.blocked.has(id) }
+    }
+  }
+
+  // One gap doesn't hide another.
+  claim every id: ServiceId {
+    every part: Part {
+      if sites.has(:service(id))
+          and sites.has(part)
+          and relies_on(sites, pairing, :service(id), part) {
+        is_sound(sites, pairing, part) or any gap in result.gaps { gap.part == part }
+      }
+    }
+  }
+
+  // No time is longer than it need be.
+  claim result.schedule.has_steps_for(sites, pairing)
+  claim every part, time in result.schedule.ready_after {
+    result.schedule.steps.get(part) is some(step)
+      and starts_at_once(step, result.schedule.ready_after, time)
+  }
+
   schedule = Schedule.new(sites, pairing)
+  if not schedule.check_order() {
+    panic("only a circle keeps a part from following what it needs")
+  }
+
   var gaps = find_gaps(sites, proof_only(pairing), schedule)
   prove every server: ServerId {
     if sites.has(:server(server)) and not sites.strays_of(server).is_empty() {
@@ -46,39 +90,63 @@ pub fn Assessment.new(sites: Sites, pairing: Pairing) -> Assessment {
     }
   }
 
+  prove every id: ServiceId {
+    if sites.has(:service(id)) {
+      schedule.ready_after.has(:service(id)) == every gap in gaps { not gap.blocked.has(id) }
+    }
+  } by {
+    is_blocked_by_gaps(sites, pairing, schedule, gaps, :service(id))
+  }
+
+  prove every id: ServiceId {
+    every part: Part {
+      if sites.has(:service(id))
+          and sites.has(part)
+          and relies_on(sites, pairing, :service(id), part) {
+        is_sound(sites, pairing, part)
+          or any gap in gaps { gap.part == part and not gap.is_harmless() }
+      }
+    }
+  } by {
+    lists_at_each_fault(sites, pairing, schedule, gaps, id, part)
+  }
+
   gaps.retain(gap => not gap.is_harmless())
   gaps.sort_with((one, other) => blocks_more(sites, one, other))
   Assessment { schedule, gaps }
 }
 
 fn find_gaps(sites: Sites, pairing: ProofOnly<Pairing>, schedule: Schedule) -> List<Gap> {
-  proved require schedule.has_steps_for(sites, pairing)
-  claim every part, step in schedule.steps {
-    step.faults.is_empty() or any gap in result { gap.part == part and gap.faults == step.faults }
-  }
-
-  claim every gap in result { gap.is_traced(sites, pairing) }
+  proved require is_checked(sites, pairing, schedule)
+  claim has_every_fault(schedule, result)
+  claim every members in schedule.circles { has_circle(sites, pairing, result, members) }
+  claim every gap in result { is_right(sites, pairing, schedule, gap) }
 
   services = sites.services_by_tier()
   tracer = Tracer.new(proof_only(sites), pairing, schedule)
   var gaps = List<Gap>()
   for part, step in schedule.steps {
-    invariant every gap in gaps { gap.is_traced(sites, pairing) }
+    invariant every gap in gaps { is_right(sites, pairing, schedule, gap) }
 
     if step.faults.is_empty() { continue }
     gaps.push(Gap { part, faults: step.faults, blocked: among(services, tracer.relying_on(part)) })
   }
 
   // Whatever needs one member of a circle needs them all, so any of them can stand for it.
-  for members in schedule.circles {
-    invariant every gap in gaps { gap.is_traced(sites, pairing) }
+  for done, members in schedule.circles {
+    invariant every gap in gaps { is_right(sites, pairing, schedule, gap) }
+    invariant every at in 0..done { has_circle(sites, pairing, gaps, schedule.circles[at]) }
+    invariant has_every_fault(schedule, gaps)
 
-    affected = tracer.relying_on(members[0])
-    gaps.push(Gap {
-      part: members[0],
-      faults: [:circle(members)],
-      blocked: among(services, affected),
-    })
+    part = members[0]
+    affected = tracer.relying_on(part)
+    if not members.all(member => affected.has(member)) { panic("a circle leads to each member") }
+    gap = Gap { part, faults: [:circle(members)], blocked: among(services, affected) }
+    prove gap.is_real(sites, pairing)
+    prove gap.is_traced(sites, pairing)
+    prove not schedule.ready_after.has(part)
+    prove all_rely_on(sites, pairing, members, gap.part)
+    gaps.push(gap)
   }
 
   gaps

@@ -101,6 +101,43 @@ pub spec fn starts_at_once(step: Step, times: Map<Part, Duration>, time: Duratio
   }
 }
 
+// Whether each part that can't start has a fault, or waits for one that can't start or isn't
+// earlier.
+pub spec fn blocks_only_for_cause(
+  steps: Map<Part, Step>,
+  order: [Part],
+  times: Map<Part, Duration>,
+) -> Bool {
+  every at in 0..order.size { times.has(order[at]) or is_held_up(steps, order, times, at) }
+}
+
+pub spec fn is_held_up(
+  steps: Map<Part, Step>,
+  order: [Part],
+  times: Map<Part, Duration>,
+  at: Int,
+) -> Bool {
+  part = order.get(at) else return false
+  step = steps.get(part) else return false
+  not step.faults.is_empty()
+    or any needed in step.waits_for { not times.has(needed) or order[at..].has(needed) }
+}
+
+// Whether each of these parts waits for one of them.
+pub spec fn is_knot(steps: Map<Part, Step>, members: [Part]) -> Bool {
+  every member in members {
+    steps.get(member) is some(step) and any needed in step.waits_for { members.has(needed) }
+  }
+}
+
+pub spec fn blocks_every_knot(steps: Map<Part, Step>, times: Map<Part, Duration>) -> Bool {
+  every members: List<Part> {
+    if is_knot(steps, members) {
+      every member in members { not times.has(member) }
+    }
+  }
+}
+
 pub fn Schedule.new(sites: Sites, pairing: Pairing) -> Schedule {
   claim every part, time in result.ready_after {
     is_ready_by(sites, pairing, result.ready_after, part, time)
@@ -112,6 +149,9 @@ pub fn Schedule.new(sites: Sites, pairing: Pairing) -> Schedule {
   claim every part, time in result.ready_after {
     result.steps.get(part) is some(step) and starts_at_once(step, result.ready_after, time)
   }
+
+  claim blocks_only_for_cause(result.steps, result.order, result.ready_after)
+  claim blocks_every_knot(result.steps, result.ready_after)
 
   var steps = Map<Part, Step>(), edges = List<(Part, Part)>()
   for part, _ in sites.dependencies {
@@ -127,6 +167,58 @@ pub fn Schedule.new(sites: Sites, pairing: Pairing) -> Schedule {
   order = groups.flat_map(group => group)
   ready_after = ready_times(steps, order)
   Schedule { steps, order, ready_after, circles }
+}
+
+// Whether `order` has each part once, after all that it waits for unless it's in a circle.
+pub spec fn Schedule.is_in_order(self) -> Bool {
+  every part, _ in @steps { @order.has(part) }
+    and every at in 0..@order.size { @is_in_place(at) }
+    and every members in @circles { is_knot(@steps, members) }
+}
+
+pub spec fn Schedule.is_in_place(self, at: Int) -> Bool {
+  part = @order.get(at) else return false
+  step = @steps.get(part) else return false
+  not @order[..at].has(part)
+    and (any members in @circles { members.has(part) }
+      or every needed in step.waits_for { @order[..at].has(needed) })
+}
+
+// The order and the circles come from a library function that isn't proved, so this checks them.
+pub fn Schedule.check_order(self) -> Bool {
+  claim if result { @is_in_order() }
+
+  var in_circles = Set<Part>(), earlier = Set<Part>()
+  for done, members in @circles {
+    invariant every at in 0..done { is_knot(@steps, @circles[at]) }
+    invariant every part in in_circles {
+      any circle in @circles { circle.has(part) }
+    }
+
+    if not @wait_for_each_other(members) { return false }
+    in_circles.extend(members)
+  }
+
+  for done, part in @order {
+    invariant every other: Part { earlier.has(other) == @order[..done].has(other) }
+    invariant every at in 0..done { @is_in_place(at) }
+
+    waits_for = @steps[part].waits_for
+    if not in_circles.has(part) and not waits_for.all(needed => earlier.has(needed)) {
+      return false
+    }
+
+    if not earlier.add(part) { return false }
+  }
+
+  @steps.all((part, _) => earlier.has(part))
+}
+
+fn Schedule.wait_for_each_other(self, members: [Part]) -> Bool {
+  claim if result { is_knot(@steps, members) }
+
+  circle = Set.of(members)
+  members.all(member => @steps[member].waits_for.any(needed => circle.has(needed)))
 }
 
 // Each part's position in `order`.
@@ -227,8 +319,20 @@ fn ready_times(steps: Map<Part, Step>, order: [Part]) -> Map<Part, Duration> {
     steps.has(part) and starts_at_once(steps[part], result, time)
   }
 
+  claim blocks_only_for_cause(steps, order, result)
+  claim blocks_every_knot(steps, result)
+
   var times = Map<Part, Duration>()
-  for part in order {
+  for at, part in order {
+    invariant blocks_every_knot(steps, times)
+    invariant every earlier in 0..at {
+      times.has(order[earlier])
+        or (steps.get(order[earlier]) is some(step)
+          and (not step.faults.is_empty() or any needed in step.waits_for {
+            not times.has(needed) or any later in earlier..at { order[later] == needed }
+          }))
+    }
+
     invariant every done, time in times { steps.has(done) and fits(steps[done], times, time) }
     invariant every done, time in times {
       steps.has(done) and starts_at_once(steps[done], times, time)

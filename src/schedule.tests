@@ -77,3 +77,17 @@ test "a service is late only after its target" {
   schedule = Schedule.new(sites, pairing_of(sites, [(0, 0)]))
   expect schedule.status(sites, ServiceId.at(sites.services, 0)) == status
 }
+
+test "the check refuses an order that's wrong, short or repeats, and a circle that's false or missing" {
+  systems = [system("app", "app", ["dns"]), system("dns", "dns", ["app"])]
+  right = Schedule.new(sites_of([service("Records", 1, ["app"])], systems, []), Pairing.new())
+  expect right.check_order()
+  wrong = each(
+    Schedule { ..right, order: right.order.reversed() },
+    Schedule { ..right, order: right.order[..2] },
+    Schedule { ..right, order: right.order + right.order[2..] },
+    Schedule { ..right, circles: [] },
+    Schedule { ..right, circles: [right.circles[0], [right.order[2]]] },
+  )
+  expect not wrong.check_order()
+}
