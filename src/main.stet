@@ -23,6 +23,15 @@ Options is cli.Cli {
 }
 
 fn read_sites(options: Options) -> Sites {
+  claim before Sites.new(given) {
+    any inventory.read_production returned found { identical(found, given.production) }
+      and any inventory.read_standby returned found { identical(found, given.standby) }
+  }
+
+  claim if succeeds {
+    any Sites.new returned made { identical(made, result) }
+  }
+
   production = inventory.read_production(io.read(options.production.path()))
   standby = inventory.read_standby(io.read(options.standby.path()))
   Sites.new(Inventories { production, standby })
@@ -34,11 +43,14 @@ fn report_error(exit_code: u8, message: Str) -> u8 {
 
 fn main() -> u8 {
   // Apart from --help, 0 means that the sites that were read have no trouble, and 1 that they do.
+  // Either way, every gap was printed.
   claim cli.report called
     or result >= 2
     or any Assessment.new(assessed, _) returned found {
       any read_sites returned given { identical(given, assessed) }
         and (result == 0) == found.has_no_trouble(assessed)
+        and io.printed() is some(output)
+        and every gap in found.gaps { report.shows(output, assessed, gap) }
     }
 
   options = cli.read<Options>("standby") catch e { return cli.report(e) }
@@ -60,7 +72,9 @@ fn main() -> u8 {
   plan = Plan.new(sites)
   assessment = Assessment.new(sites, plan.pairing)
   var text = report.full(sites, plan, assessment)
+  spec full = text
   if explained is some(service) { text.add(report.explanation(sites, assessment, service)) }
+  proof report.still_shows(full, text, sites)
   io.with_stdout(add => add(text)) catch e {
     return report_error(3, "the report is incomplete: {e.text()}")
   }

@@ -10,6 +10,8 @@ import ./sites { Part, ServerId, ServiceId, Sites, SystemId }
 import ./span
 import ./wording
 
+part proofs/report
+
 // Lists of services are wrapped at this column.
 const width = 100
 
@@ -22,7 +24,45 @@ fn Page.section(edit self, title: Str) { @text.add("\n{title}\n") }
 
 fn Page.table(edit self, rows: [List<Text>]) { @text.add(unicode.format_table(rows, [])) }
 
+// Whether a text has a paragraph about a gap.
+pub spec fn shows(text: [u8], sites: Sites, gap: Gap) -> Bool {
+  opaque
+  any lines: List<Text> {
+    tell_of(lines, sites, gap) and text.contains(paragraph(lines))
+  }
+}
+
+// Whether some lines name a gap's production addresses with their server, and each service it
+// blocks.
+pub spec fn tell_of(lines: [Text], sites: Sites, gap: Gap) -> Bool {
+  opaque
+  every id in gap.blocked { name_service(lines, sites, id) } and every fault in gap.faults {
+    if fault is :stray(:production(target, _)) {
+      mention(lines, "STILL POINTS TO PRODUCTION: {target}")
+        and mention(lines, sites.name(gap.part))
+    }
+  }
+}
+
+pub spec fn name_service(lines: [Text], sites: Sites, id: ServiceId) -> Bool {
+  Int(id) < sites.services.size and mention(lines, sites.services[id].name)
+}
+
+pub spec fn mention(lines: [Text], words: [u8]) -> Bool {
+  any line in lines { line.bytes.contains(words) }
+}
+
+pub fn paragraph(lines: [Text]) -> Text {
+  claim result == lines.flat_map(line => printf.replace_control_chars(line).bytes + ['\n'])
+
+  var page = Page {}
+  for line in lines { page.line(line) }
+  page.text
+}
+
 pub fn full(sites: Sites, plan: Plan, assessment: Assessment) -> Text {
+  claim every gap in assessment.gaps { shows(result, sites, gap) }
+
   var page = Page {}
   page.summary(sites, assessment)
   if not plan.is_best {
@@ -32,13 +72,15 @@ pub fn full(sites: Sites, plan: Plan, assessment: Assessment) -> Text {
   page.services(sites, assessment)
   if not assessment.gaps.is_empty() { page.section("GAPS, WORST FIRST") }
   for at, gap in assessment.gaps {
-    if at > 0 { page.line("") }
+    invariant every done in 0..at { shows(page.text, sites, assessment.gaps[done]) }
+
     page.gap(sites, plan.pairing, at + 1, gap)
-    page.blocked_services(sites, gap)
   }
 
+  spec so_far = page.text
   page.pairs(sites, plan.pairing, assessment)
   page.spares(sites, plan.pairing)
+  proof still_shows(so_far, page.text, sites)
   page.text
 }
 
@@ -82,30 +124,72 @@ fn Page.services(edit self, sites: Sites, assessment: Assessment) {
 fn time_cell(time: Duration?) -> Text { span.show(time else return "-") }
 
 fn Page.gap(edit self, sites: Sites, pairing: Pairing, number: Int, gap: Gap) {
-  @line("{number}. {wording.heading(sites, gap)}")
-  for sentence in wording.sentences(sites, pairing, gap) { @line("   {sentence}") }
+  claim shows(@text, sites, gap)
+  claim every other: Gap {
+    if shows(old @text, sites, other) { shows(@text, sites, other) }
+  }
+
+  if number > 1 { @line("") }
+  lines = gap_lines(sites, pairing, number, gap)
+  spec start = @text
+  added = paragraph(lines)
+  @text.add(added)
+  prove appears_at(@text, added, start.size)
+  proof still_shows(old @text, @text, sites)
 }
 
-fn Page.blocked_services(edit self, sites: Sites, gap: Gap) {
-  if gap.blocked.is_empty() { @line("   Blocks no service.") }
-  for ids in gap.blocked.chunks_by(id => sites.services[id].tier) {
-    var line = "   Blocks tier {sites.services[ids[0]].tier}:"
-    indent = " ".repeat(line.size)
-    for at, id in ids {
-      item = " {sites.services[id].name}{if at + 1 < ids.size { "," } else { "" }}"
-      if at > 0 and line.char_count() + item.char_count() > width {
-        @line(replace(edit line, indent))
-      }
+fn gap_lines(sites: Sites, pairing: Pairing, number: Int, gap: Gap) -> List<Text> {
+  claim tell_of(result, sites, gap)
 
-      line.add(item)
+  heading = "{number}. {wording.heading(sites, gap)}"
+  sentences = wording.sentences(sites, pairing, gap).map(sentence => "   {sentence}")
+  [heading] + sentences + blocked_lines(sites, gap.blocked)
+}
+
+fn blocked_lines(sites: Sites, blocked: [ServiceId]) -> List<Text> {
+  claim every id in blocked { name_service(result, sites, id) }
+
+  if blocked.is_empty() { return ["   Blocks no service."] }
+  var lines = List<Text>()
+  tiers = blocked.chunks_by(id => sites.services[id].tier)
+  prove every id in blocked {
+    any ids in tiers { ids.has(id) }
+  }
+
+  for at, ids in tiers {
+    invariant every done in 0..at {
+      every id in tiers[done] { name_service(lines, sites, id) }
     }
 
-    @line(line)
+    lines.append(tier_lines(sites, ids))
   }
+
+  lines
+}
+
+fn tier_lines(sites: Sites, ids: [ServiceId]) -> List<Text> {
+  claim every id in ids { name_service(result, sites, id) }
+
+  var lines = List<Text>(), line = "   Blocks tier {sites.services[ids[0]].tier}:"
+  indent = " ".repeat(line.size)
+  for at, id in ids {
+    invariant every done in 0..at { name_service(lines + [line], sites, ids[done]) }
+
+    item = " {sites.services[id].name}{if at + 1 < ids.size { "," } else { "" }}"
+    if at > 0 and line.char_count() + item.char_count() > width {
+      lines.push(replace(edit line, indent))
+    }
+
+    line.add(item)
+  }
+
+  lines + [line]
 }
 
 // A group has a row for each of its servers.
 fn Page.pairs(edit self, sites: Sites, pairing: Pairing, assessment: Assessment) {
+  claim @text.starts_with(old @text)
+
   var rows: List<List<Text>> = [["Production", "Role", "Up after", "Standby", "Backup age"]]
   for id: SystemId, system in sites.systems {
     time = time_cell(assessment.schedule.ready_after.get(:system(id)))
@@ -129,6 +213,8 @@ fn Page.pairs(edit self, sites: Sites, pairing: Pairing, assessment: Assessment)
 }
 
 fn Page.spares(edit self, sites: Sites, pairing: Pairing) {
+  claim @text.starts_with(old @text)
+
   var rows: List<List<Text>> = [["Standby", "Role"]]
   for id: ServerId, server in sites.servers {
     if not pairing.holders.has(id) { rows.push([server.name, "{server.role}"]) }

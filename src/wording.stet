@@ -9,6 +9,8 @@ import ./sites { Part, Sites, Stray, SystemId }
 const rivals_named = 3
 
 pub fn heading(sites: Sites, gap: Gap) -> Text {
+  claim gap.faults is [:circle(_)] or result.starts_with(sites.name(gap.part))
+
   if gap.faults is [:circle(_)] { "A circle of dependencies" } else { label(sites, gap.part) }
 }
 
@@ -21,6 +23,12 @@ pub fn label(sites: Sites, part: Part) -> Text {
 }
 
 pub fn sentences(sites: Sites, pairing: Pairing, gap: Gap) -> List<Text> {
+  claim every at, fault in gap.faults {
+    if fault is :stray(:production(target, _)) {
+      at < result.size and result[at].bytes.starts_with("STILL POINTS TO PRODUCTION: {target}")
+    }
+  }
+
   var lines = gap.faults.map(fault => sentence(sites, pairing, gap.part, fault))
   if gap.faults is not [:circle(_)] and gap.part is :system(id) {
     if rivals(sites, pairing, id) is some(line) { lines.push(line) }
