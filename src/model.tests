@@ -12,12 +12,12 @@ import ./samples { capacity, pairing_of, server, service, sites_of, span, system
 import ./schedule { Schedule }
 import ./sites { ServerId, Sites }
 
-const production_address = "10.1.0.1"
+pub const production_address = "10.1.0.1"
 
-type World { services: List<Service>, systems: List<System>, servers: List<Server> }
+pub data World { services: List<Service>, systems: List<System>, servers: List<Server> }
 
 // The name of the system that each server is promised to.
-type Holders = List<Text?>
+pub type Holders = List<Text?>
 
 fn some_of(edit rng: random.Rng, prefix: Str, count: Int, one_in: Int) -> List<inventory.Name> {
   var names = List<inventory.Name>()
@@ -64,11 +64,11 @@ fn World.random(seed: Int, is_tangled: Bool) -> World {
   world
 }
 
-fn position(name: Str) -> Int {
+pub fn position(name: Str) -> Int {
   name[1..].to_int() else panic("a name is a letter and a number")
 }
 
-fn group_of(holders: Holders, name: Str) -> List<Int> {
+pub fn group_of(holders: Holders, name: Str) -> List<Int> {
   List.filled_by(holders.size, at => at).filter(at => holders[at] == name)
 }
 
@@ -116,16 +116,29 @@ fn World.waits_for(self, holders: Holders, name: Str) -> List<Text> {
   names
 }
 
-// `path` has the names that are waiting for this one.
-fn World.time(self, holders: Holders, name: Str, path: [Text] = []) -> Duration? {
-  if path.has("{name}") or @is_broken(holders, name) { return none }
+pub fn World.time(self, holders: Holders, name: Str) -> Duration? {
+  var known = Map<Text, Duration?>()
+  @time_with(holders, name, edit known)
+}
+
+// A name has no time while it's being worked out, so a circle that comes back to it has none.
+fn World.time_with(
+  self,
+  holders: Holders,
+  name: Str,
+  edit known: Map<Text, Duration?>,
+) -> Duration? {
+  if known.has(name) { return known[name] }
+  known[name] = none
+  if @is_broken(holders, name) { return none }
   var time = 0s
   for other in @waits_for(holders, name) {
-    time = max(time, try @time(holders, other, path + ["{name}"]))
+    time = max(time, try @time_with(holders, other, edit known))
   }
 
   if name.starts_with("v") { time += @services[position(name)].start_time.length }
   if name.starts_with("s") { time += @servers[position(name)].start_time.length }
+  known[name] = time
   time
 }
 
@@ -191,7 +204,7 @@ test "no pairing starts a more critical service than the planner's does" {
 }
 
 // A tangled world whose systems compete for the same servers, often in groups.
-fn World.crowded(seed: Int) -> World {
+pub fn World.crowded(seed: Int) -> World {
   var rng = random.new(u64(seed) + 1_000_000), world = World.random(seed, is_tangled: true)
   for edit entry in world.services {
     if rng.below(2) == 0 { entry.target = span((2 + rng.below(6)) * 1m) }
@@ -221,7 +234,7 @@ fn World.met(self, wanted: System, group: [Int]) -> List<Int> {
 
 // Whether a pairing counts. No system goes without while a server of its role is unpaired, and no
 // group has a member that it doesn't need.
-fn World.allows(self, holders: Holders) -> Bool {
+pub fn World.allows(self, holders: Holders) -> Bool {
   for wanted in @systems {
     group = group_of(holders, wanted.name)
     if group.size > wanted.max_servers { return false }
@@ -235,7 +248,7 @@ fn World.allows(self, holders: Holders) -> Bool {
   true
 }
 
-fn holders_in(sites: Sites, plan: Plan) -> Holders {
+pub fn holders_in(sites: Sites, plan: Plan) -> Holders {
   List.filled_by(sites.servers.size, at => {
     plan.pairing.holders.get(ServerId.at(sites.servers, at)).map(id => "p{Int(id)}")
   })
@@ -249,7 +262,7 @@ test "no group is padded, and no system goes without while its role has a spare"
 
 // Each service's status, most critical first: 0 if it's ready, 1 if it's late and 2 if it's
 // blocked.
-fn World.statuses(self, holders: Holders) -> List<Int> {
+pub fn World.statuses(self, holders: Holders) -> List<Int> {
   @services.sorted_by(each => each.tier).map(each => {
     time = @time(holders, each.name) else return 2
     if each.target is some(target) and time > target.length { 1 } else { 0 }
@@ -257,7 +270,7 @@ fn World.statuses(self, holders: Holders) -> List<Int> {
 }
 
 // Tries every way to give out the remaining servers, and returns the best of those that count.
-fn World.best_statuses(self, holders: Holders = []) -> List<Int>? {
+pub fn World.best_statuses(self, holders: Holders = []) -> List<Int>? {
   if holders.size == @servers.size {
     return if @allows(holders) { @statuses(holders) } else { none }
   }
@@ -298,7 +311,7 @@ test "a search that's cut short gives a pairing that counts, and is sure only of
 
 // A world whose systems depend on others of their role, and whose servers copy that wiring, but
 // have drifted. Many of its pairings have circles.
-fn World.drifted(seed: Int, count: Int) -> World {
+pub fn World.drifted(seed: Int, count: Int) -> World {
   var rng = random.new(u64(seed)), world = World { services: [], systems: [], servers: [] }
   for at in 0..1 + rng.below(3) {
     var entry = service("v{at}", 1 + rng.below(3), ["p{rng.below(count)}"])
@@ -337,16 +350,16 @@ fn World.all_behind(self, holders: Holders, name: Str) -> Set<Text> {
   graph.reachable(@waits_for(holders, name), other => @waits_for(holders, other))
 }
 
-fn World.is_in_circle(self, holders: Holders, name: Str) -> Bool {
+pub fn World.is_in_circle(self, holders: Holders, name: Str) -> Bool {
   @all_behind(holders, name).has(name)
 }
 
-fn World.count_in_circles(self, holders: Holders) -> Int {
+pub fn World.count_in_circles(self, holders: Holders) -> Int {
   @systems.count(each => @is_in_circle(holders, each.name))
 }
 
 // Whether `after` counts, sets no service back, and leaves no more systems with gaps of their own.
-fn World.loses_nothing(self, before: Holders, after: Holders) -> Bool {
+pub fn World.loses_nothing(self, before: Holders, after: Holders) -> Bool {
   (earlier, later) = (@statuses(before), @statuses(after))
   @allows(after)
     and every at in 0..earlier.size { later[at] <= earlier[at] }
@@ -355,7 +368,7 @@ fn World.loses_nothing(self, before: Holders, after: Holders) -> Bool {
 }
 
 // The pairings that one exchange of two systems' counterparts should turn this one into.
-fn World.exchanges(self, holders: Holders) -> List<Holders> {
+pub fn World.exchanges(self, holders: Holders) -> List<Holders> {
   var found = List<Holders>()
   for one in @systems.filter(each => @is_in_circle(holders, each.name)) {
     for other in @systems.filter(each => each.role == one.role) {
@@ -407,7 +420,7 @@ test "an exchange is only left undone with a caution, on a large site with a ser
 }
 
 // Gives each server to any system of its role that has room, however badly that turns out.
-fn World.any_pairs(self, seed: Int) -> List<(Int, Int)> {
+pub fn World.any_pairs(self, seed: Int) -> List<(Int, Int)> {
   var rng = random.new(u64(seed) + 2_000_000), pairs = List<(Int, Int)>()
   for at, standby in @servers {
     takers = List.filled_by(@systems.size, taker => taker).filter(taker => {
