@@ -3,18 +3,18 @@ import ./samples { pairing_of, server, service, sites_of, system }
 import ./schedule { Schedule }
 import ./sites { systems_among }
 
-// Six systems and eight servers of one role, with each side wired at random.
-fn random_sites(edit rng: random.Rng) -> Sites {
-  systems = List.filled_by(6, at => {
+// Systems and two more servers of one role, with each side wired at random.
+fn random_sites(edit rng: random.Rng, count: Int) -> Sites {
+  systems = List.filled_by(count, at => {
     var entry = system("p{at}", "web", if rng.below(9) == 0 { ["Records"] } else { [] })
-    for _ in 0..rng.below(2) { entry.depends_on.push("p{rng.below(6)}") }
-    entry.max_servers = 8
+    for _ in 0..rng.below(2) { entry.depends_on.push("p{rng.below(count)}") }
+    entry.max_servers = count + 2
     entry
   })
 
-  servers = List.filled_by(8, at => {
+  servers = List.filled_by(count + 2, at => {
     var entry = server("s{at}", "web")
-    for _ in 0..rng.below(3) { entry.depends_on.push("s{rng.below(8)}") }
+    for _ in 0..rng.below(3) { entry.depends_on.push("s{rng.below(count + 2)}") }
     entry
   })
 
@@ -27,10 +27,13 @@ fn scheduled_circles(sites: Sites, pairing: Pairing) -> List<List<SystemId>> {
 }
 
 test "the circles are the schedule's, through any run of exchanges" {
-  var rng = random.new(u64(each(0..500))), effort = Effort.new(1_000_000)
-  sites = random_sites(edit rng)
-  ids = List.filled_by(6, at => SystemId.at(sites.systems, at))
-  pairs = List.filled_by(8, at => (at, rng.below(8))).filter(pair => pair.1 < 6)
+  set_time_limit(120s)
+  seed = each(0..512)
+  count = if seed < 500 { 6 } else { 12 + 2 * (seed - 500) }
+  var rng = random.new(u64(seed)), effort = Effort.new(100_000_000)
+  sites = random_sites(edit rng, count)
+  ids = List.filled_by(count, at => SystemId.at(sites.systems, at))
+  pairs = List.filled_by(count + 2, at => (at, rng.below(count + 2))).filter(pair => pair.1 < count)
   var pairing = pairing_of(sites, pairs), circles = Circles.new(sites, pairing)
   for one in ids {
     for other in ids.filter(id => id != one) {

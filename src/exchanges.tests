@@ -2,21 +2,21 @@ import random
 import ./samples { pairing_of, server, service, sites_of, span, system }
 
 // Neither side has a circle by itself, so many of the systems can start.
-fn random_sites(edit rng: random.Rng, group_size: Int) -> Sites {
+fn random_sites(edit rng: random.Rng, count: Int, group_size: Int) -> Sites {
   services = List.filled_by(3, at => {
-    var entry = service("v{at}", 1, ["p{rng.below(7)}"])
+    var entry = service("v{at}", 1, ["p{rng.below(count)}"])
     entry.target = span(rng.below(9) * 1m)
     entry
   })
 
-  systems = List.filled_by(7, at => {
+  systems = List.filled_by(count, at => {
     var entry = System { ..system("p{at}", "web", cpus: group_size), max_servers: group_size }
     for _ in 0..min(at, rng.below(2)) { entry.depends_on.push("p{rng.below(at)}") }
     if rng.below(8) == 0 { entry.version = "2" }
     entry
   })
 
-  var servers = List.filled_by(7 * group_size + 1, at => {
+  var servers = List.filled_by(count * group_size + 1, at => {
     var entry = server("s{at}", "web", cpus: 1, start_time: rng.below(4) * 1m)
     for _ in 0..min(at, rng.below(2)) { entry.depends_on.push("s{rng.below(at)}") }
     if rng.below(12) == 0 { entry.depends_on.push("10.1.0.1") }
@@ -28,13 +28,16 @@ fn random_sites(edit rng: random.Rng, group_size: Int) -> Sites {
 }
 
 test "the times are the schedule's after each exchange, whether it's made or refused" {
-  var rng = random.new(u64(each(0..3000)))
+  set_time_limit(120s)
+  seed = each(0..3102)
+  count = if seed < 3000 { 7 } else { 10 + seed % 51 }
+  var rng = random.new(u64(seed))
   group_size = 1 + rng.below(2)
-  sites = random_sites(edit rng, group_size)
-  pairing = pairing_of(sites, List.filled_by(7 * group_size, at => (at, at % 7)))
+  sites = random_sites(edit rng, count, group_size)
+  pairing = pairing_of(sites, List.filled_by(count * group_size, at => (at, at % count)))
   ranks = Schedule.new(sites, Pairing.new()).ranks()
   times = Schedule.new(sites, pairing).ready_after
-  var exchanger = Exchanger.new(sites, ranks, pairing, times, 10_000_000)
+  var exchanger = Exchanger.new(sites, ranks, pairing, times, 1_000_000_000)
   for one: SystemId, _ in sites.systems {
     for other: SystemId, _ in sites.systems {
       if one == other or exchanger.circles.around(one) is none { continue }

@@ -1,12 +1,15 @@
-// Checks the search on sites that have too many pairings to try. Each is built so that a good
-// pairing is known.
+// Checks the search and the exchanges on sites that have too many pairings to try them all.
 import random
+import ./assessment { Assessment }
 import ./effort { Effort }
+import ./exchanges
 import ./inventory { Name, Role, Server, Service, System }
 import ./model { Holders, World, group_of, holders_in, position, production_address }
 import ./outline { no_time }
+import ./pairing { Pairing }
 import ./planner { Plan }
-import ./samples { capacity, outline_of, server, service, sites_of, span, system }
+import ./samples { capacity, outline_of, pairing_of, server, service, sites_of, span, system }
+import ./schedule { Schedule }
 import ./sites { Sites }
 import ./sketch { Demand, Holder, Sketch }
 
@@ -176,4 +179,83 @@ test "a sketch never rules out a pairing that meets its demands, and ends with t
 
   expect sketch.close(outline, edit effort)
   expect sketch.times[known.size..] == times
+}
+
+// A planted world with a few wires that lead the wrong way, and so may close circles.
+fn miswired(seed: Int, count: Int) -> (World, Holders) {
+  (original, known) = planted(seed, count)
+  var rng = random.new(u64(seed) + 1_000_000), world = original
+  for edit entry in world.servers {
+    if rng.below(10) == 0 { entry.depends_on.push("s{rng.below(known.size)}") }
+  }
+
+  if rng.below(3) == 0 {
+    world.systems[rng.below(count)].depends_on.push("p{rng.below(count)}")
+  }
+
+  (world, known)
+}
+
+test "on 10 to 40 systems, no exchange is left, and each inventory's own circles are reported" {
+  set_time_limit(120s)
+  var sure_with_circles = 0
+  for seed in 0..93 {
+    (world, _) = miswired(seed, 10 + seed % 31)
+    sites = sites_in(world)
+    plan = Plan.new(sites, max_steps: 30_000_000)
+    found = holders_in(sites, plan)
+    expect world.allows(found)
+
+    gaps = Assessment.new(sites, plan.pairing).gaps
+    unpaired: Holders = found.map(_ => none)
+    for part, _ in sites.dependencies {
+      is_reported = gaps.any(gap => gap.faults is [:circle(members)] and members.has(part))
+      expect is_reported == world.is_in_circle(found, sites.name(part))
+      expect is_reported or not world.is_in_circle(unpaired, sites.name(part))
+    }
+
+    if not plan.is_best or world.count_in_circles(found) == 0 { continue }
+    expect world.exchanges(found) == []
+    sure_with_circles += 1
+  }
+
+  expect sure_with_circles >= 15
+}
+
+// Has random systems of one role exchange their counterparts, wherever the pairing still counts.
+fn scrambled(world: World, take holders: Holders, seed: Int) -> Holders {
+  var rng = random.new(u64(seed) + 2_000_000)
+  for one in world.systems {
+    other = rng.choice(world.systems.filter(each => each.role == one.role)) else continue
+    var after = copy holders
+    for at in group_of(holders, one.name) { after[at] = "{other.name}" }
+    for at in group_of(holders, other.name) { after[at] = "{one.name}" }
+    if rng.below(2) == 0 and world.allows(after) { holders = after }
+  }
+
+  holders
+}
+
+test "on 10 to 40 systems, the exchanges from a scrambled pairing lose nothing, and leave none" {
+  set_time_limit(120s)
+  var changed = 0
+  for seed in 0..155 {
+    (world, known) = planted(seed, 10 + seed % 31)
+    sites = sites_in(world)
+    before = scrambled(world, known, seed)
+    pairs = world.systems.flat_map(
+      wanted => group_of(before, wanted.name).map(at => (at, position(wanted.name)))
+    )
+    var plan = Plan { pairing: pairing_of(sites, pairs), is_best: true }
+    ranks = Schedule.new(sites, Pairing.new()).ranks()
+    expect exchanges.untangle(sites, ranks, edit plan.pairing, Int.max_value())
+
+    after = holders_in(sites, plan)
+    expect world.loses_nothing(before, after) and world.exchanges(after) == []
+    if after == before { continue }
+    expect world.count_in_circles(after) < world.count_in_circles(before)
+    changed += 1
+  }
+
+  expect changed >= 80
 }

@@ -369,13 +369,14 @@ pub fn World.loses_nothing(self, before: Holders, after: Holders) -> Bool {
 
 // The pairings that one exchange of two systems' counterparts should turn this one into.
 pub fn World.exchanges(self, holders: Holders) -> List<Holders> {
+  in_circles = @count_in_circles(holders)
   var found = List<Holders>()
   for one in @systems.filter(each => @is_in_circle(holders, each.name)) {
     for other in @systems.filter(each => each.role == one.role) {
       var after = copy holders
       for at in group_of(holders, one.name) { after[at] = "{other.name}" }
       for at in group_of(holders, other.name) { after[at] = "{one.name}" }
-      if @count_in_circles(after) < @count_in_circles(holders) and @loses_nothing(holders, after) {
+      if @loses_nothing(holders, after) and @count_in_circles(after) < in_circles {
         found.push(after)
       }
     }
