@@ -180,6 +180,35 @@ test "times, gaps and the services that they block agree with the model" {
   expect report.full(sites, plan, assessment).count("STILL POINTS TO PRODUCTION") == pointing
 }
 
+test "the verdict and each service's row in the report agree with the model" {
+  world = World.drifted(each(0..1500), 3)
+  sites = sites_of(world.services, world.systems, world.servers)
+  plan = Plan.new(sites)
+  assessment = Assessment.new(sites, plan.pairing)
+  holders = holders_in(sites, plan)
+  sections = report.full(sites, plan, assessment).split_text("\n\n").map(section => "{section}")
+
+  statuses = world.statuses(holders)
+  counts = [0, 1, 2].map(status => statuses.count(each => each == status))
+  expect sections[0].starts_with("The standby site could cope.") == (counts[0] == statuses.size)
+  expect sections[0].contains(": {counts[0]} ready, {counts[1]} late, {counts[2]} blocked.")
+
+  rows = sections[1].lines()[2..].map(row => row.words().list().join(" "))
+  expect rows.size == statuses.size
+  for at, entry in world.services.sorted_by(each => each.tier) {
+    var numbers = List<Text>()
+    for index, gap in assessment.gaps {
+      if world.leads_to(holders, entry.name, sites.name(gap.part)) { numbers.push("{index + 1}") }
+    }
+
+    status = ["ready", "late", "blocked"][statuses[at]]
+    time = world.time(holders, entry.name).map(length => "{span(length)}") else "-"
+    target = entry.target.map(limit => "{limit}") else "-"
+    gaps = if numbers.is_empty() { "-" } else { numbers.join(", ") }
+    expect rows[at] == "{entry.tier} {entry.name} {status} {time} {target} {gaps}"
+  }
+}
+
 // Tries every way to give out the remaining servers, and returns which of `names` start under the
 // one that's best for the first name, then for the second, and so on.
 fn World.best(self, names: [Text], holders: Holders) -> List<Bool> {
