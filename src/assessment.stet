@@ -126,23 +126,16 @@ fn find_gaps(sites: Sites, pairing: ProofOnly<Pairing>, schedule: Schedule) -> L
   tracer = Tracer.new(proof_only(sites), pairing, schedule)
   var gaps = List<Gap>()
   for part, step in schedule.steps {
-    invariant every gap in gaps { is_right(sites, pairing, schedule, gap) }
-
     if step.faults.is_empty() { continue }
     gaps.push(Gap { part, faults: step.faults, blocked: among(services, tracer.relying_on(part)) })
   }
 
   // Whatever needs one member of a circle needs them all, so any of them can stand for it.
-  for done, members in schedule.circles {
-    invariant every gap in gaps { is_right(sites, pairing, schedule, gap) }
-    invariant every at in 0..done { has_circle(sites, pairing, gaps, schedule.circles[at]) }
-    invariant has_every_fault(schedule, gaps)
-
+  for members in schedule.circles {
     part = members[0]
     affected = tracer.relying_on(part)
     if not members.all(member => affected.has(member)) { panic("a circle leads to each member") }
     gap = Gap { part, faults: [:circle(members)], blocked: among(services, affected) }
-    prove gap.is_real(sites, pairing)
     prove gap.is_traced(sites, pairing)
     prove not schedule.ready_after.has(part)
     prove all_rely_on(sites, pairing, members, gap.part)

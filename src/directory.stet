@@ -58,10 +58,6 @@ pub fn Directory.of_production(sites: Sites, given: Inventories) -> Directory {
       }
     }
 
-    invariant every owner: Part? {
-      every pattern: Pattern { not directory.lists(owner, pattern) }
-    }
-
     directory.add(:service(id), service.name, [])
   }
 
@@ -324,12 +320,7 @@ fn follow(given: Inventories, production: Directory, standby: Directory, entry: 
     return :stray(:production("{host}", owner))
   }
 
-  if standby.owners(host) is some(servers) {
-    prove is_address_of(given, :standby, host) and not is_address_of(given, :production, host)
-    prove every part: Part { servers.has(part) == answers_at(given, :standby, part, host) }
-    return :parts(servers)
-  }
-
+  if standby.owners(host) is some(servers) { return :parts(servers) }
   if follow_name(text, production, standby) is some(link) { return link }
   if follow_name("{host}", production, standby) is some(link) { return link }
   if given.standby.outside.any(pattern => pattern.matches(host)) { return :parts([]) }

@@ -48,6 +48,12 @@ pub fn Pairing.exchange(edit self, one: SystemId, other: SystemId) {
     }
   }
 
+  prove every server in for_other { @holders.get(server) == other }
+  prove every server in for_one { @holders.get(server) == one }
+  prove every server, system in old @holders {
+    system == one or system == other or @holders.get(server) == system
+  }
+
   @groups[one] = for_one
   @groups[other] = for_other
 }

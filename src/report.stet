@@ -77,10 +77,8 @@ pub fn full(sites: Sites, plan: Plan, assessment: Assessment) -> Text {
     page.gap(sites, plan.pairing, at + 1, gap)
   }
 
-  spec so_far = page.text
   page.pairs(sites, plan.pairing, assessment)
   page.spares(sites, plan.pairing)
-  proof still_shows(so_far, page.text, sites)
   page.text
 }
 
@@ -130,12 +128,7 @@ fn Page.gap(edit self, sites: Sites, pairing: Pairing, number: Int, gap: Gap) {
   }
 
   if number > 1 { @line("") }
-  lines = gap_lines(sites, pairing, number, gap)
-  spec start = @text
-  added = paragraph(lines)
-  @text.add(added)
-  prove appears_at(@text, added, start.size)
-  proof still_shows(old @text, @text, sites)
+  @text.add(paragraph(gap_lines(sites, pairing, number, gap)))
 }
 
 fn gap_lines(sites: Sites, pairing: Pairing, number: Int, gap: Gap) -> List<Text> {

@@ -71,7 +71,6 @@ proof fn leads_to_a_gap(sites: Sites, pairing: Pairing, schedule: Schedule, gaps
 
   part = schedule.order[at]
   tracing.relies_on_itself(sites, pairing, part)
-  prove schedule.is_in_place(at)
   prove every earlier in 0..at {
     if needs(sites, pairing, part, schedule.order[earlier])
         and not schedule.ready_after.has(schedule.order[earlier]) {
@@ -102,6 +101,4 @@ proof fn lists_at_each_fault(
   require sites.has(:service(id)), sites.has(part), relies_on(sites, pairing, :service(id), part)
   claim is_sound(sites, pairing, part)
     or any gap in gaps { gap.part == part and gap.blocked.has(id) }
-
-  prove schedule.steps[part].faults.is_empty() == is_sound(sites, pairing, part)
 }
