@@ -4,6 +4,9 @@
 - **What should give way when every service is ready, and there are too many exchanges to try in two
   seconds?** The report may neither say that a better pairing may exist, nor leave an exchange
   undone without saying so. Here the time gives way, and the run goes on until none is left.
+- **Should a standby system that lists a host take it from another's network or domain?** In DNS an
+  exact name beats a wildcard. Here a server that points to the host depends on both, since dropping
+  a dependency could make a service look ready.
 
 ## Rules that must always hold
 1. A service is called ready only if everything it depends on is ready at the standby site.
@@ -50,7 +53,8 @@
   outside. So is a production system's name, unless a standby system has the same name or address.
 - Ports and paths are ignored, and only a URL's host is printed. Names aren't looked up in DNS.
 - A server that points to itself or to localhost depends on nothing by that. One that points to an
-  address that several standby systems have depends on them all.
+  address that several standby systems have depends on them all, whether they list it as a host or
+  by a network or a domain.
 - An unpaired server that points to production blocks only the services that depend on it.
 - Gaps are ranked by how many tier 1 services they block, then tier 2, and so on. A late service has
   no gap, and a gap that blocks nothing changes the exit code only if it's a production address.

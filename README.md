@@ -95,25 +95,57 @@ in one stubborn circle. With unrelated wiring at the two sites, 1,000 systems to
 took 19 s.
 
 ## What's proved, and what isn't
-These are proved for any pairing, starting from the dependencies as they were read:
-- A service or system is ready only if all that it depends on is ready, and no sooner than those
-  are, plus its own start time.
-- A production system is ready only if its counterparts are, and they have an accepted version, a
-  fresh enough backup and enough capacity between them.
-- A standby system that was found to point to production is never ready, and always has a gap that
-  names each such address.
-- A gap lists every service that needs it, through any chain of dependencies and counterparts.
+The proofs start from the two inventories once their JSON is read, and hold for any pairing. They're
+about a run that gives a report. That good input gets one is only tested.
+
+**Proved, of the inventories** ([src/meaning.stet](src/meaning.stet) says what an entry means):
+- Each service and system, at either site, depends on all that its `depends_on` means, and no more.
+- If a standby system lists a host that matches a production address, that's kept as pointing to
+  production, whatever else the inventories say. Only localhost and loopback addresses are let off.
+
+**Proved, of the result.** A thing *needs* what it depends on. A production system also needs its
+counterparts. A standby system also needs its production system's dependencies, and any other
+production system whose counterpart it depends on.
+- A service or system can start only if all that it needs can. It's up just when the last of those
+  is, plus its own start time. Times stop growing at about 36,000 years.
+- A production system can start only on counterparts of its role, no more than `max_servers`, with an
+  accepted version, a fresh enough backup and enough capacity between them.
 - No standby system is paired with two production systems, or counted twice for one.
+- A standby system that points to production or to an unknown address can't start, and always has a
+  gap that names each such address.
+- A gap lists every service that needs it, through any chain, and no other.
+- A service is blocked just when a gap lists it, and no gap hides a faulty system behind it.
+- Every gap is real. It's at a production system whose counterparts are missing or fall short, a
+  standby system with such an address, an unpaired one that's outdated, or a member of a true circle.
+- A service is ready just when it can start within its target.
 
-A pairing that promised a standby system twice, crossed roles or went over `max_servers` would stop
-the program. That's checked on every run.
+**Proved, of the output:**
+- Apart from `--help` and the errors, the exit code is 0 just when every service is ready and no gap
+  is a production address.
+- What's printed has a paragraph for each gap, with the name of every service that it blocks. For
+  each production address, it has the standby system's name, and `STILL POINTS TO PRODUCTION` with
+  the address. Control characters are replaced.
 
-The rest is only tested: reading the files, recognizing a production address, printing the report,
-that times are no longer than they need be, that nothing is blocked without a gap, and that a gap
-lists no extra service. So is the choice of pairing, which is compared with trying every pairing on
-small random sites, with targets, groups and dependencies between standby systems, and is checked on
-exact copies of up to 500 systems, with and without a stale database. Finding circles and making
-exchanges are only tested too, against trying every exchange on small random sites.
+**Checked on every run,** so that a slip would stop the program:
+- The pairing promises no standby system twice, crosses no roles and keeps to `max_servers`.
+- The order of starting and the circles come from a library function that isn't proved. Everything
+  has to follow what it needs, unless it's in a circle that's really there. The proofs that a blocked
+  service has a gap, and that a circle is real, rest on this check.
+
+**Only tested:**
+- Reading the JSON, comparing names, taking the host from an entry, and whether a host is a loopback
+  address or is in a network or a domain. The proofs take those answers as they come.
+- The rest of the report: its first lines, its tables, the other sentences of a gap, the members of
+  a circle, the order of the gaps and `--explain`.
+- That the pairing is a best one, with no padded group and no system left out. On small random sites
+  it's compared with trying every pairing. On 10 to 80 systems it's compared with a pairing that the
+  site was built around, or with trying every pairing of the site's separate parts. The search's own
+  times are compared with a plain model's on up to 60 systems. It's also tried on exact copies of up
+  to 500 systems, with and without a stale database.
+- That exchanges set no service back, that none is left, and that an inventory's own circle is always
+  reported. Those are compared with a model that tries every exchange, on up to 40 systems. The
+  exchanges' own circles and times are compared with the schedule's, on up to 34 and 60.
+- That the same inventories give the same report.
 
 A network of 5,000 systems with 1,000 services took 13 s, not counting the search, and that time
 grows with the square of the size.
