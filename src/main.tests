@@ -100,6 +100,23 @@ test "a spare that points to production is reported, and exits with 1" with scen
   })
 }
 
+test "a URL that hides a production address is refused, and isn't repeated" with scenarios {
+  entry = each(
+    "jdbc:sqlserver://10.1.4.7:1433;user=app@dr",
+    "jdbc:sqlserver://10.1.4.7:1433;user=sa;password=P@ssw0rd",
+    "postgres://app:[REDACTED]@10.1.4.7/records",
+    "postgres://localhost/records?host=10.1.4.7",
+    "ldap://dr/,ldap://10.1.4.7/",
+  )
+  with_tool(() => {
+    expect run_with(good_server.replace("}", `, "depends_on": ["` + entry + `"]}`))
+      == CommandResult {
+        exit_code: 2,
+        stderr: "standby: s: systems[0].depends_on[0]: must be a system's name or one address\n",
+      }
+  })
+}
+
 test "a name can't forge a line or reach the terminal" with scenarios {
   with_tool(() => {
     report = run_with("", one_service.replace("Records", `A\u001b[2J\nforged`)).stdout
