@@ -52,6 +52,10 @@
 - A production address is production's, even if the standby inventory lists it as its own or as
   outside. So is a production system's name, unless a standby system has the same name or address.
 - Ports and paths are ignored, and only a URL's host is printed. Names aren't looked up in DNS.
+- A URL that could mean another host is refused. That's one with `;` or `,` in its login, an `@` after
+  its host, a second URL, a setting for a host (`host=`, `failoverPartner=`), or any setting or list
+  item that reads as an IP address or a name with a domain, even `ca.pem`. A name with no domain
+  under any other setting isn't noticed.
 - A server that points to itself or to localhost depends on nothing by that. One that points to an
   address that several standby systems have depends on them all, whether they list it as a host or
   by a network or a domain.

@@ -53,6 +53,9 @@ refused. Times are written as `45s`, `1h 30m` or `7d`. Names, roles and hosts ig
 | - `addresses` | As in production |
 | - `depends_on` | What it's set up to use: names of systems, hosts, `host:port` or URLs |
 
+Each entry in a standby system's `depends_on` is one address. If a URL is refused because it could
+mean another host too, as with `?host=`, list its hosts one by one.
+
 Each thing starts as soon as all that it depends on is up, and any number can start at once.
 
 ## Which pairing is reported

@@ -7,14 +7,46 @@ pub type Host = ip(addr.Addr) | name(Text)
 
 const name_characters = ascii_set_where(c => c is 'a'..='z' | '0'..='9' | '-' | '_')
 
+const separators = ascii_set(",;&")
+
+// How the settings end that send a client to another host, as in `failoverPartner=db2`.
+const host_settings: List<Text> = [
+  "host", "hosts", "hostname", "addr", "address", "server", "servers", "servername", "partner",
+]
+
 // Reads a host, a host with a port, or a URL. Only the host is kept, so that a password in a URL
 // can't reach the report.
 pub fn Host.read(text: Str) -> Host? {
-  if text.contains("://") {
-    parts = try url.parse(text.trim_prefix("jdbc:"))
-    return bare_host(try parts.normalized_host())
-  }
+  if not text.contains("://") { return host_with_port(text) }
+  parts = try url.parse(text.trim_prefix("jdbc:"))
+  if may_mean_another_host(parts) { return none }
+  bare_host(try parts.normalized_host())
+}
 
+// Many connection strings are valid URLs by chance, and their own programs read them differently.
+fn may_mean_another_host(parts: url.Parts) -> Bool {
+  // In `//db;user=app@corp`, the host is in what a URL calls the login.
+  if parts.userinfo is some(login) and (login.has(';') or login.has(',')) { return true }
+
+  // In `//app:P@ss/word@db`, it's in what a URL calls the path.
+  rest = "{parts.path}&{parts.query else ""}&{parts.fragment else ""}"
+  if rest.has('@') { return true }
+
+  decoded = rest.percent_decode() else rest
+  decoded.lower_ascii().split_in(separators).any(piece => names_a_host(piece))
+}
+
+// Whether a setting, or an item in a list, has a URL or a full address, or is meant for a host.
+fn names_a_host(piece: Str) -> Bool {
+  if piece.contains("://") or host_settings.any(key => piece.contains("{key}=")) { return true }
+  host = host_with_port(piece.cut_last('=').1 else piece) else return false
+  match host {
+    :ip(_) => true
+    :name(name) => name.cut_last('.').1 is some(last) and last[0].is_letter()
+  }
+}
+
+fn host_with_port(text: Str) -> Host? {
   if addr.parse(text) is not none { return bare_host(text) }
   (host, _) = try addr.split_host_port(text)
   bare_host(host)
