@@ -117,6 +117,19 @@ test "a URL that hides a production address is refused, and isn't repeated" with
   })
 }
 
+test "a range of addresses isn't taken for a host's name" with scenarios {
+  production = one_service.replace("10.1.0.0/16", each("10.1.4.1-10.1.4.9", "10.1.x.x"))
+  spare =
+    `{"name": "x", "role": "y", "version": "1", "start_time": "0s", "depends_on": ["10.1.4.7"]}`
+  with_tool(() => {
+    expect run_with("{good_server}, {spare}", production) == CommandResult {
+      exit_code: 2,
+      stderr: "standby: p: line 2: addresses[0]: "
+        + "must be an address, a network such as 10.1.0.0/16, or *.DOMAIN\n",
+    }
+  })
+}
+
 test "a name can't forge a line or reach the terminal" with scenarios {
   with_tool(() => {
     report = run_with("", one_service.replace("Records", `A\u001b[2J\nforged`)).stdout
