@@ -111,6 +111,29 @@ test "a network holds just its own addresses" {
   expect matches("10.1.2.3/16", "10.1.9.9") and matches("fd00::/8", "fd12::1")
 }
 
+test "however a range of IP addresses is written, it's refused or it holds its members" {
+  numbers = ["10", "1", "4", "7"]
+  fixed = each(1..4)
+  (start, free) = ("{numbers[..fixed].join(".")}.", 4 - fixed)
+  first = start + List.filled(free, "0").join(".")
+  last = start + List.filled(free, "255").join(".")
+  joiner = each("-", "_", "to", "..", " - ", ",")
+  range = each(
+    "{first}{joiner}{last}",
+    "{first}{joiner}255",
+    start + List.filled(free, "0{joiner}255").join("."),
+    start + List.filled(free, "{each("x", "X", "xxx", "*")}").join("."),
+    "{start}x",
+    "{first}{each("/", "_", "-")}{8 * fixed}",
+  )
+  expect Pattern.read(range) is none or matches(range, "10.1.4.7")
+}
+
+test "a name can still have numbers in it" {
+  name = each("3par-01", "10-1-4-7", "web.1", "1.pool.example", "10.1.4.7.nip.example", "x")
+  expect "{host(name)}" == name
+}
+
 test "a domain holds just its own names" {
   expect matches("*.Main.Example", "a.b.main.example") and matches("*.main.example", "main.example")
   expect not matches("*.main.example", "domain.example")
