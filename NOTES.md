@@ -56,6 +56,7 @@
   its host, a second URL, a setting for a host (`host=`, `failoverPartner=`), or any setting or list
   item that reads as an IP address or a name with a domain, even `ca.pem`. A name with no domain
   under any other setting isn't noticed.
+- A range of IP addresses has to be written as a network. `10.1.4.1-9` and `10.1.x.x` are refused.
 - A server that points to itself or to localhost depends on nothing by that. One that points to an
   address that several standby systems have depends on them all, whether they list it as a host or
   by a network or a domain.

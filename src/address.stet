@@ -59,10 +59,14 @@ fn bare_host(text: Str) -> Host? {
 
 fn host_name(text: Str) -> Text? {
   name = text.trim_suffix(".").lower_ascii()
-  if not name.split('.').all(is_label) { return none }
+  labels = name.split('.').list()
+  if not labels.all(is_label) { return none }
 
-  // Programs disagree on what 10.1 or 010.0.0.1 means, so it's neither an IP address nor a name.
-  if name.bytes.all(c => c.is_digit() or c == '.') { return none }
+  // Programs disagree on what 10.1 or 010.0.0.1 means, and 10.1.4.1-9 or 10.1.x.x means many hosts.
+  // So those are neither IP addresses nor names.
+  last = labels[labels.size - 1]
+  ends_as_a_number = last[0].is_digit() or last.bytes.all(c => c == 'x')
+  if labels[0].bytes.all(c => c.is_digit()) and ends_as_a_number { return none }
   name
 }
 

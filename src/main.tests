@@ -124,7 +124,7 @@ test "a range of addresses isn't taken for a host's name" with scenarios {
   with_tool(() => {
     expect run_with("{good_server}, {spare}", production) == CommandResult {
       exit_code: 2,
-      stderr: "standby: p: line 2: addresses[0]: "
+      stderr: "standby: p: line 1: addresses[0]: "
         + "must be an address, a network such as 10.1.0.0/16, or *.DOMAIN\n",
     }
   })
