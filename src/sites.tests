@@ -69,6 +69,17 @@ test "the standby inventory can't hide a production address" {
   expect followed(["db.vendor.example"]) == "production db.vendor.example of db"
 }
 
+test "production's IPv6 address is found, even if it has an IPv4 address inside it" {
+  address = each("2002:c633:6407::1", "64:ff9b::c633:6407")
+  sites = sites_of(
+    [service("Records", 1, ["db"])],
+    [System { ..system("db", "sql"), addresses: patterns([address]) }],
+    [server("dr-db", "sql", [address])],
+  )
+  expect sites.strays_of(ServerId.at(sites.servers, 0))
+    == [Stray.production(address, SystemId.at(sites.systems, 0))]
+}
+
 test "an address that nobody has is kept" { expect followed(["10.3.0.1"]) == "unknown 10.3.0.1" }
 
 test "an entry that can't be read is refused, and isn't repeated" {
