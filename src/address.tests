@@ -111,6 +111,26 @@ test "a network holds just its own addresses" {
   expect matches("10.1.2.3/16", "10.1.9.9") and matches("fd00::/8", "fd12::1")
 }
 
+// The IPv6 networks that carry an IPv4 address, and some that don't.
+const ipv6_starts: List<Text> = ["2002:", "64:ff9b::", "::ffff:", "::", "fd00::", "2001:db8::"]
+
+test "an IP address is in its own entry and in each network around it" (high: u16, low: u16) {
+  start = ipv6_starts[each(0..ipv6_starts.size)]
+  text = "{start}{high.hex(1)}:{low.hex(1)}{if start == "2002:" { "::1" } else { "" }}"
+  for pointer in [text, "[{text}]:443", "https://[{text}]/"] {
+    for listed in [text, "[{text}]:80", "https://[{text}]/"] { expect matches(listed, pointer) }
+    for bits in [96, 112, 128] { expect matches("{text}/{bits}", pointer) }
+    if start == "::ffff:" { continue }  // That's an IPv4 address, in no wider IPv6 network.
+    for bits in [0, 16, 48, 64] { expect matches("{text}/{bits}", pointer) }
+  }
+}
+
+test "an IPv6 address that leads to an IPv4 one is in that one's entry too" {
+  pointer = each("::ffff:10.1.4.7", "64:ff9b::10.1.4.7", "2002:a01:407::1")
+  expect matches(each("10.1.4.7", "10.1.4.7:80", "10.1.0.0/16"), pointer)
+  expect not matches(each("10.1.4.8", "10.1.4.8:80", "10.2.0.0/16"), pointer)
+}
+
 test "however a range of IP addresses is written, it's refused or it holds its members" {
   numbers = ["10", "1", "4", "7"]
   fixed = each(1..4)
