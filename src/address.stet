@@ -2,7 +2,7 @@
 import addr
 import url
 
-// A name is in lower case with no final dot, and an IPv4 address is never in its IPv6 form.
+// A name is in lower case with no final dot, and an IPv4 address is never in its ::ffff: form.
 pub type Host = ip(addr.Addr) | name(Text)
 
 const name_characters = ascii_set_where(c => c is 'a'..='z' | '0'..='9' | '-' | '_')
@@ -53,7 +53,7 @@ fn host_with_port(text: Str) -> Host? {
 }
 
 fn bare_host(text: Str) -> Host? {
-  if addr.parse(text.trim_prefix("[").trim_suffix("]")) is some(ip) { return :ip(ip.destination()) }
+  if addr.parse(text.trim_prefix("[").trim_suffix("]")) is some(ip) { return :ip(ip.unmapped()) }
   :name(try host_name(text))
 }
 
@@ -91,7 +91,8 @@ pub fn Host.is_loopback(self) -> Bool {
   }
 }
 
-// One host, a network such as 10.1.0.0/16, or all the names in a domain, as in *.main.example.
+// One host, a network such as 10.1.0.0/16, or all the names in a domain, as in *.main.example. An
+// IP address is read as a network of one.
 pub type Pattern = host(Host) | network(addr.Net) | domain(Text)
 
 pub Pattern is Shown {
@@ -110,8 +111,14 @@ pub Pattern is FromText {
   fn read(text: Str) -> Pattern? {
     if text.strip_prefix("*.") is some(domain) { return :domain(try host_name(domain)) }
     if addr.parse_net_masked(text) is some(network) { return :network(network) }
-    :host(try Host.read(text))
+    host = try Host.read(text)
+    :ip(ip) = host else return :host(host)
+    :network(try addr.Net.new(ip, bits_in(ip)))
   }
+}
+
+fn bits_in(ip: addr.Addr) -> Int {
+  if ip is :v4(_) { 32 } else { 128 }
 }
 
 // What `matches` says, for claims.
@@ -122,7 +129,9 @@ pub spec fn Pattern.covers(self, host: Host) -> Bool {
 pub fn Pattern.matches(self, host: Host) -> Bool {
   match self {
     :host(only) => host == only
-    :network(network) => host is :ip(ip) and network.contains(ip)
+    // A 6to4 or NAT64 address also leads to the IPv4 address that's inside it.
+    :network(network) =>
+      host is :ip(ip) and (network.contains(ip) or network.contains(ip.destination()))
     :domain(domain) => host is :name(name) and (name == domain or name.ends_with(".{domain}"))
   }
 }
