@@ -80,6 +80,21 @@ test "production's IPv6 address is found, even if it has an IPv4 address inside 
     == [Stray.production(address, SystemId.at(sites.systems, 0))]
 }
 
+// The production system that's named as having an address, if each lists one of these entries.
+fn owner_among(entries: [Text], address: Str) -> Text {
+  sites = sites_of(
+    [service("Records", 1, [entries[0]])],
+    entries.map(entry => System { ..system(entry, "any"), addresses: patterns([entry]) }),
+    [server("dr-app", "app", [address])],
+  )
+  [:production(_, some(owner))] = sites.strays_of(ServerId.at(sites.servers, 0)) else return "none"
+  sites.systems[owner].name
+}
+
+test "an IP address belongs to the system that lists it, and not to one that lists its network" {
+  expect owner_among(["10.1.0.0/16", "10.1.4.7"], "10.1.4.7") == "10.1.4.7"
+}
+
 test "an address that nobody has is kept" { expect followed(["10.3.0.1"]) == "unknown 10.3.0.1" }
 
 test "an entry that can't be read is refused, and isn't repeated" {
