@@ -1,3 +1,4 @@
+import random
 import ./inventory { Mistake }
 import ./samples { patterns, server, service, sites_of, system }
 
@@ -93,6 +94,23 @@ fn owner_among(entries: [Text], address: Str) -> Text {
 
 test "an IP address belongs to the system that lists it, and not to one that lists its network" {
   expect owner_among(["10.1.0.0/16", "10.1.4.7"], "10.1.4.7") == "10.1.4.7"
+}
+
+test "in any order, the system with the narrowest entry for an address is the one that's named" {
+  // Each list has its narrowest entry first.
+  nests: List<List<Text>> = [
+    ["10.1.4.7:80", "10.1.4.0/28", "::ffff:10.1.4.0/120", "10.1.0.0/16", "10.0.0.0/8"],
+    ["fd00::7", "fd00::/112", "fd00::/64", "fd00::/8"],
+    ["db.a.main.example", "*.db.a.main.example", "*.a.main.example", "*.main.example", "*.example"],
+  ]
+
+  nest = nests[each(0..nests.size)]
+  var rng = random.new(each(0..100))
+  entries = nest.filter(_ => rng.below(3) > 0)
+  narrowest = entries.first() else return
+  var shuffled = copy entries
+  rng.shuffle(edit shuffled)
+  expect owner_among(shuffled, nest[0]) == narrowest
 }
 
 test "an address that nobody has is kept" { expect followed(["10.3.0.1"]) == "unknown 10.3.0.1" }
