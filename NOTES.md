@@ -51,6 +51,8 @@
   one's version or backup suits none of its systems.
 - A production address is production's, even if the standby inventory lists it as its own or as
   outside. So is a production system's name, unless a standby system has the same name or address.
+- A production address is named after the system with the narrowest entry for it, or the first of
+  several. A 6to4 or NAT64 address also matches the IPv4 address that's inside it.
 - Ports and paths are ignored, and only a URL's host is printed. Names aren't looked up in DNS.
 - A URL that could mean another host is refused. That's one with `;` or `,` in its login, an `@` after
   its host, a second URL, a setting for a host (`host=`, `failoverPartner=`), or any setting or list

@@ -121,6 +121,15 @@ fn bits_in(ip: addr.Addr) -> Int {
   if ip is :v4(_) { 32 } else { 128 }
 }
 
+// Of two patterns that match one host, the one that holds fewer hosts has the lower number.
+pub fn Pattern.breadth(self) -> Int {
+  match self {
+    :host(_) => Int.min_value()
+    :network(network) => bits_in(network.first) - network.prefix_length
+    :domain(domain) => -domain.size
+  }
+}
+
 // What `matches` says, for claims.
 pub spec fn Pattern.covers(self, host: Host) -> Bool {
   if self is :host(only) { host == only } else { @matches(host) }

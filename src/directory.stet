@@ -190,7 +190,8 @@ pub fn Directory.find_all(self, dependent: Str, names: [inventory.Name]) -> List
   parts.keys()
 }
 
-// The parts that answer at an address, or none if the address isn't this site's at all.
+// The parts that answer at an address, those with the narrowest entries for it first, or none if
+// the address isn't this site's at all.
 fn Directory.owners(self, host: Host) -> List<Part>? {
   claim every given: Inventories {
     if @has_addresses_of(given, @site) { (result is not none) == is_address_of(given, @site, host) }
@@ -203,7 +204,9 @@ fn Directory.owners(self, host: Host) -> List<Part>? {
   }
 
   listed = @hosts.get(host) else []
-  ranges = @ranges.filter(((pattern, _)) => pattern.matches(host))
+  ranges = @ranges
+    .filter(((pattern, _)) => pattern.matches(host))
+    .sorted_by(((pattern, _)) => pattern.breadth())
   prove Pattern.host(host).covers(host)
   prove every owner: Part? {
     every pattern: Pattern {
