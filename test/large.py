@@ -22,14 +22,14 @@ def server(name, role, **rest):
     return system(name, role, **{"start_time": "1m", **rest})
 
 
-def run(title, services, systems, servers, *options):
+def run(title, services, systems, servers, *options, max_seconds=120):
     with open("production.json", "w") as file:
         json.dump({"addresses": ["10.1.0.0/16"], "services": services, "systems": systems}, file)
     with open("standby.json", "w") as file:
         json.dump({"systems": servers}, file)
     began = time.time()
     command = [os.environ["PROGRAM"], "production.json", "standby.json", *options]
-    result = subprocess.run(command, capture_output=True, text=True, timeout=120)
+    result = subprocess.run(command, capture_output=True, text=True, timeout=max_seconds)
     print(f"{title}: {time.time() - began:.1f} s")
     # A development build says so when it skips a library's slow precondition.
     errors = [line for line in result.stderr.splitlines() if not line.startswith("note: Testing a `require`")]
@@ -134,6 +134,28 @@ def exact_copy(seed, stale=None):
     assert CAUTION not in report
 
 
+def farm_with_groups(count, rng):
+    """Virtual machines of one role and many sizes, some of which may be split. Few have a service."""
+    systems = []
+    for n in range(count):
+        cpus = rng.choice([2, 4, 8, 16, 32])
+        capacity = {"cpus": cpus, "memory": cpus * rng.choice([2, 4, 8]), "disk": 10 * rng.randint(5, 200)}
+        systems.append(system(f"p{n}", "app", capacity=capacity, max_servers=rng.choice([1, 1, 1, 2, 4])))
+    services = [service(f"v{n}", [f"p{rng.randrange(count)}" for _ in range(2)], rng.randint(1, 4))
+                for n in range(count // 2)]
+    return services, systems
+
+
+def exact_copy_with_groups():
+    rng = random.Random(1)
+    services, systems = farm_with_groups(500, rng)
+    servers = [server(f"dr-{each['name']}", "app", capacity=each["capacity"], start_time=f"{rng.randint(5, 60)}m")
+               for each in systems]
+    rng.shuffle(servers)
+    report = run("copy with groups", services, systems, servers, max_seconds=30)
+    assert report.startswith("The standby site could cope.") and "GAPS" not in report
+
+
 def too_many_pairings():
     """Sharing out servers of odd sizes among groups uses up the search's steps."""
     rng = random.Random(1)
@@ -220,6 +242,7 @@ drifted_network("few roles", roles=10, count=1000)
 exact_copy(1)
 exact_copy(2, stale="db3")
 exact_copy(3, stale="db100")
+exact_copy_with_groups()
 too_many_pairings()
 small_site_with_many_services()
 copied_chain_on_a_small_server(is_needed=True)
