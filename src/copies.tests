@@ -4,7 +4,7 @@ import ./assessment { Assessment }
 import ./inventory { Server, Service, System }
 import ./planner { Plan }
 import ./report
-import ./samples { server, service, sites_of, span, system }
+import ./samples { capacity, server, service, sites_of, span, system }
 
 // Each application has a database with a role of its own, an app server and a web server. `uses`
 // has the applications whose databases each one needs, directly or not.
@@ -62,6 +62,19 @@ test "an exact copy could cope" {
 
 test "an exact copy could cope, even if its databases don't tell its applications apart" {
   expect could_cope(Network.random(each(0..4), applications: each(11, 166), is_anchored: false))
+}
+
+test "an exact copy has no gap, whichever of its systems may be split" {
+  var rng = random.new(each(0..4)), systems = List<System>(), servers = List<Server>()
+  for at in 0..each(10, 60) {
+    size = capacity(1 + rng.below(32), 1 + rng.below(200))
+    systems.push(System { ..system("p{at}", "app"), capacity: size, max_servers: 1 + rng.below(3) })
+    servers.push(Server { ..server("s{at}", "app"), capacity: size })
+  }
+
+  rng.shuffle(edit servers)
+  sites = sites_of([service("v", 1, ["p0"])], systems, servers)
+  expect Assessment.new(sites, Plan.new(sites).pairing).gaps.size == 0
 }
 
 test "a stale database in a copy is the worst gap, and blocks just the services that need it" {

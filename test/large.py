@@ -1,5 +1,6 @@
 #!/usr/bin/env python3
 """Runs the built program, $PROGRAM, on inventories as large as a hospital network's, or larger."""
+import itertools
 import json
 import os
 import random
@@ -156,6 +157,24 @@ def exact_copy_with_groups():
     assert report.startswith("The standby site could cope.") and "GAPS" not in report
 
 
+def drifted_copies_with_groups():
+    """However the servers have drifted, and however many roles there are, it takes seconds."""
+    for drift, roles in itertools.product(["resized", "split", "split, with some lost"], [1, 10]):
+        rng, servers = random.Random(roles), []
+        services, systems = farm_with_groups(800, rng)
+        for n, each in enumerate(systems):
+            each["role"] = f"r{n % roles}"
+            pieces = 1 if drift == "resized" else each["max_servers"]
+            whole = (rng.choice(systems) if drift == "resized" else each)["capacity"]
+            capacity = {resource: -(-amount // pieces) for resource, amount in whole.items()}
+            servers += [server(f"s{n}-{piece}", each["role"], capacity=capacity, start_time=f"{rng.randint(5, 60)}m")
+                        for piece in range(pieces) if "lost" not in drift or rng.random() < 0.95]
+        rng.shuffle(servers)
+        report = run(f"{drift}, in {roles} roles", services, systems, servers, max_seconds=30)
+        ready = int(report.splitlines()[1].split()[3])
+        assert ready >= 0.8 * len(services), ready  # So giving up at once doesn't pass.
+
+
 def too_many_pairings():
     """Sharing out servers of odd sizes among groups uses up the search's steps."""
     rng = random.Random(1)
@@ -243,6 +262,7 @@ exact_copy(1)
 exact_copy(2, stale="db3")
 exact_copy(3, stale="db100")
 exact_copy_with_groups()
+drifted_copies_with_groups()
 too_many_pairings()
 small_site_with_many_services()
 copied_chain_on_a_small_server(is_needed=True)
