@@ -76,6 +76,9 @@ That line never appears when every service is ready. Where the limit is met depe
 than on its size. The search settles an exact copy of 500 systems in under a second, but a few dozen
 systems that compete for groups of odd-sized servers can be too many for it.
 
+The search starts from a quick draft, which has about as many steps again for sharing out groups.
+With those, 1,000 systems of one role took about 2 s in all.
+
 ## Circles
 A circle of dependencies that either inventory has by itself is always reported. One can also come
 from the pairing, when neither site has it: a depends on b in production, and b's counterpart

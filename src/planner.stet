@@ -20,7 +20,10 @@ pub data Plan { pairing: Pairing, is_best: Bool }
 // With no more systems than this on either side, nothing is cut short.
 const max_small_site = 6
 
-const max_dead_ends = 100_000
+// The steps that the draft has for sharing out groups. Each system may spend a share of what's
+// left, and always has a few of its own, so that a hard role doesn't starve the rest.
+const draft_steps = 1_000_000_000
+const own_steps = 200_000
 
 const unlimited = Int.max_value()
 
@@ -134,7 +137,14 @@ type Choice = working | any
 
 // One role's pool. Its servers are numbered as in `Sites.servers_by_role`, and its requests as in
 // `systems`.
-type Share { resources: List<Text>, pool: Pool, systems: List<SystemId> = [] }
+type Share {
+  resources: List<Text>,
+  pool: Pool,
+  // In a role that permits groups, the same requests with one server each, while that's possible.
+  // It takes no search, so it's what to go by when `pool` gives up.
+  one_each: Pool?,
+  systems: List<SystemId> = [],
+}
 
 type Planner {
   // What the servers could do with nothing paired.
@@ -148,6 +158,7 @@ type Planner {
   placed: Set<SystemId> = Set(),
   // The systems, those of the most critical services first.
   by_urgency: Set<SystemId> = Set(),
+  steps_left: Int = draft_steps,
 }
 
 fn Planner.new(sites: Sites) -> Planner {
@@ -156,11 +167,13 @@ fn Planner.new(sites: Sites) -> Planner {
   in_circles = Set.of(unpaired.circles.flat_map(members => members))
   var planner = Planner { unpaired, ranks, in_circles, client_roles: client_roles(sites) }
 
-  for role, _ in sites.systems_by_role {
+  for role, systems in sites.systems_by_role {
     servers = sites.servers_by_role.get(role) else continue
     resources = resources_of(sites, role)
     pool = Pool.new(servers.map(id => amounts(sites.servers[id].capacity, resources)))
-    planner.shares[role] = Share { resources, pool }
+    permits_groups = systems.any(id => sites.systems[id].max_servers > 1)
+    one_each: Pool? = if permits_groups { pool } else { none }
+    planner.shares[role] = Share { resources, pool, one_each }
   }
 
   planner
@@ -217,9 +230,27 @@ fn Planner.place(edit self, sites: Sites, id: SystemId, choice: Choice) -> Bool 
     options: @options(sites, id, choice),
   }
 
-  edit share = @shares[system.role]
-  if share.pool.add(request, max_dead_ends) != :placed { return false }
-  share.systems.push(id)
+  allowed = @steps_left / 32
+  var steps_left = allowed + own_steps
+  is_placed = @shares[system.role].add(id, request, edit steps_left)
+  @steps_left -= allowed - steps_left.clamp(0, allowed)
+  is_placed
+}
+
+// Unless the system is placed, the share is left as it was.
+fn Share.add(edit self, id: SystemId, request: Request, edit steps_left: Int) -> Bool {
+  outcome = @pool.add(request, edit steps_left)
+  if outcome == :no_room { return false }
+  alone = Request { ..request, max_servers: 1 }
+  if edit @one_each is some(one_each) and one_each.add(alone, edit steps_left) == :placed {
+    if outcome == :gave_up { @pool.add_as_in(request, one_each) }
+  } else if outcome == :placed {
+    @one_each = none
+  } else {
+    return false
+  }
+
+  @systems.push(id)
   true
 }
 

@@ -2,7 +2,7 @@
 //
 // A request that has been met stays met, but may be moved to make room for a later one. While every
 // request is for one server, that's a bipartite matching, and is always solved. Sharing out groups
-// is bin covering, which is NP-hard, so that search gives up after some number of dead ends.
+// is bin covering, which is NP-hard, so that search gives up after some number of steps.
 
 // An amount of each of the role's resources.
 pub type Amounts = List<Int>
@@ -26,18 +26,19 @@ pub fn Pool.new(sizes: [Amounts]) -> Pool {
   Pool { sizes: Frozen.of(copy sizes), holders: sizes.map(_ => none), kinds: number_alike(sizes) }
 }
 
-// Unless the request is placed, the pool is left as it was.
-pub fn Pool.add(edit self, request: Request, max_dead_ends: Int) -> Outcome {
+// Unless the request is placed, the pool is left as it was. The work is taken off `steps_left`, and
+// once that's below 0, the search gives up at its next dead end. Steps are as in effort.stet.
+pub fn Pool.add(edit self, request: Request, edit steps_left: Int) -> Outcome {
   slack = @slack_after(request)
   if @requests.size == @sizes.size or slack.any(amount => amount < 0) { return :no_room }
   options = @useful_options(request)
   if not @could_meet_alone(request, options) { return :no_room }
 
-  accepted = Set.of(options)
-  kinds = number_alike(List.filled_by(@kinds.size, at => (@kinds[at], accepted.has(at))))
+  var search = Search { holders: @holders, kinds: @kinds_with(options), steps_left }
   @requests.push(Frozen.of(Request { ..request, options }))
-  var search = Search { holders: @holders, kinds, dead_ends_left: max_dead_ends }
-  if not search.place_newest(self, slack) {
+  is_placed = search.place_newest(self, slack)
+  steps_left = search.steps_left
+  if not is_placed {
     _ = @requests.pop()
     return if search.has_given_up() { :gave_up } else { :no_room }
   }
@@ -45,6 +46,22 @@ pub fn Pool.add(edit self, request: Request, max_dead_ends: Int) -> Outcome {
   @holders = search.holders
   @kinds = search.kinds
   :placed
+}
+
+// Adds a request without a search, by sharing the servers out as `other` does. That pool has to
+// have met the same requests, and then this one.
+pub fn Pool.add_as_in(edit self, request: Request, other: Pool) {
+  require other.requests.size == @requests.size + 1
+
+  options = @useful_options(request)
+  @kinds = @kinds_with(options)
+  @requests.push(Frozen.of(Request { ..request, options }))
+  @holders = other.holders
+}
+
+fn Pool.kinds_with(self, options: [Int]) -> List<Int> {
+  accepted = Set.of(options)
+  number_alike(List.filled_by(@kinds.size, at => (@kinds[at], accepted.has(at))))
 }
 
 // Gives equal items the same number.
@@ -126,9 +143,9 @@ fn Pool.could_meet_alone(self, request: Request, options: [Int]) -> Bool {
 
 fn Pool.is_group(self, request: Int) -> Bool { @requests[request].max_servers > 1 }
 
-type Search { holders: List<Int?>, kinds: List<Int>, dead_ends_left: Int }
+type Search { holders: List<Int?>, kinds: List<Int>, steps_left: Int }
 
-fn Search.has_given_up(self) -> Bool { @dead_ends_left < 0 }
+fn Search.has_given_up(self) -> Bool { @steps_left < 0 }
 
 // Tries with the earlier groups left as they are, and then with all of them made afresh.
 fn Search.place_newest(edit self, pool: Pool, slack: [i128]) -> Bool {
@@ -166,7 +183,9 @@ fn Search.seat(edit self, pool: Pool, request: Int) -> Bool {
   var is_reached = List.filled(@holders.size, false)
   var movers = Deque<(Int, Int?)>()
   movers.push_back((request, none))
+  @steps_left -= 100 + @holders.size
   while movers.pop_front() is some((mover, leaving)) {
+    @steps_left -= 10 + pool.requests[mover].options.size
     for server in pool.requests[mover].options {
       if is_reached[server] or @is_in_group(pool, server) { continue }
       is_reached[server] = true
@@ -210,8 +229,10 @@ fn Search.complete_group(
 
   if group.servers.size == request.max_servers { return false }
   var tried_kinds = Set<Int>()
+  @steps_left -= 100
   for at in group.next_option..request.options.size {
     server = request.options[at]
+    @steps_left -= 5
     if @is_in_group(pool, server) or not group.can_use(pool.sizes[server]) { continue }
     if not tried_kinds.add(@kinds[server]) { continue }
     if @take_for_group(pool, server, waiting[0]) {
@@ -219,7 +240,7 @@ fn Search.complete_group(
       @holders[server] = none
     }
 
-    @dead_ends_left -= 1
+    @steps_left -= 100
     if @has_given_up() { return false }
   }
 

@@ -2,8 +2,13 @@ import random
 
 fn pool_of(cpus: [Int]) -> Pool { Pool.new(cpus.map(amount => [amount])) }
 
+fn Pool.add_within(edit self, request: Request, max_steps: Int) -> Outcome {
+  var steps_left = max_steps
+  @add(request, edit steps_left)
+}
+
 fn Pool.ask(edit self, cpus: Int, max_servers: Int, options: [Int]) -> Outcome {
-  @add(Request { needs: [cpus], max_servers, options }, 1000)
+  @add_within(Request { needs: [cpus], max_servers, options }, 100_000)
 }
 
 fn Pool.shown(self) -> Text {
@@ -35,12 +40,12 @@ test "a group gives up the large server that a later request can't do without" {
   expect pool.ask(16, 1, [0, 1, 2]) == :placed and pool.shown() == "100"
 }
 
-test "a search that runs out of tries says so, and changes nothing" {
+test "a search that runs out of steps says so, and changes nothing" {
   var pool = pool_of([5, 5, 3, 3])
   request = Request { needs: [8], max_servers: 2, options: [0, 1, 2, 3] }
-  expect pool.add(request, 0) == :placed and pool.shown() == "00--"
-  expect pool.add(request, 0) == :gave_up and pool.shown() == "00--"
-  expect pool.add(request, 1000) == :placed
+  expect pool.add_within(request, 0) == :placed and pool.shown() == "00--"
+  expect pool.add_within(request, 0) == :gave_up and pool.shown() == "00--"
+  expect pool.add_within(request, 100_000) == :placed
 }
 
 // Whether these holders give each request all that it asks for.
@@ -78,7 +83,7 @@ test "a request is placed exactly when some way of sharing meets them all" {
     }
 
     is_possible = can_meet(sizes, placed + [request], [])
-    expect pool.add(request, 100_000) == if is_possible { :placed } else { :no_room }
+    expect pool.add_within(request, 10_000_000) == if is_possible { :placed } else { :no_room }
     if is_possible { placed.push(request) }
     expect meets(sizes, placed, pool.holders)
   }
