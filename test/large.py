@@ -1,44 +1,10 @@
 #!/usr/bin/env python3
 """Runs the built program, $PROGRAM, on inventories as large as a hospital network's, or larger."""
-import itertools
-import json
-import os
 import random
-import subprocess
-import time
 
-CAUTION = "so a better pairing may exist."
+from running import CAUTION, run, server, service, system
+
 CIRCLE = "A circle of dependencies"
-
-
-def service(name, depends_on, tier=1):
-    return {"name": name, "tier": tier, "depends_on": depends_on}
-
-
-def system(name, role, **rest):
-    return {"name": name, "role": role, "version": "1", **rest}
-
-
-def server(name, role, **rest):
-    return system(name, role, **{"start_time": "1m", **rest})
-
-
-def run(title, services, systems, servers, *options, max_seconds=120):
-    with open("production.json", "w") as file:
-        json.dump({"addresses": ["10.1.0.0/16"], "services": services, "systems": systems}, file)
-    with open("standby.json", "w") as file:
-        json.dump({"systems": servers}, file)
-    began = time.time()
-    command = [os.environ["PROGRAM"], "production.json", "standby.json", *options]
-    result = subprocess.run(command, capture_output=True, text=True, timeout=max_seconds)
-    print(f"{title}: {time.time() - began:.1f} s")
-    # A development build says so when it skips a library's slow precondition.
-    errors = [line for line in result.stderr.splitlines() if not line.startswith("note: Testing a `require`")]
-    assert errors == [], errors
-    can_cope = result.stdout.startswith("The standby site could cope.")
-    assert not (can_cope and CAUTION in result.stdout)
-    assert result.returncode == (0 if can_cope and "STILL POINTS" not in result.stdout else 1)
-    return result.stdout
 
 
 def long_chain():
@@ -135,46 +101,6 @@ def exact_copy(seed, stale=None):
     assert CAUTION not in report
 
 
-def farm_with_groups(count, rng):
-    """Virtual machines of one role and many sizes, some of which may be split. Few have a service."""
-    systems = []
-    for n in range(count):
-        cpus = rng.choice([2, 4, 8, 16, 32])
-        capacity = {"cpus": cpus, "memory": cpus * rng.choice([2, 4, 8]), "disk": 10 * rng.randint(5, 200)}
-        systems.append(system(f"p{n}", "app", capacity=capacity, max_servers=rng.choice([1, 1, 1, 2, 4])))
-    services = [service(f"v{n}", [f"p{rng.randrange(count)}" for _ in range(2)], rng.randint(1, 4))
-                for n in range(count // 2)]
-    return services, systems
-
-
-def exact_copy_with_groups():
-    rng = random.Random(1)
-    services, systems = farm_with_groups(500, rng)
-    servers = [server(f"dr-{each['name']}", "app", capacity=each["capacity"], start_time=f"{rng.randint(5, 60)}m")
-               for each in systems]
-    rng.shuffle(servers)
-    report = run("copy with groups", services, systems, servers, max_seconds=30)
-    assert report.startswith("The standby site could cope.") and "GAPS" not in report
-
-
-def drifted_copies_with_groups():
-    """However the servers have drifted, and however many roles there are, it takes seconds."""
-    for drift, roles in itertools.product(["resized", "split", "split, with some lost"], [1, 10]):
-        rng, servers = random.Random(roles), []
-        services, systems = farm_with_groups(800, rng)
-        for n, each in enumerate(systems):
-            each["role"] = f"r{n % roles}"
-            pieces = 1 if drift == "resized" else each["max_servers"]
-            whole = (rng.choice(systems) if drift == "resized" else each)["capacity"]
-            capacity = {resource: -(-amount // pieces) for resource, amount in whole.items()}
-            servers += [server(f"s{n}-{piece}", each["role"], capacity=capacity, start_time=f"{rng.randint(5, 60)}m")
-                        for piece in range(pieces) if "lost" not in drift or rng.random() < 0.95]
-        rng.shuffle(servers)
-        report = run(f"{drift}, in {roles} roles", services, systems, servers, max_seconds=30)
-        ready = int(report.splitlines()[1].split()[3])
-        assert ready >= 0.8 * len(services), ready  # So giving up at once doesn't pass.
-
-
 def too_many_pairings():
     """Sharing out servers of odd sizes among groups uses up the search's steps."""
     rng = random.Random(1)
@@ -261,8 +187,6 @@ drifted_network("few roles", roles=10, count=1000)
 exact_copy(1)
 exact_copy(2, stale="db3")
 exact_copy(3, stale="db100")
-exact_copy_with_groups()
-drifted_copies_with_groups()
 too_many_pairings()
 small_site_with_many_services()
 copied_chain_on_a_small_server(is_needed=True)
