@@ -128,9 +128,9 @@ production system whose counterpart it depends on.
 **Proved, of the output:**
 - Apart from `--help` and the errors, the exit code is 0 just when every service is ready and no gap
   is a production address.
-- What's printed has a paragraph for each gap, with the name of every service that it blocks. For
-  each production address, it has the standby system's name, and `STILL POINTS TO PRODUCTION` with
-  the address. Control characters are replaced.
+- What's printed has a paragraph for each gap. Its heading names the system, unless it's a circle.
+  Indented below are the name of every service that it blocks, and `STILL POINTS TO PRODUCTION` with
+  each production address. Control characters are replaced.
 
 **Checked on every run,** so that a slip would stop the program:
 - The pairing promises no standby system twice, crosses no roles and keeps to `max_servers`.
@@ -141,8 +141,9 @@ production system whose counterpart it depends on.
 **Only tested:**
 - Reading the JSON, comparing names, taking the host from an entry, and whether a host is a loopback
   address or is in a network or a domain. The proofs take those answers as they come.
-- The rest of the report: its first lines, its tables, the other sentences of a gap, the members of
-  a circle, the order of the gaps and `--explain`.
+- The rest of the report: its first lines, its tables, the other sentences of a gap, that a gap's
+  paragraph names no other service, whose a production address is, the members of a circle, the
+  order of the gaps and `--explain`.
 - That the pairing is a best one, with no padded group and no system left out. On small random sites
   it's compared with trying every pairing. On 10 to 80 systems it's compared with a pairing that the
   site was built around, or with trying every pairing of the site's separate parts. The search's own

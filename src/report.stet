@@ -32,16 +32,24 @@ pub spec fn shows(text: [u8], sites: Sites, gap: Gap) -> Bool {
   }
 }
 
-// Whether some lines name a gap's production addresses with their server, and each service it
-// blocks.
+// Whether some lines are a heading that names a gap's part, with its production addresses and each
+// service that it blocks indented below. The table of services names them too, but isn't indented.
 pub spec fn tell_of(lines: [Text], sites: Sites, gap: Gap) -> Bool {
   opaque
-  every id in gap.blocked { name_service(lines, sites, id) } and every fault in gap.faults {
-    if fault is :stray(:production(target, _)) {
-      mention(lines, "STILL POINTS TO PRODUCTION: {target}")
-        and mention(lines, sites.name(gap.part))
+  heading = lines.first() else return false
+  below = lines[1..]
+  (gap.faults is [:circle(_)] or heading.bytes.contains(sites.name(gap.part)))
+    and are_indented(below)
+    and every id in gap.blocked { name_service(below, sites, id) }
+    and every fault in gap.faults {
+      if fault is :stray(:production(target, _)) {
+        mention(below, "STILL POINTS TO PRODUCTION: {target}")
+      }
     }
-  }
+}
+
+pub spec fn are_indented(lines: [Text]) -> Bool {
+  every line in lines { line.bytes.starts_with("   ") }
 }
 
 pub spec fn name_service(lines: [Text], sites: Sites, id: ServiceId) -> Bool {
@@ -141,6 +149,7 @@ fn gap_lines(sites: Sites, pairing: Pairing, number: Int, gap: Gap) -> List<Text
 
 fn blocked_lines(sites: Sites, blocked: [ServiceId]) -> List<Text> {
   claim every id in blocked { name_service(result, sites, id) }
+  claim are_indented(result)
 
   if blocked.is_empty() { return ["   Blocks no service."] }
   var lines = List<Text>()
@@ -150,6 +159,7 @@ fn blocked_lines(sites: Sites, blocked: [ServiceId]) -> List<Text> {
   }
 
   for at, ids in tiers {
+    invariant are_indented(lines)
     invariant every done in 0..at {
       every id in tiers[done] { name_service(lines, sites, id) }
     }
@@ -162,10 +172,12 @@ fn blocked_lines(sites: Sites, blocked: [ServiceId]) -> List<Text> {
 
 fn tier_lines(sites: Sites, ids: [ServiceId]) -> List<Text> {
   claim every id in ids { name_service(result, sites, id) }
+  claim are_indented(result)
 
   var lines = List<Text>(), line = "   Blocks tier {sites.services[ids[0]].tier}:"
   indent = " ".repeat(line.size)
   for at, id in ids {
+    invariant are_indented(lines) and line.bytes.starts_with("   ")
     invariant every done in 0..at { name_service(lines + [line], sites, ids[done]) }
 
     item = " {sites.services[id].name}{if at + 1 < ids.size { "," } else { "" }}"
