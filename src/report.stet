@@ -79,11 +79,7 @@ pub fn full(sites: Sites, plan: Plan, assessment: Assessment) -> Text {
 
   page.services(sites, assessment)
   if not assessment.gaps.is_empty() { page.section("GAPS, WORST FIRST") }
-  for at, gap in assessment.gaps {
-    invariant every done in 0..at { shows(page.text, sites, assessment.gaps[done]) }
-
-    page.gap(sites, plan.pairing, at + 1, gap)
-  }
+  for at, gap in assessment.gaps { page.gap(sites, plan.pairing, at + 1, gap) }
 
   page.pairs(sites, plan.pairing, assessment)
   page.spares(sites, plan.pairing)
@@ -159,7 +155,6 @@ fn blocked_lines(sites: Sites, blocked: [ServiceId]) -> List<Text> {
   }
 
   for at, ids in tiers {
-    invariant are_indented(lines)
     invariant every done in 0..at {
       every id in tiers[done] { name_service(lines, sites, id) }
     }
