@@ -58,6 +58,9 @@ mean another host too, as with `?host=`, list its hosts one by one.
 
 Each thing starts as soon as all that it depends on is up, and any number can start at once.
 
+A counterpart isn't checked for pointing to the right standby system. An app that's set up to use a
+small spare database is still ready if a large enough one is paired, so read the PAIRS table too.
+
 ## Which pairing is reported
 A best one. To compare two, take the services by tier, and within a tier in the inventory's order.
 At the first whose status differs, ready beats late, and late beats blocked. A pairing doesn't count
@@ -148,7 +151,7 @@ production system whose counterpart it depends on.
   it's compared with trying every pairing. On 10 to 80 systems it's compared with a pairing that the
   site was built around, or with trying every pairing of the site's separate parts. The search's own
   times are compared with a plain model's on up to 60 systems. It's also tried on exact copies of up
-  to 500 systems, with and without a stale database.
+  to 500 systems, with and without a stale database or groups.
 - That exchanges set no service back, that none is left, and that an inventory's own circle is always
   reported. Those are compared with a model that tries every exchange, on up to 40 systems. The
   exchanges' own circles and times are compared with the schedule's, on up to 34 and 60.
