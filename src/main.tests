@@ -158,3 +158,125 @@ test "a reader that goes away ends the tool with 141" with scenarios {
     expect process.wait_for_exit(1m) == 141
   })
 }
+
+const database_named_as_host = `
+  {"services": [
+    {"name": "Patient records", "tier": 1, "depends_on": ["ehr-app"]}],
+   "systems": [
+    {"name": "db.corp.example", "role": "database", "version": "1"},
+    {"name": "ehr-app", "role": "app", "version": "1", "depends_on": ["db.corp.example"]}]}
+  `
+
+test "a standby wildcard doesn't take a production system's name" with scenarios {
+  servers = `
+    {"name": "dr-db", "role": "database", "version": "1", "start_time": "10m"},
+    {"name": "dr-proxy", "role": "proxy", "version": "1", "start_time": "25m",
+     "addresses": ["*.corp.example"]},
+    {"name": "dr-app", "role": "app", "version": "1", "start_time": "10m",
+     "depends_on": ["db.corp.example:5432"]}
+    `
+  stdout = """
+    The standby site could NOT cope.
+    Of 1 service: 0 ready, 0 late, 1 blocked.
+    1 standby system still points to production.
+
+    SERVICES
+    Tier  Service          Status   Up after  Target  Gaps
+    1     Patient records  blocked  -         -       1
+
+    GAPS, WORST FIRST
+    1. dr-app (standby app)
+       STILL POINTS TO PRODUCTION: db.corp.example (db.corp.example).
+       Blocks tier 1: Patient records
+
+    PAIRS
+    Production       Role      Up after  Standby  Backup age
+    db.corp.example  database  10m       dr-db    -
+    ehr-app          app       -         dr-app   -
+
+    UNPAIRED STANDBY SYSTEMS
+    Standby   Role
+    dr-proxy  proxy
+
+    """
+  with_tool(() => {
+    expect run_with(servers, database_named_as_host) == CommandResult { exit_code: 1, stdout }
+  })
+}
+
+test "a standby system that lists the very host takes a production system's name" with scenarios {
+  servers = `
+    {"name": "dr-db", "role": "database", "version": "1", "start_time": "10m",
+     "addresses": ["db.corp.example"]},
+    {"name": "dr-proxy", "role": "proxy", "version": "1", "start_time": "25m",
+     "addresses": ["*.corp.example"]},
+    {"name": "dr-app", "role": "app", "version": "1", "start_time": "10m",
+     "depends_on": ["db.corp.example:5432"]}
+    `
+  stdout = """
+    The standby site could cope.
+    Of 1 service: 1 ready, 0 late, 0 blocked.
+
+    SERVICES
+    Tier  Service          Status  Up after  Target  Gaps
+    1     Patient records  ready   35m       -       -
+
+    PAIRS
+    Production       Role      Up after  Standby  Backup age
+    db.corp.example  database  10m       dr-db    -
+    ehr-app          app       35m       dr-app   -
+
+    UNPAIRED STANDBY SYSTEMS
+    Standby   Role
+    dr-proxy  proxy
+
+    """
+  with_tool(() => {
+    expect run_with(servers, database_named_as_host) == CommandResult { exit_code: 0, stdout }
+  })
+}
+
+test "a wildcard doesn't hide a standby system that's named" with scenarios {
+  production = `
+    {"addresses": ["10.1.0.0/16"],
+     "services": [
+      {"name": "Patient records", "tier": 1, "depends_on": ["ehr-app"]}],
+     "systems": [
+      {"name": "ehr-app", "role": "app", "version": "1"}]}
+    `
+  servers = `
+    {"name": "files.dr.example", "role": "storage", "version": "1", "start_time": "10m",
+     "depends_on": ["10.1.1.1"]},
+    {"name": "dr-proxy", "role": "proxy", "version": "1", "start_time": "10m",
+     "addresses": ["*.dr.example"]},
+    {"name": "dr-app", "role": "app", "version": "1", "start_time": "10m",
+     "depends_on": ["files.dr.example"]}
+    `
+  stdout = """
+    The standby site could NOT cope.
+    Of 1 service: 0 ready, 0 late, 1 blocked.
+    1 standby system still points to production.
+
+    SERVICES
+    Tier  Service          Status   Up after  Target  Gaps
+    1     Patient records  blocked  -         -       1
+
+    GAPS, WORST FIRST
+    1. files.dr.example (standby storage)
+       STILL POINTS TO PRODUCTION: 10.1.1.1.
+       Blocks tier 1: Patient records
+
+    PAIRS
+    Production  Role  Up after  Standby  Backup age
+    ehr-app     app   -         dr-app   -
+
+    UNPAIRED STANDBY SYSTEMS
+    Standby           Role
+    files.dr.example  storage
+    dr-proxy          proxy
+
+    """
+  with_tool(() => {
+    expect run_with(servers, production) == CommandResult { exit_code: 1, stdout }
+  })
+}
