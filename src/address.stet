@@ -130,6 +130,14 @@ pub fn Pattern.breadth(self) -> Int {
   }
 }
 
+pub fn Pattern.is_one_host(self) -> Bool {
+  match self {
+    :host(_) => true
+    :network(network) => network.prefix_length == bits_in(network.first)
+    :domain(_) => false
+  }
+}
+
 // What `matches` says, for claims.
 pub spec fn Pattern.covers(self, host: Host) -> Bool {
   if self is :host(only) { host == only } else { @matches(host) }

@@ -69,11 +69,60 @@ pub spec fn answers_at(given: Inventories, site: Site, part: Part, host: Host) -
   }
 }
 
+// Whether a site lists this very host, and not just a domain or a wider network that holds it.
+pub spec fn lists_host(given: Inventories, site: Site, host: Host) -> Bool {
+  opaque
+  any owner: Part? {
+    any pattern: Pattern {
+      lists_address(given, site, owner, pattern) and pattern.is_one_host() and pattern.covers(host)
+    }
+  }
+}
+
 // Whether a standby server could mean something by this name.
 pub spec fn is_known_name(given: Inventories, name: Str) -> Bool {
   opaque
   any part: Part {
     part is not :service(_) and is_named(given, site_of(part), part, name)
+  }
+}
+
+// The name that an entry points to: the whole entry if a system has that name, or else its host.
+pub spec fn name_in(given: Inventories, entry: Str) -> Text {
+  text = unicode.trim(entry)
+  host = Host.read(text) else return text
+  if is_known_name(given, text) { text } else { host.text() }
+}
+
+// Whether an entry has a standby server's name. Only a loopback or production address outranks it.
+pub spec fn names_server(given: Inventories, entry: Str, server: Part) -> Bool {
+  is_named(given, :standby, server, name_in(given, entry))
+    and if Host.read(unicode.trim(entry)) is some(host) {
+      not host.is_loopback() and not is_address_of(given, :production, host)
+    }
+}
+
+// Whether an entry has a production system's name, which no standby server has taken over.
+pub spec fn names_production(given: Inventories, entry: Str) -> Bool {
+  name = name_in(given, entry)
+  is_known_name(given, name)
+    and every server: Part { not is_named(given, :standby, server, name) }
+    and if Host.read(unicode.trim(entry)) is some(host) {
+      not host.is_loopback() and not lists_host(given, :standby, host)
+    }
+}
+
+// Whether a server's dependencies and strays have each system that it names, at either site.
+pub spec fn keeps_names(given: Inventories, id: ServerId, parts: [Part], strays: [Stray]) -> Bool {
+  opaque
+  server = given.standby.systems.get(Int(id)) else return false
+  every entry in server.depends_on {
+    every named: Part {
+      if names_server(given, entry, named) { named == :server(id) or parts.has(named) }
+    }
+      and if names_production(given, entry) {
+        any stray in strays { stray is :production(_, _) }
+      }
   }
 }
 

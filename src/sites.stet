@@ -3,7 +3,7 @@ import unicode
 import ./address { Host }
 import ./directory { Directory, Wiring }
 import ./inventory { Inventories, Role, Server, Service, System }
-import ./meaning { are_named, is_wired, points_to_production }
+import ./meaning { are_named, is_wired, keeps_names, points_to_production }
 
 pub type ServiceId = index of Sites.services
 pub type SystemId = index of Sites.systems
@@ -80,6 +80,14 @@ pub fn Sites.new(given: Inventories) -> Sites {
         result.strays.get(id) is some(found)
           and any stray in found { stray is :production(target, _) and target == host.text() }
       }
+    }
+  }
+
+  // No standby domain or network hides a system that's pointed to by its name.
+  claim every id: ServerId {
+    if succeeds and Int(id) < given.standby.systems.size {
+      result.dependencies.get(:server(id)) is some(parts)
+        and keeps_names(given, id, parts, result.strays.get(id) else [])
     }
   }
 

@@ -26,6 +26,11 @@ fn followed(entries: [Str]) -> Text {
       Server { ..server("rack", "host"), addresses: patterns(["10.4.0.0/24", "*.dr.example"]) },
     ],
   )
+  first_wiring(sites)
+}
+
+// The first standby server's dependencies and strays.
+fn first_wiring(sites: Sites) -> Text {
   id = ServerId.at(sites.servers, 0)
   var found = sites.dependencies[:server(id)].map(part => "{sites.name(part)}")
   for stray in sites.strays_of(id) {
@@ -68,6 +73,50 @@ test "the standby inventory can't hide a production address" {
   expect followed(["10.1.0.53"]) == "production 10.1.0.53"
   expect followed(["a.ns.dr.example"]) == "production a.ns.dr.example of dns"
   expect followed(["db.vendor.example"]) == "production db.vendor.example of db"
+}
+
+// Names that a system can have, each with a domain or a network that holds it.
+const covered_names: List<(Text, Text)> = [
+  ("db.corp.example", "*.corp.example"),
+  ("db.corp.example", "*.db.corp.example"),
+  ("db", "*.db"),
+  ("10.3.0.6", "10.3.0.6/31"),
+  ("10.3.0.6", "0.0.0.0/0"),
+  ("10.3.0.6", "::ffff:10.3.0.0/120"),
+  ("fd00::6", "fd00::6/127"),
+  ("fd00::6", "fd00::/32"),
+]
+
+fn each_spelling(name: Str) -> Text {
+  host = if name.has(':') { "[{name}]" } else { "{name}" }
+  each("{name}", "{host.upper_ascii()}:5432", "https://app@{host}/records")
+}
+
+// What an entry leads to, where production has a system of this name and a proxy has `addresses`.
+fn followed_past(entry: Str, name: Str, addresses: [Str], others: [Server] = []) -> Text {
+  proxy = Server { ..server("proxy", "proxy"), addresses: patterns(addresses) }
+  servers = [server("dr-app", "app", [entry]), proxy] + others
+  first_wiring(sites_of([service("Records", 1, [name])], [system(name, "sql")], servers))
+}
+
+test "a production system's name is taken by that very host, and by no domain or network" {
+  (name, wide) = covered_names[each(0..covered_names.size)]
+  entry = each_spelling(name)
+  expect followed_past(entry, name, [wide, "10.9.9.9", "other"]) == "production {name} of {name}"
+  expect followed_past(entry, name, [wide, each_spelling(name)]) == "proxy"
+}
+
+test "a standby system's name leads to it, as well as to any whose addresses match" {
+  (name, wide) = covered_names[each(0..covered_names.size)]
+  in_production = each(name[..], "main")
+  found = followed_past(each_spelling(name), in_production, [each(wide, name)], [server(name, "x")])
+  expect found == "proxy, {name}"
+}
+
+test "a production address outranks a standby system's name and its very host" {
+  name = "10.1.0.6"
+  expect followed_past(each_spelling(name), "db", [name], [server(name, "sql")])
+    == "production {name}"
 }
 
 test "production's IPv6 address is found, even if it has an IPv4 address inside it" {
