@@ -9,10 +9,6 @@
 - **Should `10.2.0.5/24` on a system mean one host, as `ip addr` prints it?** Here it means the whole
   network. So a server that lists it and points to a dead 10.2.0.99 is ready, since it points to
   itself. It could be read as the one host, or refused.
-- **Should a standby system's wildcard take a production system's name?** Here, if production has a
-  system named `db.corp.example` with no addresses, and a standby system lists `*.corp.example`, a
-  server that points to that name isn't reported. Listing the name in production's `addresses` mends
-  that. The name could win instead, but then no standby system could take it over by a wildcard.
 - **What should give way when every service is ready, and there are too many exchanges to try in two
   seconds?** The report may neither say that a better pairing may exist, nor leave an exchange
   undone without saying so. Here the time gives way, and the run goes on until none is left.
@@ -38,6 +34,7 @@
     README.md defines it, would remove or shrink.
 11. No exchange gives a service a worse status, and a circle that either inventory has by itself is
     always reported.
+12. No standby domain or network hides a system, at either site, that's pointed to by its name.
 
 ## Other rules
 - A server is promised whole, to one system. List a host's virtual machines instead.
@@ -62,7 +59,8 @@
 - A server that depends on an unpaired one is blocked if production has that role and the unpaired
   one's version or backup suits none of its systems.
 - A production address is production's, even if the standby inventory lists it as its own or as
-  outside. So is a production system's name, unless a standby system has the same name or address.
+  outside. So is a production system's name, unless a standby system has that name or lists that
+  very host. A domain, or a network of several hosts, never takes it.
 - A production address is named after the system with the narrowest entry for it, or the first of
   several. A 6to4 or NAT64 address also matches the IPv4 address that's inside it.
 - Ports and paths are ignored, and only a URL's host is printed. Names aren't looked up in DNS.
@@ -73,7 +71,8 @@
 - A range of IP addresses has to be written as a network. `10.1.4.1-9` and `10.1.x.x` are refused.
 - A server that points to itself or to localhost depends on nothing by that. One that points to an
   address that several standby systems have depends on them all, whether they list it as a host or
-  by a network or a domain.
+  by a network or a domain. One that points to a standby system's name depends on that system, as
+  well as on any whose addresses match.
 - An unpaired server that points to production blocks only the services that depend on it.
 - Gaps are ranked by how many tier 1 services they block, then tier 2, and so on. A late service has
   no gap, and a gap that blocks nothing changes the exit code only if it's a production address.

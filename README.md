@@ -111,6 +111,10 @@ about a run that gives a report. That good input gets one is only tested.
 - Each service and system, at either site, depends on all that its `depends_on` means, and no more.
 - If a standby system lists a host that matches a production address, that's kept as pointing to
   production, whatever else the inventories say. Only localhost and loopback addresses are let off.
+- No standby domain or network hides a system that's pointed to by its name. A standby system's name
+  leads to that system, unless it's a production or loopback address. A production system's name is
+  kept as pointing to production, unless it's a loopback address, or a standby system has that name
+  or lists that very host.
 
 **Proved, of the result.** A thing *needs* what it depends on. A production system also needs its
 counterparts. A standby system also needs its production system's dependencies, and any other
@@ -142,8 +146,9 @@ production system whose counterpart it depends on.
   service has a gap, and that a circle is real, rest on this check.
 
 **Only tested:**
-- Reading the JSON, comparing names, taking the host from an entry, and whether a host is a loopback
-  address or is in a network or a domain. The proofs take those answers as they come.
+- Reading the JSON, comparing names, taking the host from an entry, whether an address is just one
+  host, and whether a host is a loopback address or is in a network or a domain. The proofs take
+  those answers as they come.
 - The rest of the report: its first lines, its tables, the other sentences of a gap, that a gap's
   paragraph names no other service, whose a production address is, the members of a circle, the
   order of the gaps and `--explain`.

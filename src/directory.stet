@@ -3,8 +3,8 @@ import unicode
 import ./address { Host, Pattern }
 import ./inventory { Inventories, Mistake, Site }
 import ./meaning {
-  answers_at, are_named, is_address_of, is_known_name, is_wired, keeps, key_of, leads_to,
-  lists_address, means, name_means, site_of,
+  answers_at, are_named, is_address_of, is_known_name, is_reached_by, is_wired, keeps, key_of,
+  leads_to, lists_address, lists_host, means, name_means, site_of,
 }
 import ./sites { Part, ServerId, ServiceId, Sites, Stray, SystemId }
 
@@ -231,6 +231,30 @@ fn Directory.owners(self, host: Host) -> List<Part>? {
   listed + in_range
 }
 
+// The standby servers that answer at an entry's host, and the one that the entry names.
+fn Directory.reached_by(self, entry: Str, host: Host) -> List<Part> {
+  claim every given: Inventories {
+    if @has_names_of(given, :standby) and @has_addresses_of(given, :standby) {
+      every part: Part { result.has(part) == is_reached_by(given, entry, host, part) }
+    }
+  }
+
+  var servers = @owners(host) else []
+  if (@find(entry) else @find("{host}")) is some(named) { servers.push(named) }
+  servers
+}
+
+fn Directory.has_host(self, host: Host) -> Bool {
+  claim every given: Inventories {
+    if @has_addresses_of(given, @site) { result == lists_host(given, @site, host) }
+  }
+
+  prove Pattern.host(host).covers(host) and Pattern.host(host).is_one_host()
+  prove if @hosts.get(host) is some(parts) { @lists(parts[0], :host(host)) }
+  prove every range in @ranges { @lists(range.1, range.0) }
+  @hosts.has(host) or @ranges.any(((pattern, _)) => pattern.is_one_host() and pattern.matches(host))
+}
+
 pub spec fn are_directories_of(
   given: Inventories,
   production: Directory,
@@ -323,9 +347,12 @@ fn follow(given: Inventories, production: Directory, standby: Directory, entry: 
     return :stray(:production("{host}", owner))
   }
 
-  if standby.owners(host) is some(servers) { return :parts(servers) }
-  if follow_name(text, production, standby) is some(link) { return link }
-  if follow_name("{host}", production, standby) is some(link) { return link }
+  named = follow_name(text, production, standby) else follow_name("{host}", production, standby)
+  if named is some(:stray(_)) and not standby.has_host(host) { return named }
+
+  servers = standby.reached_by(text, host)
+  prove servers.is_empty() or is_reached_by(given, text, host, servers[0])
+  if not servers.is_empty() { return :parts(servers) }
   if given.standby.outside.any(pattern => pattern.matches(host)) { return :parts([]) }
   :stray(:unknown("{host}"))
 }

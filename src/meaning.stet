@@ -130,7 +130,8 @@ pub spec fn keeps_names(given: Inventories, id: ServerId, parts: [Part], strays:
 pub spec fn name_means(given: Inventories, name: Str, link: Link) -> Bool {
   opaque
   if any server: Part { is_named(given, :standby, server, name) } {
-    link is :parts([server]) and is_named(given, :standby, server, name)
+    link is :parts([server])
+      and every part: Part { (part == server) == is_named(given, :standby, part, name) }
   } else {
     link is :stray(:production(target, some(id)))
       and target == name
@@ -138,21 +139,29 @@ pub spec fn name_means(given: Inventories, name: Str, link: Link) -> Bool {
   }
 }
 
+// Whether a standby server answers at an entry's host, or has the entry's name, or else the host's.
+pub spec fn is_reached_by(given: Inventories, text: Str, host: Host, part: Part) -> Bool {
+  opaque
+  answers_at(given, :standby, part, host)
+    or is_named(given, :standby, part, text)
+    or (is_named(given, :standby, part, host.text())
+      and every other: Part { not is_named(given, :standby, other, text) })
+}
+
 // Whether an entry in a standby server's `depends_on` means this link.
 pub spec fn means(given: Inventories, entry: Str, link: Link) -> Bool {
+  opaque
   text = unicode.trim(entry)
   host = Host.read(text) else return name_means(given, text, link)
   if host.is_loopback() {
     link is :parts([])
   } else if is_address_of(given, :production, host) {
     link is :stray(:production(target, _)) and target == host.text()
-  } else if is_address_of(given, :standby, host) {
+  } else if names_production(given, entry) {
+    name_means(given, name_in(given, entry), link)
+  } else if any part: Part { is_reached_by(given, text, host, part) } {
     link is :parts(parts)
-      and every part: Part { parts.has(part) == answers_at(given, :standby, part, host) }
-  } else if is_known_name(given, text) {
-    name_means(given, text, link)
-  } else if is_known_name(given, host.text()) {
-    name_means(given, host.text(), link)
+      and every part: Part { parts.has(part) == is_reached_by(given, text, host, part) }
   } else if any pattern in given.standby.outside { pattern.covers(host) } {
     link is :parts([])
   } else {
@@ -187,5 +196,23 @@ pub spec fn is_wired(given: Inventories, id: ServerId, parts: [Part], strays: [S
 pub spec fn leads_to(given: Inventories, entry: Str, part: Part) -> Bool {
   any link: Link {
     means(given, entry, link) and link is :parts(found) and found.has(part)
+  }
+}
+
+pub proof fn nothing_is_hidden(given: Inventories, id: ServerId, parts: [Part], strays: [Stray]) {
+  require is_wired(given, id, parts, strays)
+  claim keeps_names(given, id, parts, strays)
+  claim every host: Host {
+    if points_to_production(given, id, host) {
+      any stray in strays { stray is :production(target, _) and target == host.text() }
+    }
+  }
+
+  prove every entry in given.standby.systems[Int(id)].depends_on {
+    every named: Part {
+      if names_server(given, entry, named) and Host.read(unicode.trim(entry)) is some(host) {
+        is_reached_by(given, unicode.trim(entry), host, named)
+      }
+    }
   }
 }

@@ -137,10 +137,12 @@ pub fn Sites.new(given: Inventories) -> Sites {
       if Int(done) < Int(id) {
         dependencies.get(:server(done)) is some(parts)
           and is_wired(given, done, parts, strays.get(done) else [])
+          and keeps_names(given, done, parts, strays.get(done) else [])
       }
     }
 
     wiring = Wiring.of(given, production, standby, id)
+    proof meaning.nothing_is_hidden(given, id, wiring.parts, wiring.strays)
     dependencies[:server(id)] = wiring.parts
     if not wiring.strays.is_empty() { strays[id] = wiring.strays }
     servers_by_role.get_or_insert(server.role, []).push(id)
