@@ -1,3 +1,5 @@
+import addr
+import json
 import random
 import ./inventory { Mistake }
 import ./samples { patterns, server, service, sites_of, system }
@@ -117,6 +119,58 @@ test "a production address outranks a standby system's name and its very host" {
   name = "10.1.0.6"
   expect followed_past(each_spelling(name), "db", [name], [server(name, "sql")])
     == "production {name}"
+}
+
+// Where an inventory can list an address.
+type Place = on_server | outside | on_system | on_production
+
+// What a pointer leads to, once files are read whose only address is `listed`.
+fn followed_in_files(pointer: addr.Addr, listed: Str, place: Place) -> Text {
+  var production = `
+    {"addresses": [<on_production>], "services": [{"name": "v", "tier": 1, "depends_on": ["db"]}],
+     "systems": [{"name": "db", "role": "sql", "version": "1", "addresses": [<on_system>]}]}
+    `
+  var standby = `
+    {"outside": [<outside>], "systems": [
+      {"name": "app", "role": "x", "version": "1", "start_time": "0s", "depends_on": ["<pointer>"]},
+      {"name": "dr", "role": "x", "version": "1", "start_time": "0s", "addresses": [<on_server>]}]}
+    `
+  for other in Place.all {
+    entry = if other == place { json.quote(listed) } else { "" }
+    production = production.replace("<{other.name}>", entry)
+    standby = standby.replace("<{other.name}>", entry)
+  }
+
+  first_wiring(Sites.new(Inventories {
+    production: inventory.read_production(production),
+    standby: inventory.read_standby(standby.replace("<pointer>", "{pointer}")),
+  }))
+}
+
+fn with_bit_flipped(ip: addr.Addr, bit: Int) -> addr.Addr {
+  var bytes = ip.bytes()
+  bytes[bit / 8] ^= u8(128 >> (bit % 8))
+  addr.from_bytes(bytes) else panic("its size hasn't changed")
+}
+
+test "any bit past the prefix makes an entry one host, and only on a standby system" {
+  var rng = random.new(each(0..1000))
+  (start, shortest) = each(("10.2.77.5", 8), ("fd00:1:2:3:4:5:6:7", 8), ("::ffff:10.2.77.5", 104))
+  ip = addr.parse(start) else panic("not an address")
+  size = 8 * ip.bytes().size
+  prefix = shortest + rng.below(size - shortest)
+  first = (addr.Net.new(ip, prefix) else panic("not a prefix")).first
+  own = with_bit_flipped(first, prefix + rng.below(size - prefix))
+  neighbor = with_bit_flipped(own, prefix + rng.below(size - prefix)).unmapped()
+
+  expect followed_in_files(own, "{own}/{prefix}", :on_server) == "dr"
+  expect followed_in_files(neighbor, "{own}/{prefix}", :on_server) == "unknown {neighbor}"
+  expect followed_in_files(neighbor, "{first}/{prefix}", :on_server) == "dr"
+  for listed in ["{own}/{prefix}", "{first}/{prefix}"] {
+    expect followed_in_files(neighbor, listed, :outside) == ""
+    expect followed_in_files(neighbor, listed, :on_system) == "production {neighbor} of db"
+    expect followed_in_files(neighbor, listed, :on_production) == "production {neighbor}"
+  }
 }
 
 test "production's IPv6 address is found, even if it has an IPv4 address inside it" {
