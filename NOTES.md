@@ -6,9 +6,6 @@
   that nothing points to is paired. Here the service is ready. So are two apps whose counterparts
   both point to one database, which then carries the load of two. Each is taken to be rewired by
   hand. Calling it a gap would be safer, but would block sites whose wiring is only roughly listed.
-- **Should `10.2.0.5/24` on a system mean one host, as `ip addr` prints it?** Here it means the whole
-  network. So a server that lists it and points to a dead 10.2.0.99 is ready, since it points to
-  itself. It could be read as the one host, or refused.
 - **What should give way when every service is ready, and there are too many exchanges to try in two
   seconds?** The report may neither say that a better pairing may exist, nor leave an exchange
   undone without saying so. Here the time gives way, and the run goes on until none is left.

@@ -50,8 +50,12 @@ refused. Times are written as `45s`, `1h 30m` or `7d`. Names, roles and hosts ig
 | - **`start_time`** | How long it takes once its dependencies are up, including any restore |
 | - `capacity` | A resource that isn't listed counts as 0 |
 | - `backup_age` | Without it, it has no backup |
-| - `addresses` | As in production |
+| - `addresses` | As in production, except that `10.2.0.5/24` is one host |
 | - `depends_on` | What it's set up to use: names of systems, hosts, `host:port` or URLs |
+
+In a standby system's `addresses`, an IPv4 or IPv6 entry with any bit set past its prefix means that
+one host, as `ip addr` prints it. `10.2.0.0/24` is a network. In production's inventory and in
+`outside`, both forms mean the network.
 
 Each entry in a standby system's `depends_on` is one address. If a URL is refused because it could
 mean another host too, as with `?host=`, list its hosts one by one.

@@ -105,8 +105,10 @@ pub Pattern is Shown {
   }
 }
 
+const not_a_pattern = "must be an address, a network such as 10.1.0.0/16, or *.DOMAIN"
+
 pub Pattern is FromText {
-  misfit = "must be an address, a network such as 10.1.0.0/16, or *.DOMAIN"
+  misfit = not_a_pattern
 
   fn read(text: Str) -> Pattern? {
     if text.strip_prefix("*.") is some(domain) { return :domain(try host_name(domain)) }
@@ -114,6 +116,23 @@ pub Pattern is FromText {
     host = try Host.read(text)
     :ip(ip) = host else return :host(host)
     :network(try addr.Net.new(ip, bits_in(ip)))
+  }
+}
+
+// An entry in a standby server's own addresses. There, one with a bit set past its prefix is just
+// that host, since `ip addr` prints 10.2.0.5/24 for it.
+pub data ServerAddress { pattern: Pattern }
+
+pub ServerAddress is Shown {
+  fn text(self) -> Text { @pattern.text() }
+}
+
+pub ServerAddress is FromText {
+  misfit = not_a_pattern
+
+  fn read(text: Str) -> ServerAddress? {
+    has_host_bits = addr.parse_net_masked(text) is not none and addr.parse_net(text) is none
+    ServerAddress { pattern: try Pattern.read(if has_host_bits { text.cut('/').0 } else { text }) }
   }
 }
 

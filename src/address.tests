@@ -111,6 +111,10 @@ test "a network holds just its own addresses" {
   expect matches("10.1.2.3/16", "10.1.9.9") and matches("fd00::/8", "fd12::1")
 }
 
+test "a standby server's address is refused if its prefix is no good" {
+  expect ServerAddress.read(each("10.2.0.5/33", "10.2.0.5/", "fd00::5/129", "db/24")) is none
+}
+
 // The IPv6 networks that carry an IPv4 address, and some that don't.
 const ipv6_starts: List<Text> = ["2002:", "64:ff9b::", "::ffff:", "::", "fd00::", "2001:db8::"]
 

@@ -122,7 +122,7 @@ pub fn Directory.of_standby(sites: Sites, given: ProofOnly<Inventories>) -> Dire
       }
     }
 
-    directory.add(:server(id), server.name, server.addresses)
+    directory.add(:server(id), server.name, server.addresses.map(address => address.pattern))
   }
 
   directory

@@ -3,7 +3,7 @@
 import json { Json }
 import scan
 import unicode
-import ./address { Pattern }
+import ./address { Pattern, ServerAddress }
 import ./span { Span }
 
 pub type Name = Text where not unicode.trim(it).is_empty(), "can't be blank"
@@ -61,7 +61,7 @@ pub data Server is Json {
   capacity: Capacity = Map(),
   backup_age: Span? = none,
   start_time: Span,
-  addresses: List<Pattern> = [],
+  addresses: List<ServerAddress> = [],
   depends_on: List<Name> = [],
 }
 

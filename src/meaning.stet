@@ -41,8 +41,8 @@ pub spec fn lists_address(given: Inventories, site: Site, owner: Part?, pattern:
     :service(_) => false
     :system(id) =>
       given.production.systems.get(Int(id)) is some(system) and system.addresses.has(pattern)
-    :server(id) =>
-      given.standby.systems.get(Int(id)) is some(server) and server.addresses.has(pattern)
+    :server(id) => given.standby.systems.get(Int(id)) is some(server)
+      and any address in server.addresses { address.pattern == pattern }
   }
 }
 

@@ -1,5 +1,5 @@
 // Short ways to write inventories in tests.
-import ./address { Pattern }
+import ./address { Pattern, ServerAddress }
 import ./effort { Effort }
 import ./faults
 import ./inventory { Capacity, Inventories, Production, Role, Server, Service, Standby, System }
@@ -13,6 +13,10 @@ pub fn span(length: Duration) -> Span { Span { length } }
 
 pub fn patterns(texts: [Str]) -> List<Pattern> {
   texts.map(text => Pattern.read(text) else panic("not a pattern"))
+}
+
+pub fn server_addresses(texts: [Str]) -> List<ServerAddress> {
+  texts.map(text => ServerAddress.read(text) else panic("not an address"))
 }
 
 fn names(texts: [Str]) -> List<inventory.Name> { texts.map(text => inventory.Name(text)) }

@@ -2,7 +2,7 @@ import addr
 import json
 import random
 import ./inventory { Mistake }
-import ./samples { patterns, server, service, sites_of, system }
+import ./samples { patterns, server, server_addresses, service, sites_of, system }
 
 // What a standby server that has these entries is found to depend on.
 fn followed(entries: [Str]) -> Text {
@@ -17,15 +17,18 @@ fn followed(entries: [Str]) -> Text {
       system("Main SAN", "storage"),
     ],
     [
-      Server { ..server("dr-app", "app", entries), addresses: patterns(["10.2.0.1"]) },
-      Server { ..server("dr-db", "sql"), addresses: patterns(["10.2.0.2", "10.2.0.9"]) },
-      Server { ..server("dns", "dns"), addresses: patterns(["10.1.0.53", "10.2.0.9"]) },
+      Server { ..server("dr-app", "app", entries), addresses: server_addresses(["10.2.0.1"]) },
+      Server { ..server("dr-db", "sql"), addresses: server_addresses(["10.2.0.2", "10.2.0.9"]) },
+      Server { ..server("dns", "dns"), addresses: server_addresses(["10.1.0.53", "10.2.0.9"]) },
       server("Spare SAN", "storage"),
       Server {
         ..server("vm", "host"),
-        addresses: patterns(["10.4.0.2", "10.4.0.3:80", "vm.dr.example"]),
+        addresses: server_addresses(["10.4.0.2", "10.4.0.3:80", "vm.dr.example"]),
       },
-      Server { ..server("rack", "host"), addresses: patterns(["10.4.0.0/24", "*.dr.example"]) },
+      Server {
+        ..server("rack", "host"),
+        addresses: server_addresses(["10.4.0.0/24", "*.dr.example"]),
+      },
     ],
   )
   first_wiring(sites)
@@ -96,7 +99,7 @@ fn each_spelling(name: Str) -> Text {
 
 // What an entry leads to, where production has a system of this name and a proxy has `addresses`.
 fn followed_past(entry: Str, name: Str, addresses: [Str], others: [Server] = []) -> Text {
-  proxy = Server { ..server("proxy", "proxy"), addresses: patterns(addresses) }
+  proxy = Server { ..server("proxy", "proxy"), addresses: server_addresses(addresses) }
   servers = [server("dr-app", "app", [entry]), proxy] + others
   first_wiring(sites_of([service("Records", 1, [name])], [system(name, "sql")], servers))
 }
