@@ -362,3 +362,143 @@ test "10.2.0.5/24 is one host on a standby system, and a network in production" 
     expect run_with(servers, production) == CommandResult { exit_code: 1, stdout }
   })
 }
+
+test "an app that's wired to a small spare database gets a warning, and exits with 1"
+    with scenarios {
+  production = `
+    {"services": [
+      {"name": "Patient records", "tier": 1, "depends_on": ["ehr-app"]}],
+     "systems": [
+      {"name": "ehr-db", "role": "database", "version": "1", "capacity": {"cpus": 32}},
+      {"name": "ehr-app", "role": "app", "version": "1", "depends_on": ["ehr-db"]}]}
+    `
+  servers = `
+    {"name": "dr-big", "role": "database", "version": "1", "start_time": "10m",
+     "capacity": {"cpus": 32}},
+    {"name": "dr-spare", "role": "database", "version": "1", "start_time": "10m",
+     "capacity": {"cpus": 1}},
+    {"name": "dr-app", "role": "app", "version": "1", "start_time": "10m",
+     "depends_on": ["dr-spare"]}
+    `
+  stdout = """
+    The standby site could cope.
+    Of 1 service: 1 ready, 0 late, 0 blocked.
+    The wiring to database reaches 1 cpus, of the 32 needed. Nothing points to dr-big.
+
+    SERVICES
+    Tier  Service          Status  Up after  Target  Gaps
+    1     Patient records  ready   20m       -       -
+
+    PAIRS
+    Production  Role      Up after  Standby  Backup age
+    ehr-db      database  10m       dr-big   -
+    ehr-app     app       20m       dr-app   -
+
+    UNPAIRED STANDBY SYSTEMS
+    Standby   Role
+    dr-spare  database
+
+    """
+  with_tool(() => {
+    expect run_with(servers, production) == CommandResult { exit_code: 1, stdout }
+  })
+}
+
+test "two apps that are wired to one database get a warning for each resource" with scenarios {
+  production = `
+    {"services": [
+      {"name": "Lab results", "tier": 1, "depends_on": ["lab-app"]},
+      {"name": "Pharmacy", "tier": 1, "depends_on": ["rx-app"]}],
+     "systems": [
+      {"name": "lab-db", "role": "database", "version": "15",
+       "capacity": {"memory_gb": 64, "cpus": 16}},
+      {"name": "rx-db", "role": "database", "version": "16",
+       "capacity": {"memory_gb": 32, "cpus": 8}},
+      {"name": "lab-app", "role": "lab", "version": "1", "depends_on": ["lab-db"]},
+      {"name": "rx-app", "role": "dispensing", "version": "1", "depends_on": ["rx-db"]}]}
+    `
+  servers = `
+    {"name": "dr-db-1", "role": "database", "version": "15", "start_time": "10m",
+     "capacity": {"memory_gb": 64, "cpus": 16}, "addresses": ["10.2.4.1"]},
+    {"name": "dr-db-2", "role": "database", "version": "16", "start_time": "10m",
+     "capacity": {"memory_gb": 32, "cpus": 8}},
+    {"name": "dr-lab", "role": "lab", "version": "1", "start_time": "10m",
+     "depends_on": ["dr-db-1"]},
+    {"name": "dr-rx", "role": "dispensing", "version": "1", "start_time": "10m",
+     "depends_on": ["10.2.4.1:5432"]}
+    `
+  stdout = """
+    The standby site could cope.
+    Of 2 services: 2 ready, 0 late, 0 blocked.
+    The wiring to database reaches 16 cpus, of the 24 needed. Nothing points to dr-db-2.
+    The wiring to database reaches 64 memory_gb, of the 96 needed. Nothing points to dr-db-2.
+
+    SERVICES
+    Tier  Service      Status  Up after  Target  Gaps
+    1     Lab results  ready   20m       -       -
+    1     Pharmacy     ready   20m       -       -
+
+    PAIRS
+    Production  Role        Up after  Standby  Backup age
+    lab-db      database    10m       dr-db-1  -
+    rx-db       database    10m       dr-db-2  -
+    lab-app     lab         20m       dr-lab   -
+    rx-app      dispensing  20m       dr-rx    -
+
+    """
+  with_tool(() => {
+    expect run_with(servers, production) == CommandResult { exit_code: 1, stdout }
+  })
+}
+
+test "wiring that's left unlisted adds no need, and a shared system is added once" with scenarios {
+  production = `
+    {"services": [
+      {"name": "Lab results", "tier": 1, "depends_on": ["lab-app"]},
+      {"name": "Pharmacy", "tier": 1, "depends_on": ["rx-app"]},
+      {"name": "Billing", "tier": 3, "depends_on": ["bill-app"]}],
+     "systems": [
+      {"name": "lab-db", "role": "database", "version": "15", "capacity": {"cpus": 16}},
+      {"name": "rx-db", "role": "database", "version": "16", "capacity": {"cpus": 8}},
+      {"name": "bill-db", "role": "database", "version": "17", "capacity": {"cpus": 8}},
+      {"name": "lab-app", "role": "lab", "version": "1", "depends_on": ["lab-db"]},
+      {"name": "rx-app", "role": "dispensing", "version": "1", "depends_on": ["rx-db", "lab-db"]},
+      {"name": "bill-app", "role": "billing", "version": "1", "depends_on": ["bill-db"]}]}
+    `
+  servers = `
+    {"name": "dr-db-1", "role": "database", "version": "15", "start_time": "10m",
+     "capacity": {"cpus": 16}},
+    {"name": "dr-db-2", "role": "database", "version": "16", "start_time": "10m",
+     "capacity": {"cpus": 8}},
+    {"name": "dr-db-3", "role": "database", "version": "17", "start_time": "10m",
+     "capacity": {"cpus": 8}},
+    {"name": "dr-lab", "role": "lab", "version": "1", "start_time": "10m",
+     "depends_on": ["dr-db-1"]},
+    {"name": "dr-rx", "role": "dispensing", "version": "1", "start_time": "10m",
+     "depends_on": ["dr-db-1", "dr-db-2"]},
+    {"name": "dr-bill", "role": "billing", "version": "1", "start_time": "10m"}
+    `
+  stdout = """
+    The standby site could cope.
+    Of 3 services: 3 ready, 0 late, 0 blocked.
+
+    SERVICES
+    Tier  Service      Status  Up after  Target  Gaps
+    1     Lab results  ready   20m       -       -
+    1     Pharmacy     ready   20m       -       -
+    3     Billing      ready   20m       -       -
+
+    PAIRS
+    Production  Role        Up after  Standby  Backup age
+    lab-db      database    10m       dr-db-1  -
+    rx-db       database    10m       dr-db-2  -
+    bill-db     database    10m       dr-db-3  -
+    lab-app     lab         20m       dr-lab   -
+    rx-app      dispensing  20m       dr-rx    -
+    bill-app    billing     20m       dr-bill  -
+
+    """
+  with_tool(() => {
+    expect run_with(servers, production) == CommandResult { exit_code: 0, stdout }
+  })
+}
