@@ -53,7 +53,9 @@ fn could_cope(network: Network) -> Bool {
   sites = sites_of(network.services, network.systems, network.servers)
   plan = Plan.new(sites)
   text = report.full(sites, plan, Assessment.new(sites, plan.pairing))
-  text.starts_with("The standby site could cope.") and not text.contains("may exist")
+  text.starts_with("The standby site could cope.")
+    and not text.contains("may exist")
+    and not text.contains("The wiring to")
 }
 
 test "an exact copy could cope" {

@@ -8,6 +8,7 @@ import system
 import ./assessment { Assessment }
 import ./inventory { Inventories, Mistake }
 import ./planner { Plan }
+import ./reach
 import ./report
 import ./sites { ServiceId, Sites }
 
@@ -42,13 +43,14 @@ fn report_error(exit_code: u8, message: Str) -> u8 {
 }
 
 fn main() -> u8 {
-  // Apart from --help, 0 means that the sites that were read have no trouble, and 1 that they do.
-  // Either way, every gap was printed.
+  // Apart from --help, 0 means that the sites that were read have no trouble and that their wiring
+  // reaches enough, and 1 means the opposite. Either way, every gap was printed.
   claim cli.report called
     or result >= 2
-    or any Assessment.new(assessed, _) returned found {
+    or any Assessment.new(assessed, pairing) returned found {
       any read_sites returned given { identical(given, assessed) }
-        and (result == 0) == found.has_no_trouble(assessed)
+        and (result == 0)
+          == (found.has_no_trouble(assessed) and reach.is_enough(assessed, pairing, found.schedule))
         and io.printed() is some(output)
         and every gap in found.gaps { report.shows(output, assessed, gap) }
     }

@@ -478,3 +478,105 @@ test "from any pairing that counts, only the model's exchanges are made, and non
   expect graph.reachable([before], holders => world.exchanges(holders)).has(after)
   expect not plan.is_best or world.exchanges(after) == []
 }
+
+// A world whose servers are mostly good enough, and are wired to each other at random.
+fn World.rewired(seed: Int) -> World {
+  var rng = random.new(u64(seed) + 3_000_000), world = World.drifted(seed, 3 + seed % 4).copied()
+  for at in world.servers.size..world.servers.size + rng.below(3) {
+    world.servers.push(server("s{at}", "r{rng.below(2)}", cpus: 1 + rng.below(2), start_time: 0s))
+  }
+
+  count = world.servers.size
+  for edit entry in world.servers {
+    if rng.below(2) == 0 { entry.depends_on = some_of(edit rng, "s", count, count) }
+    if rng.below(6) == 0 { entry.capacity = capacity(1 + rng.below(4), 1) }
+  }
+
+  world
+}
+
+// The same production site, with a twin of each system for its servers.
+fn World.copied(self) -> World {
+  servers = @systems.map(original => {
+    systems = original.depends_on.filter(name => name.starts_with("p"))
+    Server {
+      ..server("s{position(original.name)}", "{original.role}", start_time: 1m),
+      capacity: original.capacity,
+      backup_age: span(0s),
+      depends_on: systems.map(name => inventory.Name("s{position(name)}")),
+    }
+  })
+
+  World { ..self, servers }
+}
+
+fn World.is_pointed_to(self, standby: Server) -> Bool {
+  @servers.any(other => other.name != standby.name and other.depends_on.has(standby.name))
+}
+
+fn World.counts(self, holders: Holders, wanted: System) -> Bool {
+  peers = @servers.filter(each => each.role == wanted.role).map(each => each.name)
+  @systems
+    .filter(
+      client => client.depends_on.has(wanted.name) and @time(holders, client.name) is not none
+    )
+    .flat_map(client => group_of(holders, client.name))
+    .any(at => @servers[at].depends_on.any(name => name != "s{at}" and peers.has(name)))
+}
+
+fn World.wiring_warnings(self, holders: Holders) -> List<Text> {
+  var lines = List<Text>()
+  for role in ["r0", "r1"] {
+    counted = @systems.filter(each => "{each.role}" == role and @counts(holders, each))
+    used = @servers.filter(each => "{each.role}" == role and @is_pointed_to(each))
+    unused = @servers.filter(each => {
+      holder = holders[position(each.name)] else return false
+      counted.any(wanted => wanted.name == holder) and not @is_pointed_to(each)
+    })
+
+    for key in ["cpus", "memory"] {
+      needed = counted.sum(each => Int(each.capacity.get(key) else 0))
+      reached = used.sum(each => Int(each.capacity.get(key) else 0))
+      if reached >= needed { continue }
+      lines.push(
+        "The wiring to {role} reaches {reached} {key}, of the {needed} needed. "
+          + "Nothing points to {unused.map(each => each.name).join(", ")}."
+      )
+    }
+  }
+
+  lines
+}
+
+test "the warnings about wiring agree with the model, and a site that has one isn't all clear" {
+  var only_trouble = 0
+  for seed in 0..1500 {
+    for world in [World.rewired(seed), World.drifted(seed, 5)] {
+      sites = sites_of(world.services, world.systems, world.servers)
+      plan = Plan.new(sites)
+      assessment = Assessment.new(sites, plan.pairing)
+      holders = holders_in(sites, plan)
+      warnings = world.wiring_warnings(holders)
+      is_pointing = world.servers.any(each => each.depends_on.has(production_address))
+      first_lines =
+        report.full(sites, plan, assessment).cut_text("\n\n").0.lines().map(line => "{line}")
+      expect first_lines[if is_pointing { 3 } else { 2 }..] == warnings
+
+      is_otherwise_clear = not is_pointing and world.statuses(holders).all(status => status == 0)
+      expect assessment.is_all_clear(sites) == (is_otherwise_clear and warnings.is_empty())
+      if is_otherwise_clear and not warnings.is_empty() { only_trouble += 1 }
+    }
+  }
+
+  expect only_trouble >= 50  // So the worlds do put the rule to the test.
+}
+
+test "an exact copy never gets a warning about its wiring, whatever the pairing" {
+  seed = each(0..1000)
+  world = each(World.drifted(seed, 2 + seed % 7), World.crowded(seed)).copied()
+  sites = sites_of(world.services, world.systems, world.servers)
+  for pairing in [Plan.new(sites).pairing, pairing_of(sites, world.any_pairs(seed))] {
+    text = report.full(sites, Plan { pairing, is_best: true }, Assessment.new(sites, pairing))
+    expect not text.contains("The wiring to")
+  }
+}

@@ -164,6 +164,18 @@ pub spec fn Sites.lists(self, part: Part, needed: Part) -> Bool {
   @dependencies.get(part) is some(listed) and listed.has(needed)
 }
 
+pub fn Sites.system_ids(self) -> List<SystemId> {
+  claim result.size == @systems.size and every at, id in result { Int(id) == at }
+
+  List.filled_by(@systems.size, at => SystemId.at(@systems, at))
+}
+
+pub fn Sites.server_ids(self) -> List<ServerId> {
+  claim result.size == @servers.size and every at, id in result { Int(id) == at }
+
+  List.filled_by(@servers.size, at => ServerId.at(@servers, at))
+}
+
 pub fn Sites.name(self, part: Part) -> Str {
   match part {
     :service(id) => @services[id].name
