@@ -1,11 +1,6 @@
 # Notes
 
 ## Open questions
-- **Should a server that's wired to the wrong standby database be a gap?** Say production's app needs
-  a database with 32 cpus, and its counterpart points to a spare one with 1 cpu, while a large one
-  that nothing points to is paired. Here the service is ready. So are two apps whose counterparts
-  both point to one database, which then carries the load of two. Each is taken to be rewired by
-  hand. Calling it a gap would be safer, but would block sites whose wiring is only roughly listed.
 - **What should give way when every service is ready, and there are too many exchanges to try in two
   seconds?** The report may neither say that a better pairing may exist, nor leave an exchange
   undone without saying so. Here the time gives way, and the run goes on until none is left.
@@ -32,6 +27,9 @@
 11. No exchange gives a service a worse status, and a circle that either inventory has by itself is
     always reported.
 12. No standby domain or network hides a system, at either site, that's pointed to by its name.
+13. A site whose wiring reaches less than is needed never exits with 0, and an exact copy of
+    production never gets that warning. In an exact copy, each system's twin points to the twins of
+    the systems that it depends on.
 
 ## Other rules
 - A server is promised whole, to one system. List a host's virtual machines instead.

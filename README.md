@@ -18,8 +18,9 @@ long they would take, and which gaps block the most critical ones. It only reads
 `--explain SERVICE` ends the report with the chain from that service to each of its gaps, or, if it
 could start, with the chain that takes longest.
 
-It exits with 0 if every service could start within its target and nothing points to production, and
-otherwise with 1. It exits with 2 if the input can't be used, and with 3 if output was lost.
+It exits with 0 if every service could start within its target, nothing points to production and the
+[wiring](#wiring) reaches enough, and otherwise with 1. It exits with 2 if the input can't be used,
+and with 3 if output was lost.
 
 ## The inventories
 Both are JSON, as in [example/](example). Fields in bold are required, and an unknown field is
@@ -62,8 +63,25 @@ mean another host too, as with `?host=`, list its hosts one by one.
 
 Each thing starts as soon as all that it depends on is up, and any number can start at once.
 
-A counterpart isn't checked for pointing to the right standby system. An app that's set up to use a
-small spare database is still ready if a large enough one is paired, so read the PAIRS table too.
+## Wiring
+The inventories can't settle which server should point to which, so the wiring is judged by totals,
+for each role and resource. Each system is added once.
+- *Reached* is the capacity of the role's standby systems that any other standby system points to,
+  paired or not.
+- *Needed* is the capacity of the role's production systems that count. One counts if a production
+  system that could start lists it in `depends_on`, and has a counterpart that points to another
+  standby system of that role. So wiring that's left unlisted adds no need.
+
+If less is reached than is needed, it exits with 1, and the report's first paragraph ends with:
+
+    The wiring to database reaches 1 cpus, of the 32 needed. Nothing points to dr-big.
+
+That names the counterparts, of the role's systems that count, that no other standby system points
+to, in the standby inventory's order. The lines are ordered by role and then by resource.
+
+Totals can hide one wrong wire. And the warning changes nothing else in the report: a status takes
+the repointing as done, so the first line can still say that the site could cope. Read the PAIRS
+table too.
 
 ## Which pairing is reported
 A best one. To compare two, take the services by tier, and within a tier in the inventory's order.
@@ -137,8 +155,8 @@ production system whose counterpart it depends on.
 - A service is ready just when it can start within its target.
 
 **Proved, of the output:**
-- Apart from `--help` and the errors, the exit code is 0 just when every service is ready and no gap
-  is a production address.
+- Apart from `--help` and the errors, the exit code is 0 just when every service is ready, no gap
+  is a production address, and the wiring reaches all that's needed of each role and resource.
 - What's printed has a paragraph for each gap. Its heading names the system, unless it's a circle.
   Indented below are the name of every service that it blocks, and `STILL POINTS TO PRODUCTION` with
   each production address. Control characters are replaced.
@@ -156,6 +174,8 @@ production system whose counterpart it depends on.
 - The rest of the report: its first lines, its tables, the other sentences of a gap, that a gap's
   paragraph names no other service, whose a production address is, the members of a circle, the
   order of the gaps and `--explain`.
+- The lines that warn about wiring, which are compared with a plain model's on small random sites,
+  and that an exact copy never gets one.
 - That the pairing is a best one, with no padded group and no system left out. On small random sites
   it's compared with trying every pairing. On 10 to 80 systems it's compared with a pairing that the
   site was built around, or with trying every pairing of the site's separate parts. The search's own

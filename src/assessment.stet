@@ -1,6 +1,7 @@
 // Traces each gap at the standby site to the services that it blocks.
 import ./faults { Fault }
 import ./pairing { Pairing }
+import ./reach { Deficit }
 import ./schedule {
   Schedule, blocks_every_knot, blocks_only_for_cause, is_ready_by, is_sound, needs, starts_at_once,
 }
@@ -13,7 +14,7 @@ part proofs/assessment
 pub data Gap { part: Part, faults: List<Fault>, blocked: List<ServiceId> }
 
 // `gaps` has the one that blocks the most critical services first.
-pub data Assessment { schedule: Schedule, gaps: List<Gap> }
+pub data Assessment { schedule: Schedule, gaps: List<Gap>, deficits: List<Deficit> }
 
 // Whether a gap lists every service that relies on its part, and no other.
 pub spec fn Gap.is_traced(self, sites: Sites, pairing: Pairing) -> Bool {
@@ -77,6 +78,8 @@ pub fn Assessment.new(sites: Sites, pairing: Pairing) -> Assessment {
       and starts_at_once(step, result.schedule.ready_after, time)
   }
 
+  claim result.deficits.is_empty() == reach.is_enough(sites, pairing, result.schedule)
+
   schedule = Schedule.new(sites, pairing)
   if not schedule.check_order() {
     panic("only a circle keeps a part from following what it needs")
@@ -113,7 +116,8 @@ pub fn Assessment.new(sites: Sites, pairing: Pairing) -> Assessment {
 
   gaps.retain(gap => not gap.is_harmless())
   gaps.sort_with((one, other) => blocks_more(sites, one, other))
-  Assessment { schedule, gaps }
+  deficits = reach.deficits(sites, pairing, schedule)
+  Assessment { schedule, gaps, deficits }
 }
 
 fn find_gaps(sites: Sites, pairing: ProofOnly<Pairing>, schedule: Schedule) -> List<Gap> {
@@ -187,8 +191,9 @@ pub spec fn Assessment.has_no_trouble(self, sites: Sites) -> Bool {
 }
 
 pub fn Assessment.is_all_clear(self, sites: Sites) -> Bool {
-  claim result == @has_no_trouble(sites)
+  claim result == (@has_no_trouble(sites) and @deficits.is_empty())
 
   sites.services_by_tier().all(id => @schedule.status(sites, id) == :ready)
     and not @gaps.any(gap => gap.points_to_production())
+    and @deficits.is_empty()
 }

@@ -1,7 +1,7 @@
 // standby PRODUCTION STANDBY [--explain SERVICE]
 //
 // Exits with 0 if all is well, 1 if a service is late or blocked or the standby site points to
-// production, 2 if the input can't be used, and 3 if output was lost.
+// production or is wired to too little, 2 if the input can't be used, and 3 if output was lost.
 import cli
 import io
 import system

@@ -77,6 +77,8 @@ pub fn full(sites: Sites, plan: Plan, assessment: Assessment) -> Text {
     page.line("There were too many pairings to try, so a better pairing may exist.")
   }
 
+  // A table of one column, so that a role with invisible marks is spelled as it is in PAIRS.
+  page.table(assessment.deficits.map(deficit => [wording.wiring_warning(sites, deficit)]))
   page.services(sites, assessment)
   if not assessment.gaps.is_empty() { page.section("GAPS, WORST FIRST") }
   for at, gap in assessment.gaps { page.gap(sites, plan.pairing, at + 1, gap) }

@@ -1,8 +1,9 @@
-// The sentences that describe a gap.
+// The sentences that describe a gap, or wiring that reaches too little.
 import ./assessment { Gap }
 import ./faults { Fault }
 import ./inventory { System }
 import ./pairing { Pairing }
+import ./reach { Deficit }
 import ./sites { Part, Sites, Stray, SystemId }
 
 // How many of the servers that a system lost to others are named.
@@ -104,4 +105,10 @@ fn rivals(sites: Sites, pairing: Pairing, id: SystemId) -> Text? {
 
   more = if taken.size > named.size { ", and {taken.size - named.size} more" } else { "" }
   "Already promised: {named.join(", ")}{more}."
+}
+
+pub fn wiring_warning(sites: Sites, deficit: Deficit) -> Text {
+  amounts = "{deficit.reached} {deficit.resource}, of the {deficit.needed} needed"
+  unused = deficit.unused.map(id => sites.servers[id].name).join(", ")
+  "The wiring to {deficit.role} reaches {amounts}. Nothing points to {unused}."
 }

@@ -2,7 +2,7 @@
 """Runs the built program, $PROGRAM, on inventories as large as a hospital network's, or larger."""
 import random
 
-from running import CAUTION, run, server, service, system
+from running import CAUTION, WIRING, run, server, service, system
 
 CIRCLE = "A circle of dependencies"
 
@@ -98,7 +98,18 @@ def exact_copy(seed, stale=None):
     rows = [line.split() for line in report.split("\n\n")[1].splitlines()[2:]]
     assert {row[1]: row[2] for row in rows} == {
         f"web{n}-service": "blocked" if f"web{n}" in blocked else "ready" for n in range(166)}
-    assert CAUTION not in report
+    assert CAUTION not in report and WIRING not in report
+
+
+def many_apps_on_few_databases():
+    count, systems, servers = 2500, [], []
+    for n in range(count):
+        systems.append(system(f"db{n}", f"data{n // 10}", capacity={"cpus": 4}))
+        systems.append(system(f"app{n}", f"app{n}", depends_on=[f"db{n}"]))
+        servers.append(server(f"dr-db{n}", f"data{n // 10}", capacity={"cpus": 4}))
+        servers.append(server(f"dr-app{n}", f"app{n}", depends_on=[f"dr-db{n - n % 10}"]))
+    report = run("few databases", [service("v", [f"app{n}" for n in range(count)])], systems, servers)
+    assert "1 ready" in report and report.count("reaches 4 cpus, of the 40 needed.") == count // 10
 
 
 def too_many_pairings():
@@ -187,6 +198,7 @@ drifted_network("few roles", roles=10, count=1000)
 exact_copy(1)
 exact_copy(2, stale="db3")
 exact_copy(3, stale="db100")
+many_apps_on_few_databases()
 too_many_pairings()
 small_site_with_many_services()
 copied_chain_on_a_small_server(is_needed=True)

@@ -5,6 +5,7 @@ import subprocess
 import time
 
 CAUTION = "so a better pairing may exist."
+WIRING = "The wiring to"
 
 
 def service(name, depends_on, tier=1):
@@ -33,5 +34,6 @@ def run(title, services, systems, servers, *options, max_seconds=120):
     assert errors == [], errors
     can_cope = result.stdout.startswith("The standby site could cope.")
     assert not (can_cope and CAUTION in result.stdout)
-    assert result.returncode == (0 if can_cope and "STILL POINTS" not in result.stdout else 1)
+    is_miswired = "STILL POINTS" in result.stdout or WIRING in result.stdout
+    assert result.returncode == (0 if can_cope and not is_miswired else 1)
     return result.stdout

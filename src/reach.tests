@@ -1,0 +1,61 @@
+import ./assessment { Assessment }
+import ./inventory { Capacity, Server, System }
+import ./planner { Plan }
+import ./report
+import ./samples { server, service, sites_of, system }
+
+// The report's first paragraph, from its third line on. The one service needs the first system.
+fn warnings(systems: [System], servers: [Server], is_best: Bool = true) -> List<Text> {
+  sites = sites_of([service("Records", 1, [systems[0].name])], systems, servers)
+  plan = Plan { ..Plan.new(sites), is_best }
+  text = report.full(sites, plan, Assessment.new(sites, plan.pairing))
+  text.cut_text("\n\n").0.lines()[2..].map(line => "{line}")
+}
+
+// The app needs a system of each role and of this size, and is wired to empty spares.
+fn wired_to_spares(roles: [Str], size: Capacity) -> List<Text> {
+  var systems: List<System> = [system("app", "app")]
+  var servers: List<Server> = [server("dr-app", "app")]
+  for at, role in roles {
+    systems.push(System { ..system("p{at}", role), capacity: size })
+    servers.push(Server { ..server("s{at}", role), capacity: size })
+    servers.push(server("spare{at}", role))
+    systems[0].depends_on.push("p{at}")
+    servers[0].depends_on.push("spare{at}")
+  }
+
+  warnings(systems, servers)
+}
+
+test "warnings are ordered by role as PAIRS spells it, and then by resource, by character code" {
+  found = wired_to_spares(["é", "Z", "a b", "a"], Map.of_pairs([("cpus", 1), ("RAM", 1), ("x", 0)]))
+  expect found.map(line => "{line.trim_prefix("The wiring to ").cut(',').0}")
+    == ["a", "a b", "z", "é"].flat_map(role => ["{role} reaches 0 RAM", "{role} reaches 0 cpus"])
+}
+
+test "a total can be larger than any one amount, and a long line isn't wrapped" {
+  expect wired_to_spares(["records-database"; 3], Map.of_pairs([("bytes", Int.max_value())])) == [
+    "The wiring to records-database reaches 0 bytes, of the 27670116110564327421 needed. "
+      + "Nothing points to s0, s1, s2.",
+  ]
+}
+
+test "a warning can't forge a line, and leaves out invisible marks as PAIRS does" {
+  expect wired_to_spares(["d\u{200e}b"], Map.of_pairs([("a\nb", 1)]))
+    == ["The wiring to db reaches 0 a\u{fffd}b, of the 1 needed. Nothing points to s0."]
+}
+
+test "a warning comes after the other lines of the first paragraph" {
+  systems = [system("app", "app", ["db"]), system("db", "sql", cpus: 8)]
+  servers = [
+    server("dr-app", "app", ["small"]),
+    server("small", "sql", cpus: 1),
+    server("large", "sql", ["large"], cpus: 8),
+    server("old", "other", ["10.1.0.1"]),
+  ]
+  expect warnings(systems, servers, is_best: false) == [
+    "1 standby system still points to production.",
+    "There were too many pairings to try, so a better pairing may exist.",
+    "The wiring to sql reaches 1 cpus, of the 8 needed. Nothing points to large.",
+  ]
+}
