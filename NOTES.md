@@ -1,12 +1,7 @@
 # Notes
 
 ## Open questions
-- **What should give way when every service is ready, and there are too many exchanges to try in two
-  seconds?** The report may neither say that a better pairing may exist, nor leave an exchange
-  undone without saying so. Here the time gives way, and the run goes on until none is left.
-- **Should a standby system that lists a host take it from another's network or domain?** In DNS an
-  exact name beats a wildcard. Here a server that points to the host depends on both, since dropping
-  a dependency could make a service look ready.
+None.
 
 ## Rules that must always hold
 1. A service is called ready only if everything it depends on is ready at the standby site.
