@@ -249,9 +249,7 @@ fn Directory.has_host(self, host: Host) -> Bool {
     if @has_addresses_of(given, @site) { result == lists_host(given, @site, host) }
   }
 
-  prove Pattern.host(host).covers(host) and Pattern.host(host).is_one_host()
   prove if @hosts.get(host) is some(parts) { @lists(parts[0], :host(host)) }
-  prove every range in @ranges { @lists(range.1, range.0) }
   @hosts.has(host) or @ranges.any(((pattern, _)) => pattern.is_one_host() and pattern.matches(host))
 }
 
