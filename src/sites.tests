@@ -84,6 +84,7 @@ test "the standby inventory can't hide a production address" {
 const covered_names: List<(Text, Text)> = [
   ("db.corp.example", "*.corp.example"),
   ("db.corp.example", "*.db.corp.example"),
+  ("db.corp.example.", "*.corp.example"),
   ("db", "*.db"),
   ("10.3.0.6", "10.3.0.6/31"),
   ("10.3.0.6", "0.0.0.0/0"),
