@@ -83,6 +83,8 @@ pub Host is Shown {
   }
 }
 
+pub fn Host.with_final_dot(self) -> Text { "{self}." }
+
 // Whether this is a machine's address for itself.
 pub fn Host.is_loopback(self) -> Bool {
   match self {

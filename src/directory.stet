@@ -240,7 +240,8 @@ fn Directory.reached_by(self, entry: Str, host: Host) -> List<Part> {
   }
 
   var servers = @owners(host) else []
-  if (@find(entry) else @find("{host}")) is some(named) { servers.push(named) }
+  named = @find(entry) else @find("{host}") else @find(host.with_final_dot())
+  if named is some(server) { servers.push(server) }
   servers
 }
 
@@ -345,7 +346,10 @@ fn follow(given: Inventories, production: Directory, standby: Directory, entry: 
     return :stray(:production("{host}", owner))
   }
 
-  named = follow_name(text, production, standby) else follow_name("{host}", production, standby)
+  // A host has lost any final dot, which a system's name may still have.
+  named = follow_name(text, production, standby)
+    else follow_name("{host}", production, standby)
+    else follow_name(host.with_final_dot(), production, standby)
   if named is some(:stray(_)) and not standby.has_host(host) { return named }
 
   servers = standby.reached_by(text, host)

@@ -87,11 +87,16 @@ pub spec fn is_known_name(given: Inventories, name: Str) -> Bool {
   }
 }
 
+pub spec fn is_server_name(given: Inventories, name: Str) -> Bool {
+  any server: Part { is_named(given, :standby, server, name) }
+}
+
 // The name that an entry points to: the whole entry if a system has that name, or else its host.
 pub spec fn name_in(given: Inventories, entry: Str) -> Text {
   text = unicode.trim(entry)
   host = Host.read(text) else return text
-  if is_known_name(given, text) { text } else { host.text() }
+  if is_known_name(given, text) { return text }
+  if is_known_name(given, host.text()) { host.text() } else { host.with_final_dot() }
 }
 
 // Whether an entry has a standby server's name. Only a loopback or production address outranks it.
@@ -106,7 +111,7 @@ pub spec fn names_server(given: Inventories, entry: Str, server: Part) -> Bool {
 pub spec fn names_production(given: Inventories, entry: Str) -> Bool {
   name = name_in(given, entry)
   is_known_name(given, name)
-    and every server: Part { not is_named(given, :standby, server, name) }
+    and not is_server_name(given, name)
     and if Host.read(unicode.trim(entry)) is some(host) {
       not host.is_loopback() and not lists_host(given, :standby, host)
     }
@@ -129,7 +134,7 @@ pub spec fn keeps_names(given: Inventories, id: ServerId, parts: [Part], strays:
 // A name that both sites use is the standby site's.
 pub spec fn name_means(given: Inventories, name: Str, link: Link) -> Bool {
   opaque
-  if any server: Part { is_named(given, :standby, server, name) } {
+  if is_server_name(given, name) {
     link is :parts([server])
       and every part: Part { (part == server) == is_named(given, :standby, part, name) }
   } else {
@@ -142,10 +147,15 @@ pub spec fn name_means(given: Inventories, name: Str, link: Link) -> Bool {
 // Whether a standby server answers at an entry's host, or has the entry's name, or else the host's.
 pub spec fn is_reached_by(given: Inventories, text: Str, host: Host, part: Part) -> Bool {
   opaque
-  answers_at(given, :standby, part, host)
-    or is_named(given, :standby, part, text)
-    or (is_named(given, :standby, part, host.text())
-      and every other: Part { not is_named(given, :standby, other, text) })
+  name: Text = if is_server_name(given, text) {
+    text
+  } else if is_server_name(given, host.text()) {
+    host.text()
+  } else {
+    host.with_final_dot()
+  }
+
+  answers_at(given, :standby, part, host) or is_named(given, :standby, part, name)
 }
 
 // Whether an entry in a standby server's `depends_on` means this link.
