@@ -13,33 +13,41 @@ None.
 5. Nothing is said to be up sooner than what it waits for, plus its own start time.
 6. A service that can't start is always traced to a gap that somebody can fix.
 7. Unless the report says that a better pairing may exist, no service is called late or blocked when
-   another pairing would do better for it and no worse for any service ahead of it.
-8. No system goes without a counterpart while a server of its role is unpaired, and no group has a
-   member that it doesn't need.
+   another pairing that keeps every reservation would do better for it and no worse for any service
+   ahead of it. If no server is free, the report never says so.
+8. No system goes without a counterpart while a free server of its role is unpaired, and no group
+   has a free member that it doesn't need.
 9. The same inventories always give the same report.
 10. Unless the report says that a better pairing may exist, it shows no circle that one exchange, as
-    README.md defines it, would remove or shrink.
+    README.md defines it, would remove or shrink. A system with a reserved counterpart takes no part
+    in exchanges.
 11. No exchange gives a service a worse status, and a circle that either inventory has by itself is
     always reported.
 12. No standby domain or network hides a system, at either site, that's pointed to by its name.
 13. A site whose wiring reaches less than is needed never exits with 0, and an exact copy of
     production never gets that warning. In an exact copy, each system's twin points to the twins of
     the systems that it depends on.
+14. A standby system with `stands_in_for` never stands in for any other system, and a reserved one is
+    always paired.
+15. An orphan or a wrong wire is always reported, with every service that it blocks.
+16. An exact copy of production has neither, whichever of its twins are reserved for their own
+    systems.
 
 ## Other rules
 - A server is promised whole, to one system. List a host's virtual machines instead.
 - A newer version is good enough only if the production system lists it.
-- A member of a group that falls short is needless when the others meet as much of every resource
-  without it. Versions and backups don't count toward that.
+- A free member of a group that falls short is needless when the others, reserved or free, meet as
+  much of every resource without it. Versions and backups don't count toward that.
 - A circle of dependencies is a gap, since the standby site starts cold.
 - An address that neither inventory knows is a gap, unless the standby inventory lists it as
   outside both sites.
 - A service that couldn't start anyway holds no server that another service could start on.
 - Among equally good pairings, a system prefers servers that could start, then those that are wired
   as it is, and then the fastest. It's moved to make room, unless a service loses by that.
-- A system with no good counterpart is paired with the leftover servers of its role that are nearest
-  in size, so that the report can say what they lack. A server that a started service depends on may
-  be left unpaired instead, if every system of its role still gets one.
+- A system with no good counterpart is paired with the leftover free servers of its role that are
+  nearest in size, so that the report can say what they lack. They join its reserved ones only if
+  those are too small. A server that a started service depends on may be left unpaired instead, if
+  every system of its role still gets one.
 - An exchange that shrinks a circle overrides those preferences. It may slow a service whose status
   stays the same, or move a gap, even having no counterpart, to a more critical system.
 - Where several exchanges are possible, the first that's found is made, and those within one circle
@@ -48,6 +56,10 @@ None.
 - A server that depends on a paired server waits for the production system that it stands in for.
 - A server that depends on an unpaired one is blocked if production has that role and the unpaired
   one's version or backup suits none of its systems.
+- After its first line, an orphan's gap says what any unpaired server's would: its addresses, and
+  then that its version or backup suits no system. An orphan counts toward nobody's `max_servers`.
+- For a wrong wire, only the systems that `depends_on` lists directly count, and not those behind a
+  service or another system. A server's wire to itself isn't counted.
 - A production address is production's, even if the standby inventory lists it as its own or as
   outside. So is a production system's name, unless a standby system has that name or lists that
   very host. A domain, or a network of several hosts, never takes it.
