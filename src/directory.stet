@@ -1,4 +1,4 @@
-// Looks up what the names and addresses in `depends_on` mean.
+// Looks up what the names and addresses in the inventories mean.
 import unicode
 import ./address { Host, Pattern }
 import ./inventory { Inventories, Mistake, Site }
@@ -163,6 +163,10 @@ fn Directory.add(edit self, part: Part, name: Str, addresses: [Pattern]) {
 }
 
 fn Directory.find(self, name: Str) -> Part? { try @names.get(unicode.name_key(name)) }
+
+pub fn Directory.find_system(self, name: Str) -> SystemId? {
+  if @find(name) is some(:system(id)) { id } else { none }
+}
 
 pub fn Directory.find_all(self, dependent: Str, names: [inventory.Name]) -> List<Part> {
   claim every given: Inventories {
@@ -368,6 +372,5 @@ fn follow_name(name: Str, production: Directory, standby: Directory) -> Link? {
   }
 
   if standby.find(name) is some(server) { return :parts([server]) }
-  :system(id) = try production.find(name) else return none
-  :stray(:production(name, id))
+  :stray(:production(name, try production.find_system(name)))
 }

@@ -63,6 +63,7 @@ pub data Server is Json {
   start_time: Span,
   addresses: List<ServerAddress> = [],
   depends_on: List<Name> = [],
+  stands_in_for: Name? = none,
 }
 
 pub type Services = List<Service> where not it.is_empty(), "can't be empty"

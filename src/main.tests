@@ -502,3 +502,28 @@ test "wiring that's left unlisted adds no need, and a shared system is added onc
     expect run_with(servers, production) == CommandResult { exit_code: 0, stdout }
   })
 }
+
+test "too many reserved for one system exits with 2, and names it" with scenarios {
+  production = `
+    {"services": [{"name": "Patient records", "tier": 1, "depends_on": ["ehr-db"]}],
+     "systems": [{"name": "ehr-db", "role": "database", "version": "1"}]}
+    `
+  servers = `
+    {"name": "dr-a", "role": "database", "version": "1", "start_time": "5m",
+     "stands_in_for": "ehr-db"},
+    {"name": "dr-b", "role": "database", "version": "1", "start_time": "5m",
+     "stands_in_for": "ehr-db"}
+    `
+  stderr = "standby: s: 2 systems stand in for \"ehr-db\", whose max_servers is 1\n"
+  with_tool(() => {
+    expect run_with(servers, production) == CommandResult { exit_code: 2, stderr }
+  })
+}
+
+test "stands_in_for can't be blank" with scenarios {
+  servers = good_server.replace("}", `, "stands_in_for": "` + each("", "  ") + `"}`)
+  stderr = "standby: s: line 1: systems[0].stands_in_for: can't be blank\n"
+  with_tool(() => {
+    expect run_with(servers) == CommandResult { exit_code: 2, stderr }
+  })
+}

@@ -61,6 +61,10 @@ pub fn server(
   }
 }
 
+pub fn replica(name: Str, role: Str, of: Str, depends_on: [Str] = [], cpus: Int = 0) -> Server {
+  Server { ..server(name, role, depends_on, cpus), stands_in_for: inventory.Name(of) }
+}
+
 // Production has the network 10.1.0.0/16, and *.vendor.example is outside both sites.
 pub fn sites_of(services: [Service], systems: [System], servers: [Server]) -> Sites {
   Sites.new(Inventories {

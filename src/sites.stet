@@ -4,6 +4,8 @@ import ./address { Host }
 import ./directory { Directory, Wiring }
 import ./inventory { Inventories, Role, Server, Service, System }
 import ./meaning { are_named, is_wired, keeps_names, points_to_production }
+import ./pairing { Pairing }
+import ./reservations { Orphan, Reservations }
 
 pub type ServiceId = index of Sites.services
 pub type SystemId = index of Sites.systems
@@ -27,6 +29,9 @@ pub type Sites {
   pub readonly dependencies: Map<Part, List<Part>> = Map(),
   // Only a server that has strays has an entry.
   pub readonly strays: Map<ServerId, List<Stray>> = Map(),
+  // The servers that are reserved for each system, in the inventory's order.
+  pub readonly reserved: Pairing = Pairing.new(),
+  pub readonly orphans: Map<ServerId, Orphan> = Map(),
   pub readonly systems_by_role: Map<Role, List<SystemId>> = Map(),
   pub readonly servers_by_role: Map<Role, List<ServerId>> = Map(),
 }
@@ -148,7 +153,8 @@ pub fn Sites.new(given: Inventories) -> Sites {
     servers_by_role.get_or_insert(server.role, []).push(id)
   }
 
-  Sites { ..sites, dependencies, strays, systems_by_role, servers_by_role }
+  Reservations { reserved, orphans } = Reservations.of(sites, production)
+  Sites { ..sites, dependencies, strays, reserved, orphans, systems_by_role, servers_by_role }
 }
 
 pub spec fn Sites.has(self, part: Part) -> Bool {

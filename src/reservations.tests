@@ -1,0 +1,40 @@
+import ./inventory { Server, System }
+import ./samples { replica, server, service, sites_of, system }
+
+fn sites_with(servers: [Server]) -> Sites {
+  sites_of(
+    [service("Records", 1, ["db"])],
+    [System { ..system("Db", "sql"), max_servers: 2 }],
+    servers,
+  )
+}
+
+fn reserved_names(servers: [Server]) -> List<Text> {
+  sites = sites_with(servers)
+  sites.reserved.counterparts(SystemId.at(sites.systems, 0)).map(id => "{sites.servers[id].name}")
+}
+
+test "a server is reserved by a system's name in any case, if it has that role" {
+  servers = [
+    replica("z", "SQL", " DB "),
+    server("y", "sql"),
+    replica("x", "web", "db"),
+    replica("w", "sql", "db"),
+  ]
+  expect reserved_names(servers) == ["z", "w"]
+}
+
+test "a name that's unknown, a service's, a server's or of another role makes an orphan" {
+  name = each("Old-DB", "Records", "x")
+  sites = sites_with([replica("x", "sql", name), replica("y", "web", "db"), server("z", "sql")])
+  expect sites.reserved.holders.is_empty()
+  expect sites.orphans.values()
+    == [Orphan.no_system(name), :other_role(SystemId.at(sites.systems, 0))]
+}
+
+test "no more servers can be reserved for a system than it permits" {
+  expect reserved_names(["x", "y", "z"].map(name => replica(name, "sql", "db"))) fails Mistake {
+    site: :standby,
+    message: "3 systems stand in for \"Db\", whose max_servers is 2",
+  }
+}
