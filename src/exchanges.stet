@@ -1,6 +1,7 @@
 // Removes circles that come from the pairing, by letting two systems of a role exchange all their
 // counterparts. An exchange has to leave fewer systems in circles, no service worse off, no more
-// systems with a gap of their own, and no group that's padded or too large.
+// systems with a gap of their own, and no group that's padded or too large. A system with a
+// reserved counterpart takes no part.
 import ./circles { Circles, Region }
 import ./effort { Effort, Exhausted }
 import ./faults
@@ -68,6 +69,7 @@ fn Exchanger.run(edit self, sites: Sites) {
 fn Exchanger.sweep(edit self, sites: Sites, partners: Partners) {
   for one: SystemId, system in sites.systems {
     @effort.spend(30)
+    if not may_exchange(sites, one) { continue }
     for other in sites.systems_by_role[system.role] {
       circle = @circles.around(one) else break
       @effort.spend(5)
@@ -114,6 +116,7 @@ fn Exchanger.take_from_any(edit self, sites: Sites, one: SystemId, givers: [Syst
 // Makes an exchange if it meets all the conditions, and returns the region that it affects. The
 // cheapest conditions are tested first.
 fn Exchanger.try_exchange(edit self, sites: Sites, one: SystemId, other: SystemId) -> Region? {
+  if not may_exchange(sites, one) or not may_exchange(sites, other) { return none }
   if not @groups_allow(sites, one, other) { return none }
   region = try @circles.try_exchange(one, other, edit @effort)
   @pairing.exchange(one, other)
@@ -126,6 +129,8 @@ fn Exchanger.try_exchange(edit self, sites: Sites, one: SystemId, other: SystemI
   @made.push((one, other))
   region
 }
+
+fn may_exchange(sites: Sites, id: SystemId) -> Bool { sites.reserved.counterparts(id).is_empty() }
 
 // Whether two systems may have each other's groups, and no more of them would then fall short.
 fn Exchanger.groups_allow(edit self, sites: Sites, one: SystemId, other: SystemId) -> Bool {

@@ -77,6 +77,30 @@ fn is_current(standby: Server, wanted: System) -> Bool {
   wanted.max_backup_age is none or (standby.backup_age is some(age) and age.length <= 1h)
 }
 
+// The same world, where from a few to all of the servers are reserved, each for a system with room.
+pub fn World.with_reservations(self, seed: Int) -> World {
+  var rng = random.new(u64(seed) + 4_000_000), world = copy self
+  one_in = 1 + rng.below(5)
+  for (at, taker) in @any_pairs(seed) {
+    if rng.below(one_in) == 0 { world.servers[at].stands_in_for = @systems[taker].name }
+  }
+
+  world
+}
+
+fn World.reserved_for(self, standby: Server) -> Text? {
+  name = try standby.stands_in_for
+  if @systems.any(each => each.name == name and each.role == standby.role) {
+    "{name}"
+  } else {
+    none
+  }
+}
+
+fn World.has_reserved(self, wanted: System) -> Bool {
+  @servers.any(each => each.stands_in_for == wanted.name and each.role == wanted.role)
+}
+
 fn World.is_broken(self, holders: Holders, name: Str) -> Bool {
   if name.starts_with("v") { return false }
   if name.starts_with("s") {
@@ -261,13 +285,18 @@ fn World.met(self, wanted: System, group: [Int]) -> List<Int> {
   })
 }
 
-// Whether a pairing counts. No system goes without while a server of its role is unpaired, and no
-// group has a member that it doesn't need.
+// Whether a pairing counts. It keeps every reservation, no system goes without while a free server
+// of its role is unpaired, and no group has a free member that it doesn't need.
 pub fn World.allows(self, holders: Holders) -> Bool {
+  for at, standby in @servers {
+    if standby.stands_in_for is not none and holders[at] != @reserved_for(standby) { return false }
+  }
+
   for wanted in @systems {
     group = group_of(holders, wanted.name)
     if group.size > wanted.max_servers { return false }
     for at, standby in @servers {
+      if standby.stands_in_for is not none { continue }
       if group.is_empty() and standby.role == wanted.role and holders[at] is none { return false }
       if group.size < 2 or not group.has(at) { continue }
       if @met(wanted, group.filter(each => each != at)) == @met(wanted, group) { return false }
@@ -303,6 +332,9 @@ pub fn World.best_statuses(self, holders: Holders = []) -> List<Int>? {
   if holders.size == @servers.size {
     return if @allows(holders) { @statuses(holders) } else { none }
   }
+
+  next = @servers[holders.size]
+  if next.stands_in_for is not none { return @best_statuses(holders + [@reserved_for(next)]) }
 
   takers = @systems.filter(wanted => {
     wanted.role == @servers[holders.size].role
@@ -402,6 +434,7 @@ pub fn World.exchanges(self, holders: Holders) -> List<Holders> {
   var found = List<Holders>()
   for one in @systems.filter(each => @is_in_circle(holders, each.name)) {
     for other in @systems.filter(each => each.role == one.role) {
+      if @has_reserved(one) or @has_reserved(other) { continue }
       var after = copy holders
       for at in group_of(holders, one.name) { after[at] = "{other.name}" }
       for at in group_of(holders, other.name) { after[at] = "{one.name}" }
@@ -579,4 +612,26 @@ test "an exact copy never gets a warning about its wiring, whatever the pairing"
     text = report.full(sites, Plan { pairing, is_best: true }, Assessment.new(sites, pairing))
     expect not text.contains("The wiring to")
   }
+}
+
+test "the pairing is the best of those that keep every reservation, and has no exchange left" {
+  set_time_limit(120s)
+  seed = each(0..2500)
+  plain = each(World.random(seed, is_tangled: true), World.crowded(seed), World.drifted(seed, 4))
+  world = plain.with_reservations(seed)
+  sites = sites_of(world.services, world.systems, world.servers)
+  plan = Plan.new(sites)
+  holders = holders_in(sites, plan)
+  expect plan.is_best and world.allows(holders)
+  expect world.statuses(holders) == world.best_statuses()
+  expect world.exchanges(holders) == []
+}
+
+test "a search that's cut short keeps every reservation, and is sure if no server is free" {
+  seed = each(0..600)
+  world = World.drifted(seed, 8).with_reservations(seed)
+  sites = sites_of(world.services, world.systems, world.servers)
+  plan = Plan.new(sites, max_steps: each(0, 30_000, 200_000))
+  expect world.allows(holders_in(sites, plan))
+  expect plan.is_best or world.servers.any(each => each.stands_in_for is none)
 }

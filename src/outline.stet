@@ -1,6 +1,7 @@
 // Both sites, cut down to what a search for a pairing needs. Systems and servers are numbered as in
 // Sites, and times are in seconds.
 import ./effort { Effort }
+import ./faults
 import ./inventory { Capacity, Role }
 import ./pool { Amounts }
 import ./schedule { Schedule, start_time }
@@ -18,12 +19,14 @@ pub data SystemOutline {
   max_servers: Int,
   // It's none if the system is in a circle in production, or depends on one.
   waits: List<Wait>?,
-  // The servers that could be in its group, best first.
+  reserved: List<Int>,
+  // The free servers that could be in its group, best first.
   options: List<Int>,
 }
 
 pub data ServerOutline {
   role: Int,
+  is_free: Bool,
   size: Amounts,
   takes: Int,
   depends_on: List<Int>,
@@ -39,7 +42,7 @@ pub data Outline {
   services: Map<ServiceId, List<Wait>?>,
 }
 
-// `suitable` gives the servers that a system may have apart from their size, best first.
+// `suitable` gives the free servers that a system may have apart from their size, best first.
 pub fn Outline.new(
   sites: Sites,
   unpaired: Schedule,
@@ -58,12 +61,13 @@ pub fn Outline.new(
     role = numbers[server.role]
     servers.push(ServerOutline {
       role,
+      is_free: server.stands_in_for is none,
       size: amounts(server.capacity, resources[role]),
       takes: server.start_time.length.seconds(),
       depends_on: sites.dependencies[:server(id)].filter_map(part => {
         if part is :server(other) { Int(other) } else { none }
       }),
-      soonest: unpaired.ready_after.get(:server(id)).map(time => time.seconds()) else no_time,
+      soonest: soonest_use(sites, unpaired, id),
     })
   }
 
@@ -71,25 +75,66 @@ pub fn Outline.new(
   var systems = List<SystemOutline>()
   for id: SystemId, system in sites.systems {
     role = numbers[system.role]
-    needs = amounts(system.capacity, resources[role])
-    var options = suitable(id).map(server => Int(server))
-    if system.max_servers == 1 {
-      options.retain(server => pool.is_within(needs, servers[server].size))
+    vacancy = Vacancy.of(sites, id, resources[role])
+    reserved = sites.reserved.counterparts(id)
+    var options = List<Int>()
+    if vacancy.places > 0 and reserved.all(server => faults.suits(sites.servers[server], system)) {
+      options = suitable(id).map(server => Int(server))
+    }
+
+    if vacancy.places == 1 {
+      options.retain(server => pool.is_within(vacancy.needs, servers[server].size))
     } else {
-      options.sort_by(server => -pool.share_met(needs, servers[server].size))
+      options.sort_by(server => -pool.share_met(vacancy.needs, servers[server].size))
     }
 
     systems.push(SystemOutline {
       role,
-      needs,
+      needs: amounts(system.capacity, resources[role]),
       max_servers: system.max_servers,
       waits: waits.get(:system(id)),
+      reserved: reserved.map(server => Int(server)),
       options,
     })
   }
 
   services = Map.of(sites.services_by_tier(), id => (id, waits.get(:service(id))))
   Outline { systems, servers, role_count: roles.size, services }
+}
+
+// A server is of no use if it doesn't suit the system that it's reserved for.
+fn soonest_use(sites: Sites, unpaired: Schedule, id: ServerId) -> Int {
+  if sites.reserved.holders.get(id) is some(system) {
+    if not faults.suits(sites.servers[id], sites.systems[system]) { return no_time }
+  }
+
+  unpaired.ready_after.get(:server(id)).map(time => time.seconds()) else no_time
+}
+
+// What a system's reserved servers leave it needing, and how many free ones may join them.
+pub data Vacancy { needs: Amounts, places: Int }
+
+pub fn Vacancy.of(sites: Sites, id: SystemId, resources: [Text]) -> Vacancy {
+  system = sites.systems[id]
+  reserved = sites.reserved.counterparts(id)
+  var needs = amounts(system.capacity, resources)
+  for server in reserved {
+    pool.take_off(edit needs, amounts(sites.servers[server].capacity, resources))
+  }
+
+  Vacancy {
+    needs,
+    places: if is_covered(sites, id) { 0 } else { system.max_servers - reserved.size },
+  }
+}
+
+// Whether a system's reserved servers are large enough, so that a free one would be padding.
+pub fn is_covered(sites: Sites, id: SystemId) -> Bool {
+  reserved = sites.reserved.counterparts(id)
+  not reserved.is_empty()
+    and sites.systems[id].capacity.all(
+      (resource, need) => faults.total(sites, reserved, resource) >= need
+    )
 }
 
 // The resources that any of a role's systems needs.
@@ -102,11 +147,12 @@ pub fn amounts(capacity: Capacity, resources: [Text]) -> Amounts {
   resources.map(resource => Int(capacity.get(resource) else 0))
 }
 
-// Each of a role's systems looks at all of its servers, and at what they depend on.
+// Each system that isn't covered looks at its role's free servers, and at what they depend on.
 fn cost_of_ranking(sites: Sites, role: Role, resource_count: Int) -> Int {
   systems = sites.systems_by_role.get(role) else []
-  servers = sites.servers_by_role.get(role) else []
-  systems.size * servers.sum(id => 130 + resource_count + 25 * sites.dependencies[:server(id)].size)
+  servers = sites.free_by_role.get(role) else []
+  seekers = systems.count(id => not is_covered(sites, id))
+  seekers * servers.sum(id => 130 + resource_count + 25 * sites.dependencies[:server(id)].size)
 }
 
 // What each service and system waits for. One that a circle holds up has no entry.

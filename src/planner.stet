@@ -6,7 +6,7 @@ import ./effort { Effort, Exhausted }
 import ./exchanges { untangle }
 import ./faults
 import ./inventory { Role }
-import ./outline { Outline, amounts, resources_of }
+import ./outline { Outline, Vacancy, amounts, is_covered, resources_of }
 import ./pairing { Pairing }
 import ./pool { Amounts, Pool, Request }
 import ./schedule { Schedule, Status }
@@ -29,6 +29,10 @@ const unlimited = Int.max_value()
 
 // On a larger site, `max_steps` limits the search, and the exchanges get as many again.
 pub fn Plan.new(sites: Sites, max_steps: Int = 1_000_000_000) -> Plan {
+  if sites.free_by_role.all((_, free) => free.is_empty()) {
+    return Plan { pairing: sites.reserved, is_best: true }
+  }
+
   is_small = sites.systems.size <= max_small_site and sites.servers.size <= max_small_site
   steps = if is_small { unlimited } else { max_steps }
   var planner = Planner.new(sites)
@@ -90,7 +94,7 @@ fn Planner.improve(
   take effort: Effort,
 ) -> Plan {
   outline = Outline.new(sites, @unpaired, edit effort, id => {
-    servers = sites.servers_by_role.get(sites.systems[id].role) else return []
+    servers = sites.free_by_role.get(sites.systems[id].role) else return []
     @options(sites, id, :any).map(at => servers[at])
   })
 
@@ -119,8 +123,9 @@ fn good_groups(sites: Sites, pairing: Pairing) -> List<List<Int>> {
 }
 
 fn Planner.filled_in(self, sites: Sites, holders: [Holder]) -> Pairing {
-  var pairing = Pairing.new(), spares = Set<ServerId>()
-  for id: ServerId, _ in sites.servers {
+  var pairing = sites.reserved, spares = Set<ServerId>()
+  for id: ServerId, server in sites.servers {
+    if server.stands_in_for is not none { continue }
     match holders[Int(id)] {
       :system(at) => pairing.promise(id, SystemId.at(sites.systems, at))
       :spare => { spares.add(id) }
@@ -135,7 +140,7 @@ fn Planner.filled_in(self, sites: Sites, holders: [Holder]) -> Pairing {
 // Which of the servers that suit a system it may have. A working one could start by itself.
 type Choice = working | any
 
-// One role's pool. Its servers are numbered as in `Sites.servers_by_role`, and its requests as in
+// One role's pool. Its servers are numbered as in `Sites.free_by_role`, and its requests as in
 // `systems`.
 type Share {
   resources: List<Text>,
@@ -168,7 +173,7 @@ fn Planner.new(sites: Sites) -> Planner {
   var planner = Planner { unpaired, ranks, in_circles, client_roles: client_roles(sites) }
 
   for role, systems in sites.systems_by_role {
-    servers = sites.servers_by_role.get(role) else continue
+    servers = sites.free_by_role.get(role) else continue
     resources = resources_of(sites, role)
     pool = Pool.new(servers.map(id => amounts(sites.servers[id].capacity, resources)))
     permits_groups = systems.any(id => sites.systems[id].max_servers > 1)
@@ -224,11 +229,15 @@ fn Planner.place_all(edit self, sites: Sites, systems: [SystemId], choice: Choic
 
 fn Planner.place(edit self, sites: Sites, id: SystemId, choice: Choice) -> Bool {
   system = sites.systems[id]
-  request = Request {
-    needs: amounts(system.capacity, @shares[system.role].resources),
-    max_servers: system.max_servers,
-    options: @options(sites, id, choice),
+  for server in sites.reserved.counterparts(id) {
+    if choice == :working and not @unpaired.ready_after.has(:server(server)) { return false }
+    if not faults.suits(sites.servers[server], system) { return false }
   }
+
+  if is_covered(sites, id) { return true }
+  Vacancy { needs, places } = Vacancy.of(sites, id, @shares[system.role].resources)
+  if places == 0 { return false }
+  request = Request { needs, max_servers: places, options: @options(sites, id, choice) }
 
   allowed = @steps_left / 32
   var steps_left = allowed + own_steps
@@ -254,18 +263,18 @@ fn Share.add(edit self, id: SystemId, request: Request, edit steps_left: Int) ->
   true
 }
 
-// The servers that a system may have. Those that are wired as it is come first, and then the
+// The free servers that a system may have. Those that are wired as it is come first, and then the
 // fastest.
 fn Planner.options(self, sites: Sites, id: SystemId, choice: Choice) -> List<Int> {
   system = sites.systems[id]
   needed = systems_among(sites.dependencies[:system(id)])
   needed_roles = needed.map(each => sites.systems[each].role)
   var ranked = List<(Bool, Int, Int, Duration, Int)>()
-  for at, server in sites.servers_by_role[system.role] {
+  for at, server in sites.free_by_role[system.role] {
     time = @unpaired.ready_after.get(:server(server))
     if time is none and choice == :working { continue }
     if not faults.suits(sites.servers[server], system) { continue }
-    miswired = @wired_elsewhere(sites, server, needed_roles)
+    miswired = @wired_elsewhere(sites, server, needed, needed_roles)
     ranked.push((time is none, miswired, -@shared_clients(id, server), time else 0s, at))
   }
 
@@ -279,14 +288,25 @@ fn Planner.shared_clients(self, id: SystemId, server: ServerId) -> Int {
   of_system.count(role => of_server.has(role))
 }
 
-// How many of a server's dependencies are in these roles, but aren't the ones that were chosen for
-// them. Dependencies are placed first, so that one with none can be preferred.
-fn Planner.wired_elsewhere(self, sites: Sites, server: ServerId, roles: [Role]) -> Int {
+// How many of a server's dependencies are in the roles of the `needed` systems, but aren't the ones
+// that were chosen for them. Dependencies are placed first, so that one with none can be preferred.
+fn Planner.wired_elsewhere(
+  self,
+  sites: Sites,
+  server: ServerId,
+  needed: [SystemId],
+  roles: [Role],
+) -> Int {
   sites.dependencies[:server(server)].count(part => {
     :server(other) = part else return false
     role = sites.servers[other].role
-    at = sites.servers_by_role[role].partition_point(each => each < other)
-    roles.has(role) and @shares[role].pool.holders[at] is none
+    if not roles.has(role) { return false }
+    if sites.servers[other].stands_in_for is not none {
+      return not (sites.reserved.holders.get(other) is some(holder) and needed.has(holder))
+    }
+
+    at = sites.free_by_role[role].partition_point(each => each < other)
+    @shares[role].pool.holders[at] is none
   })
 }
 
@@ -311,9 +331,9 @@ fn has_moved(before: Pool, after: Pool) -> Bool {
 }
 
 fn pairing_of(sites: Sites, shares: Map<Role, Share>) -> Pairing {
-  var pairing = Pairing.new()
+  var pairing = sites.reserved
   for role, share in shares {
-    for at, server in sites.servers_by_role[role] {
+    for at, server in sites.free_by_role[role] {
       if share.pool.holders[at] is some(request) { pairing.promise(server, share.systems[request]) }
     }
   }
@@ -321,18 +341,27 @@ fn pairing_of(sites: Sites, shares: Map<Role, Share>) -> Pairing {
   pairing
 }
 
-// Gives the leftover servers, apart from `spares`, to the systems that have none.
+// Gives the leftover servers, apart from `spares`, to the systems that have no free one yet.
 fn Planner.pair_the_rest(self, sites: Sites, edit pairing: Pairing, spares: Set<ServerId>) {
-  waiting = @by_urgency.keys().filter(id => pairing.counterparts(id).is_empty())
+  waiting =
+    @by_urgency.keys().filter(id => pairing.counterparts(id) == sites.reserved.counterparts(id))
   for role, systems in waiting.group_by(id => sites.systems[id].role) {
-    servers = sites.servers_by_role.get(role) else continue
+    servers = sites.free_by_role.get(role) else continue
     has_spare = servers.any(server => spares.has(server))
     var free = servers.filter(server => not pairing.holders.has(server) and not spares.has(server))
-    for at, id in systems {
-      // While a server stays unpaired, every system of its role has to get one.
-      held_back = if has_spare { systems.size - at - 1 } else { 0 }
-      max_servers = min(sites.systems[id].max_servers, free.size - held_back)
-      for server in @nearest(sites, id, free, max_servers) { pairing.promise(server, id) }
+    var without_any = systems.count(id => pairing.counterparts(id).is_empty())
+    for id in systems {
+      vacancy = Vacancy.of(sites, id, @shares[role].resources)
+      if vacancy.places == 0 { continue }
+      if pairing.counterparts(id).is_empty() { without_any -= 1 }
+
+      // While a free server stays unpaired, every system of its role has to get one.
+      held_back = if has_spare { without_any } else { 0 }
+      max_servers = min(vacancy.places, free.size - held_back)
+      for server in @nearest(sites, id, vacancy.needs, free, max_servers) {
+        pairing.promise(server, id)
+      }
+
       free.retain(server => not pairing.holders.has(server))
     }
   }
@@ -344,12 +373,12 @@ fn Planner.nearest(
   self,
   sites: Sites,
   id: SystemId,
+  needs: Amounts,
   servers: [ServerId],
   max_servers: Int,
 ) -> List<ServerId> {
   system = sites.systems[id]
   resources = @shares[system.role].resources
-  needs = amounts(system.capacity, resources)
   var free = copy servers, lacking = copy needs
   var group = List<ServerId>(), sizes = List<Amounts>()
   while group.size < max_servers {
@@ -359,7 +388,8 @@ fn Planner.nearest(
     }) else break
 
     size = amounts(sites.servers[free[nearest]].capacity, resources)
-    if not group.is_empty() and pool.share_met(lacking, size) == 0.0 { break }
+    has_any = not group.is_empty() or not sites.reserved.counterparts(id).is_empty()
+    if has_any and pool.share_met(lacking, size) == 0.0 { break }
     pool.take_off(edit lacking, size)
     group.push(free.remove(nearest))
     sizes.push(size)

@@ -1,7 +1,7 @@
 import ./assessment { Assessment }
 import ./inventory { Server, Service, System }
 import ./report
-import ./samples { capacity, server, service, sites_of, span, system }
+import ./samples { capacity, replica, server, service, sites_of, span, system }
 import ./wording
 
 // Each paired system, as "system=server+server".
@@ -313,4 +313,28 @@ test "a small server that nothing is wired to goes to the less critical system" 
   servers = [server("x", "app", cpus: 8), server("y", "app", cpus: 16)]
   expect gaps(lab_and_portal(), systems, servers) == ["portal (production app): Patients"]
   expect paired(lab_and_portal(), systems, servers) == "lab=y portal=x"
+}
+
+test "a reserved server stays with its system, though it would save a more critical service" {
+  systems = [system("a", "web"), system("b", "web")]
+  expect paired([service("Records", 1, ["a"])], systems, [replica("x", "web", "b")]) == "b=x"
+}
+
+test "a free server joins an old reserved one only if that's too small too" {
+  (cpus, expected) = each((8, "a=x"), (4, "a=x+y"))
+  wanted = System { ..system("a", "sql", cpus: 8), max_servers: 2 }
+  old = Server { ..replica("x", "sql", "a", cpus: cpus), version: "0" }
+  expect paired([service("Records", 1, ["a"])], [wanted], [old, server("y", "sql", cpus: 8)])
+    == expected
+}
+
+test "a system prefers the free server that's wired to its own dependency's replica" {
+  systems = [system("app", "app", ["db-a"]), system("db-a", "sql"), system("db-b", "sql")]
+  servers = [
+    server("w", "app", ["z"], start_time: 1m),
+    server("x", "app", ["y"]),
+    replica("y", "sql", "db-a"),
+    replica("z", "sql", "db-b"),
+  ]
+  expect paired([service("Records", 1, ["app"])], systems, servers) == "app=x db-a=y db-b=z"
 }

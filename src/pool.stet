@@ -114,13 +114,13 @@ pub fn share_met(needs: Amounts, size: Amounts) -> F64 {
 }
 
 // The positions of a group's members, less any that the others make needless. A group that needs
-// nothing still needs one server.
-pub fn needed_members(needs: Amounts, sizes: [Amounts]) -> List<Int> {
+// nothing still needs one server. The reserved members come first, and always stay.
+pub fn needed_members(needs: Amounts, sizes: [Amounts], reserved_count: Int = 0) -> List<Int> {
   var surplus = List.filled_by(needs.size, at => sizes.sum(size => i128(size[at])) - needs[at])
   var kept = List<Int>()
   for member, size in reverse sizes {
     is_needed = any at in 0..needs.size { size[at] > max(surplus[at], 0) }
-    if is_needed or (member == 0 and kept.is_empty()) {
+    if is_needed or member < reserved_count or (member == 0 and kept.is_empty()) {
       kept.push(member)
     } else {
       for at, amount in size { surplus[at] -= amount }

@@ -34,6 +34,8 @@ pub type Sites {
   pub readonly orphans: Map<ServerId, Orphan> = Map(),
   pub readonly systems_by_role: Map<Role, List<SystemId>> = Map(),
   pub readonly servers_by_role: Map<Role, List<ServerId>> = Map(),
+  // The same roles, with only the servers that have no `stands_in_for`.
+  pub readonly free_by_role: Map<Role, List<ServerId>> = Map(),
 }
 
 pub spec fn Sites.has_parts_of(self, given: Inventories) -> Bool {
@@ -154,7 +156,27 @@ pub fn Sites.new(given: Inventories) -> Sites {
   }
 
   Reservations { reserved, orphans } = Reservations.of(sites, production)
-  Sites { ..sites, dependencies, strays, reserved, orphans, systems_by_role, servers_by_role }
+  free_by_role = free_servers(sites)
+  Sites {
+    ..sites,
+    dependencies,
+    strays,
+    reserved,
+    orphans,
+    systems_by_role,
+    servers_by_role,
+    free_by_role,
+  }
+}
+
+fn free_servers(sites: Sites) -> Map<Role, List<ServerId>> {
+  var by_role = Map<Role, List<ServerId>>()
+  for id: ServerId, server in sites.servers {
+    edit free = by_role.get_or_insert(server.role, [])
+    if server.stands_in_for is none { free.push(id) }
+  }
+
+  by_role
 }
 
 pub spec fn Sites.has(self, part: Part) -> Bool {

@@ -1,7 +1,7 @@
 // A pairing that's partly decided, with what's asked of it and what follows from that.
 //
 // A sketch only makes groups that are good enough. Nothing that's up can rely on any other group,
-// so those are left for the planner to fill in afterwards.
+// so those are left with just their reserved servers, for the planner to fill in afterwards.
 import graph
 import ./effort { Effort }
 import ./outline { Outline, Wait, no_time }
@@ -24,7 +24,7 @@ pub type Sketch {
   pub readonly options: List<List<Int>>,
   is_demanded: List<Bool>,
   may_be_spare: List<Bool>,
-  // How many servers each role has left over, once each of its systems has a group or one server.
+  // How many free servers each role has left over, once each system has a group or one server.
   leftovers: List<Int>,
   pub readonly lacking: List<Amounts>,
   pub readonly times: List<Int>,
@@ -35,16 +35,28 @@ pub type Sketch {
 
 pub fn Sketch.new(outline: Outline) -> Sketch {
   var leftovers = List.filled(outline.role_count, 0)
-  for server in outline.servers { leftovers[server.role] += 1 }
-  for system in outline.systems { leftovers[system.role] -= 1 }
+  for server in outline.servers {
+    if server.is_free { leftovers[server.role] += 1 }
+  }
+
+  var holders = outline.servers.map(_ => Holder.undecided)
+  var lacking = outline.systems.map(system => system.needs)
+  for at, system in outline.systems {
+    if system.reserved.is_empty() { leftovers[system.role] -= 1 }
+    for server in system.reserved {
+      holders[server] = :system(at)
+      pool.take_off(edit lacking[at], outline.servers[server].size)
+    }
+  }
+
   Sketch {
-    holders: outline.servers.map(_ => :undecided),
-    groups: outline.systems.map(_ => []),
+    holders,
+    groups: outline.systems.map(system => system.reserved),
     options: outline.systems.map(system => system.options),
     is_demanded: outline.systems.map(_ => false),
     may_be_spare: outline.servers.map(_ => true),
     leftovers,
-    lacking: outline.systems.map(system => system.needs),
+    lacking,
     times: outline.servers.map(server => server.soonest)
       + outline.systems.map(system => if system.waits is none { no_time } else { 0 }),
     deadlines: List.filled(outline.servers.size + outline.systems.size, no_time),
@@ -205,7 +217,8 @@ pub fn Sketch.is_hopeless(self, outline: Outline) -> Bool {
 
 pub fn needed_members(outline: Outline, system: Int, group: [Int]) -> List<Int> {
   sizes = group.map(server => outline.servers[server].size)
-  pool.needed_members(outline.systems[system].needs, sizes).map(at => group[at])
+  wanted = outline.systems[system]
+  pool.needed_members(wanted.needs, sizes, wanted.reserved.size).map(at => group[at])
 }
 
 // Adds nothing more to any group, and tells whether every demand is met. The servers that have to

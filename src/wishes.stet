@@ -40,7 +40,9 @@ pub fn Granter.new(
 ) -> Granter {
   var promised = Sketch.new(outline), solution = Sketch.new(outline)
   for system, group in groups {
-    for server in group { solution.decide(outline, server, :system(system)) }
+    for server in group {
+      if outline.servers[server].is_free { solution.decide(outline, server, :system(system)) }
+    }
   }
 
   _ = promised.narrow(outline, edit effort)
