@@ -192,22 +192,30 @@ fn tier_lines(sites: Sites, ids: [ServiceId]) -> List<Text> {
 fn Page.pairs(edit self, sites: Sites, pairing: Pairing, assessment: Assessment) {
   claim @text.starts_with(old @text)
 
-  var rows: List<List<Text>> = [["Production", "Role", "Up after", "Standby", "Backup age"]]
+  var rows: List<List<Text>> = [
+    ["Production", "Role", "Up after", "Standby", "Backup age", "Reserved"],
+  ]
   for id: SystemId, system in sites.systems {
     time = time_cell(assessment.schedule.ready_after.get(:system(id)))
     first: List<Text> = [system.name, "{system.role}", time]
-    if pairing.counterparts(id).is_empty() { rows.push(first + ["-", "-"]) }
+    if pairing.counterparts(id).is_empty() { rows.push(first + ["-", "-", "-"]) }
     for at, server_id in pairing.counterparts(id) {
       server = sites.servers[server_id]
       backup = time_cell(server.backup_age?.length)
+      reserved: Text = if sites.reserved.holders.has(server_id) { "yes" } else { "-" }
       rows.push(
         if at == 0 {
-          first + [server.name, backup]
+          first + [server.name, backup, reserved]
         } else {
-          ["", "", "", "+ {server.name}", backup]
+          ["", "", "", "+ {server.name}", backup, reserved]
         }
       )
     }
+  }
+
+  // The last column is only shown if it has something to say.
+  if sites.reserved.holders.is_empty() {
+    for edit row in rows { _ = row.pop() }
   }
 
   @section("PAIRS")
