@@ -1,6 +1,7 @@
 // What can be wrong with a production system's counterparts, or with a standby server.
 import ./inventory { Server, System }
 import ./pairing { Pairing }
+import ./reservations { Orphan }
 import ./sites { Part, ServerId, Sites, Stray, SystemId }
 
 pub type Fault =
@@ -8,6 +9,7 @@ pub type Fault =
   | wrong_version(ServerId)
   | stale_backup(ServerId)
   | too_small(resource: Text)
+  | orphan(Orphan)
   | stray(Stray)
   | outdated
   | circle(List<Part>)
@@ -94,6 +96,7 @@ pub fn of_part(sites: Sites, pairing: Pairing, part: Part) -> List<Fault> {
     :system(id) => of_counterparts(sites, pairing.counterparts(id), sites.systems[id])
     :server(id) => {
       var faults = sites.strays_of(id).map(stray => Fault.stray(stray))
+      if sites.orphans.get(id) is some(orphan) { faults.insert(0, :orphan(orphan)) }
 
       // If it's paired, the same thing is a fault of the system that it stands in for.
       if not pairing.holders.has(id) and is_outdated(sites, sites.servers[id]) {

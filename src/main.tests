@@ -659,3 +659,95 @@ test "a system with a reserved counterpart keeps its circle" with scenarios {
     expect run_with(servers, production) == CommandResult { exit_code: 1, stdout }
   })
 }
+
+test "an orphan blocks what points to it, and isn't given to a system of its role" with scenarios {
+  production = `
+    {"services": [
+      {"name": "Patient records", "tier": 1, "depends_on": ["ehr-app"]},
+      {"name": "Billing", "tier": 3, "depends_on": ["bill-db"]},
+      {"name": "Intranet", "tier": 4, "depends_on": ["web"]}],
+     "systems": [
+      {"name": "ehr-app", "role": "app", "version": "1"},
+      {"name": "bill-db", "role": "database", "version": "1"},
+      {"name": "web", "role": "web", "version": "1"}]}
+    `
+  servers = `
+    {"name": "dr-old", "role": "database", "version": "1", "start_time": "5m",
+     "stands_in_for": "Old-DB"},
+    {"name": "dr-app", "role": "app", "version": "1", "depends_on": ["dr-old"],
+     "start_time": "5m", "stands_in_for": "ehr-app"},
+    {"name": "dr-web", "role": "web", "version": "1", "start_time": "5m"}
+    `
+  stdout = """
+    The standby site could NOT cope.
+    Of 3 services: 1 ready, 0 late, 2 blocked.
+
+    SERVICES
+    Tier  Service          Status   Up after  Target  Gaps
+    1     Patient records  blocked  -         -       1
+    3     Billing          blocked  -         -       2
+    4     Intranet         ready    5m        -       -
+
+    GAPS, WORST FIRST
+    1. dr-old (standby database)
+       Stands in for Old-DB, but production has no such system.
+       Blocks tier 1: Patient records
+
+    2. bill-db (production database)
+       No counterpart: every standby system in this role is promised to another.
+       Blocks tier 3: Billing
+
+    PAIRS
+    Production  Role      Up after  Standby  Backup age  Reserved
+    ehr-app     app       -         dr-app   -           yes
+    bill-db     database  -         -        -           -
+    web         web       5m        dr-web   -           -
+
+    UNPAIRED STANDBY SYSTEMS
+    Standby  Role
+    dr-old   database
+
+    """
+  with_tool(() => {
+    expect run_with(servers, production) == CommandResult { exit_code: 1, stdout }
+  })
+}
+
+test "an orphan that blocks no service is reported, and exits with 0" with scenarios {
+  production = `
+    {"services": [
+      {"name": "Lab results", "tier": 1, "depends_on": ["lis-01"]}],
+     "systems": [
+      {"name": "lis-01", "role": "Lab", "version": "1"}]}
+    `
+  servers = `
+    {"name": "dr-link", "role": "interface-engine", "version": "1", "start_time": "5m",
+     "stands_in_for": "LIS-01"},
+    {"name": "dr-lab", "role": "lab", "version": "1", "start_time": "5m"}
+    `
+  stdout = """
+    The standby site could cope.
+    Of 1 service: 1 ready, 0 late, 0 blocked.
+
+    SERVICES
+    Tier  Service      Status  Up after  Target  Gaps
+    1     Lab results  ready   5m        -       -
+
+    GAPS, WORST FIRST
+    1. dr-link (standby interface-engine)
+       Stands in for lis-01, whose role is lab.
+       Blocks no service.
+
+    PAIRS
+    Production  Role  Up after  Standby  Backup age
+    lis-01      lab   5m        dr-lab   -
+
+    UNPAIRED STANDBY SYSTEMS
+    Standby  Role
+    dr-link  interface-engine
+
+    """
+  with_tool(() => {
+    expect run_with(servers, production) == CommandResult { exit_code: 0, stdout }
+  })
+}

@@ -78,11 +78,18 @@ fn is_current(standby: Server, wanted: System) -> Bool {
 }
 
 // The same world, where from a few to all of the servers are reserved, each for a system with room.
+// Now and then one is an orphan.
 pub fn World.with_reservations(self, seed: Int) -> World {
   var rng = random.new(u64(seed) + 4_000_000), world = copy self
   one_in = 1 + rng.below(5)
   for (at, taker) in @any_pairs(seed) {
     if rng.below(one_in) == 0 { world.servers[at].stands_in_for = @systems[taker].name }
+  }
+
+  for edit entry in world.servers {
+    if rng.below(15) > 0 { continue }
+    misfits = @systems.filter(each => each.role != entry.role).map(each => each.name)
+    entry.stands_in_for = rng.choice(misfits + ["gone", "v0"])
   }
 
   world
@@ -97,6 +104,15 @@ fn World.reserved_for(self, standby: Server) -> Text? {
   }
 }
 
+fn World.is_orphan(self, standby: Server) -> Bool {
+  standby.stands_in_for is not none and @reserved_for(standby) is none
+}
+
+// Whether a server has a gap, even if nothing needs it.
+fn World.is_always_reported(self, standby: Server) -> Bool {
+  standby.depends_on.has(production_address) or @is_orphan(standby)
+}
+
 fn World.has_reserved(self, wanted: System) -> Bool {
   @servers.any(each => each.stands_in_for == wanted.name and each.role == wanted.role)
 }
@@ -107,8 +123,7 @@ fn World.is_broken(self, holders: Holders, name: Str) -> Bool {
     standby = @servers[position(name)]
     peers = @systems.filter(each => each.role == standby.role)
     is_old = not peers.is_empty() and not peers.any(peer => is_current(standby, peer))
-    return standby.depends_on.has(production_address)
-      or (is_old and holders[position(name)] is none)
+    return @is_always_reported(standby) or (is_old and holders[position(name)] is none)
   }
 
   wanted = @systems[position(name)]
@@ -174,7 +189,9 @@ fn World.leads_to(self, holders: Holders, name: Str, goal: Str, path: [Text] = [
 }
 
 test "times, gaps and the services that they block agree with the model" {
-  world = World.random(each(0..1500), is_tangled: true)
+  seed = each(0..1500)
+  plain = World.random(seed, is_tangled: true)
+  world = each(plain, plain.with_reservations(seed))
   sites = sites_of(world.services, world.systems, world.servers)
   plan = Plan.new(sites)
   assessment = Assessment.new(sites, plan.pairing)
@@ -185,7 +202,7 @@ test "times, gaps and the services that they block agree with the model" {
     is_listed = assessment.gaps.any(gap => gap.part == part and gap.faults is not [:circle(_)])
     is_needed = world.services.any(each => world.leads_to(holders, each.name, name))
     always_matters =
-      part is not :server(_) or world.servers[position(name)].depends_on.has(production_address)
+      part is not :server(_) or world.is_always_reported(world.servers[position(name)])
     expect is_listed == (world.is_broken(holders, name) and (is_needed or always_matters))
   }
 
@@ -205,7 +222,9 @@ test "times, gaps and the services that they block agree with the model" {
 }
 
 test "the verdict and each service's row in the report agree with the model" {
-  world = World.drifted(each(0..1500), 3)
+  seed = each(0..1500)
+  plain = World.drifted(seed, 3)
+  world = each(plain, plain.with_reservations(seed))
   sites = sites_of(world.services, world.systems, world.servers)
   plan = Plan.new(sites)
   assessment = Assessment.new(sites, plan.pairing)
@@ -584,7 +603,11 @@ fn World.wiring_warnings(self, holders: Holders) -> List<Text> {
 test "the warnings about wiring agree with the model, and a site that has one isn't all clear" {
   var only_trouble = 0
   for seed in 0..1500 {
-    for world in [World.rewired(seed), World.drifted(seed, 5)] {
+    for world in [
+      World.rewired(seed),
+      World.rewired(seed).with_reservations(seed),
+      World.drifted(seed, 5),
+    ] {
       sites = sites_of(world.services, world.systems, world.servers)
       plan = Plan.new(sites)
       assessment = Assessment.new(sites, plan.pairing)

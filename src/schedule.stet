@@ -72,6 +72,7 @@ pub spec fn is_sound(sites: Sites, pairing: Pairing, part: Part) -> Bool {
     :service(_) => true
     :system(id) => can_stand_in(sites, pairing.counterparts(id), sites.systems[id])
     :server(id) => sites.strays_of(id).is_empty()
+      and not sites.orphans.has(id)
       and (pairing.holders.has(id) or not suits_no_peer(sites, sites.servers[id]))
   }
 }

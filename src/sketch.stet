@@ -9,7 +9,8 @@ import ./pool { Amounts }
 
 part narrowing
 
-// A spare is a server that stays unpaired, so that others can depend on it freely.
+// A spare is a server that stays unpaired, so that others can depend on it freely. An orphan stays
+// undecided, since it's no system's option and can't start.
 pub type Holder = undecided | spare | system(Int)
 
 // A system that has to have a group, and be up by the deadline unless that's `no_time`.

@@ -57,6 +57,9 @@ fn sentence(sites: Sites, pairing: Pairing, part: Part, fault: Fault) -> Text {
       "{server.name} has {has}, and needs one at most {limit} old."
     }
     :too_small(resource) => shortfall(sites, pairing, system_id(part), resource)
+    :orphan(:no_system(name)) => "Stands in for {name}, but production has no such system."
+    :orphan(:other_role(id)) =>
+      "Stands in for {sites.systems[id].name}, whose role is {sites.systems[id].role}."
     :stray(stray) => stray_sentence(sites, stray)
     :outdated => "Its version or its backup suits no production system in its role."
     :circle(members) => {

@@ -1,7 +1,7 @@
 import ./assessment { Assessment }
 import ./inventory { Server }
 import ./planner { Plan }
-import ./samples { patterns, server, service, sites_of, span, system }
+import ./samples { patterns, replica, server, service, sites_of, span, system }
 
 // What's said about the worst gap, where each system has a service.
 fn said(systems: [System], servers: [Server]) -> List<Text> {
@@ -54,5 +54,15 @@ test "a circle names its members" {
   expect said([system("db", "sql")], [server("x", "sql", ["y"]), server("y", "san", ["x"])]) == [
     "A circle of dependencies",
     "These wait for each other: db (production sql), x (standby sql), y (standby san).",
+  ]
+}
+
+test "an orphan's gap begins with that, and goes on as any unpaired server's" {
+  orphan = Server { ..replica("y", "sql", "For DB", ["nas"]), version: "0" }
+  expect said([system("db", "sql")], [server("x", "sql", ["y"]), orphan]) == [
+    "y (standby sql)",
+    "Stands in for For DB, but production has no such system.",
+    "Points to nas, which neither inventory knows.",
+    "Its version or its backup suits no production system in its role.",
   ]
 }
