@@ -3,6 +3,7 @@ import ./inventory { Server, System }
 import ./pairing { Pairing }
 import ./reservations { Orphan }
 import ./sites { Part, ServerId, Sites, Stray, SystemId }
+import ./wires { WrongWire, wrong_wires }
 
 pub type Fault =
   | unpaired
@@ -11,6 +12,7 @@ pub type Fault =
   | too_small(resource: Text)
   | orphan(Orphan)
   | stray(Stray)
+  | wrong_wire(WrongWire)
   | outdated
   | circle(List<Part>)
 
@@ -97,6 +99,7 @@ pub fn of_part(sites: Sites, pairing: Pairing, part: Part) -> List<Fault> {
     :server(id) => {
       var faults = sites.strays_of(id).map(stray => Fault.stray(stray))
       if sites.orphans.get(id) is some(orphan) { faults.insert(0, :orphan(orphan)) }
+      faults.extend(wrong_wires(sites, id).map(wire => Fault.wrong_wire(wire)))
 
       // If it's paired, the same thing is a fault of the system that it stands in for.
       if not pairing.holders.has(id) and is_outdated(sites, sites.servers[id]) {

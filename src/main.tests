@@ -751,3 +751,113 @@ test "an orphan that blocks no service is reported, and exits with 0" with scena
     expect run_with(servers, production) == CommandResult { exit_code: 0, stdout }
   })
 }
+
+test "two apps that are wired to each other's databases are blocked" with scenarios {
+  production = `
+    {"services": [
+      {"name": "Patient records", "tier": 1, "depends_on": ["ehr-app"]},
+      {"name": "Billing", "tier": 3, "depends_on": ["bill-app"]},
+      {"name": "Reports", "tier": 3, "depends_on": ["bill-db"]}],
+     "systems": [
+      {"name": "ehr-db", "role": "database", "version": "1", "capacity": {"cpus": 8}},
+      {"name": "bill-db", "role": "database", "version": "1", "capacity": {"cpus": 8}},
+      {"name": "ehr-app", "role": "records-app", "version": "1", "depends_on": ["ehr-db"]},
+      {"name": "bill-app", "role": "billing-app", "version": "1", "depends_on": ["bill-db"]}]}
+    `
+  servers = `
+    {"name": "dr-ehr", "role": "database", "version": "1", "capacity": {"cpus": 8},
+     "start_time": "45m", "stands_in_for": "ehr-db"},
+    {"name": "dr-bill", "role": "database", "version": "1", "addresses": ["10.2.0.6"],
+     "capacity": {"cpus": 8}, "start_time": "20m", "stands_in_for": "bill-db"},
+    {"name": "dr-app-1", "role": "records-app", "version": "1",
+     "depends_on": ["postgres://10.2.0.6:5432/records"], "start_time": "5m",
+     "stands_in_for": "ehr-app"},
+    {"name": "dr-app-2", "role": "billing-app", "version": "1", "depends_on": ["dr-ehr"],
+     "start_time": "5m", "stands_in_for": "bill-app"}
+    `
+  stdout = """
+    The standby site could NOT cope.
+    Of 3 services: 1 ready, 0 late, 2 blocked.
+
+    SERVICES
+    Tier  Service          Status   Up after  Target  Gaps
+    1     Patient records  blocked  -         -       1
+    3     Billing          blocked  -         -       2
+    3     Reports          ready    20m       -       -
+
+    GAPS, WORST FIRST
+    1. dr-app-1 (standby records-app)
+       Points to dr-bill, which stands in for bill-db, but ehr-app depends on ehr-db.
+       Blocks tier 1: Patient records
+
+    2. dr-app-2 (standby billing-app)
+       Points to dr-ehr, which stands in for ehr-db, but bill-app depends on bill-db.
+       Blocks tier 3: Billing
+
+    PAIRS
+    Production  Role         Up after  Standby   Backup age  Reserved
+    ehr-db      database     45m       dr-ehr    -           yes
+    bill-db     database     20m       dr-bill   -           yes
+    ehr-app     records-app  -         dr-app-1  -           yes
+    bill-app    billing-app  -         dr-app-2  -           yes
+
+    """
+  with_tool(() => {
+    expect run_with(servers, production) == CommandResult { exit_code: 1, stdout }
+  })
+}
+
+test "no other wire is wrong" with scenarios {
+  production = `
+    {"services": [
+      {"name": "Patient records", "tier": 1, "depends_on": ["ehr-app"]},
+      {"name": "Pharmacy", "tier": 1, "depends_on": ["rx-app"]},
+      {"name": "Lab results", "tier": 2, "depends_on": ["lab-app"]},
+      {"name": "Intranet", "tier": 4, "depends_on": ["web"]}],
+     "systems": [
+      {"name": "ehr-db", "role": "database", "version": "1"},
+      {"name": "bill-db", "role": "database", "version": "1"},
+      {"name": "ehr-app", "role": "records-app", "version": "1", "depends_on": ["ehr-db"]},
+      {"name": "rx-app", "role": "dispensing", "version": "1", "depends_on": ["ehr-db"]},
+      {"name": "lab-app", "role": "lab", "version": "1", "depends_on": ["ehr-db"]},
+      {"name": "web", "role": "web", "version": "1"}]}
+    `
+  servers = `
+    {"name": "dr-ehr", "role": "database", "version": "1", "start_time": "20m",
+     "stands_in_for": "ehr-db"},
+    {"name": "dr-bill", "role": "database", "version": "1", "start_time": "45m",
+     "stands_in_for": "bill-db"},
+    {"name": "dr-app", "role": "records-app", "version": "1",
+     "depends_on": ["dr-ehr", "dr-bill"], "start_time": "5m", "stands_in_for": "ehr-app"},
+    {"name": "dr-rx", "role": "dispensing", "version": "1", "start_time": "5m",
+     "stands_in_for": "rx-app"},
+    {"name": "dr-lab", "role": "lab", "version": "1", "depends_on": ["dr-bill"],
+     "start_time": "5m"},
+    {"name": "dr-web", "role": "web", "version": "1", "depends_on": ["dr-bill"],
+     "start_time": "5m", "stands_in_for": "web"}
+    `
+  stdout = """
+    The standby site could cope.
+    Of 4 services: 4 ready, 0 late, 0 blocked.
+
+    SERVICES
+    Tier  Service          Status  Up after  Target  Gaps
+    1     Patient records  ready   50m       -       -
+    1     Pharmacy         ready   25m       -       -
+    2     Lab results      ready   50m       -       -
+    4     Intranet         ready   50m       -       -
+
+    PAIRS
+    Production  Role         Up after  Standby  Backup age  Reserved
+    ehr-db      database     20m       dr-ehr   -           yes
+    bill-db     database     45m       dr-bill  -           yes
+    ehr-app     records-app  50m       dr-app   -           yes
+    rx-app      dispensing   25m       dr-rx    -           yes
+    lab-app     lab          50m       dr-lab   -           -
+    web         web          50m       dr-web   -           yes
+
+    """
+  with_tool(() => {
+    expect run_with(servers, production) == CommandResult { exit_code: 0, stdout }
+  })
+}

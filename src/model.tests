@@ -108,9 +108,27 @@ fn World.is_orphan(self, standby: Server) -> Bool {
   standby.stands_in_for is not none and @reserved_for(standby) is none
 }
 
+fn World.wrong_wires(self, standby: Server) -> List<Text> {
+  own = @systems[position(@reserved_for(standby) else return [])]
+  used = @servers.filter(each => each.name != standby.name and standby.depends_on.has(each.name))
+  used.filter_map(target => {
+    other = @systems[position(try @reserved_for(target))]
+    if other.name == own.name or own.depends_on.has(other.name) { return none }
+    missed = try own.depends_on.first_where(name => {
+      @systems.any(each => each.name == name and each.role == other.role and @has_reserved(each))
+        and not used.any(each => @reserved_for(each) == "{name}")
+    })
+
+    "Points to {target.name}, which stands in for {other.name}, "
+      + "but {own.name} depends on {missed}."
+  })
+}
+
 // Whether a server has a gap, even if nothing needs it.
 fn World.is_always_reported(self, standby: Server) -> Bool {
-  standby.depends_on.has(production_address) or @is_orphan(standby)
+  standby.depends_on.has(production_address)
+    or @is_orphan(standby)
+    or not @wrong_wires(standby).is_empty()
 }
 
 fn World.has_reserved(self, wanted: System) -> Bool {
@@ -657,4 +675,35 @@ test "a search that's cut short keeps every reservation, and is sure if no serve
   plan = Plan.new(sites, max_steps: each(0, 30_000, 200_000))
   expect world.allows(holders_in(sites, plan))
   expect plan.is_best or world.servers.any(each => each.stands_in_for is none)
+}
+
+test "the lines about wrong wires and orphans agree with the model" {
+  set_time_limit(120s)
+  var wrong_count = 0
+  for seed in 0..5000 {
+    world = World.rewired(seed).with_reservations(seed)
+    sites = sites_of(world.services, world.systems, world.servers)
+    plan = Plan.new(sites)
+    text = report.full(sites, plan, Assessment.new(sites, plan.pairing))
+    expected = world.servers.flat_map(each => world.wrong_wires(each))
+    found = text.lines().filter(line => line.contains("which stands in for"))
+    expect found.map(line => "{line.trim()}").sorted() == expected.sorted()
+    expect text.count("   Stands in for ") == world.servers.count(each => world.is_orphan(each))
+    wrong_count += expected.size
+  }
+
+  expect wrong_count >= 500  // So the worlds do put the rule to the test.
+}
+
+test "an exact copy has no orphan or wrong wire, whichever of its twins are reserved" {
+  seed = each(0..200)
+  var world = each(World.drifted(seed, 4), World.crowded(seed)).copied()
+  for at, edit twin in world.servers {
+    if each(false, true) { twin.stands_in_for = world.systems[at].name }
+  }
+
+  sites = sites_of(world.services, world.systems, world.servers)
+  assessment = Assessment.new(sites, Plan.new(sites).pairing)
+  expect assessment.gaps.all(gap => gap.part is not :server(_) or gap.faults is [:circle(_)])
+  expect assessment.deficits.is_empty()
 }

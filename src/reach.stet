@@ -1,5 +1,5 @@
 // Whether the standby site's wiring reaches as much of each role's capacity as is needed. The
-// inventories can't settle which server should point to which, so this goes by totals.
+// inventories needn't settle which server should point to which, so this goes by totals.
 import ./faults
 import ./inventory { Role }
 import ./pairing { Pairing }
@@ -168,7 +168,7 @@ fn deficits_in_role(
 }
 
 // The other servers that a server points to.
-fn targets(sites: Sites, server: ServerId) -> List<ServerId> {
+pub fn targets(sites: Sites, server: ServerId) -> List<ServerId> {
   claim every other: ServerId { result.has(other) == points_to(sites, server, other) }
 
   sites.dependencies[:server(server)].filter_map(part => {

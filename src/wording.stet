@@ -61,6 +61,9 @@ fn sentence(sites: Sites, pairing: Pairing, part: Part, fault: Fault) -> Text {
     :orphan(:other_role(id)) =>
       "Stands in for {sites.systems[id].name}, whose role is {sites.systems[id].role}."
     :stray(stray) => stray_sentence(sites, stray)
+    :wrong_wire(wire) => "Points to {sites.servers[wire.target].name}, "
+      + "which stands in for {sites.systems[wire.reached].name}, "
+      + "but {sites.systems[wire.client].name} depends on {sites.systems[wire.wanted].name}."
     :outdated => "Its version or its backup suits no production system in its role."
     :circle(members) => {
       names = members.map(member => label(sites, member)).sorted().join(", ")
