@@ -1,7 +1,7 @@
 // Standby sites that are exact copies of production, under other names and in another order.
 import random
 import ./assessment { Assessment }
-import ./inventory { Server, Service, System }
+import ./inventory { Name, Server, Service, System }
 import ./planner { Plan }
 import ./report
 import ./samples { capacity, server, service, sites_of, span, system }
@@ -64,6 +64,16 @@ test "an exact copy could cope" {
 
 test "an exact copy could cope, even if its databases don't tell its applications apart" {
   expect could_cope(Network.random(each(0..4), applications: each(11, 166), is_anchored: false))
+}
+
+test "an exact copy could cope, whichever of its twins are reserved" {
+  seed = each(0..20)
+  var rng = random.new(u64(seed)), network = Network.random(seed, applications: each(5, 30))
+  for edit twin in network.servers {
+    if rng.below(1 + seed % 5) == 0 { twin.stands_in_for = Name(twin.name.trim_prefix("dr-")) }
+  }
+
+  expect could_cope(network)
 }
 
 test "an exact copy has no gap, whichever of its systems may be split" {

@@ -87,6 +87,28 @@ test "on 10 to 40 systems, a search that's sure does as well as a pairing that's
   expect improved >= 100
 }
 
+test "on 10 to 40 systems, reserving part of a known pairing leaves one that's as good" {
+  set_time_limit(120s)
+  var sure_count = 0
+  for seed in 0..124 {
+    (original, known) = planted(seed, 10 + seed % 31)
+    var rng = random.new(u64(seed) + 3_000_000), world = original
+    for at, edit entry in world.servers {
+      if rng.below(3) == 0 { entry.stands_in_for = known[at].map(name => Name(name)) }
+    }
+
+    sites = sites_in(world)
+    plan = Plan.new(sites, max_steps: 30_000_000)
+    found = holders_in(sites, plan)
+    expect world.allows(known) and world.allows(found)
+    if not plan.is_best { continue }
+    expect world.statuses(found) <= world.statuses(known)
+    sure_count += 1
+  }
+
+  expect sure_count >= 100
+}
+
 // Adds a world beside this one, with names and roles of its own.
 fn add_apart(edit world: World, other: World) {
   offsets: Map<Text, Int> =
