@@ -1,5 +1,5 @@
 // Traces each gap at the standby site to the services that it blocks.
-import ./faults { Fault }
+import ./faults { Fault, is_misplaced, show_misplacement }
 import ./pairing { Pairing }
 import ./reach { Deficit }
 import ./schedule {
@@ -37,6 +37,11 @@ pub spec fn reports_strays(sites: Sites, server: ServerId, gap: Gap) -> Bool {
     and every stray in sites.strays_of(server) { gap.faults.has(:stray(stray)) }
 }
 
+pub spec fn reports_misplacement(sites: Sites, server: ServerId, gap: Gap) -> Bool {
+  opaque
+  gap.part == :server(server) and show_misplacement(gap.faults, sites, server)
+}
+
 pub fn Assessment.new(sites: Sites, pairing: Pairing) -> Assessment {
   claim every part, time in result.schedule.ready_after {
     is_ready_by(sites, pairing, result.schedule.ready_after, part, time)
@@ -45,6 +50,13 @@ pub fn Assessment.new(sites: Sites, pairing: Pairing) -> Assessment {
   claim every server: ServerId {
     if sites.has(:server(server)) and not sites.strays_of(server).is_empty() {
       any gap in result.gaps { reports_strays(sites, server, gap) }
+    }
+  }
+
+  // An orphan or a wrong wire has a gap, even if it blocks nothing.
+  claim every server: ServerId {
+    if sites.has(:server(server)) and is_misplaced(sites, server) {
+      any gap in result.gaps { reports_misplacement(sites, server, gap) }
     }
   }
 
@@ -90,6 +102,14 @@ pub fn Assessment.new(sites: Sites, pairing: Pairing) -> Assessment {
     if sites.has(:server(server)) and not sites.strays_of(server).is_empty() {
       schedule.steps[:server(server)].faults.has(:stray(sites.strays_of(server)[0]))
         and any gap in gaps { reports_strays(sites, server, gap) and not gap.is_harmless() }
+    }
+  }
+
+  prove every server: ServerId {
+    if sites.has(:server(server)) and is_misplaced(sites, server) {
+      not schedule.steps[:server(server)].faults.is_empty() and any gap in gaps {
+        reports_misplacement(sites, server, gap) and not gap.is_harmless()
+      }
     }
   }
 

@@ -3,8 +3,8 @@ import unicode
 import ./address { Host, Pattern }
 import ./inventory { Inventories, Mistake, Site }
 import ./meaning {
-  answers_at, are_named, is_address_of, is_known_name, is_reached_by, is_wired, keeps, key_of,
-  leads_to, lists_address, lists_host, means, name_means, site_of,
+  answers_at, are_named, is_address_of, is_known_name, is_named, is_reached_by, is_wired, keeps,
+  key_of, leads_to, lists_address, lists_host, means, name_means, site_of,
 }
 import ./sites { Part, ServerId, ServiceId, Sites, Stray, SystemId }
 
@@ -165,6 +165,14 @@ fn Directory.add(edit self, part: Part, name: Str, addresses: [Pattern]) {
 fn Directory.find(self, name: Str) -> Part? { try @names.get(unicode.name_key(name)) }
 
 pub fn Directory.find_system(self, name: Str) -> SystemId? {
+  claim every given: Inventories {
+    if @has_names_of(given, :production) {
+      every id: SystemId {
+        (result == id) == is_named(given, :production, :system(id), name)
+      }
+    }
+  }
+
   if @find(name) is some(:system(id)) { id } else { none }
 }
 

@@ -3,7 +3,7 @@ import ./inventory { Server, System }
 import ./pairing { Pairing }
 import ./reservations { Orphan }
 import ./sites { Part, ServerId, Sites, Stray, SystemId }
-import ./wires { WrongWire, wrong_wires }
+import ./wires { WrongWire, is_wrong_wire, wrong_wires }
 
 pub type Fault =
   | unpaired
@@ -90,6 +90,21 @@ pub fn is_outdated(sites: Sites, server: Server) -> Bool {
 
   peers = sites.systems_by_role.get(server.role) else return false
   not peers.any(id => suits(server, sites.systems[id]))
+}
+
+// Whether a server is an orphan, or has a wrong wire.
+pub spec fn is_misplaced(sites: Sites, id: ServerId) -> Bool {
+  sites.orphans.has(id) or any target: ServerId { is_wrong_wire(sites, id, target) }
+}
+
+// Whether these faults say that a server is an orphan, if it is, and have each of its wrong wires.
+pub spec fn show_misplacement(found: [Fault], sites: Sites, id: ServerId) -> Bool {
+  (if sites.orphans.get(id) is some(orphan) { found.has(:orphan(orphan)) })
+    and every target: ServerId {
+      if is_wrong_wire(sites, id, target) {
+        any fault in found { fault is :wrong_wire(wire) and wire.target == target }
+      }
+    }
 }
 
 pub fn of_part(sites: Sites, pairing: Pairing, part: Part) -> List<Fault> {

@@ -4,7 +4,7 @@ import unicode
 import ./address { Host, Pattern }
 import ./directory { Link }
 import ./inventory { Inventories, Name, Site }
-import ./sites { Part, ServerId, Stray }
+import ./sites { Part, ServerId, Stray, SystemId }
 
 pub spec fn site_of(part: Part) -> Site {
   if part is :server(_) { :standby } else { :production }
@@ -32,6 +32,20 @@ pub spec fn are_named(given: Inventories, site: Site, parts: [Part], names: [Nam
     and every part: Part {
       parts.has(part) == any name in names { is_named(given, site, part, name) }
     }
+}
+
+// Whether a server says that it stands in for a system, and has that system's role.
+pub spec fn is_reserved_for(given: Inventories, id: ServerId, system: SystemId) -> Bool {
+  server = given.standby.systems.get(Int(id)) else return false
+  name = server.stands_in_for else return false
+  is_named(given, :production, :system(system), name)
+    and given.production.systems.get(Int(system))?.role == server.role
+}
+
+pub spec fn is_orphan(given: Inventories, id: ServerId) -> Bool {
+  server = given.standby.systems.get(Int(id)) else return false
+  server.stands_in_for is not none
+    and not any system: SystemId { is_reserved_for(given, id, system) }
 }
 
 // Whether a site's inventory gives an address to a part, or with no owner, to the site as a whole.

@@ -1,6 +1,7 @@
 // Works out what each standby server's `stands_in_for` means.
 import ./directory { Directory }
-import ./inventory { Mistake }
+import ./inventory { Inventories, Mistake }
+import ./meaning { is_orphan, is_reserved_for }
 import ./pairing { Pairing }
 import ./sites { ServerId, Sites, SystemId }
 
@@ -9,9 +10,41 @@ pub type Orphan = no_system(name: Text) | other_role(SystemId)
 
 pub data Reservations { reserved: Pairing, orphans: Map<ServerId, Orphan> }
 
-pub fn Reservations.of(sites: Sites, production: Directory) -> Reservations {
+// Whether these are all the reservations and orphans that the inventories have, and no others.
+pub spec fn are_as_given(
+  given: Inventories,
+  reserved: Pairing,
+  orphans: Map<ServerId, Orphan>,
+) -> Bool {
+  opaque
+  every id: ServerId {
+    orphans.has(id) == is_orphan(given, id) and every system: SystemId {
+      (reserved.holders.get(id) == system) == is_reserved_for(given, id, system)
+    }
+  }
+}
+
+pub fn Reservations.of(
+  sites: Sites,
+  given: ProofOnly<Inventories>,
+  production: Directory,
+) -> Reservations {
+  proved require sites.has_parts_of(given) and production.has_names_of(given, :production)
+  claim if succeeds { are_as_given(given, result.reserved, result.orphans) }
+
   var reserved = Pairing.new(), orphans = Map<ServerId, Orphan>()
   for id: ServerId, server in sites.servers {
+    invariant every done: ServerId {
+      orphans.has(done) == (Int(done) < Int(id) and is_orphan(given, done))
+    }
+
+    invariant every done: ServerId {
+      every system: SystemId {
+        (reserved.holders.get(done) == system)
+          == (Int(done) < Int(id) and is_reserved_for(given, done, system))
+      }
+    }
+
     name = server.stands_in_for else continue
     match production.find_system(name) {
       some(system) if sites.systems[system].role == server.role => reserved.promise(id, system)

@@ -1,7 +1,7 @@
 // What could start at the standby site under a pairing, and how soon. Each part starts as soon as
 // all that it waits for is ready, and any number can start at once.
 import graph
-import ./faults { Fault, can_stand_in, suits_no_peer }
+import ./faults { Fault, can_stand_in, is_misplaced, show_misplacement, suits_no_peer }
 import ./pairing { Pairing }
 import ./sites { Part, ServerId, ServiceId, Sites, SystemId }
 
@@ -72,7 +72,7 @@ pub spec fn is_sound(sites: Sites, pairing: Pairing, part: Part) -> Bool {
     :service(_) => true
     :system(id) => can_stand_in(sites, pairing.counterparts(id), sites.systems[id])
     :server(id) => sites.strays_of(id).is_empty()
-      and not sites.orphans.has(id)
+      and not is_misplaced(sites, id)
       and (pairing.holders.has(id) or not suits_no_peer(sites, sites.servers[id]))
   }
 }
@@ -86,6 +86,7 @@ pub spec fn describes(step: Step, sites: Sites, pairing: Pairing, part: Part) ->
     }
     and if part is :server(id) {
       every stray in sites.strays_of(id) { step.faults.has(:stray(stray)) }
+        and show_misplacement(step.faults, sites, id)
     }
 }
 

@@ -5,7 +5,7 @@ import ./directory { Directory, Wiring }
 import ./inventory { Inventories, Role, Server, Service, System }
 import ./meaning { are_named, is_wired, keeps_names, points_to_production }
 import ./pairing { Pairing }
-import ./reservations { Orphan, Reservations }
+import ./reservations { Orphan, Reservations, are_as_given }
 
 pub type ServiceId = index of Sites.services
 pub type SystemId = index of Sites.systems
@@ -98,6 +98,8 @@ pub fn Sites.new(given: Inventories) -> Sites {
     }
   }
 
+  claim if succeeds { are_as_given(given, result.reserved, result.orphans) }
+
   // The index of roles, which the claims about outdated servers read, is right.
   claim if succeeds {
     are_by_role(given.production.systems, result.systems_by_role)
@@ -155,7 +157,7 @@ pub fn Sites.new(given: Inventories) -> Sites {
     servers_by_role.get_or_insert(server.role, []).push(id)
   }
 
-  Reservations { reserved, orphans } = Reservations.of(sites, production)
+  Reservations { reserved, orphans } = Reservations.of(sites, proof_only(given), production)
   free_by_role = free_servers(sites)
   Sites {
     ..sites,
