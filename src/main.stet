@@ -10,6 +10,7 @@ import ./inventory { Inventories, Mistake }
 import ./planner { Plan }
 import ./reach
 import ./report
+import ./reservations
 import ./sites { ServiceId, Sites }
 
 // Reports which services could start at the standby site, and what blocks the others.
@@ -44,11 +45,13 @@ fn report_error(exit_code: u8, message: Str) -> u8 {
 
 fn main() -> u8 {
   // Apart from --help, 0 means that the sites that were read have no trouble and that their wiring
-  // reaches enough, and 1 means the opposite. Either way, every gap was printed.
+  // reaches enough, and 1 means the opposite. Either way, every reservation was kept, and every gap
+  // was printed.
   claim cli.report called
     or result >= 2
     or any Assessment.new(assessed, pairing) returned found {
       any read_sites returned given { identical(given, assessed) }
+        and reservations.are_kept(assessed, pairing)
         and (result == 0)
           == (found.has_no_trouble(assessed) and reach.is_enough(assessed, pairing, found.schedule))
         and io.printed() is some(output)

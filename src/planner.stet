@@ -9,6 +9,7 @@ import ./inventory { Role }
 import ./outline { Outline, Vacancy, amounts, is_covered, resources_of }
 import ./pairing { Pairing }
 import ./pool { Amounts, Pool, Request }
+import ./reservations
 import ./schedule { Schedule, Status }
 import ./sites { Part, ServerId, ServiceId, Sites, SystemId, systems_among }
 import ./sketch { Holder }
@@ -29,6 +30,14 @@ const unlimited = Int.max_value()
 
 // On a larger site, `max_steps` limits the search, and the exchanges get as many again.
 pub fn Plan.new(sites: Sites, max_steps: Int = 1_000_000_000) -> Plan {
+  claim reservations.are_kept(sites, result.pairing)
+
+  plan = propose(sites, max_steps)
+  if not reservations.check_kept(sites, plan.pairing) { panic("only free servers are shared out") }
+  plan
+}
+
+fn propose(sites: Sites, max_steps: Int) -> Plan {
   if sites.free_by_role.all((_, free) => free.is_empty()) {
     return Plan { pairing: sites.reserved, is_best: true }
   }

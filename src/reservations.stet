@@ -65,3 +65,17 @@ pub fn Reservations.of(
 
   Reservations { reserved, orphans }
 }
+
+// Whether each reserved server stands in for its own system, and no orphan for any.
+pub spec fn are_kept(sites: Sites, pairing: Pairing) -> Bool {
+  opaque
+  every id, system in sites.reserved.holders { pairing.holders.get(id) == system }
+    and every id, _ in sites.orphans { not pairing.holders.has(id) }
+}
+
+pub fn check_kept(sites: Sites, pairing: Pairing) -> Bool {
+  claim result == are_kept(sites, pairing)
+
+  sites.reserved.holders.all((id, system) => pairing.holders.get(id) == system)
+    and not sites.orphans.any((id, _) => pairing.holders.has(id))
+}

@@ -1,5 +1,5 @@
 import ./inventory { Server, System }
-import ./samples { replica, server, service, sites_of, system }
+import ./samples { pairing_of, replica, server, service, sites_of, system }
 
 fn sites_with(servers: [Server]) -> Sites {
   sites_of(
@@ -37,4 +37,16 @@ test "no more servers can be reserved for a system than it permits" {
     site: :standby,
     message: "3 systems stand in for \"Db\", whose max_servers is 2",
   }
+}
+
+test "the check refuses a pairing that leaves out a reserved server, moves one or has an orphan" {
+  sites = sites_of(
+    [service("Records", 1, ["a"])],
+    [system("a", "sql"), system("b", "sql")],
+    [replica("x", "sql", "a"), replica("y", "sql", "gone")],
+  )
+  expect check_kept(sites, pairing_of(sites, [(0, 0)]))
+  expect not check_kept(sites, pairing_of(sites, []))
+  expect not check_kept(sites, pairing_of(sites, [(0, 1)]))
+  expect not check_kept(sites, pairing_of(sites, [(0, 0), (1, 1)]))
 }
