@@ -35,7 +35,7 @@ refused. Times are written as `45s`, `1h 30m` or `7d`. Names, roles and hosts ig
 | - `start_time` | Its own time once those are up, such as for checks |
 | - `target` | It's late if it takes longer than this in all |
 | **`systems`** | |
-| - **`name`**, **`role`** | Systems of one role can use each other's counterparts, so give different data different roles |
+| - **`name`**, **`role`** | Systems of one role can use each other's free counterparts, so [reserve](#replicas) those that hold one system's data |
 | - **`version`**, `also_accepts` | A counterpart needs this exact version, or one from the list |
 | - `capacity` | Whole amounts of any resources, as in `{"cpus": 32, "memory_gb": 256}` |
 | - `max_servers` | How many standby systems may add up to that capacity. The default is 1 |
@@ -53,6 +53,7 @@ refused. Times are written as `45s`, `1h 30m` or `7d`. Names, roles and hosts ig
 | - `backup_age` | Without it, it has no backup |
 | - `addresses` | As in production, except that `10.2.0.5/24` is one host |
 | - `depends_on` | What it's set up to use: names of systems, hosts, `host:port` or URLs |
+| - `stands_in_for` | The name of the one production system that it's a [replica](#replicas) of |
 
 In a standby system's `addresses`, an IPv4 or IPv6 entry with any bit set past its prefix means that
 one host, as `ip addr` prints it. `10.2.0.0/24` is a network. In production's inventory and in
@@ -63,9 +64,57 @@ mean another host too, as with `?host=`, list its hosts one by one.
 
 Each thing starts as soon as all that it depends on is up, and any number can start at once.
 
+## Replicas
+If a standby system is a replica of one particular system, say so:
+
+    {"name": "dr-ehr", "role": "database", "version": "1", "backup_age": "9h", "start_time": "45m",
+     "stands_in_for": "ehr-db"},
+    {"name": "dr-bill", "role": "database", "version": "1", "backup_age": "5m", "start_time": "20m",
+     "stands_in_for": "bill-db"}
+
+Now ehr-db isn't given the billing replica when its own is stale:
+
+    1. ehr-db (production database)
+       dr-ehr has a backup that's 9h old, and needs one at most 1h old.
+       Already promised: dr-bill to bill-db.
+       Blocks tier 1: Patient records
+
+    PAIRS
+    Production  Role      Up after  Standby  Backup age  Reserved
+    ehr-db      database  -         dr-ehr   9h          yes
+    bill-db     database  20m       dr-bill  5m          yes
+
+- A standby system is *reserved* if the system that it names exists and has the same role. It's
+  always that system's counterpart, even if it falls short, isn't needed, or would save a more
+  critical service. Reserving more than `max_servers` for a system is refused, with exit code 2.
+  PAIRS lists a group's reserved members first, and has its last column only if any is reserved.
+- One without the field is *free*. It can go to any system of its role, and may join reserved ones
+  in a group, up to `max_servers`.
+- One whose name no longer fits is an *orphan*. It's never paired, can't start, and always has a
+  gap, which begins with one of the lines below. To other systems of its role it counts as promised
+  to another, but isn't listed under "Already promised".
+
+      Stands in for old-db, but production has no such system.
+      Stands in for lis-01, whose role is lab.
+
 ## Wiring
-The inventories can't settle which server should point to which, so the wiring is judged by totals,
-for each role and resource. Each system is added once.
+Say that S is reserved for A and points, by name or address, to T, which is reserved for B. That's a
+*wrong wire* if both of these hold:
+- B isn't A, and isn't in A's `depends_on`.
+- A's `depends_on` lists a system C of B's role that has reserved standby systems, and S points to
+  none of those.
+
+S then can't start, and always has a gap, with a line for each such T that names the first such C:
+
+    Points to dr-bill, which stands in for bill-db, but ehr-app depends on ehr-db.
+
+An orphan or a wrong wire that blocks no service doesn't change the exit code.
+
+**Every other wire between standby systems is judged only by totals.** That's any wire from or to a
+free system, and one between reserved systems where there's no such C, as when the right database has
+no reserved replica, or S points to it as well.
+
+The totals cover all wires, and are taken for each role and resource. Each system is added once.
 - *Reached* is the capacity of the role's standby systems that any other standby system points to,
   paired or not.
 - *Needed* is the capacity of the role's production systems that count. One counts if a production
@@ -79,16 +128,16 @@ If less is reached than is needed, it exits with 1, and the report's first parag
 That names the counterparts, of the role's systems that count, that no other standby system points
 to, in the standby inventory's order. The lines are ordered by role and then by resource.
 
-Totals can hide one wrong wire. And the warning changes nothing else in the report: a status takes
-the repointing as done, so the first line can still say that the site could cope. Read the PAIRS
-table too.
+Totals can hide a wire that leads to the wrong place. And the warning changes nothing else in the
+report: a status takes the repointing as done, so the first line can still say that the site could
+cope. Read the PAIRS table too.
 
 ## Which pairing is reported
 A best one. To compare two, take the services by tier, and within a tier in the inventory's order.
 At the first whose status differs, ready beats late, and late beats blocked. A pairing doesn't count
-if it leaves a system without a counterpart while a standby system of its role is unpaired, or pads
-a group. Among equally good pairings it prefers fast systems that are wired as production is, but
-doesn't search for the fastest or the best-wired.
+if it breaks a reservation, leaves a system without a counterpart while a free standby system of its
+role is unpaired, or pads a group with a free one. Among equally good pairings it prefers fast
+systems that are wired as production is, but doesn't search for the fastest or the best-wired.
 
 With at most six systems on each side, the search always runs to its end. On a larger site it's
 limited to a billion steps, which took up to 2 s, and it may spend only a share of those on any one
@@ -97,9 +146,10 @@ limit leaves any doubt, the report has the best pairing that was found, and says
 
     There were too many pairings to try, so a better pairing may exist.
 
-That line never appears when every service is ready. Where the limit is met depends on the site more
-than on its size. The search settles an exact copy of 500 systems in under a second, but a few dozen
-systems that compete for groups of odd-sized servers can be too many for it.
+That line never appears when every service is ready, or when no standby system is free. Where the
+limit is met depends on the site more than on its size. The search settles most exact copies of 500
+systems in under a second. But a copy whose stacks differ only in their start times can be too much
+for it, and so can a few dozen systems that compete for groups of odd-sized servers.
 
 The search starts from a quick draft, which has about as many steps again for sharing out groups.
 With those, 1,000 systems of one role took about 2 s in all.
@@ -115,8 +165,9 @@ circle, exchange their whole sets of counterparts if afterwards:
   capacity that falls short), and
 - no group is padded or larger than permitted.
 
-That goes on until no such exchange is left. Any other circle is reported, and may still come from
-the pairing, so look at the PAIRS table as well as the wiring.
+A system with a reserved counterpart takes no part. That goes on until no such exchange is left. Any
+other circle is reported, and may still come from the pairing, so look at the PAIRS table as well as
+the wiring.
 
 On a site of more than six systems on a side, the exchanges have a billion steps of their own, which
 took up to 1 s. If those run out, the report says that a better pairing may exist. When every service
@@ -137,6 +188,8 @@ about a run that gives a report. That good input gets one is only tested.
   leads to that system, unless it's a production or loopback address. A production system's name is
   kept as pointing to production, unless it's a loopback address, or a standby system has that name
   or lists that very host.
+- A standby system is reserved for a system just when its `stands_in_for` names that system and their
+  roles are the same. Any other that has the field is an orphan.
 
 **Proved, of the result.** A thing *needs* what it depends on. A production system also needs its
 counterparts. A standby system also needs its production system's dependencies, and any other
@@ -148,10 +201,12 @@ production system whose counterpart it depends on.
 - No standby system is paired with two production systems, or counted twice for one.
 - A standby system that points to production or to an unknown address can't start, and always has a
   gap that names each such address.
+- An orphan, or a standby system with a wrong wire, can't start and always has a gap.
 - A gap lists every service that needs it, through any chain, and no other.
 - A service is blocked just when a gap lists it, and no gap hides a faulty system behind it.
 - Every gap is real. It's at a production system whose counterparts are missing or fall short, a
-  standby system with such an address, an unpaired one that's outdated, or a member of a true circle.
+  standby system with such an address or a wrong wire, an orphan, an unpaired one that's outdated, or
+  a member of a true circle.
 - A service is ready just when it can start within its target.
 
 **Proved, of the output:**
@@ -163,6 +218,7 @@ production system whose counterpart it depends on.
 
 **Checked on every run,** so that a slip would stop the program:
 - The pairing promises no standby system twice, crosses no roles and keeps to `max_servers`.
+- Each reserved standby system is paired with its own system, and no orphan is paired.
 - The order of starting and the circles come from a library function that isn't proved. Everything
   has to follow what it needs, unless it's in a circle that's really there. The proofs that a blocked
   service has a gap, and that a circle is real, rest on this check.
@@ -176,6 +232,10 @@ production system whose counterpart it depends on.
   order of the gaps and `--explain`.
 - The lines that warn about wiring, which are compared with a plain model's on small random sites,
   and that an exact copy never gets one.
+- The lines about orphans and wrong wires, and that an exact copy has neither, whichever of its twins
+  are reserved. Those are tried on small random sites too.
+- That reserving too many for a system is refused, and that the report never says that a better
+  pairing may exist when no standby system is free.
 - That the pairing is a best one, with no padded group and no system left out. On small random sites
   it's compared with trying every pairing. On 10 to 80 systems it's compared with a pairing that the
   site was built around, or with trying every pairing of the site's separate parts. The search's own
