@@ -1,7 +1,10 @@
 # Notes
 
 ## Open questions
-None.
+- Should `--tier` hide a production address, an orphan, a wrong wire or an inventory's own circle?
+  Its ticket drops every gap that blocks no chosen service, and every `Blocks` line for a later tier.
+  But rules 3, 11 and 15 say that these are always reported, and the ticket doesn't name those rules,
+  so they win. All four stay in the report, and the first three keep all their `Blocks` lines.
 
 ## Rules that must always hold
 1. A service is called ready only if everything it depends on is ready at the standby site.
@@ -11,7 +14,8 @@ None.
 4. A production system counts as recovered only on servers with its role, a version it accepts, a
    fresh enough backup and enough capacity, and on several only where that's permitted.
 5. Nothing is said to be up sooner than what it waits for, plus its own start time.
-6. A service that can't start is always traced to a gap that somebody can fix.
+6. A service that can't start is always traced to a gap that somebody can fix. `--tier` hides that
+   gap only if it leaves the service out too.
 7. Unless the report says that a better pairing may exist, no service is called late or blocked when
    another pairing that keeps every reservation would do better for it and no worse for any service
    ahead of it. If no server is free, the report never says so.
@@ -32,6 +36,9 @@ None.
 15. An orphan or a wrong wire is always reported, with every service that it blocks.
 16. An exact copy of production has neither, whichever of its twins are reserved for their own
     systems.
+17. A service that `--tier` chooses has the same status, time and gaps as in the full report, even if
+    it depends on a service that's left out.
+18. A `--tier` that leaves no service out gives exactly the full report.
 
 ## Other rules
 - A server is promised whole, to one system. List a host's virtual machines instead.
@@ -80,6 +87,12 @@ None.
 - An unpaired server that points to production blocks only the services that depend on it.
 - Gaps are ranked by how many tier 1 services they block, then tier 2, and so on. A late service has
   no gap, and a gap that blocks nothing changes the exit code only if it's a production address.
+- Under `--tier`, a production address or a warning about wiring still has its line in the first
+  paragraph and still exits with 1, whichever services it affects. The line that says that a better
+  pairing may exist stays too, even if every chosen service is ready.
+- Under `--tier`, a circle's gap that includes an inventory's own circle lists only chosen services,
+  so it has no `Blocks` line if all that it blocks are left out. A circle that comes only from the
+  pairing goes like any other gap. Gaps keep their numbers, so some numbers may be skipped.
 - These are refused: a name used twice at a site (services and systems share names), a production
   dependency that isn't listed, a service with no dependencies, an inventory with no services, and a
   standby dependency that's neither a system's name nor one address, such as a connection string.
