@@ -6,6 +6,7 @@ import ./schedule {
   Schedule, blocks_every_knot, blocks_only_for_cause, is_ready_by, is_sound, needs, starts_at_once,
 }
 import ./sites { Part, ServerId, ServiceId, Sites }
+import ./tiers { Tiers, all_tiers, is_chosen }
 import ./tracing { Tracer, relies_on }
 
 part proofs/assessment
@@ -200,20 +201,20 @@ pub fn Gap.points_to_production(self) -> Bool {
   @faults.any(fault => fault is :stray(:production(_, _)))
 }
 
-// Whether every service could start in time, and no gap is a production address.
-pub spec fn Assessment.has_no_trouble(self, sites: Sites) -> Bool {
+// Whether every chosen service could start in time, and no gap is a production address.
+pub spec fn Assessment.has_no_trouble(self, sites: Sites, tiers: Tiers) -> Bool {
   every id: ServiceId {
-    Int(id) >= sites.services.size or @schedule.is_on_time(sites, id)
+    not is_chosen(sites, tiers, id) or @schedule.is_on_time(sites, id)
   }
     and every gap in @gaps {
       every fault in gap.faults { fault is not :stray(:production(_, _)) }
     }
 }
 
-pub fn Assessment.is_all_clear(self, sites: Sites) -> Bool {
-  claim result == (@has_no_trouble(sites) and @deficits.is_empty())
+pub fn Assessment.is_all_clear(self, sites: Sites, tiers: Tiers = all_tiers) -> Bool {
+  claim result == (@has_no_trouble(sites, tiers) and @deficits.is_empty())
 
-  sites.services_by_tier().all(id => @schedule.status(sites, id) == :ready)
+  tiers.services(sites).all(id => @schedule.status(sites, id) == :ready)
     and not @gaps.any(gap => gap.points_to_production())
     and @deficits.is_empty()
 }

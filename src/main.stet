@@ -1,7 +1,7 @@
-// standby PRODUCTION STANDBY [--explain SERVICE]
+// standby PRODUCTION STANDBY [--tier N] [--explain SERVICE]
 //
-// Exits with 0 if all is well, 1 if a service is late or blocked or the standby site points to
-// production or is wired to too little, 2 if the input can't be used, and 3 if output was lost.
+// Exits with 0 if all is well, 1 if a chosen service is late or blocked or the standby site points
+// to production or is wired to too little, 2 if the input can't be used, and 3 if output was lost.
 import cli
 import io
 import system
@@ -12,16 +12,21 @@ import ./reach
 import ./report
 import ./reservations
 import ./sites { ServiceId, Sites }
+import ./tiers { Tiers, all_tiers }
 
 // Reports which services could start at the standby site, and what blocks the others.
 data Options {
   production: cli.File,  // the production inventory
   standby: cli.File,     // the standby inventory
+  tier: Tiers?,          // report only on the services of tiers 1 to N
   explain: Text?,        // end with why this service is blocked, or what takes its time
 }
 
 Options is cli.Cli {
-  production as "PRODUCTION", standby as "STANDBY", explain as "--explain SERVICE"
+  production as "PRODUCTION",
+  standby as "STANDBY",
+  tier as "--tier N",
+  explain as "--explain SERVICE"
 }
 
 fn read_sites(options: Options) -> Sites {
@@ -50,10 +55,13 @@ fn main() -> u8 {
   claim cli.report called
     or result >= 2
     or any Assessment.new(assessed, pairing) returned found {
-      any read_sites returned given { identical(given, assessed) }
+      any read_sites(asked) returned given {
+        identical(given, assessed)
+          and (result == 0)
+            == (found.has_no_trouble(assessed, asked.tier else all_tiers)
+              and reach.is_enough(assessed, pairing, found.schedule))
+      }
         and reservations.are_kept(assessed, pairing)
-        and (result == 0)
-          == (found.has_no_trouble(assessed) and reach.is_enough(assessed, pairing, found.schedule))
         and io.printed() is some(output)
         and every gap in found.gaps { report.shows(output, assessed, gap) }
     }
@@ -69,14 +77,24 @@ fn main() -> u8 {
     })
   }
 
+  tiers = options.tier else all_tiers
+  if tiers.count_left_out(sites) == sites.services.size {
+    return report_error(2, "no service is chosen by --tier {tiers}")
+  }
+
   var explained: ServiceId? = none
   if options.explain is some(name) {
-    explained = sites.find_service(name) else return report_error(2, "no service is named {name}")
+    id = sites.find_service(name) else return report_error(2, "no service is named {name}")
+    if not tiers.has(sites, id) {
+      return report_error(2, "{sites.services[id].name} is left out by --tier {tiers}")
+    }
+
+    explained = id
   }
 
   plan = Plan.new(sites)
   assessment = Assessment.new(sites, plan.pairing)
-  var text = report.full(sites, plan, assessment)
+  var text = report.full(sites, plan, assessment, tiers)
   spec full = text
   if explained is some(service) { text.add(report.explanation(sites, assessment, service)) }
   proof report.still_shows(full, text, sites)
@@ -84,5 +102,5 @@ fn main() -> u8 {
     return report_error(3, "the report is incomplete: {e.text()}")
   }
 
-  if assessment.is_all_clear(sites) { 0 } else { 1 }
+  if assessment.is_all_clear(sites, tiers) { 0 } else { 1 }
 }

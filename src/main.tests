@@ -18,10 +18,10 @@ const one_service = `
   `
 const good_server = `{"name": "dr", "role": "sql", "version": "1", "start_time": "1h"}`
 
-fn run_with(servers: Str, production: Str = one_service) -> CommandResult {
+fn run_with(servers: Str, production: Str = one_service, options: Str = "") -> CommandResult {
   write_file("p", production)
   write_file("s", `{"systems": [` + servers + "]}")
-  run_command("p s")
+  run_command("p s {options}")
 }
 
 test "the example's report" with scenarios {
@@ -859,5 +859,133 @@ test "no other wire is wrong" with scenarios {
     """
   with_tool(() => {
     expect run_with(servers, production) == CommandResult { exit_code: 0, stdout }
+  })
+}
+
+// Tiers 1 and 2 are ready, tier 3 is blocked and tier 4 is late.
+const four_tiers = `
+  {"services": [
+    {"name": "Staff intranet and news", "tier": 4, "depends_on": ["web"], "target": "10m"},
+    {"name": "Patient records", "tier": 1, "depends_on": ["ehr-db"], "target": "1h"},
+    {"name": "Billing", "tier": 3, "depends_on": ["bill-db"]},
+    {"name": "Imaging", "tier": 2, "depends_on": ["pacs"], "target": "4h"}],
+   "systems": [
+    {"name": "ehr-db", "role": "records", "version": "1"},
+    {"name": "pacs", "role": "images", "version": "1"},
+    {"name": "bill-db", "role": "billing", "version": "1"},
+    {"name": "web", "role": "web", "version": "1"},
+    {"name": "fax", "role": "fax", "version": "1"}]}
+  `
+const four_tiers_servers = `
+  {"name": "dr-ehr", "role": "records", "version": "1", "start_time": "45m"},
+  {"name": "dr-pacs", "role": "images", "version": "1", "start_time": "4h"},
+  {"name": "dr-web", "role": "web", "version": "1", "start_time": "20m"},
+  {"name": "dr-san", "role": "storage", "version": "1", "start_time": "5m"}
+  `
+
+test "a --tier that leaves no service out gives the full report" with scenarios {
+  stdout = """
+    The standby site could NOT cope.
+    Of 4 services: 2 ready, 1 late, 1 blocked.
+
+    SERVICES
+    Tier  Service                  Status   Up after  Target  Gaps
+    1     Patient records          ready    45m       1h      -
+    2     Imaging                  ready    4h        4h      -
+    3     Billing                  blocked  -         -       1
+    4     Staff intranet and news  late     20m       10m     -
+
+    GAPS, WORST FIRST
+    1. bill-db (production billing)
+       No counterpart: the standby site has nothing in this role.
+       Blocks tier 3: Billing
+
+    2. fax (production fax)
+       No counterpart: the standby site has nothing in this role.
+       Blocks no service.
+
+    PAIRS
+    Production  Role     Up after  Standby  Backup age
+    ehr-db      records  45m       dr-ehr   -
+    pacs        images   4h        dr-pacs  -
+    bill-db     billing  -         -        -
+    web         web      20m       dr-web   -
+    fax         fax      -         -        -
+
+    UNPAIRED STANDBY SYSTEMS
+    Standby  Role
+    dr-san   storage
+
+    """
+  options = each("", "--tier 4", "--tier 9", "--tier 99999999999999999999")
+  with_tool(() => {
+    expect run_with(four_tiers_servers, four_tiers, options)
+      == CommandResult { exit_code: 1, stdout }
+  })
+}
+
+test "a left-out service that's late or blocked doesn't count" with scenarios {
+  with_tool(() => {
+    result = run_with(four_tiers_servers, four_tiers, "--tier 2")
+    expect result.exit_code == 0 and result.stdout.starts_with("The standby site could cope.")
+  })
+}
+
+test "--tier keeps the pairing, and has to choose a service" with scenarios {
+  production = `
+    {"services": [
+      {"name": "Portal", "tier": 2, "depends_on": ["web-1"]},
+      {"name": "Intranet", "tier": 4, "depends_on": ["web-2"]}],
+     "systems": [
+      {"name": "web-1", "role": "web", "version": "1"},
+      {"name": "web-2", "role": "web", "version": "1"}]}
+    `
+  servers = `
+    {"name": "dr-web", "role": "web", "version": "1", "start_time": "5m",
+     "stands_in_for": "web-2"}
+    `
+  stdout = """
+    The standby site could NOT cope.
+    Of 1 service: 0 ready, 0 late, 1 blocked.
+    Left out by --tier 3: 1 service.
+
+    SERVICES
+    Tier  Service  Status   Up after  Target  Gaps
+    2     Portal   blocked  -         -       1
+
+    GAPS, WORST FIRST
+    1. web-1 (production web)
+       No counterpart: every standby system in this role is promised to another.
+       Already promised: dr-web to web-2.
+       Blocks tier 2: Portal
+
+    PAIRS
+    Production  Role  Up after  Standby  Backup age  Reserved
+    web-1       web   -         -        -           -
+    web-2       web   5m        dr-web   -           yes
+
+    """
+  with_tool(() => {
+    expect run_with(servers, production, "--tier 3") == CommandResult { exit_code: 1, stdout }
+    expect run_with(servers, production, "--tier 1")
+      == CommandResult { exit_code: 2, stderr: "standby: no service is chosen by --tier 1\n" }
+  })
+}
+
+test "a left-out service isn't explained" with scenarios {
+  with_tool(() => {
+    expect run_with(
+      four_tiers_servers,
+      four_tiers,
+      "--tier 2 --explain {each("Billing", "billing")}",
+    ) == CommandResult { exit_code: 2, stderr: "standby: Billing is left out by --tier 2\n" }
+  })
+}
+
+test "--tier takes only a whole number, 1 or more" with scenarios {
+  value = each(" 0", " 00", " -1", " -99999999999999999999", " 1.5", " 1,2", " two", "=", "")
+  with_tool(() => {
+    result = run_with(four_tiers_servers, four_tiers, "--tier{value}")
+    expect result.exit_code == 2 and result.stdout == "" and result.stderr.contains("--tier")
   })
 }

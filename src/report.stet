@@ -8,6 +8,7 @@ import ./planner { Plan }
 import ./schedule { Schedule, Status }
 import ./sites { Part, ServerId, ServiceId, Sites, SystemId }
 import ./span
+import ./tiers { Tiers, all_tiers }
 import ./wording
 
 part proofs/report
@@ -68,18 +69,18 @@ pub fn paragraph(lines: [Text]) -> Text {
   page.text
 }
 
-pub fn full(sites: Sites, plan: Plan, assessment: Assessment) -> Text {
+pub fn full(sites: Sites, plan: Plan, assessment: Assessment, tiers: Tiers = all_tiers) -> Text {
   claim every gap in assessment.gaps { shows(result, sites, gap) }
 
   var page = Page {}
-  page.summary(sites, assessment)
+  page.summary(sites, assessment, tiers)
   if not plan.is_best {
     page.line("There were too many pairings to try, so a better pairing may exist.")
   }
 
   // A table of one column, so that a role with invisible marks is spelled as it is in PAIRS.
   page.table(assessment.deficits.map(deficit => [wording.wiring_warning(sites, deficit)]))
-  page.services(sites, assessment)
+  page.services(sites, assessment, tiers)
   if not assessment.gaps.is_empty() { page.section("GAPS, WORST FIRST") }
   for at, gap in assessment.gaps { page.gap(sites, plan.pairing, at + 1, gap) }
 
@@ -88,12 +89,17 @@ pub fn full(sites: Sites, plan: Plan, assessment: Assessment) -> Text {
   page.text
 }
 
-fn Page.summary(edit self, sites: Sites, assessment: Assessment) {
-  statuses = sites.services_by_tier().map(id => assessment.schedule.status(sites, id))
+fn Page.summary(edit self, sites: Sites, assessment: Assessment, tiers: Tiers) {
+  statuses = tiers.services(sites).map(id => assessment.schedule.status(sites, id))
   can_cope = statuses.all(status => status == :ready)
   @line(if can_cope { "The standby site could cope." } else { "The standby site could NOT cope." })
   counts = Status.all.map(status => "{statuses.count(each => each == status)} {status.name}")
   @line("Of {statuses.size.with_noun("service", "services")}: {counts.join(", ")}.")
+
+  left_out = tiers.count_left_out(sites)
+  if left_out > 0 {
+    @line("Left out by --tier {tiers}: {left_out.with_noun("service", "services")}.")
+  }
 
   pointing = assessment.gaps.count(gap => gap.points_to_production())
   if pointing > 0 {
@@ -102,14 +108,14 @@ fn Page.summary(edit self, sites: Sites, assessment: Assessment) {
   }
 }
 
-fn Page.services(edit self, sites: Sites, assessment: Assessment) {
+fn Page.services(edit self, sites: Sites, assessment: Assessment, tiers: Tiers) {
   var gap_numbers = Map<ServiceId, List<Text>>()
   for at, gap in assessment.gaps {
     for id in gap.blocked { gap_numbers.get_or_insert(id, []).push("{at + 1}") }
   }
 
   var rows: List<List<Text>> = [["Tier", "Service", "Status", "Up after", "Target", "Gaps"]]
-  for id in sites.services_by_tier() {
+  for id in tiers.services(sites) {
     service = sites.services[id]
     rows.push([
       "{service.tier}",
