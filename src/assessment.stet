@@ -1,4 +1,5 @@
 // Traces each gap at the standby site to the services that it blocks.
+import graph
 import ./faults { Fault, is_misplaced, show_misplacement }
 import ./pairing { Pairing }
 import ./reach { Deficit }
@@ -199,6 +200,36 @@ pub fn Gap.points_to_production(self) -> Bool {
   claim result == any fault in @faults { fault is :stray(:production(_, _)) }
 
   @faults.any(fault => fault is :stray(:production(_, _)))
+}
+
+// A production address, an orphan and a wrong wire are reported with every service that they block,
+// whichever tiers are chosen.
+pub fn Gap.is_always_whole(self) -> Bool {
+  claim result == any fault in @faults {
+    fault is :stray(:production(_, _)) | :orphan(_) | :wrong_wire(_)
+  }
+
+  @faults.any(fault => fault is :stray(:production(_, _)) | :orphan(_) | :wrong_wire(_))
+}
+
+// Whether a gap is still reported when some services are left out.
+pub fn Gap.is_kept(self, sites: Sites, tiers: Tiers) -> Bool {
+  @blocked.any(id => tiers.has(sites, id))
+    or @is_always_whole()
+    or (@faults is [:circle(members)] and have_own_circle(sites, members))
+}
+
+// Whether some of these parts wait for each other by their inventory alone, without the pairing.
+fn have_own_circle(sites: Sites, parts: [Part]) -> Bool {
+  members = Set.of(parts)
+  var edges = List<(Part, Part)>()
+  for part in parts {
+    for needed in sites.dependencies[part] {
+      if members.has(needed) { edges.push((part, needed)) }
+    }
+  }
+
+  graph.dependency_order(parts, edges) is :cycle(_)
 }
 
 // Whether every chosen service could start in time, and no gap is a production address.

@@ -49,21 +49,24 @@ fn report_error(exit_code: u8, message: Str) -> u8 {
 }
 
 fn main() -> u8 {
-  // Apart from --help, 0 means that the sites that were read have no trouble and that their wiring
-  // reaches enough, and 1 means the opposite. Either way, every reservation was kept, and every gap
-  // was printed.
+  // Apart from --help, 0 means that the sites that were read have no trouble in the tiers that were
+  // asked for and that their wiring reaches enough, and 1 means the opposite. Either way, every
+  // reservation was kept, and every gap that's due was printed.
   claim cli.report called
     or result >= 2
     or any Assessment.new(assessed, pairing) returned found {
       any read_sites(asked) returned given {
+        chosen = asked.tier else all_tiers
         identical(given, assessed)
+          and reservations.are_kept(assessed, pairing)
           and (result == 0)
-            == (found.has_no_trouble(assessed, asked.tier else all_tiers)
+            == (found.has_no_trouble(assessed, chosen)
               and reach.is_enough(assessed, pairing, found.schedule))
+          and io.printed() is some(output)
+          and every gap in found.gaps {
+            if report.is_due(assessed, chosen, gap) { report.shows(output, assessed, chosen, gap) }
+          }
       }
-        and reservations.are_kept(assessed, pairing)
-        and io.printed() is some(output)
-        and every gap in found.gaps { report.shows(output, assessed, gap) }
     }
 
   options = cli.read<Options>("standby") catch e { return cli.report(e) }
@@ -97,7 +100,7 @@ fn main() -> u8 {
   var text = report.full(sites, plan, assessment, tiers)
   spec full = text
   if explained is some(service) { text.add(report.explanation(sites, assessment, service)) }
-  proof report.still_shows(full, text, sites)
+  proof report.still_shows(full, text, sites, tiers)
   io.with_stdout(add => add(text)) catch e {
     return report_error(3, "the report is incomplete: {e.text()}")
   }

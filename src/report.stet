@@ -8,7 +8,7 @@ import ./planner { Plan }
 import ./schedule { Schedule, Status }
 import ./sites { Part, ServerId, ServiceId, Sites, SystemId }
 import ./span
-import ./tiers { Tiers, all_tiers }
+import ./tiers { Tiers, all_tiers, is_chosen }
 import ./wording
 
 part proofs/report
@@ -25,23 +25,33 @@ fn Page.section(edit self, title: Str) { @text.add("\n{title}\n") }
 
 fn Page.table(edit self, rows: [List<Text>]) { @text.add(unicode.format_table(rows, [])) }
 
+// Whether a report has to have a gap. An inventory's own circle is due too, but that's only tested.
+pub spec fn is_due(sites: Sites, tiers: Tiers, gap: Gap) -> Bool {
+  every service in sites.services { service.tier <= tiers.last }
+    or gap.is_always_whole()
+    or any id in gap.blocked { is_chosen(sites, tiers, id) }
+}
+
 // Whether a text has a paragraph about a gap.
-pub spec fn shows(text: [u8], sites: Sites, gap: Gap) -> Bool {
+pub spec fn shows(text: [u8], sites: Sites, tiers: Tiers, gap: Gap) -> Bool {
   opaque
   any lines: List<Text> {
-    tell_of(lines, sites, gap) and text.contains(paragraph(lines))
+    tell_of(lines, sites, tiers, gap) and text.contains(paragraph(lines))
   }
 }
 
 // Whether some lines are a heading that names a gap's part, with its production addresses and each
 // service that it blocks indented below. The table of services names them too, but isn't indented.
-pub spec fn tell_of(lines: [Text], sites: Sites, gap: Gap) -> Bool {
+// Only a gap that's always whole has to name the services that are left out.
+pub spec fn tell_of(lines: [Text], sites: Sites, tiers: Tiers, gap: Gap) -> Bool {
   opaque
   heading = lines.first() else return false
   below = lines[1..]
   (gap.faults is [:circle(_)] or heading.bytes.contains(sites.name(gap.part)))
     and are_indented(below)
-    and every id in gap.blocked { name_service(below, sites, id) }
+    and every id in gap.blocked {
+      if gap.is_always_whole() or is_chosen(sites, tiers, id) { name_service(below, sites, id) }
+    }
     and every fault in gap.faults {
       if fault is :stray(:production(target, _)) {
         mention(below, "STILL POINTS TO PRODUCTION: {target}")
@@ -70,7 +80,9 @@ pub fn paragraph(lines: [Text]) -> Text {
 }
 
 pub fn full(sites: Sites, plan: Plan, assessment: Assessment, tiers: Tiers = all_tiers) -> Text {
-  claim every gap in assessment.gaps { shows(result, sites, gap) }
+  claim every gap in assessment.gaps {
+    if is_due(sites, tiers, gap) { shows(result, sites, tiers, gap) }
+  }
 
   var page = Page {}
   page.summary(sites, assessment, tiers)
@@ -81,8 +93,15 @@ pub fn full(sites: Sites, plan: Plan, assessment: Assessment, tiers: Tiers = all
   // A table of one column, so that a role with invisible marks is spelled as it is in PAIRS.
   page.table(assessment.deficits.map(deficit => [wording.wiring_warning(sites, deficit)]))
   page.services(sites, assessment, tiers)
-  if not assessment.gaps.is_empty() { page.section("GAPS, WORST FIRST") }
-  for at, gap in assessment.gaps { page.gap(sites, plan.pairing, at + 1, gap) }
+
+  is_narrowed = tiers.count_left_out(sites) > 0
+  var is_first = true
+  for at, gap in assessment.gaps {
+    if is_narrowed and not gap.is_kept(sites, tiers) { continue }
+    if is_first { page.section("GAPS, WORST FIRST") } else { page.line("") }
+    page.gap(sites, plan.pairing, tiers, at + 1, gap)
+    is_first = false
+  }
 
   page.pairs(sites, plan.pairing, assessment)
   page.spares(sites, plan.pairing)
@@ -133,29 +152,30 @@ fn Page.services(edit self, sites: Sites, assessment: Assessment, tiers: Tiers) 
 
 fn time_cell(time: Duration?) -> Text { span.show(time else return "-") }
 
-fn Page.gap(edit self, sites: Sites, pairing: Pairing, number: Int, gap: Gap) {
-  claim shows(@text, sites, gap)
+fn Page.gap(edit self, sites: Sites, pairing: Pairing, tiers: Tiers, number: Int, gap: Gap) {
+  claim shows(@text, sites, tiers, gap)
   claim every other: Gap {
-    if shows(old @text, sites, other) { shows(@text, sites, other) }
+    if shows(old @text, sites, tiers, other) { shows(@text, sites, tiers, other) }
   }
 
-  if number > 1 { @line("") }
-  @text.add(paragraph(gap_lines(sites, pairing, number, gap)))
+  @text.add(paragraph(gap_lines(sites, pairing, tiers, number, gap)))
 }
 
-fn gap_lines(sites: Sites, pairing: Pairing, number: Int, gap: Gap) -> List<Text> {
-  claim tell_of(result, sites, gap)
+fn gap_lines(sites: Sites, pairing: Pairing, tiers: Tiers, number: Int, gap: Gap) -> List<Text> {
+  claim tell_of(result, sites, tiers, gap)
 
   heading = "{number}. {wording.heading(sites, gap)}"
   sentences = wording.sentences(sites, pairing, gap).map(sentence => "   {sentence}")
-  [heading] + sentences + blocked_lines(sites, gap.blocked)
+  if gap.blocked.is_empty() { return [heading] + sentences + ["   Blocks no service."] }
+  is_whole = gap.is_always_whole()
+  listed = gap.blocked.filter(id => is_whole or tiers.has(sites, id))
+  [heading] + sentences + blocked_lines(sites, listed)
 }
 
 fn blocked_lines(sites: Sites, blocked: [ServiceId]) -> List<Text> {
   claim every id in blocked { name_service(result, sites, id) }
   claim are_indented(result)
 
-  if blocked.is_empty() { return ["   Blocks no service."] }
   var lines = List<Text>()
   tiers = blocked.chunks_by(id => sites.services[id].tier)
   prove every id in blocked {

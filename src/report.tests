@@ -16,3 +16,35 @@ test "a long list of blocked services is wrapped, with each one once and under i
 
   expect list.words().list().join(" ") == tiers.join(" ")
 }
+
+// The paragraphs under GAPS, WORST FIRST when only tier 1 is chosen.
+fn gaps_for_tier_1(sites: Sites) -> Text? {
+  plan = Plan.new(sites)
+  text = full(sites, plan, Assessment.new(sites, plan.pairing), Tiers { last: 1 })
+  rest = try text.cut_text("GAPS, WORST FIRST\n").1
+  rest.cut_text("\n\nPAIRS\n").0
+}
+
+test "a production address that blocks a chosen service still lists the left-out ones" {
+  services = [service("Records", 1, ["db"]), service("Billing", 3, ["db"])]
+  sites = sites_of(services, [system("db", "sql")], [server("dr-db", "sql", ["10.1.0.1"])])
+  expect gaps_for_tier_1(sites) == """
+    1. dr-db (standby sql)
+       STILL POINTS TO PRODUCTION: 10.1.0.1.
+       Blocks tier 1: Records
+       Blocks tier 3: Billing
+    """
+}
+
+test "a circle that blocks no chosen service is kept only if an inventory has it by itself" {
+  services = [service("Records", 1, ["db"]), service("Billing", 3, ["a"])]
+  systems = [system("db", "sql"), system("a", "x", ["b"])]
+  own = sites_of(services, systems + [system("b", "y", ["a"])], [server("dr-db", "sql")])
+  expect gaps_for_tier_1(own) == """
+    3. A circle of dependencies
+       These wait for each other: a (production x), b (production y).
+    """
+
+  crossed = [server("dr-db", "sql"), server("dr-a", "x"), server("dr-b", "y", ["dr-a"])]
+  expect gaps_for_tier_1(sites_of(services, systems + [system("b", "y")], crossed)) is none
+}
