@@ -11,6 +11,7 @@ import ./report
 import ./samples { capacity, pairing_of, server, service, sites_of, span, system }
 import ./schedule { Schedule }
 import ./sites { ServerId, Sites }
+import ./tiers { Tiers }
 
 pub const production_address = "10.1.0.1"
 
@@ -706,4 +707,73 @@ test "an exact copy has no orphan or wrong wire, whichever of its twins are rese
   assessment = Assessment.new(sites, Plan.new(sites).pairing)
   expect assessment.gaps.all(gap => gap.part is not :server(_) or gap.faults is [:circle(_)])
   expect assessment.deficits.is_empty()
+}
+
+// What's left of a gap's paragraph in the full report, when some services are past tier `last`.
+fn World.narrowed_gap(self, paragraph: Str, last: Int) -> Text? {
+  name = paragraph.words().list()[1]
+  if @servers.any(each => each.name == name and @is_always_reported(each)) { return paragraph }
+
+  unpaired: Holders = @servers.map(_ => none)
+  labels = paragraph.lines()[1].trim().trim_prefix("These wait for each other: ")
+  has_own_circle = paragraph.contains("A circle of dependencies")
+    and labels.split_text(", ").any(label => @is_in_circle(unpaired, label.cut(' ').0))
+  rest = paragraph.lines()
+    .filter(line => {
+      tier = line.strip_prefix("   Blocks tier ") else return true
+      tier.cut(':').0.to_int() is some(number) and number <= last
+    })
+    .join("\n")
+
+  if has_own_circle or rest.contains("Blocks tier") { rest } else { none }
+}
+
+// The report for tiers 1 to `last`, made by editing the full one. Its columns keep their widths.
+fn World.narrowed(self, full: Str, last: Int) -> Text {
+  left_out = @services.count(each => each.tier > last)
+  if left_out == 0 { return full }
+  (head, some(tail)) = full.cut_text("\n\nPAIRS\n") else panic("a report has PAIRS")
+  (top, gaps) = head.cut_text("\n\nGAPS, WORST FIRST\n")
+  (summary, some(services)) = top.cut_text("\n\n") else panic("a report has SERVICES")
+  rows = services.lines()[..2 + @services.size - left_out]
+  statuses = rows[2..].map(row => "{row.words().list()[2]}")
+  counts = ["ready", "late", "blocked"].map(word => "{statuses.count(each => each == word)} {word}")
+  verdict = if statuses.all(status => status == "ready") { "could" } else { "could NOT" }
+
+  var text = "The standby site {verdict} cope.\n"
+  text.add("Of {statuses.size.with_noun("service", "services")}: {counts.join(", ")}.\n")
+  text.add("Left out by --tier {last}: {left_out.with_noun("service", "services")}.\n")
+  for line in summary.lines()[2..] { text.add("{line}\n") }
+  text.add("\n{rows.join("\n")}")
+  if gaps is some(paragraphs) {
+    kept = paragraphs.split_text("\n\n").filter_map(paragraph => @narrowed_gap(paragraph, last))
+    if not kept.is_empty() { text.add("\n\nGAPS, WORST FIRST\n{kept.join("\n\n")}") }
+  }
+
+  "{text}\n\nPAIRS\n{tail}"
+}
+
+// Leaves one space between the columns of each table.
+fn unaligned(text: Str) -> List<Text> { text.lines().map(line => line.words().list().join(" ")) }
+
+test "under --tier, the report and the exit code are what the model makes of the full report" {
+  set_time_limit(120s)
+  seed = each(0..1000)
+  world = each(
+    World.random(seed, is_tangled: true),
+    World.drifted(seed, 5).with_reservations(seed),
+    World.rewired(seed).with_reservations(seed),
+  )
+  sites = sites_of(world.services, world.systems, world.servers)
+  plan = Plan { ..Plan.new(sites), is_best: seed % 2 == 0 }
+  assessment = Assessment.new(sites, plan.pairing)
+  full = report.full(sites, plan, assessment)
+  for last in 1..=3 {
+    if world.services.all(each => each.tier > last) { continue }
+    expected = world.narrowed(full, last)
+    expect unaligned(report.full(sites, plan, assessment, Tiers { last })) == unaligned(expected)
+    has_trouble =
+      ["could NOT", "STILL POINTS", "The wiring to"].any(words => expected.contains(words))
+    expect assessment.is_all_clear(sites, Tiers { last }) == not has_trouble
+  }
 }

@@ -24,6 +24,21 @@ def one_address_blocks_everything():
     report = run("one address", services, systems, servers)
     gap = report[report.index("1. san"):report.index("PAIRS")]
     assert {each["name"] for each in services} <= set(gap.replace(",", " ").split())
+    report = run("one address, tier 1", services, systems, servers, "--tier", "1")
+    assert report.splitlines()[2] == "Left out by --tier 1: 3,750 services." and gap in report
+
+
+def left_out_circles_and_gaps():
+    """Tier 2 needs a long ring, and many systems that wait for themselves. None has a counterpart."""
+    count, loops = 2000, 10_000
+    systems = [system(f"p{n}", "app", depends_on=[f"p{(n + 1) % count}"]) for n in range(count)]
+    systems += [system(f"q{n}", "app", depends_on=[f"q{n}"]) for n in range(loops)]
+    services = [service(f"v{n}", [f"q{n}"], 2) for n in range(loops)]
+    services += [service("ring", ["p0"], 2), service("Sign-in", ["dc"])]
+    report = run("left out", services, systems + [system("dc", "dc")], [server("dr-dc", "dc")], "--tier", "1")
+    assert "Of 1 service: 1 ready" in report
+    assert report.splitlines()[3].endswith(CAUTION)  # The exchanges run out of steps.
+    assert report.count(CIRCLE) == loops + 1 and "No counterpart" not in report
 
 
 def farm_one_server_short():
@@ -191,6 +206,7 @@ def too_many_exchanges():
 
 long_chain()
 one_address_blocks_everything()
+left_out_circles_and_gaps()
 farm_one_server_short()
 one_huge_group()
 drifted_network("many roles", roles=600, count=3000)

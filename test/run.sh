@@ -25,3 +25,4 @@ fi
 
 expect_exit 0 out --help
 grep -q 'PRODUCTION STANDBY' out
+grep -q -e '--tier N' out

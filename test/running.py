@@ -33,7 +33,8 @@ def run(title, services, systems, servers, *options, max_seconds=120):
     errors = [line for line in result.stderr.splitlines() if not line.startswith("note: Testing a `require`")]
     assert errors == [], errors
     can_cope = result.stdout.startswith("The standby site could cope.")
-    assert not (can_cope and CAUTION in result.stdout)
+    is_every_service_ready = can_cope and "Left out by --tier" not in result.stdout
+    assert not (is_every_service_ready and CAUTION in result.stdout)
     is_miswired = "STILL POINTS" in result.stdout or WIRING in result.stdout
     assert result.returncode == (0 if can_cope and not is_miswired else 1)
     return result.stdout
