@@ -97,6 +97,10 @@ pub fn full(sites: Sites, plan: Plan, assessment: Assessment, tiers: Tiers = all
   is_narrowed = tiers.count_left_out(sites) > 0
   var is_first = true
   for at, gap in assessment.gaps {
+    invariant every done in assessment.gaps[..at] {
+      if is_due(sites, tiers, done) { shows(page.text, sites, tiers, done) }
+    }
+
     if is_narrowed and not gap.is_kept(sites, tiers) { continue }
     if is_first { page.section("GAPS, WORST FIRST") } else { page.line("") }
     page.gap(sites, plan.pairing, tiers, at + 1, gap)
