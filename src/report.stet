@@ -47,7 +47,8 @@ pub spec fn tell_of(lines: [Text], sites: Sites, tiers: Tiers, gap: Gap) -> Bool
   opaque
   heading = lines.first() else return false
   below = lines[1..]
-  (gap.faults is [:circle(_)] or heading.bytes.contains(sites.name(gap.part)))
+  (gap.faults is [:circle(_)]
+      or (sites.is_in_range(gap.part) and heading.bytes.contains(sites.name(gap.part))))
     and are_indented(below)
     and every id in gap.blocked {
       if gap.is_always_whole() or is_chosen(sites, tiers, id) { name_service(below, sites, id) }

@@ -181,8 +181,10 @@ fn free_servers(sites: Sites) -> Map<Role, List<ServerId>> {
   by_role
 }
 
-pub spec fn Sites.has(self, part: Part) -> Bool {
-  @dependencies.has(part) and match part {
+pub spec fn Sites.has(self, part: Part) -> Bool { @dependencies.has(part) and @is_in_range(part) }
+
+pub spec fn Sites.is_in_range(self, part: Part) -> Bool {
+  match part {
     :service(id) => Int(id) < @services.size
     :system(id) => Int(id) < @systems.size
     :server(id) => Int(id) < @servers.size
