@@ -7,6 +7,7 @@ long they would take, and which gaps block the most critical ones. It only reads
     stet build
     tmp/main example/production.json example/standby.json
     tmp/main example/production.json example/standby.json --explain Pharmacy
+    tmp/main example/production.json example/standby.json --tier 2
 
 [example/report.txt](example/report.txt) is the whole report. Its worst gap is:
 
@@ -21,6 +22,30 @@ could start, with the chain that takes longest.
 It exits with 0 if every service could start within its target, nothing points to production and the
 [wiring](#wiring) reaches enough, and otherwise with 1. It exits with 2 if the input can't be used,
 and with 3 if output was lost.
+
+## The critical tiers alone
+`--tier N` *chooses* the services of tiers 1 to N, and *leaves out* the rest. Without it, all are
+chosen. The verdict, the counts and SERVICES cover only the chosen ones:
+
+    The standby site could NOT cope.
+    Of 5 services: 2 ready, 1 late, 2 blocked.
+    Left out by --tier 2: 3 services.
+    1 standby system still points to production.
+
+- A chosen service has the same status, time and gaps as in the full report. The pairing is the same
+  too, and PAIRS and UNPAIRED STANDBY SYSTEMS stay whole.
+- The gaps that block a chosen service keep their numbers, and lose their `Blocks` lines for later
+  tiers. The other gaps go.
+- **But some gaps are never hidden.** A production address, an [orphan](#replicas) or a
+  [wrong wire](#wiring) stays, with every service that it blocks, in any tier. A [circle](#circles)
+  that either inventory has by itself stays too, and lists only chosen services.
+- A left-out service that's late or blocked is no reason to exit with 1. A production address still
+  is, and so is wiring that reaches too little.
+- `--explain` works for a chosen service, even through left-out ones. For a left-out service it exits
+  with 2.
+
+N has to be a whole number, 1 or more, that chooses some service, or it exits with 2. One that leaves
+no service out gives exactly the full report.
 
 ## The inventories
 Both are JSON, as in [example/](example). Fields in bold are required, and an unknown field is
@@ -146,10 +171,12 @@ limit leaves any doubt, the report has the best pairing that was found, and says
 
     There were too many pairings to try, so a better pairing may exist.
 
-That line never appears when every service is ready, or when no standby system is free. Where the
-limit is met depends on the site more than on its size. The search settles most exact copies of 500
-systems in under a second. But a copy whose stacks differ only in their start times can be too much
-for it, and so can a few dozen systems that compete for groups of odd-sized servers.
+That line never appears when every service is ready, or when no standby system is free. Under
+`--tier` it appears just when it does in the full report, even if every chosen service is ready.
+
+Where the limit is met depends on the site more than on its size. The search settles most exact
+copies of 500 systems in under a second. But a copy whose stacks differ only in their start times can
+be too much for it, and so can a few dozen systems that compete for groups of odd-sized servers.
 
 The search starts from a quick draft, which has about as many steps again for sharing out groups.
 With those, 1,000 systems of one role took about 2 s in all.
@@ -210,11 +237,13 @@ production system whose counterpart it depends on.
 - A service is ready just when it can start within its target.
 
 **Proved, of the output:**
-- Apart from `--help` and the errors, the exit code is 0 just when every service is ready, no gap
-  is a production address, and the wiring reaches all that's needed of each role and resource.
-- What's printed has a paragraph for each gap. Its heading names the system, unless it's a circle.
-  Indented below are the name of every service that it blocks, and `STILL POINTS TO PRODUCTION` with
-  each production address. Control characters are replaced.
+- Apart from `--help` and the errors, the exit code is 0 just when every chosen service is ready, no
+  gap is a production address, and the wiring reaches all that's needed of each role and resource.
+- If no service is left out, what's printed has a paragraph for each gap. Its heading names the
+  system, unless it's a circle. Indented below are the name of every service that it blocks, and
+  `STILL POINTS TO PRODUCTION` with each production address. Control characters are replaced.
+- Under any `--tier`, all of that holds for a production address, an orphan or a wrong wire. Any
+  other gap that blocks a chosen service has a paragraph that names each chosen one that it blocks.
 
 **Checked on every run,** so that a slip would stop the program:
 - The pairing promises no standby system twice, crosses no roles and keeps to `max_servers`.
@@ -230,6 +259,9 @@ production system whose counterpart it depends on.
 - The rest of the report: its first lines, its tables, the other sentences of a gap, that a gap's
   paragraph names no other service, whose a production address is, the members of a circle, the
   order of the gaps and `--explain`.
+- The rest of `--tier`: that a chosen service's row is as in the full report, that an inventory's own
+  circle stays, that the other gaps and lines go, and that leaving nothing out gives the full report.
+  On small random sites, it's compared with a model that edits the full report.
 - The lines that warn about wiring, which are compared with a plain model's on small random sites,
   and that an exact copy never gets one.
 - The lines about orphans and wrong wires, and that an exact copy has neither, whichever of its twins
