@@ -204,23 +204,32 @@ in one stubborn circle. With unrelated wiring at the two sites, 1,000 systems to
 took 19 s.
 
 ## What's proved, and what isn't
-The proofs start from the two inventories once their JSON is read, and hold for any pairing. They're
-about a run that gives a report. That good input gets one is only tested.
+The proofs start from the two inventories once their JSON is read, and are about a run that gives a
+report. They have three limits:
+- **They take one host from each entry in a standby system's `depends_on`.** Finding that host is
+  only tested. A second host in a URL is usually refused, but can go unnoticed even if it's
+  production's, so list each host by itself. [REVIEWS.md](REVIEWS.md) has examples.
+- **They judge the pairing that's shown.** That it's a best one is only tested, so a gap or a late
+  service might go away under another.
+- **They don't say that each standby system points to the right counterpart.** Apart from
+  [wrong wires](#wiring), that's judged only by totals of capacity. So two apps that point to one
+  database, or an app that points to a stale spare, can still be called ready.
 
 **Proved, of the inventories** ([src/meaning.stet](src/meaning.stet) says what an entry means):
 - Each service and system, at either site, depends on all that its `depends_on` means, and no more.
-- If a standby system lists a host that matches a production address, that's kept as pointing to
-  production, whatever else the inventories say. Only localhost and loopback addresses are let off.
-- No standby domain or network hides a system that's pointed to by its name. A standby system's name
-  leads to that system, unless it's a production or loopback address. A production system's name is
-  kept as pointing to production, unless it's a loopback address, or a standby system has that name
-  or lists that very host.
+- A standby system points to production if a host in its `depends_on` matches a production address,
+  whatever else the inventories say. Its own `addresses` aren't checked for that.
+- It also points to production if it depends on a production system by name, unless a standby system
+  has the same name, or has that very host in its `addresses`. A domain or a network isn't enough.
+- If it depends on a standby system by name, that leads to that system, unless the name is also a
+  production address.
+- The exception to those three is localhost or a loopback address, which points to nothing.
 - A standby system is reserved for a system just when its `stands_in_for` names that system and their
   roles are the same. Any other that has the field is an orphan.
 
 **Proved, of the result.** A thing *needs* what it depends on. A production system also needs its
-counterparts. A standby system also needs its production system's dependencies, and any other
-production system whose counterpart it depends on.
+counterparts. A counterpart also needs what its production system depends on. And a standby system
+that points to another system's counterpart needs that production system too.
 - A service or system can start only if all that it needs can. It's up just when the last of those
   is, plus its own start time. Times stop growing at about 36,000 years.
 - A production system can start only on counterparts of its role, no more than `max_servers`, with an
@@ -230,20 +239,23 @@ production system whose counterpart it depends on.
   gap that names each such address.
 - An orphan, or a standby system with a wrong wire, can't start and always has a gap.
 - A gap lists every service that needs it, through any chain, and no other.
-- A service is blocked just when a gap lists it, and no gap hides a faulty system behind it.
-- Every gap is real. It's at a production system whose counterparts are missing or fall short, a
-  standby system with such an address or a wrong wire, an orphan, an unpaired one that's outdated, or
-  a member of a true circle.
+- A service is blocked just when a gap lists it. Each faulty system that it needs has a gap of its
+  own, even behind another gap.
+- Every gap has one of these causes:
+  - a production system's counterparts are missing or fall short
+  - a standby system points to production or to an unknown address, has a wrong wire or is an orphan
+  - an unpaired standby system's version or backup suits no production system of its role
+  - some things wait for each other in a circle
 - A service is ready just when it can start within its target.
 
 **Proved, of the output:**
-- Apart from `--help` and the errors, the exit code is 0 just when every chosen service is ready, no
-  gap is a production address, and the wiring reaches all that's needed of each role and resource.
-- If no service is left out, what's printed has a paragraph for each gap. Its heading names the
-  system, unless it's a circle. Indented below are the name of every service that it blocks, and
-  `STILL POINTS TO PRODUCTION` with each production address. Control characters are replaced.
-- Under any `--tier`, all of that holds for a production address, an orphan or a wrong wire. Any
-  other gap that blocks a chosen service has a paragraph that names each chosen one that it blocks.
+- Apart from `--help` and the errors, the exit code is 0 just when every chosen service is ready,
+  nothing points to production, and the [wiring's totals](#wiring) are enough.
+- The full report has a paragraph for each gap. Its heading names the system, unless it's a circle.
+  Indented below are the name of every service that it blocks, and `STILL POINTS TO PRODUCTION` with
+  each production address. Control characters are replaced.
+- Under `--tier`, a production address, an orphan or a wrong wire still has all of that. Any other gap
+  that blocks a chosen service has a paragraph that names each chosen one that it blocks.
 
 **Checked on every run,** so that a slip would stop the program:
 - The pairing promises no standby system twice, crosses no roles and keeps to `max_servers`.
@@ -253,9 +265,10 @@ production system whose counterpart it depends on.
   service has a gap, and that a circle is real, rest on this check.
 
 **Only tested:**
-- Reading the JSON, comparing names, taking the host from an entry, whether an address is just one
-  host, and whether a host is a loopback address or is in a network or a domain. The proofs take
-  those answers as they come.
+- That good input gets a report.
+- Reading the JSON and the options, comparing names, whether an address is just one host, and whether
+  a host is a loopback address or is in a network or a domain. The proofs take those answers as they
+  come.
 - The rest of the report: its first lines, its tables, the other sentences of a gap, that a gap's
   paragraph names no other service, whose a production address is, the members of a circle, the
   order of the gaps and `--explain`.
@@ -279,4 +292,5 @@ production system whose counterpart it depends on.
 - That the same inventories give the same report.
 
 A network of 5,000 systems with 1,000 services took 13 s, not counting the search, and that time
-grows with the square of the size.
+grows with the square of the size. It can take minutes if hundreds of services share a blocked system
+that depends on hundreds of others.
