@@ -248,3 +248,76 @@ test "a name means one thing at a site" {
     [server("b", "x"), server("B ", "y")],
   ) fails Mistake { site: :standby, .. }
 }
+
+// Each character may change its case, and may be escaped.
+fn disguised(edit rng: random.Rng, text: Str) -> Text {
+  var result = ""
+  for byte in text.bytes {
+    cased = if rng.below(4) == 0 { byte.upper_ascii() } else { byte }
+    result.add(if rng.below(8) == 0 { "%{cased.hex(2)}" } else { "{Char(cased)}" })
+  }
+
+  result
+}
+
+const breaks: List<Text> = [
+  "/", "?", "=", "&", ",", ";", ":", "+", "(", ")", "[", "]", "~", "%5C", "%20", "%00", "%ff",
+]
+
+// A URL that has `word` somewhere after its host, between characters that no host name has.
+fn url_around(edit rng: random.Rng, word: Str) -> Text {
+  fillers = ["", "a", "6379", "index", "pw%zz"]
+  var pieces = List.filled_by(rng.below(4), _ => "{fillers[rng.below(fillers.size)]}")
+  pieces.insert(rng.below(pieces.size + 1), disguised(edit rng, word))
+  hosts = ["dr-db", "app:secret@dr-db:5432", "localhost", "api.vendor.example", "10.3.0.1"]
+  var text = "{["", "jdbc:"][rng.below(2)]}x://{hosts[rng.below(hosts.size)]}"
+  for at, piece in pieces {
+    text.add(if at == 0 { ["/", "?", "#"][rng.below(3)] } else { breaks[rng.below(breaks.size)] })
+    text.add(piece)
+  }
+
+  text
+}
+
+fn is_refused(entry: Str) -> Bool {
+  listed = patterns(["192.0.2.7", "fd00::/64", "ehr_db-1", "*.main.example"])
+  systems = [System { ..system("db", "sql"), addresses: listed }]
+  servers = [server("dr-app", "app", [entry]), server("dr-db", "sql")]
+  _ = sites_of([service("Records", 1, ["db"])], systems, servers) catch mistake {
+    return mistake.message == "systems[0].depends_on[0]: must be a system's name or one address"
+  }
+
+  false
+}
+
+test "a production address is refused wherever it follows a URL's host, however it's written" {
+  var rng = random.new(each(0..1000))
+  listed = each(
+    "10.1.4.7",
+    "10.1.4.7.",
+    "192.0.2.7",
+    "[::ffff:a01:407]",
+    "[fd00:0::7]",
+    "[fd00::7%25lan]",
+    "ehr_db-1",
+    "main.example",
+    "ehr.main.example.",
+    "1.2.main.example",
+  )
+  expect is_refused(url_around(edit rng, listed))
+}
+
+test "a piece of a URL that isn't a production address as a whole passes" {
+  piece = each(
+    "10.2.4.7",
+    "110.1.4.7",
+    "10.1.4.7.zip",
+    "%7610.1.4.7",
+    "10%252E1.4.7",
+    "[fd01::10.1.4.7]",
+    "ehr_db-10",
+    "main.example.org",
+    "db",
+  )
+  expect not is_refused("http://dr-db/{each("", "?a=", "#")}{piece}/x")
+}
