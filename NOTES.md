@@ -39,6 +39,8 @@
 17. A service that `--tier` chooses has the same status, time and gaps as in the full report, even if
     it depends on a service that's left out.
 18. A `--tier` that leaves no service out gives exactly the full report.
+19. A dependency that holds a production address, as its host or as a piece of a URL after the host,
+    is reported or refused, and no password is printed.
 
 ## Other rules
 - A server is promised whole, to one system. List a host's virtual machines instead.
@@ -77,8 +79,9 @@
 - Ports and paths are ignored, and only a URL's host is printed. Names aren't looked up in DNS.
 - A URL that could mean another host is refused. That's one with `;` or `,` in its login, an `@` after
   its host, a second URL, a setting for a host (`host=`, `failoverPartner=`), or any setting or list
-  item that reads as an IP address or a name with a domain, even `ca.pem`. A name with no domain
-  under any other setting isn't noticed.
+  item that reads as an IP address or a name with a domain, even `ca.pem`.
+- A dependency with a production address after a URL's host is refused even if that host is
+  production's or localhost, or a system has the whole URL for its name.
 - A range of IP addresses has to be written as a network. `10.1.4.1-9` and `10.1.x.x` are refused.
 - A server that points to itself or to localhost depends on nothing by that. One that points to an
   address that several standby systems have depends on them all, whether they list it as a host or

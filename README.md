@@ -87,6 +87,10 @@ one host, as `ip addr` prints it. `10.2.0.0/24` is a network. In production's in
 Each entry in a standby system's `depends_on` is one address. If a URL is refused because it could
 mean another host too, as with `?host=`, list its hosts one by one.
 
+That includes a URL with a production address after its host. That part has each `%XX` decoded once,
+and is split at every character that a host name can't have, except within a bracketed IPv6 address.
+The URL is refused if a piece matches an entry in production's `addresses`, the site's or a system's.
+
 Each thing starts as soon as all that it depends on is up, and any number can start at once.
 
 ## Replicas
@@ -206,9 +210,10 @@ took 19 s.
 ## What's proved, and what isn't
 The proofs start from the two inventories once their JSON is read, and are about a run that gives a
 report. They have three limits:
-- **They take one host from each entry in a standby system's `depends_on`.** Finding that host is
-  only tested. A second host in a URL is usually refused, but can go unnoticed even if it's
-  production's, so list each host by itself. [REVIEWS.md](REVIEWS.md) has examples.
+- **They take one host from each entry in a standby system's `depends_on`.** Finding that host, and
+  splitting the rest of a URL, is only tested. A second host can go unnoticed if production's
+  `addresses` don't have it, as with a system's bare name, or if it's in the login, is escaped twice
+  or is an IPv6 address with no brackets. So list each host by itself.
 - **They judge the pairing that's shown.** That it's a best one is only tested, so a gap or a late
   service might go away under another.
 - **They don't say that each standby system points to the right counterpart.** Apart from
@@ -224,6 +229,7 @@ report. They have three limits:
 - If it depends on a standby system by name, that leads to that system, unless the name is also a
   production address.
 - The exception to those three is localhost or a loopback address, which points to nothing.
+- No URL in a standby system's `depends_on` has a piece after its host that's a production address.
 - A standby system is reserved for a system just when its `stands_in_for` names that system and their
   roles are the same. Any other that has the field is an orphan.
 

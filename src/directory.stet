@@ -1,10 +1,10 @@
 // Looks up what the names and addresses in the inventories mean.
 import unicode
-import ./address { Host, Pattern }
+import ./address { Host, Pattern, later_hosts }
 import ./inventory { Inventories, Mistake, Site }
 import ./meaning {
-  answers_at, are_named, is_address_of, is_known_name, is_named, is_reached_by, is_wired, keeps,
-  key_of, leads_to, lists_address, lists_host, means, name_means, site_of,
+  answers_at, are_named, hides_production, is_address_of, is_known_name, is_named, is_reached_by,
+  is_wired, keeps, key_of, leads_to, lists_address, lists_host, means, name_means, site_of,
 }
 import ./sites { Part, ServerId, ServiceId, Sites, Stray, SystemId }
 
@@ -339,18 +339,20 @@ fn Wiring.add(edit self, id: ServerId, link: Link) {
 
 pub type Link = parts(List<Part>) | stray(Stray)
 
-// Finds what an entry in a standby server's `depends_on` means, or returns none if it's unreadable.
+// Finds what an entry in a standby server's `depends_on` means, or returns none if it's refused.
 // Production is asked before the standby site and `outside`, so that neither can hide its address.
 fn follow(given: Inventories, production: Directory, standby: Directory, entry: Str) -> Link? {
   proved require are_directories_of(given, production, standby)
   claim if result is some(link) {
     means(given, entry, link)
   } else {
-    Host.read(unicode.trim(entry)) is none and not is_known_name(given, unicode.trim(entry))
+    hides_production(given, entry)
+      or (Host.read(unicode.trim(entry)) is none and not is_known_name(given, unicode.trim(entry)))
   }
 
   prove production.site == :production and standby.site == :standby
   text = unicode.trim(entry)
+  if later_hosts(text).any(later => production.owners(later) is not none) { return none }
   host = Host.read(text) else return follow_name(text, production, standby)
   if host.is_loopback() { return :parts([]) }
   if production.owners(host) is some(owners) {

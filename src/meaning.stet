@@ -1,7 +1,7 @@
 // What the inventories' names and addresses mean, for claims. Nothing here is built. It looks
 // through the inventories as they were read, and shares no table with the code.
 import unicode
-import ./address { Host, Pattern }
+import ./address { Host, Pattern, later_hosts }
 import ./directory { Link }
 import ./inventory { Inventories, Name, Site }
 import ./sites { Part, ServerId, Stray, SystemId }
@@ -74,6 +74,12 @@ pub spec fn points_to_production(given: Inventories, id: ServerId, host: Host) -
   is_address_of(given, :production, host)
     and not host.is_loopback()
     and any entry in server.depends_on { Host.read(unicode.trim(entry)) == host }
+}
+
+// Whether an entry is a URL that has a production address somewhere after its host.
+pub spec fn hides_production(given: Inventories, entry: Str) -> Bool {
+  opaque
+  any host in later_hosts(unicode.trim(entry)) { is_address_of(given, :production, host) }
 }
 
 pub spec fn answers_at(given: Inventories, site: Site, part: Part, host: Host) -> Bool {
@@ -175,6 +181,7 @@ pub spec fn is_reached_by(given: Inventories, text: Str, host: Host, part: Part)
 // Whether an entry in a standby server's `depends_on` means this link.
 pub spec fn means(given: Inventories, entry: Str, link: Link) -> Bool {
   opaque
+  if hides_production(given, entry) { return false }
   text = unicode.trim(entry)
   host = Host.read(text) else return name_means(given, text, link)
   if host.is_loopback() {
@@ -226,6 +233,10 @@ pub spec fn leads_to(given: Inventories, entry: Str, part: Part) -> Bool {
 pub proof fn nothing_is_hidden(given: Inventories, id: ServerId, parts: [Part], strays: [Stray]) {
   require is_wired(given, id, parts, strays)
   claim keeps_names(given, id, parts, strays)
+  claim every entry in given.standby.systems[Int(id)].depends_on {
+    not hides_production(given, entry)
+  }
+
   claim every host: Host {
     if points_to_production(given, id, host) {
       any stray in strays { stray is :production(target, _) and target == host.text() }

@@ -3,7 +3,7 @@ import unicode
 import ./address { Host }
 import ./directory { Directory, Wiring }
 import ./inventory { Inventories, Role, Server, Service, System }
-import ./meaning { are_named, is_wired, keeps_names, points_to_production }
+import ./meaning { are_named, hides_production, is_wired, keeps_names, points_to_production }
 import ./pairing { Pairing }
 import ./reservations { Orphan, Reservations, are_as_given }
 
@@ -87,6 +87,13 @@ pub fn Sites.new(given: Inventories) -> Sites {
         result.strays.get(id) is some(found)
           and any stray in found { stray is :production(target, _) and target == host.text() }
       }
+    }
+  }
+
+  // A URL that has one after its host is refused.
+  claim every id: ServerId {
+    if succeeds and given.standby.systems.get(Int(id)) is some(server) {
+      every entry in server.depends_on { not hides_production(given, entry) }
     }
   }
 
