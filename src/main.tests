@@ -118,7 +118,10 @@ test "a URL that hides a production address is refused, and isn't repeated" with
 }
 
 test "a range of addresses isn't taken for a host's name" with scenarios {
-  production = one_service.replace("10.1.0.0/16", each("10.1.4.1-10.1.4.9", "10.1.x.x"))
+  production = one_service.replace(
+    "10.1.0.0/16",
+    each("10.1.4.1-10.1.4.9", "10.1.x.x", "10.1.x.y", "tcp://10.1.0.0/16"),
+  )
   spare =
     `{"name": "x", "role": "y", "version": "1", "start_time": "0s", "depends_on": ["10.1.4.7"]}`
   with_tool(() => {
