@@ -153,8 +153,39 @@ test "however a range of IP addresses is written, it's refused or it holds its m
   expect Pattern.read(range) is none or matches(range, "10.1.4.7")
 }
 
+test "an IP address with words for its last numbers is refused, wherever it's written" {
+  words = ["4", "x", "Y", "n", "nnn", "any", "0-255", "host_id"]
+  (third, fourth) = (words[each(0..words.size)], words[each(1..words.size)])
+  range = each("10.1.{third}.{fourth}", "10.{fourth}.{third}.{each("a", "n", "Z")}")
+  for text in ["{range}", "{range}.", "{range}:80", "tcp://{range}/"] {
+    expect Host.read(text) is none
+    expect Pattern.read(text) is none and ServerAddress.read(text) is none
+  }
+}
+
+expect Host.read("http://dr-db/?peer=10.1.x.y") is none
+
+test "a network with a scheme in front is refused where networks are listed" {
+  ip = each("10.1.0.0", "[fd00::]", "[::ffff:10.1.0.0]")
+  start = "{each("tcp://", "jdbc:x://app@")}{ip}{each("", ":80")}"
+  text = "{start}/{each(0..200)}{each("", "?a=1")}"
+  expect Pattern.read(text) is none and ServerAddress.read(text) is none
+  expect Host.read(text) == host("{ip}:1")
+  expect matches("{start}/", text) and matches("{start}/v16", text) and matches("x://db/16", "db")
+}
+
 test "a name can still have numbers in it" {
-  name = each("3par-01", "10-1-4-7", "web.1", "1.pool.example", "10.1.4.7.nip.example", "x")
+  name = each(
+    "3par-01",
+    "10-1-4-7",
+    "web.1",
+    "1.pool.example",
+    "10.1.4.7.nip.example",
+    "x",
+    "0.pool.ntp.org",
+    "10.1.example",
+    "db.1.4.n",
+  )
   expect "{host(name)}" == name
 }
 
