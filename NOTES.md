@@ -83,6 +83,9 @@
 - A dependency with a production address after a URL's host is refused even if that host is
   production's or localhost, or a system has the whole URL for its name.
 - A range of IP addresses has to be written as a network. `10.1.4.1-9` and `10.1.x.x` are refused.
+  So is any other name of four labels that begins with two numbers, or that begins with one and whose
+  last label is a single letter. In `addresses` and `outside`, so is a URL with an IP address and
+  just a number for its path, like `tcp://10.1.0.0/16`, even if it has a port or settings too.
 - A server that points to itself or to localhost depends on nothing by that. One that points to an
   address that several standby systems have depends on them all, whether they list it as a host or
   by a network or a domain. One that points to a standby system's name depends on that system, as

@@ -19,7 +19,19 @@ const host_settings: List<Text> = [
 // Reads a host, a host with a port, or a URL. Only the host is kept, so that a password in a URL
 // can't reach the report.
 pub fn Host.read(text: Str) -> Host? {
-  if not text.contains("://") { return host_with_port(text) }
+  host = try if text.contains("://") { url_host(text) } else { host_with_port(text) }
+  if host is :name(name) and reads_as_a_range(name) { none } else { host }
+}
+
+// Whether a name is an IP address with words for its last numbers, like 10.1.4.nnn or 10.x.y.z.
+fn reads_as_a_range(name: Str) -> Bool {
+  [first, second, _, last] = name.split('.').list() else return false
+  is_digits(first) and (is_digits(second) or (last.size == 1 and last[0].is_letter()))
+}
+
+fn is_digits(text: Str) -> Bool { not text.is_empty() and text.bytes.all(c => c.is_digit()) }
+
+fn url_host(text: Str) -> Host? {
   parts = try url_parts(text)
   if may_mean_another_host(parts) { return none }
   bare_host(try parts.normalized_host())
@@ -114,7 +126,7 @@ fn host_name(text: Str) -> Text? {
   // So those are neither IP addresses nor names.
   last = labels[labels.size - 1]
   ends_as_a_number = last[0].is_digit() or last.bytes.all(c => c == 'x')
-  if labels[0].bytes.all(c => c.is_digit()) and ends_as_a_number { return none }
+  if is_digits(labels[0]) and ends_as_a_number { return none }
   name
 }
 
@@ -165,6 +177,9 @@ pub Pattern is FromText {
     if addr.parse_net_masked(text) is some(network) { return :network(network) }
     host = try Host.read(text)
     :ip(ip) = host else return :host(host)
+
+    // tcp://10.1.0.0/16 is one host as a URL, but was likely meant as a network.
+    if url_parts(text) is some(parts) and is_digits(parts.path.trim_prefix("/")) { return none }
     :network(try addr.Net.new(ip, bits_in(ip)))
   }
 }
