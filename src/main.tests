@@ -1221,3 +1221,15 @@ test "a URL with only the likeness of a production address after its host passes
     expect run_command("p s") == CommandResult { stdout: expected }
   })
 }
+
+test "CPUs against cpus is refused, and both are named" with scenarios {
+  production = one_service.replace(`"version"`, `"capacity": {"CPUs": 4}, "version"`)
+  with_tool(() => {
+    expect run_with(good_server.replace("}", `, "capacity": {"cpus": 4}}`), production)
+      == CommandResult {
+        exit_code: 2,
+        stderr: `standby: s: the resources "CPUs" of "db" and "cpus" of "dr" differ only in case`
+          + "\n",
+      }
+  })
+}
