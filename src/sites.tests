@@ -321,3 +321,27 @@ test "a piece of a URL that isn't a production address as a whole passes" {
   )
   expect not is_refused("http://dr-db/{each("", "?a=", "#")}{piece}/x")
 }
+
+// Two systems and two servers, of four roles. Each resource goes to the one at its position.
+fn sites_with_resources(resources: [(Int, Str)]) -> Sites {
+  var systems = [system("a", "web"), system("b", "sql")]
+  var servers = [server("c", "dns"), server("d", "ntp")]
+  for (at, resource) in resources {
+    edit amounts = if at < 2 { systems[at].capacity } else { servers[at - 2].capacity }
+    amounts[resource] = 0
+  }
+
+  sites_of([service("Records", 1, ["a"])], systems, servers)
+}
+
+test "resources that differ only in case are refused, wherever the two are" {
+  (one, other) = each(("cpus", "CPUs"), ("Mbps", "MBps"), ("mémoire", "MÉMOIRE"))
+  (first, second) = (each(0..4), each(0..4))
+  _ = sites_with_resources([(first, one), (second, one), (second, "{other}2")])
+  var message = ""
+  _ = sites_with_resources([(first, one), (second, other)]) catch mistake {
+    message = mistake.message
+  }
+
+  expect message.contains("\"{one}\"") and message.contains("\"{other}\"")
+}
