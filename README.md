@@ -49,7 +49,8 @@ no service out gives exactly the full report.
 
 ## The inventories
 Both are JSON, as in [example/](example). Fields in bold are required, and an unknown field is
-refused. Times are written as `45s`, `1h 30m` or `7d`. Names, roles and hosts ignore case.
+refused. Times are written as `45s`, `1h 30m` or `7d`. Names, roles and hosts ignore case. Since
+`Mbps` isn't `MBps`, two resources that differ only in case are refused, wherever they are.
 
 | Production | |
 |-|-|

@@ -83,6 +83,26 @@ pub type Site = production | standby
 // A mistake in one site's inventory.
 pub data Mistake { site: Site, message: Text }
 
+// Two resources that differ only in case may be one, like CPUs and cpus, or not, like Mbps and
+// MBps.
+pub fn Inventories.check_resources(self) {
+  listed = @production.systems.map(system => (Site.production, system.name, system.capacity))
+    + @standby.systems.map(server => (Site.standby, server.name, server.capacity))
+  var first_uses = Map<Text, (Text, Name)>()
+  for (site, owner, capacity) in listed {
+    for resource, _ in capacity {
+      (first, first_owner) =
+        first_uses.get_or_insert(unicode.fold_full(resource), (resource, owner))
+      if first == resource { continue }
+      fail Mistake {
+        site,
+        message: "the resources \"{first}\" of \"{first_owner}\" "
+          + "and \"{resource}\" of \"{owner}\" differ only in case",
+      }
+    }
+  }
+}
+
 pub fn read_production(source: [u8]) -> Production { decode<Production>(:production, source) }
 
 pub fn read_standby(source: [u8]) -> Standby { decode<Standby>(:standby, source) }

@@ -112,6 +112,7 @@ pub fn Sites.new(given: Inventories) -> Sites {
     are_by_role(given.production.systems, result.systems_by_role)
   }
 
+  given.check_resources()
   sites = Sites {
     services: given.production.services,
     systems: given.production.systems,
