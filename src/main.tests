@@ -1233,3 +1233,40 @@ test "CPUs against cpus is refused, and both are named" with scenarios {
       }
   })
 }
+
+test "a standby network doesn't hide a production system that's named fd00:0::7" with scenarios {
+  production = `
+    {"services": [{"name": "Records", "tier": 1, "depends_on": ["app"]}],
+     "systems": [
+      {"name": "app", "role": "app", "version": "1"},
+      {"name": "fd00:0::7", "role": "db", "version": "1"}]}
+    `
+  servers = `
+    {"name": "dr-app", "role": "app", "version": "1", "start_time": "1m",
+     "depends_on": ["[fd00:0::7]:5432"]},
+    {"name": "dr-db", "role": "db", "version": "1", "start_time": "1m", "addresses": ["fd00::/64"]}
+    `
+  stdout = """
+    The standby site could NOT cope.
+    Of 1 service: 0 ready, 0 late, 1 blocked.
+    1 standby system still points to production.
+
+    SERVICES
+    Tier  Service  Status   Up after  Target  Gaps
+    1     Records  blocked  -         -       1
+
+    GAPS, WORST FIRST
+    1. dr-app (standby app)
+       STILL POINTS TO PRODUCTION: fd00::7 (fd00:0::7).
+       Blocks tier 1: Records
+
+    PAIRS
+    Production  Role  Up after  Standby  Backup age
+    app         app   -         dr-app   -
+    fd00:0::7   db    1m        dr-db    -
+
+    """
+  with_tool(() => {
+    expect run_with(servers, production) == CommandResult { exit_code: 1, stdout }
+  })
+}
