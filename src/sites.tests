@@ -2,7 +2,7 @@ import addr
 import json
 import random
 import ./inventory { Mistake }
-import ./samples { patterns, server, server_addresses, service, sites_of, system }
+import ./samples { patterns, replica, server, server_addresses, service, sites_of, system }
 
 // What a standby server that has these entries is found to depend on.
 fn followed(entries: [Str]) -> Text {
@@ -344,4 +344,32 @@ test "resources that differ only in case are refused, wherever the two are" {
   }
 
   expect message.contains("\"{one}\"") and message.contains("\"{other}\"")
+}
+
+// Each list has the shortest spelling first.
+const ip_spellings: List<List<Text>> = [
+  ["fd00::7", "fd00:0::7", "FD00:0000:0:0:0:0:0:0007", "[fd00::0.0.0.7]"],
+  ["10.3.0.6", "::ffff:10.3.0.6", "0::FFFF:a03:6", "[::ffff:a03:6]"],
+]
+
+test "a standby system finds a name that's an IP address by any spelling, at either site" {
+  spellings = ip_spellings[each(0..2)]
+  name = spellings[each(0..4)]
+  entry = each_spelling(spellings[each(0..4)].trim_chars(ascii_set("[]")))
+  wide = each(["fd00::/64", "10.3.0.0/16"], ["other", "10.9.9.9"])
+  printed = if entry == name { name } else { spellings[0] }
+  expect followed_past(entry, name, wide) == "production {printed} of {name}"
+  expect followed_past(entry, each(name[..], "db"), wide, [server(name, "x")])
+      .trim_prefix("proxy, ")
+    == name
+}
+
+test "every other use of a name that's an IP address takes any spelling too" {
+  spellings = ip_spellings[each(0..2)]
+  (name, other) = (spellings[each(0..4)], spellings[each(0..4)])
+  services = [service("Records", 1, [other])]
+  sites = sites_of(services, [system(name, "sql")], [replica("dr", "sql", other)])
+  expect sites.reserved.holders.size == 1
+  expect sites_of([service(name, 1, [name])], [], []).find_service(other) is not none
+  expect sites_of(services, [system(name, "sql"), system(other, "sql")], []) fails Mistake { .. }
 }
