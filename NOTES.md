@@ -75,7 +75,9 @@
 - A production address is named after the system with the narrowest entry for it, or the first of
   several. A 6to4 or NAT64 address also matches the IPv4 address that's inside it.
 - An entry points to a system's name if the whole entry is that name, or else if its host is, with or
-  without a final dot. An IPv6 host is compared with names in its shortest spelling.
+  without a final dot.
+- All spellings of an IP address are one name, wherever names are used. So a site can't have systems
+  named both `fd00::7` and `fd00:0::7`.
 - Ports and paths are ignored, and only a URL's host is printed. Names aren't looked up in DNS.
 - A URL that could mean another host is refused. That's one with `;` or `,` in its login, an `@` after
   its host, a second URL, a setting for a host (`host=`, `failoverPartner=`), or any setting or list

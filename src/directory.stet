@@ -1,6 +1,6 @@
 // Looks up what the names and addresses in the inventories mean.
 import unicode
-import ./address { Host, Pattern, later_hosts }
+import ./address { Host, Pattern, later_hosts, name_key, printed_name }
 import ./inventory { Inventories, Mistake, Site }
 import ./meaning {
   answers_at, are_named, hides_production, is_address_of, is_known_name, is_named, is_reached_by,
@@ -134,7 +134,7 @@ fn Directory.add(edit self, part: Part, name: Str, addresses: [Pattern]) {
     every key: Text {
       every other: Part {
         (@names.get(key) == other)
-          == ((old @names).get(key) == other or (other == part and key == unicode.name_key(name)))
+          == ((old @names).get(key) == other or (other == part and key == name_key(name)))
       }
     }
   }
@@ -152,7 +152,7 @@ fn Directory.add(edit self, part: Part, name: Str, addresses: [Pattern]) {
     fail Mistake { site: @site, message: "the name \"{name}\" is used twice" }
   }
 
-  @names[unicode.name_key(name)] = part
+  @names[name_key(name)] = part
   for pattern in addresses {
     if pattern is :host(host) {
       @hosts.get_or_insert(host, []).push(part)
@@ -162,7 +162,7 @@ fn Directory.add(edit self, part: Part, name: Str, addresses: [Pattern]) {
   }
 }
 
-fn Directory.find(self, name: Str) -> Part? { try @names.get(unicode.name_key(name)) }
+fn Directory.find(self, name: Str) -> Part? { try @names.get(name_key(name)) }
 
 pub fn Directory.find_system(self, name: Str) -> SystemId? {
   claim every given: Inventories {
@@ -184,11 +184,11 @@ pub fn Directory.find_all(self, dependent: Str, names: [inventory.Name]) -> List
   var parts = Set<Part>()
   for at, name in names {
     invariant every done in 0..at {
-      @names.get(unicode.name_key(names[done])) is some(found) and parts.has(found)
+      @names.get(name_key(names[done])) is some(found) and parts.has(found)
     }
 
     invariant every found in parts {
-      any done in 0..at { @names.get(unicode.name_key(names[done])) == found }
+      any done in 0..at { @names.get(name_key(names[done])) == found }
     }
 
     part = @find(name) else fail Mistake {
@@ -353,7 +353,7 @@ fn follow(given: Inventories, production: Directory, standby: Directory, entry: 
   prove production.site == :production and standby.site == :standby
   text = unicode.trim(entry)
   if later_hosts(text).any(later => production.owners(later) is not none) { return none }
-  host = Host.read(text) else return follow_name(text, production, standby)
+  host = Host.read(text) else return follow_name(given, text, production, standby)
   if host.is_loopback() { return :parts([]) }
   if production.owners(host) is some(owners) {
     owner: SystemId? = if owners.first() is some(:system(id)) { id } else { none }
@@ -361,9 +361,9 @@ fn follow(given: Inventories, production: Directory, standby: Directory, entry: 
   }
 
   // A host has lost any final dot, which a system's name may still have.
-  named = follow_name(text, production, standby)
-    else follow_name("{host}", production, standby)
-    else follow_name(host.with_final_dot(), production, standby)
+  named = follow_name(given, text, production, standby)
+    else follow_name(given, "{host}", production, standby)
+    else follow_name(given, host.with_final_dot(), production, standby)
   if named is some(:stray(_)) and not standby.has_host(host) { return named }
 
   servers = standby.reached_by(text, host)
@@ -373,14 +373,12 @@ fn follow(given: Inventories, production: Directory, standby: Directory, entry: 
   :stray(:unknown("{host}"))
 }
 
-fn follow_name(name: Str, production: Directory, standby: Directory) -> Link? {
-  claim every given: Inventories {
-    if are_directories_of(given, production, standby) {
-      (result is not none) == is_known_name(given, name)
-        and if result is some(link) { name_means(given, name, link) }
-    }
-  }
+fn follow_name(given: Inventories, name: Str, production: Directory, standby: Directory) -> Link? {
+  proved require are_directories_of(given, production, standby)
+  claim (result is not none) == is_known_name(given, name)
+  claim if result is some(link) { name_means(given, name, link) }
 
   if standby.find(name) is some(server) { return :parts([server]) }
-  :stray(:production(name, try production.find_system(name)))
+  id = try production.find_system(name)
+  :stray(:production(printed_name(name, given.production.systems[Int(id)].name), id))
 }

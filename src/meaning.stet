@@ -1,7 +1,7 @@
 // What the inventories' names and addresses mean, for claims. Nothing here is built. It looks
 // through the inventories as they were read, and shares no table with the code.
 import unicode
-import ./address { Host, Pattern, later_hosts }
+import ./address { Host, Pattern, later_hosts, name_key, printed_name }
 import ./directory { Link }
 import ./inventory { Inventories, Name, Site }
 import ./sites { Part, ServerId, Stray, SystemId }
@@ -10,17 +10,17 @@ pub spec fn site_of(part: Part) -> Site {
   if part is :server(_) { :standby } else { :production }
 }
 
-// A part's name, without its case or the spaces around it.
+// A part's name, in the form that it's compared in.
 pub spec fn key_of(given: Inventories, part: Part) -> Text? {
   match part {
-    :service(id) => unicode.name_key((try given.production.services.get(Int(id))).name)
-    :system(id) => unicode.name_key((try given.production.systems.get(Int(id))).name)
-    :server(id) => unicode.name_key((try given.standby.systems.get(Int(id))).name)
+    :service(id) => name_key((try given.production.services.get(Int(id))).name)
+    :system(id) => name_key((try given.production.systems.get(Int(id))).name)
+    :server(id) => name_key((try given.standby.systems.get(Int(id))).name)
   }
 }
 
 pub spec fn is_named(given: Inventories, site: Site, part: Part, name: Str) -> Bool {
-  site_of(part) == site and key_of(given, part) == unicode.name_key(name)
+  site_of(part) == site and key_of(given, part) == name_key(name)
 }
 
 // Whether each of these names means something at a site, and `parts` are just what they mean.
@@ -159,8 +159,9 @@ pub spec fn name_means(given: Inventories, name: Str, link: Link) -> Bool {
       and every part: Part { (part == server) == is_named(given, :standby, part, name) }
   } else {
     link is :stray(:production(target, some(id)))
-      and target == name
       and is_named(given, :production, :system(id), name)
+      and given.production.systems.get(Int(id)) is some(system)
+      and target == printed_name(name, system.name)
   }
 }
 

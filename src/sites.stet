@@ -1,6 +1,5 @@
 // Both inventories together, with every dependency resolved to the thing that it names.
-import unicode
-import ./address { Host }
+import ./address { Host, name_key }
 import ./directory { Directory, Wiring }
 import ./inventory { Inventories, Role, Server, Service, System }
 import ./meaning { are_named, hides_production, is_wired, keeps_names, points_to_production }
@@ -231,8 +230,8 @@ pub fn Sites.strays_of(self, server: ServerId) -> [Stray] {
 }
 
 pub fn Sites.find_service(self, name: Str) -> ServiceId? {
-  key = unicode.name_key(name)
-  ServiceId.at(@services, try @services.find_where(each => unicode.name_key(each.name) == key))
+  key = name_key(name)
+  ServiceId.at(@services, try @services.find_where(each => name_key(each.name) == key))
 }
 
 // The services, most critical first. Within a tier they keep the inventory's order.
