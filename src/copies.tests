@@ -66,6 +66,12 @@ test "an exact copy could cope, even if its databases don't tell its application
   expect could_cope(Network.random(each(0..4), applications: each(11, 166), is_anchored: false))
 }
 
+test "a copy of 80 applications could cope, with an unused storage server beside it" {
+  var network = Network.random(0, applications: 80, is_anchored: false)
+  network.servers.push(server("san", "storage"))
+  expect could_cope(network)
+}
+
 test "an exact copy could cope, whichever of its twins are reserved" {
   seed = each(0..20)
   var rng = random.new(u64(seed)), network = Network.random(seed, applications: each(5, 30))
