@@ -72,6 +72,25 @@ test "a copy of 80 applications could cope, with an unused storage server beside
   expect could_cope(network)
 }
 
+test "a copy could cope, whichever few unused systems either site gains" {
+  set_time_limit(120s)
+  seed = each(0..12)
+  var rng = random.new(u64(seed))
+  var network = Network.random(seed, applications: each(80, 165), is_anchored: false)
+  for at in 0..1 + rng.below(5) {
+    role = ["web", "app", "data0", "fax"][rng.below(4)]
+    cpus = 1 << rng.below(6)
+    if rng.below(2) == 0 {
+      network.systems.insert(rng.below(80), system("unused{at}", role, cpus: cpus))
+    } else {
+      spare = server("unused{at}", role, cpus: cpus, start_time: rng.below(100) * 1m)
+      network.servers.insert(rng.below(80), Server { ..spare, backup_age: span(1h) })
+    }
+  }
+
+  expect could_cope(network)
+}
+
 test "an exact copy could cope, whichever of its twins are reserved" {
   seed = each(0..20)
   var rng = random.new(u64(seed)), network = Network.random(seed, applications: each(5, 30))
