@@ -180,8 +180,10 @@ That line never appears when every service is ready, or when no standby system i
 `--tier` it appears just when it does in the full report, even if every chosen service is ready.
 
 Where the limit is met depends on the site more than on its size. The search settles most exact
-copies of 500 systems in under a second. But a copy whose stacks differ only in their start times can
-be too much for it, and so can a few dozen systems that compete for groups of odd-sized servers.
+copies of 500 systems in under a second, even if either site has a few more systems that depend on
+nothing and that nothing depends on. But a copy whose stacks differ only in their start times can be
+too much for it. So can a copy with one wire or size changed, if only wires and sizes tell its stacks
+apart, and a few dozen systems that compete for groups of odd-sized servers.
 
 The search starts from a quick draft, which has about as many steps again for sharing out groups.
 With those, 1,000 systems of one role took about 2 s in all.
