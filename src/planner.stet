@@ -8,7 +8,7 @@ import ./faults
 import ./inventory { Role }
 import ./outline { Outline, Vacancy, amounts, is_covered, resources_of }
 import ./pairing { Pairing }
-import ./pool { Amounts, Pool, Request }
+import ./pool { Amounts, Outcome, Pool, Request }
 import ./reservations
 import ./schedule { Schedule, Status }
 import ./sites { Part, ServerId, ServiceId, Sites, SystemId, systems_among }
@@ -80,7 +80,8 @@ fn Planner.draft(edit self, sites: Sites) -> Pairing {
     parts = @needed_by(sites, service)
     systems = systems_among(parts)
     @by_urgency.extend(systems)
-    if not parts.any(part => @in_circles.has(part)) { _ = @place_all(sites, systems, :working) }
+    if parts.any(part => @in_circles.has(part)) or @has_known_shortage(systems) { continue }
+    _ = @place_all(sites, systems, :working)
   }
 
   // The rest are paired as well as they can be, so that the report shows what's really lacking.
@@ -170,6 +171,8 @@ type Planner {
   // Only a role that both sites have has a share.
   shares: Map<Role, Share> = Map(),
   placed: Set<SystemId> = Set(),
+  // Each system that was found to have no room on working servers, and the rivals that took it.
+  shortages: Map<SystemId, List<SystemId>> = Map(),
   // The systems, those of the most critical services first.
   by_urgency: Set<SystemId> = Set(),
   steps_left: Int = draft_steps,
@@ -219,57 +222,87 @@ fn Planner.place_all(edit self, sites: Sites, systems: [SystemId], choice: Choic
   wanted = systems.filter(id => not @placed.has(id))
   if not wanted.all(id => @shares.has(sites.systems[id].role)) { return false }
 
-  var before = Map<Role, Share>(), fits = true
+  var before = Map<Role, Share>(), outcome = Outcome.placed, count = 0
   for id in wanted {
     role = sites.systems[id].role
     if not before.has(role) { before[role] = @shares[role] }
-    fits = @place(sites, id, choice)
-    if not fits { break }
+    outcome = @place(sites, id, choice)
+    if outcome != :placed { break }
+    count += 1
   }
 
-  if fits and not @has_set_back_a_service(sites, before) {
+  if outcome == :placed and not @has_set_back_a_service(sites, before) {
     @placed.extend(wanted)
     return true
   }
 
   for role, share in before { @shares[role] = share }
+  if outcome == :no_room and choice == :working {
+    @note_shortage(sites, wanted[count], wanted[..count])
+  }
+
   false
 }
 
-fn Planner.place(edit self, sites: Sites, id: SystemId, choice: Choice) -> Bool {
-  system = sites.systems[id]
-  for server in sites.reserved.counterparts(id) {
-    if choice == :working and not @unpaired.ready_after.has(:server(server)) { return false }
-    if not faults.suits(sites.servers[server], system) { return false }
+// A system's rivals are those of its role that went ahead of it, unless it has no room even without
+// them. Finding that out takes none of the draft's steps.
+fn Planner.note_shortage(edit self, sites: Sites, id: SystemId, ahead: [SystemId]) {
+  role = sites.systems[id].role
+  var rivals = ahead.filter(other => sites.systems[other].role == role)
+  if not rivals.is_empty() {
+    share = copy @shares[role]
+    steps_left = replace(edit @steps_left, 0)
+    if @place(sites, id, :working) == :no_room { rivals.clear() }
+    @shares[role] = share
+    @steps_left = steps_left
   }
 
-  if is_covered(sites, id) { return true }
+  @shortages[id] = rivals
+}
+
+// Many services can share one shortage, and it's slow to find it again for each of them.
+fn Planner.has_known_shortage(self, systems: [SystemId]) -> Bool {
+  wanted = Set.of(systems)
+  systems.any(id => {
+    rivals = @shortages.get(id) else return false
+    rivals.all(rival => wanted.has(rival) or @placed.has(rival))
+  })
+}
+
+fn Planner.place(edit self, sites: Sites, id: SystemId, choice: Choice) -> Outcome {
+  system = sites.systems[id]
+  for server in sites.reserved.counterparts(id) {
+    if choice == :working and not @unpaired.ready_after.has(:server(server)) { return :no_room }
+    if not faults.suits(sites.servers[server], system) { return :no_room }
+  }
+
+  if is_covered(sites, id) { return :placed }
   Vacancy { needs, places } = Vacancy.of(sites, id, @shares[system.role].resources)
-  if places == 0 { return false }
+  if places == 0 { return :no_room }
   request = Request { needs, max_servers: places, options: @options(sites, id, choice) }
 
   allowed = @steps_left / 32
   var steps_left = allowed + own_steps
-  is_placed = @shares[system.role].add(id, request, edit steps_left)
+  outcome = @shares[system.role].add(id, request, edit steps_left)
   @steps_left -= allowed - steps_left.clamp(0, allowed)
-  is_placed
+  outcome
 }
 
 // Unless the system is placed, the share is left as it was.
-fn Share.add(edit self, id: SystemId, request: Request, edit steps_left: Int) -> Bool {
+fn Share.add(edit self, id: SystemId, request: Request, edit steps_left: Int) -> Outcome {
   outcome = @pool.add(request, edit steps_left)
-  if outcome == :no_room { return false }
+  if outcome == :no_room { return :no_room }
   alone = Request { ..request, max_servers: 1 }
   if edit @one_each is some(one_each) and one_each.add(alone, edit steps_left) == :placed {
     if outcome == :gave_up { @pool.add_as_in(request, one_each) }
   } else if outcome == :placed {
     @one_each = none
   } else {
-    return false
+    return :gave_up
   }
 
   @systems.push(id)
-  true
+  :placed
 }
 
 // The free servers that a system may have. Those that are wired as it is come first, and then the
