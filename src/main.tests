@@ -1270,3 +1270,140 @@ test "a standby network doesn't hide a production system that's named fd00:0::7"
     expect run_with(servers, production) == CommandResult { exit_code: 1, stdout }
   })
 }
+
+test "a small twin that points to production brings no shortage" with scenarios {
+  production = `
+    {"addresses": ["10.1.0.0/16"],
+     "services": [
+      {"name": "Records", "tier": 1, "depends_on": ["lab-web", "ehr-web"]}],
+     "systems": [
+      {"name": "lab-web", "role": "web", "version": "1", "capacity": {"cpus": 2}},
+      {"name": "ehr-web", "role": "web", "version": "1", "capacity": {"cpus": 8}}]}
+    `
+  servers = `
+    {"name": "dr-lab-web", "role": "web", "version": "1", "capacity": {"cpus": 2},
+     "depends_on": ["10.1.4.7"], "start_time": "1m"},
+    {"name": "dr-ehr-web", "role": "web", "version": "1", "capacity": {"cpus": 8},
+     "start_time": "1m"}
+    `
+  stdout = """
+    The standby site could NOT cope.
+    Of 1 service: 0 ready, 0 late, 1 blocked.
+    1 standby system still points to production.
+
+    SERVICES
+    Tier  Service  Status   Up after  Target  Gaps
+    1     Records  blocked  -         -       1
+
+    GAPS, WORST FIRST
+    1. dr-lab-web (standby web)
+       STILL POINTS TO PRODUCTION: 10.1.4.7.
+       Blocks tier 1: Records
+
+    PAIRS
+    Production  Role  Up after  Standby     Backup age
+    lab-web     web   -         dr-lab-web  -
+    ehr-web     web   1m        dr-ehr-web  -
+
+    """
+  with_tool(() => {
+    expect run_with(servers, production) == CommandResult { exit_code: 1, stdout }
+  })
+}
+
+test "a production address among three twins brings no shortage" with scenarios {
+  production = `
+    {"addresses": ["10.1.0.0/16"],
+     "services": [
+      {"name": "Records", "tier": 1, "depends_on": ["lab-web", "rx-web", "ehr-web"]}],
+     "systems": [
+      {"name": "lab-web", "role": "web", "version": "1", "capacity": {"cpus": 2}},
+      {"name": "rx-web", "role": "web", "version": "1", "capacity": {"cpus": 4}},
+      {"name": "ehr-web", "role": "web", "version": "1", "capacity": {"cpus": 8}}]}
+    `
+  servers = `
+    {"name": "dr-lab-web", "role": "web", "version": "1", "capacity": {"cpus": 2},
+     "depends_on": ["10.1.4.7"], "start_time": "1m"},
+    {"name": "dr-rx-web", "role": "web", "version": "1", "capacity": {"cpus": 4},
+     "start_time": "1m"},
+    {"name": "dr-ehr-web", "role": "web", "version": "1", "capacity": {"cpus": 8},
+     "start_time": "1m"}
+    `
+  stdout = """
+    The standby site could NOT cope.
+    Of 1 service: 0 ready, 0 late, 1 blocked.
+    1 standby system still points to production.
+
+    SERVICES
+    Tier  Service  Status   Up after  Target  Gaps
+    1     Records  blocked  -         -       1
+
+    GAPS, WORST FIRST
+    1. dr-lab-web (standby web)
+       STILL POINTS TO PRODUCTION: 10.1.4.7.
+       Blocks tier 1: Records
+
+    PAIRS
+    Production  Role  Up after  Standby     Backup age
+    lab-web     web   -         dr-lab-web  -
+    rx-web      web   1m        dr-rx-web   -
+    ehr-web     web   1m        dr-ehr-web  -
+
+    """
+  with_tool(() => {
+    expect run_with(servers, production) == CommandResult { exit_code: 1, stdout }
+  })
+}
+
+test "a twin that's too small brings no shortage in another role" with scenarios {
+  production = `
+    {"services": [
+      {"name": "Records", "tier": 1, "depends_on": ["ehr-web"]},
+      {"name": "Lab", "tier": 2, "depends_on": ["lab-web"], "target": "11m"}],
+     "systems": [
+      {"name": "lab-app", "role": "app", "version": "1", "capacity": {"cpus": 4}},
+      {"name": "ehr-app", "role": "app", "version": "1", "capacity": {"cpus": 16},
+       "depends_on": ["lab-app"]},
+      {"name": "lab-web", "role": "web", "version": "1", "capacity": {"cpus": 2},
+       "depends_on": ["lab-app"]},
+      {"name": "ehr-web", "role": "web", "version": "1", "capacity": {"cpus": 8},
+       "depends_on": ["ehr-app"]}]}
+    `
+  servers = `
+    {"name": "dr-lab-app", "role": "app", "version": "1", "capacity": {"cpus": 2},
+     "start_time": "1m"},
+    {"name": "dr-ehr-app", "role": "app", "version": "1", "capacity": {"cpus": 16},
+     "depends_on": ["dr-lab-app"], "start_time": "1m"},
+    {"name": "dr-lab-web", "role": "web", "version": "1", "capacity": {"cpus": 2},
+     "depends_on": ["dr-lab-app"], "start_time": "10m"},
+    {"name": "dr-ehr-web", "role": "web", "version": "1", "capacity": {"cpus": 8},
+     "depends_on": ["dr-ehr-app"], "start_time": "1m"}
+    `
+  stdout = """
+    The standby site could NOT cope.
+    Of 2 services: 0 ready, 0 late, 2 blocked.
+
+    SERVICES
+    Tier  Service  Status   Up after  Target  Gaps
+    1     Records  blocked  -         -       1
+    2     Lab      blocked  -         11m     1
+
+    GAPS, WORST FIRST
+    1. lab-app (production app)
+       Not enough cpus: 2 on dr-lab-app, of the 4 needed.
+       Already promised: dr-ehr-app to ehr-app.
+       Blocks tier 1: Records
+       Blocks tier 2: Lab
+
+    PAIRS
+    Production  Role  Up after  Standby     Backup age
+    lab-app     app   -         dr-lab-app  -
+    ehr-app     app   -         dr-ehr-app  -
+    lab-web     web   -         dr-lab-web  -
+    ehr-web     web   -         dr-ehr-web  -
+
+    """
+  with_tool(() => {
+    expect run_with(servers, production) == CommandResult { exit_code: 1, stdout }
+  })
+}
