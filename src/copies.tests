@@ -4,7 +4,7 @@ import ./assessment { Assessment }
 import ./inventory { Name, Server, Service, System }
 import ./planner { Plan }
 import ./report
-import ./samples { capacity, server, service, sites_of, span, system }
+import ./samples { capacity, pairing_of, server, service, sites_of, span, system }
 
 // Each application has a database with a role of its own, an app server and a web server. `uses`
 // has the applications whose databases each one needs, directly or not.
@@ -130,4 +130,43 @@ test "a stale database in a copy is the worst gap, and blocks just the services 
   }
 
   expect sites.name(assessment.gaps[0].part) == "db{stale}"
+}
+
+// Web servers that depend on nothing. Each twin has its system's position, and the first is faulty.
+fn unwired_copy(seed: Int, count: Int) -> Network {
+  var rng = random.new(u64(seed)), network = Network {}
+  for at in 0..count {
+    network.add(edit rng, "web{at}", "web", [])
+    size = capacity(2 + rng.below(count), seed % 2 * rng.below(4))
+    network.systems[at].capacity = size
+    network.servers[at].capacity = size
+    network.systems[at].max_servers = 1 + rng.below(1 + seed % 3)
+  }
+
+  for at in 0..1 + rng.below(count / 2) {
+    names = List.filled_by(1 + rng.below(5), _ => "web{rng.below(count)}")
+    target = span((names.map(name => network.up_after[name]).max() else 0s) * 5 / 4)
+    network.services.push(Service {
+      ..service("{at}", 1 + rng.below(3), names.map(name => name[..])),
+      target,
+    })
+  }
+
+  network.services.push(service("all", 4, network.systems.map(each => each.name[..])))
+  edit faulty = network.servers[0]
+  if rng.below(3) == 0 { faulty.capacity["cpus"] = 1 } else { faulty.depends_on = ["10.1.4.7"] }
+  network
+}
+
+test "an unwired copy has no more gaps than its twins would, unless a service gains by it" {
+  set_time_limit(120s)
+  (count, seeds) = each((6, 300), (9, 300), (40, 100), (500, 4))
+  network = unwired_copy(each(0..seeds), count)
+  sites = sites_of(network.services, network.systems, network.servers)
+  found = Assessment.new(sites, Plan.new(sites).pairing)
+  twins = Assessment.new(sites, pairing_of(sites, List.filled_by(count, at => (at, at))))
+  statuses = [found, twins].map(
+    each => sites.services_by_tier().map(id => Int(each.schedule.status(sites, id)))
+  )
+  expect (statuses[0], found.gaps.size) <= (statuses[1], twins.gaps.size)
 }

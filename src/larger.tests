@@ -236,9 +236,9 @@ test "on 10 to 40 systems, no exchange is left, and each inventory's own circles
       expect is_reported or not world.is_in_circle(unpaired, sites.name(part))
     }
 
-    if not plan.is_best or world.count_in_circles(found) == 0 { continue }
+    if not plan.is_best { continue }
     expect world.exchanges(found) == []
-    sure_with_circles += 1
+    if world.count_in_circles(found) > 0 { sure_with_circles += 1 }
   }
 
   expect sure_with_circles >= 15
@@ -275,7 +275,7 @@ test "on 10 to 40 systems, the exchanges from a scrambled pairing lose nothing, 
     after = holders_in(sites, plan)
     expect world.loses_nothing(before, after) and world.exchanges(after) == []
     if after == before { continue }
-    expect world.count_in_circles(after) < world.count_in_circles(before)
+    expect world.gains(before, after)
     changed += 1
   }
 

@@ -365,14 +365,18 @@ pub fn World.statuses(self, holders: Holders) -> List<Int> {
   })
 }
 
-// Tries every way to give out the remaining servers, and returns the best of those that count.
-pub fn World.best_statuses(self, holders: Holders = []) -> List<Int>? {
+pub fn World.best_statuses(self) -> List<Int>? {
+  @pairings().map(holders => @statuses(holders)).min()
+}
+
+// Tries every way to give out the remaining servers, and returns those that count.
+pub fn World.pairings(self, holders: Holders = []) -> List<Holders> {
   if holders.size == @servers.size {
-    return if @allows(holders) { @statuses(holders) } else { none }
+    return if @allows(holders) { [holders] } else { [] }
   }
 
   next = @servers[holders.size]
-  if next.stands_in_for is not none { return @best_statuses(holders + [@reserved_for(next)]) }
+  if next.stands_in_for is not none { return @pairings(holders + [@reserved_for(next)]) }
 
   takers = @systems.filter(wanted => {
     wanted.role == @servers[holders.size].role
@@ -380,7 +384,7 @@ pub fn World.best_statuses(self, holders: Holders = []) -> List<Int>? {
   })
 
   choices: Holders = [none] + takers.map(wanted => some("{wanted.name}"))
-  choices.filter_map(holder => @best_statuses(holders + [holder])).min()
+  choices.flat_map(holder => @pairings(holders + [holder]))
 }
 
 test "on a small site no pairing is better than the one reported, and the report is sure of it" {
@@ -457,35 +461,67 @@ pub fn World.count_in_circles(self, holders: Holders) -> Int {
   @systems.count(each => @is_in_circle(holders, each.name))
 }
 
+pub fn World.count_with_gaps(self, holders: Holders) -> Int {
+  @systems.count(each => @is_broken(holders, each.name))
+}
+
 // Whether `after` counts, sets no service back, and leaves no more systems with gaps of their own.
 pub fn World.loses_nothing(self, before: Holders, after: Holders) -> Bool {
   (earlier, later) = (@statuses(before), @statuses(after))
   @allows(after)
     and every at in 0..earlier.size { later[at] <= earlier[at] }
-    and @systems.count(each => @is_broken(after, each.name))
-      <= @systems.count(each => @is_broken(before, each.name))
+    and @count_with_gaps(after) <= @count_with_gaps(before)
+}
+
+// Whether `after` has fewer systems in circles, or as many and fewer with gaps of their own.
+pub fn World.gains(self, before: Holders, after: Holders) -> Bool {
+  (@count_in_circles(after), @count_with_gaps(after))
+    < (@count_in_circles(before), @count_with_gaps(before))
 }
 
 // The pairings that one exchange of two systems' counterparts should turn this one into.
 pub fn World.exchanges(self, holders: Holders) -> List<Holders> {
-  in_circles = @count_in_circles(holders)
   var found = List<Holders>()
-  for one in @systems.filter(each => @is_in_circle(holders, each.name)) {
+  for one in @systems.filter(
+    each => @is_in_circle(holders, each.name) or @is_broken(holders, each.name)
+  ) {
     for other in @systems.filter(each => each.role == one.role) {
       if @has_reserved(one) or @has_reserved(other) { continue }
       var after = copy holders
       for at in group_of(holders, one.name) { after[at] = "{other.name}" }
       for at in group_of(holders, other.name) { after[at] = "{one.name}" }
-      if @loses_nothing(holders, after) and @count_in_circles(after) < in_circles {
-        found.push(after)
-      }
+      if @loses_nothing(holders, after) and @gains(holders, after) { found.push(after) }
     }
   }
 
   found
 }
 
-test "no circle is reported that one exchange would remove or shrink" {
+// The pairings with the same statuses, no more systems in circles, and fewer with their own gaps.
+fn World.with_fewer_gaps(self, holders: Holders) -> List<Holders> {
+  gaps = @count_with_gaps(holders)
+  if gaps == 0 { return [] }
+  @pairings().filter(other => {
+    @count_with_gaps(other) < gaps
+      and @statuses(other) == @statuses(holders)
+      and @count_in_circles(other) <= @count_in_circles(holders)
+  })
+}
+
+test "on a small site, no pairing that's otherwise as good has fewer gaps" {
+  set_time_limit(120s)
+  seed = each(0..800)
+  plain = each(
+    World.random(seed, is_tangled: true),
+    World.crowded(seed),
+    World.drifted(seed, 3 + seed % 3),
+  )
+  world = each(plain, plain.with_reservations(seed))
+  sites = sites_of(world.services, world.systems, world.servers)
+  expect world.with_fewer_gaps(holders_in(sites, Plan.new(sites))) == []
+}
+
+test "no circle or gap is reported that one exchange would remove or shrink" {
   seed = each(0..1500)
   world = each(World.drifted(seed, 2 + seed % 7), World.crowded(seed))
   sites = sites_of(world.services, world.systems, world.servers)
