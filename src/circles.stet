@@ -95,15 +95,16 @@ pub fn Circles.has_group_on_top(self, system: SystemId) -> Bool {
   dependents.all(group => @leaders[@node_of_group[group]] != circle)
 }
 
-// If an exchange would leave fewer systems in circles, returns the two systems' region as it would
-// be then. Nothing outside that region changes.
+// If an exchange would leave at least `min_freed` fewer systems in circles, returns the two
+// systems' region as it would be then. Nothing outside that region changes.
 pub fn Circles.try_exchange(
   edit self,
   one: SystemId,
   other: SystemId,
+  min_freed: Int,
   edit effort: Effort,
 ) -> Region? {
-  if not @may_shrink(Int(one), Int(other)) { return none }
+  if min_freed > 0 and not @may_shrink(Int(one), Int(other)) { return none }
   @swap_groups(Int(one), Int(other))
   region = @survey([Int(one), Int(other)])
   @swap_groups(Int(one), Int(other))
@@ -116,7 +117,7 @@ pub fn Circles.try_exchange(
     if region.is_in_circle(place) { freed -= 1 }
   }
 
-  if freed > 0 { region } else { none }
+  if freed >= min_freed { region } else { none }
 }
 
 // Makes the exchange that `try_exchange` has just returned this region for.

@@ -46,8 +46,10 @@ test "the circles are the schedule's, through any run of exchanges" {
 
       pairing.exchange(one, other)
       after = scheduled_circles(sites, pairing)
-      tried = circles.try_exchange(one, other, edit effort)
-      expect (tried is not none) == (after.sum(each => each.size) < before.sum(each => each.size))
+      min_freed = rng.below(2)
+      tried = circles.try_exchange(one, other, min_freed, edit effort)
+      expect (tried is not none)
+        == (after.sum(each => each.size) + min_freed <= before.sum(each => each.size))
       if tried is some(region) { circles.exchange(region) } else { pairing.exchange(one, other) }
     }
   }

@@ -1,10 +1,11 @@
-// Removes circles that come from the pairing, by letting two systems of a role exchange all their
-// counterparts. An exchange has to leave fewer systems in circles, no service worse off, no more
-// systems with a gap of their own, and no group that's padded or too large. A system with a
-// reserved counterpart takes no part.
+// Removes circles and gaps that come from the pairing, by letting two systems of a role exchange
+// all their counterparts. An exchange has to leave fewer systems in circles or fewer with a gap of
+// their own, and no more of either, with no service worse off and no group that's padded or too
+// large. A system with a reserved counterpart takes no part.
 import ./circles { Circles, Region }
+import ./deadlines { is_up_by }
 import ./effort { Effort, Exhausted }
-import ./faults
+import ./faults { falls_short }
 import ./inventory { System }
 import ./outline { amounts }
 import ./pairing { Pairing }
@@ -12,18 +13,13 @@ import ./pool
 import ./schedule { Schedule, ready_time, status_after, step_of }
 import ./sites { Part, ServerId, Sites, SystemId, systems_among }
 
-// Makes exchanges until none is left, or returns false if the steps run out first. `ranks` numbers
-// the parts so that each comes after what its own inventory says it needs.
-pub fn untangle(
-  sites: Sites,
-  ranks: Map<Part, Int>,
-  edit pairing: Pairing,
-  max_steps: Int,
-) -> Bool {
+// Makes exchanges until none is left, or returns false if the steps run out first. `unpaired` is
+// the schedule with nothing paired.
+pub fn untangle(sites: Sites, unpaired: Schedule, edit pairing: Pairing, max_steps: Int) -> Bool {
   start = Schedule.new(sites, pairing)
-  if start.circles.is_empty() { return true }
+  if start.circles.is_empty() and faults.count_short(sites, pairing) == 0 { return true }
 
-  var exchanger = Exchanger.new(sites, ranks, pairing, start.ready_after, max_steps)
+  var exchanger = Exchanger.new(sites, unpaired, pairing, start, max_steps)
   var has_finished = true
   exchanger.run(sites) catch Exhausted(_) { has_finished = false }
   for (one, other) in exchanger.made { pairing.exchange(one, other) }
@@ -37,19 +33,37 @@ type Exchanger {
   circles: Circles,
   // As in the schedule, except that a blocked system's servers may have no entry.
   times: Map<Part, Duration>,
+  unpaired: read Schedule,
+  // Each part comes after what its own inventory says it needs.
   ranks: Map<Part, Int>,
+  // From before the first exchange. They rule out many that would set a service back, at little
+  // cost.
+  deadlines: List<Int>,
   effort: Effort,
 }
 
 fn Exchanger.new(
   sites: Sites,
-  ranks: Map<Part, Int>,
+  unpaired: read Schedule,
   pairing: Pairing,
-  times: Map<Part, Duration>,
+  start: Schedule,
   max_steps: Int,
 ) -> Exchanger {
-  circles = Circles.new(sites, pairing)
-  Exchanger { pairing, circles, times, ranks, effort: Effort.new(max_steps) }
+  Exchanger {
+    pairing,
+    circles: Circles.new(sites, pairing),
+    times: start.ready_after,
+    unpaired,
+    ranks: unpaired.ranks(),
+    deadlines: deadlines.of_systems(sites, start),
+    effort: Effort.new(max_steps),
+  }
+}
+
+// How many systems an exchange has to free from circles, and how many from gaps of their own.
+table Aim       | circles: Int | gaps: Int {
+  shrink_circle | 1            | 0
+  save_gap      | 0            | 1
 }
 
 // Where a system looks for a partner. Its own circle comes first, since an exchange there moves no
@@ -61,7 +75,27 @@ fn Exchanger.run(edit self, sites: Sites) {
   loop {
     count = @made.size
     for partners in Partners.all { @sweep(sites, partners) }
+    if @made.size == count { @sweep_gaps(sites) }
     if @made.size == count { return }
+  }
+}
+
+// Tries each system that has a gap of its own with each partner whose group would do for it.
+fn Exchanger.sweep_gaps(edit self, sites: Sites) {
+  for one: SystemId, system in sites.systems {
+    cost = 30 + 20 * system.capacity.size
+    @effort.spend(cost)
+    if not may_exchange(sites, one) { continue }
+    if not falls_short(sites, @pairing.counterparts(one), system) { continue }
+    for server in (sites.free_by_role.get(system.role) else []) {
+      @effort.spend(10)
+      if not faults.suits(sites.servers[server], system) { continue }
+      @effort.spend(cost)
+      other = @pairing.holders.get(server) else continue
+      group = @pairing.counterparts(other)
+      if group[0] != server or falls_short(sites, group, system) { continue }
+      if @try_exchange(sites, one, other, :save_gap) is not none { break }
+    }
   }
 }
 
@@ -77,7 +111,7 @@ fn Exchanger.sweep(edit self, sites: Sites, partners: Partners) {
 
       // Two systems that are both in circles are tried when it's the earlier one's turn.
       if other <= one and @circles.around(other) is not none { continue }
-      region = @try_exchange(sites, one, other) else continue
+      region = @try_exchange(sites, one, other, :shrink_circle) else continue
       @peel(sites, systems_among(region.nodes.map(node => @circles.parts[node])))
     }
   }
@@ -107,7 +141,7 @@ fn Exchanger.take_from_any(edit self, sites: Sites, one: SystemId, givers: [Syst
     @effort.spend(20)
     if other == one or @circles.around(other) != circle { continue }
     if sites.systems[other].role != sites.systems[one].role { continue }
-    if @try_exchange(sites, one, other) is not none { return at }
+    if @try_exchange(sites, one, other, :shrink_circle) is not none { return at }
   }
 
   none
@@ -115,10 +149,16 @@ fn Exchanger.take_from_any(edit self, sites: Sites, one: SystemId, givers: [Syst
 
 // Makes an exchange if it meets all the conditions, and returns the region that it affects. The
 // cheapest conditions are tested first.
-fn Exchanger.try_exchange(edit self, sites: Sites, one: SystemId, other: SystemId) -> Region? {
+fn Exchanger.try_exchange(
+  edit self,
+  sites: Sites,
+  one: SystemId,
+  other: SystemId,
+  aim: Aim,
+) -> Region? {
   if not may_exchange(sites, one) or not may_exchange(sites, other) { return none }
-  if not @groups_allow(sites, one, other) { return none }
-  region = try @circles.try_exchange(one, other, edit @effort)
+  if not @groups_allow(sites, one, other, aim) { return none }
+  region = try @circles.try_exchange(one, other, aim.circles, edit @effort)
   @pairing.exchange(one, other)
   if not @retime(sites, region) {
     @pairing.exchange(one, other)
@@ -132,20 +172,27 @@ fn Exchanger.try_exchange(edit self, sites: Sites, one: SystemId, other: SystemI
 
 fn may_exchange(sites: Sites, id: SystemId) -> Bool { sites.reserved.counterparts(id).is_empty() }
 
-// Whether two systems may have each other's groups, and no more of them would then fall short.
-fn Exchanger.groups_allow(edit self, sites: Sites, one: SystemId, other: SystemId) -> Bool {
-  var added_gaps = 0
+// Whether two systems may have each other's groups, and that would save as many gaps as it has to.
+fn Exchanger.groups_allow(
+  edit self,
+  sites: Sites,
+  one: SystemId,
+  other: SystemId,
+  aim: Aim,
+) -> Bool {
+  var saved_gaps = 0
   for (taker, giver) in [(one, other), (other, one)] {
     system = sites.systems[taker]
     had = @pairing.counterparts(taker)
     gets = @pairing.counterparts(giver)
     @effort.spend(50 + (had.size + gets.size) * (30 + 30 * system.capacity.size))
     if gets.size > system.max_servers or is_padded(sites, gets, system) { return false }
-    if not faults.of_counterparts(sites, had, system).is_empty() { added_gaps -= 1 }
-    if not faults.of_counterparts(sites, gets, system).is_empty() { added_gaps += 1 }
+    if not gets.all(id => is_up_by(@unpaired, :server(id), @deadlines[Int(taker)])) { return false }
+    if falls_short(sites, had, system) { saved_gaps += 1 }
+    if falls_short(sites, gets, system) { saved_gaps -= 1 }
   }
 
-  added_gaps <= 0
+  saved_gaps >= aim.gaps
 }
 
 fn is_padded(sites: Sites, group: [ServerId], system: System) -> Bool {

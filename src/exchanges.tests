@@ -20,6 +20,7 @@ fn random_sites(edit rng: random.Rng, count: Int, group_size: Int) -> Sites {
     var entry = server("s{at}", "web", cpus: 1, start_time: rng.below(4) * 1m)
     for _ in 0..min(at, rng.below(2)) { entry.depends_on.push("s{rng.below(at)}") }
     if rng.below(12) == 0 { entry.depends_on.push("10.1.0.1") }
+    if rng.below(12) == 0 { entry.version = "2" }
     entry
   })
 
@@ -35,13 +36,20 @@ test "the times are the schedule's after each exchange, whether it's made or ref
   group_size = 1 + rng.below(2)
   sites = random_sites(edit rng, count, group_size)
   pairing = pairing_of(sites, List.filled_by(count * group_size, at => (at, at % count)))
-  ranks = Schedule.new(sites, Pairing.new()).ranks()
-  times = Schedule.new(sites, pairing).ready_after
-  var exchanger = Exchanger.new(sites, ranks, pairing, times, 1_000_000_000)
+  unpaired = Schedule.new(sites, Pairing.new())
+  start = Schedule.new(sites, pairing)
+  var exchanger = Exchanger.new(sites, unpaired, pairing, start, 1_000_000_000)
   for one: SystemId, _ in sites.systems {
     for other: SystemId, _ in sites.systems {
-      if one == other or exchanger.circles.around(one) is none { continue }
-      _ = exchanger.try_exchange(sites, one, other)
+      is_in_circle = exchanger.circles.around(one) is not none
+      has_gap = falls_short(sites, exchanger.pairing.counterparts(one), sites.systems[one])
+      if one == other or not (is_in_circle or has_gap) { continue }
+      _ = exchanger.try_exchange(
+        sites,
+        one,
+        other,
+        if is_in_circle { :shrink_circle } else { :save_gap },
+      )
       expected = Schedule.new(sites, exchanger.pairing).ready_after
       for part in exchanger.circles.parts { expect exchanger.times.get(part) == expected.get(part) }
     }

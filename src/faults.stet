@@ -78,6 +78,21 @@ pub fn of_counterparts(sites: Sites, group: [ServerId], system: System) -> List<
   faults
 }
 
+// Whether a system would have a gap of its own, on these servers of its role.
+pub fn falls_short(sites: Sites, group: [ServerId], system: System) -> Bool {
+  claim if group.all(id => sites.servers[id].role == system.role) {
+    result == not can_stand_in(sites, group, system)
+  }
+
+  not 1 <= group.size <= system.max_servers
+    or group.any(id => not suits(sites.servers[id], system))
+    or system.capacity.any((resource, needed) => total(sites, group, resource) < needed)
+}
+
+pub fn count_short(sites: Sites, pairing: Pairing) -> Int {
+  sites.system_ids().count(id => falls_short(sites, pairing.counterparts(id), sites.systems[id]))
+}
+
 // Whether production has systems in this server's role, and it suits none of them.
 pub spec fn suits_no_peer(sites: Sites, server: Server) -> Bool {
   sites.systems_by_role.get(server.role) is some(peers) and every id in peers {

@@ -269,8 +269,8 @@ test "on 10 to 40 systems, the exchanges from a scrambled pairing lose nothing, 
       wanted => group_of(before, wanted.name).map(at => (at, position(wanted.name)))
     )
     var plan = Plan { pairing: pairing_of(sites, pairs), is_best: true }
-    ranks = Schedule.new(sites, Pairing.new()).ranks()
-    expect exchanges.untangle(sites, ranks, edit plan.pairing, Int.max_value())
+    unpaired = Schedule.new(sites, Pairing.new())
+    expect exchanges.untangle(sites, unpaired, edit plan.pairing, Int.max_value())
 
     after = holders_in(sites, plan)
     expect world.loses_nothing(before, after) and world.exchanges(after) == []

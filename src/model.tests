@@ -579,8 +579,8 @@ test "from any pairing that counts, only the model's exchanges are made, and non
   before = holders_in(sites, plan)
   if not world.allows(before) { return }
 
-  ranks = Schedule.new(sites, Pairing.new()).ranks()
-  plan.is_best = exchanges.untangle(sites, ranks, edit plan.pairing, each(seed, 10_000_000))
+  unpaired = Schedule.new(sites, Pairing.new())
+  plan.is_best = exchanges.untangle(sites, unpaired, edit plan.pairing, each(seed, 10_000_000))
   after = holders_in(sites, plan)
   expect graph.reachable([before], holders => world.exchanges(holders)).has(after)
   expect not plan.is_best or world.exchanges(after) == []

@@ -46,11 +46,11 @@ fn propose(sites: Sites, max_steps: Int) -> Plan {
   steps = if is_small { unlimited } else { max_steps }
   var planner = Planner.new(sites)
   var plan = planner.best_for_services(sites, steps)
-  if not untangle(sites, planner.ranks, edit plan.pairing, steps) { plan.is_best = false }
+  if not untangle(sites, planner.unpaired, edit plan.pairing, steps) { plan.is_best = false }
 
   // With every service ready, the report can't say that it was cut short, so it mustn't be.
   if not plan.is_best and statuses(sites, plan.pairing).all(status => status == :ready) {
-    plan.is_best = untangle(sites, planner.ranks, edit plan.pairing, unlimited)
+    plan.is_best = untangle(sites, planner.unpaired, edit plan.pairing, unlimited)
   }
 
   plan
