@@ -6,7 +6,6 @@ import ./circles { Circles, Region }
 import ./deadlines { is_up_by }
 import ./effort { Effort, Exhausted }
 import ./faults { falls_short }
-import ./inventory { System }
 import ./outline { amounts }
 import ./pairing { Pairing }
 import ./pool
@@ -186,7 +185,7 @@ fn Exchanger.groups_allow(
     had = @pairing.counterparts(taker)
     gets = @pairing.counterparts(giver)
     @effort.spend(50 + (had.size + gets.size) * (30 + 30 * system.capacity.size))
-    if gets.size > system.max_servers or is_padded(sites, gets, system) { return false }
+    if gets.size > system.max_servers or is_padded(sites, gets, taker) { return false }
     if not gets.all(id => is_up_by(@unpaired, :server(id), @deadlines[Int(taker)])) { return false }
     if falls_short(sites, had, system) { saved_gaps += 1 }
     if falls_short(sites, gets, system) { saved_gaps -= 1 }
@@ -195,11 +194,14 @@ fn Exchanger.groups_allow(
   saved_gaps >= aim.gaps
 }
 
-fn is_padded(sites: Sites, group: [ServerId], system: System) -> Bool {
+// Whether a group has a needless member, after the system's reserved ones.
+pub fn is_padded(sites: Sites, group: [ServerId], taker: SystemId) -> Bool {
   if group.size < 2 { return false }
+  system = sites.systems[taker]
+  reserved = sites.reserved.counterparts(taker)
   resources = system.capacity.keys()
   sizes = group.map(id => amounts(sites.servers[id].capacity, resources))
-  pool.needed_members(amounts(system.capacity, resources), sizes).size < group.size
+  pool.needed_members(amounts(system.capacity, resources), sizes, reserved.size).size < group.size
 }
 
 // Brings the times up to date after an exchange. If a service would have a worse status, it leaves

@@ -1,4 +1,5 @@
 import random
+import ./inventory { System }
 import ./samples { pairing_of, server, service, sites_of, span, system }
 
 // Neither side has a circle by itself, so many of the systems can start.

@@ -13,6 +13,7 @@ import ./reservations
 import ./schedule { Schedule, Status }
 import ./sites { Part, ServerId, ServiceId, Sites, SystemId, systems_among }
 import ./sketch { Holder }
+import ./small
 import ./wishes { Granter }
 
 // Unless `is_best`, the search or the exchanges were cut short, so that a better pairing may exist.
@@ -47,6 +48,10 @@ fn propose(sites: Sites, max_steps: Int) -> Plan {
   var planner = Planner.new(sites)
   var plan = planner.best_for_services(sites, steps)
   if not untangle(sites, planner.unpaired, edit plan.pairing, steps) { plan.is_best = false }
+  if is_small and small.with_fewer_gaps(sites, plan.pairing) is some(pairing) {
+    plan.pairing = pairing
+    _ = untangle(sites, planner.unpaired, edit plan.pairing, unlimited)
+  }
 
   // With every service ready, the report can't say that it was cut short, so it mustn't be.
   if not plan.is_best and statuses(sites, plan.pairing).all(status => status == :ready) {
