@@ -521,6 +521,48 @@ test "on a small site, no pairing that's otherwise as good has fewer gaps" {
   expect world.with_fewer_gaps(holders_in(sites, Plan.new(sites))) == []
 }
 
+// A copy of five systems that depend on nothing, with one faulty twin. Some may be split.
+fn World.unwired(seed: Int) -> World {
+  var rng = random.new(u64(seed))
+  systems = List.filled_by(5, at => {
+    System {
+      ..system("p{at}", "r0", cpus: 2 + rng.below(8)),
+      max_servers: 1 + rng.below(1 + seed % 3),
+    }
+  })
+
+  services = List.filled_by(2, at => {
+    var entry = service("v{at}", 1, ["p{rng.below(5)}", "p{rng.below(5)}"])
+    if rng.below(2) == 0 { entry.target = span((3 + rng.below(3)) * 1m) }
+    entry
+  })
+
+  var world = World { services, systems, servers: [] }.copied()
+  for at, edit twin in world.servers {
+    twin.start_time = span(rng.below(5) * 1m)
+    if rng.below(12) == 0 { twin.stands_in_for = systems[at].name }
+  }
+
+  edit faulty = world.servers[rng.below(5)]
+  if rng.below(2) == 0 {
+    faulty.capacity = capacity(1)
+  } else {
+    faulty.depends_on = [production_address]
+  }
+
+  world
+}
+
+test "on an unwired copy that isn't small, no pairing that's otherwise as good has fewer gaps" {
+  set_time_limit(120s)
+  var world = World.unwired(each(0..1000))
+  world.servers.extend([server("s5", "other"), server("s6", "other")])  // So the site isn't small.
+  sites = sites_of(world.services, world.systems, world.servers)
+  holders = holders_in(sites, Plan.new(sites))
+  expect world.allows(holders) and world.statuses(holders) == world.best_statuses()
+  expect world.with_fewer_gaps(holders) == []
+}
+
 test "no circle or gap is reported that one exchange would remove or shrink" {
   seed = each(0..1500)
   world = each(World.drifted(seed, 2 + seed % 7), World.crowded(seed))

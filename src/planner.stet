@@ -1,7 +1,9 @@
 // Proposes a pairing: a quick draft, a search for a better one unless every service is ready, and
-// then the exchanges that shrink its circles. The schedule judges it from the inventories, so a
-// poor choice here can make a service look blocked, but can't make one look ready.
+// then the changes that shrink its circles or save gaps. The schedule judges it from the
+// inventories, so a poor choice here can make a service look blocked, but can't make one look
+// ready.
 import graph
+import ./deadlines
 import ./effort { Effort, Exhausted }
 import ./exchanges { untangle }
 import ./faults
@@ -14,6 +16,7 @@ import ./schedule { Schedule, Status }
 import ./sites { Part, ServerId, ServiceId, Sites, SystemId, systems_among }
 import ./sketch { Holder }
 import ./small
+import ./unwired { Seeker }
 import ./wishes { Granter }
 
 // Unless `is_best`, the search or the exchanges were cut short, so that a better pairing may exist.
@@ -47,6 +50,10 @@ fn propose(sites: Sites, max_steps: Int) -> Plan {
   steps = if is_small { unlimited } else { max_steps }
   var planner = Planner.new(sites)
   var plan = planner.best_for_services(sites, steps)
+  if not is_small and unwired.is_unwired(sites) {
+    plan.pairing = planner.rematched(sites, plan.pairing, steps / 3)
+  }
+
   if not untangle(sites, planner.unpaired, edit plan.pairing, steps) { plan.is_best = false }
   if is_small and small.with_fewer_gaps(sites, plan.pairing) is some(pairing) {
     plan.pairing = pairing
@@ -108,11 +115,7 @@ fn Planner.improve(
   drafted: [Status],
   take effort: Effort,
 ) -> Plan {
-  outline = Outline.new(sites, @unpaired, edit effort, id => {
-    servers = sites.free_by_role.get(sites.systems[id].role) else return []
-    @options(sites, id, :any).map(at => servers[at])
-  })
-
+  outline = @outline(sites, edit effort)
   by_urgency = @by_urgency.map(id => Int(id))
   var granter = Granter.new(outline, good_groups(sites, draft), by_urgency, effort)
   bounds = granter.serve(sites, outline)
@@ -126,6 +129,33 @@ fn Planner.improve(
   } else {
     Plan { pairing: draft, is_best: false }
   }
+}
+
+fn Planner.outline(self, sites: Sites, edit effort: Effort) -> Outline {
+  Outline.new(sites, @unpaired, edit effort, id => {
+    servers = sites.free_by_role.get(sites.systems[id].role) else return []
+    @options(sites, id, :any).map(at => servers[at])
+  })
+}
+
+// If the effort runs out, the gaps that are left are for the exchanges to save.
+fn Planner.rematched(self, sites: Sites, pairing: Pairing, max_steps: Int) -> Pairing {
+  gaps = faults.count_short(sites, pairing)
+  if gaps == 0 { return pairing }
+
+  var effort = Effort.new(max_steps)
+  outline = @outline(sites, edit effort) catch Exhausted(_) { return pairing }
+  due = deadlines.of_systems(sites, Schedule.new(sites, pairing))
+  groups = good_groups(sites, pairing)
+  seekers = @by_urgency.map(id => {
+    Seeker { system: Int(id), deadline: due[Int(id)], group_size: groups[Int(id)].size }
+  })
+
+  var holders = sites.servers.map(_ => Holder.undecided)
+  for server, system in pairing.holders { holders[Int(server)] = :system(Int(system)) }
+  unwired.rematch(outline, seekers, edit holders, effort.left)
+  found = @filled_in(sites, holders)
+  if faults.count_short(sites, found) < gaps { found } else { pairing }
 }
 
 // Each system's group if it's good enough, and otherwise an empty one.
