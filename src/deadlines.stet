@@ -1,11 +1,13 @@
 // What any other pairing has to do, if no service is to have a worse status than in a schedule.
 import ./outline { no_time }
+import ./pairing { Pairing }
 import ./schedule { Schedule, start_time }
 import ./sites { Part, Sites }
 
 // The latest that each system may be up, in seconds, or `no_time` if it needn't start. A pairing
-// meets them all just when it sets no service back.
-pub fn of_systems(sites: Sites, schedule: Schedule) -> List<Int> {
+// that still has the pairs in `kept` meets them all just when it sets no service back. A system's
+// own pairs don't affect its deadline.
+pub fn of_systems(sites: Sites, schedule: Schedule, kept: Pairing) -> List<Int> {
   var latest = Map<Part, Int>()
   for id in sites.services_by_tier() {
     latest[:service(id)] = match schedule.status(sites, id) {
@@ -15,15 +17,11 @@ pub fn of_systems(sites: Sites, schedule: Schedule) -> List<Int> {
     }
   }
 
-  quickest = Map.of_pairs(sites.servers_by_role.map((role, servers) => {
-    (role, servers.map(id => start_time(sites, :server(id))).min() else panic("a role has servers"))
-  }))
-
   for part in reverse schedule.order {
     deadline = latest.get(part) else no_time
     if deadline == no_time { continue }
     takes = if part is :system(id) {
-      quickest[sites.systems[id].role]
+      kept.counterparts(id).map(server => start_time(sites, :server(server))).max() else 0s
     } else {
       start_time(sites, part)
     }

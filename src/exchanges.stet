@@ -3,14 +3,16 @@
 // their own, and no more of either, with no service worse off and no group that's padded or too
 // large. A system with a reserved counterpart takes no part.
 import ./circles { Circles, Region }
-import ./deadlines { is_up_by }
+import ./deadlines
 import ./effort { Effort, Exhausted }
 import ./faults { falls_short }
-import ./outline { amounts }
+import ./inventory { Role }
+import ./outline { amounts, resources_of }
 import ./pairing { Pairing }
 import ./pool
 import ./schedule { Schedule, ready_time, status_after, step_of }
 import ./sites { Part, ServerId, Sites, SystemId, systems_among }
+import ./trader { Trader }
 
 // Makes exchanges until none is left, or returns false if the steps run out first. `unpaired` is
 // the schedule with nothing paired.
@@ -35,9 +37,6 @@ type Exchanger {
   unpaired: read Schedule,
   // Each part comes after what its own inventory says it needs.
   ranks: Map<Part, Int>,
-  // From before the first exchange. They rule out many that would set a service back, at little
-  // cost.
-  deadlines: List<Int>,
   effort: Effort,
 }
 
@@ -54,7 +53,6 @@ fn Exchanger.new(
     times: start.ready_after,
     unpaired,
     ranks: unpaired.ranks(),
-    deadlines: deadlines.of_systems(sites, start),
     effort: Effort.new(max_steps),
   }
 }
@@ -79,23 +77,35 @@ fn Exchanger.run(edit self, sites: Sites) {
   }
 }
 
-// Tries each system that has a gap of its own with each partner whose group would do for it.
+// An exchange can leave the deadlines too strict, but then another sweep follows.
 fn Exchanger.sweep_gaps(edit self, sites: Sites) {
-  for one: SystemId, system in sites.systems {
-    cost = 30 + 20 * system.capacity.size
-    @effort.spend(cost)
-    if not may_exchange(sites, one) { continue }
-    if not falls_short(sites, @pairing.counterparts(one), system) { continue }
-    for server in (sites.free_by_role.get(system.role) else []) {
-      @effort.spend(10)
-      if not faults.suits(sites.servers[server], system) { continue }
-      @effort.spend(cost)
-      other = @pairing.holders.get(server) else continue
-      group = @pairing.counterparts(other)
-      if group[0] != server or falls_short(sites, group, system) { continue }
-      if @try_exchange(sites, one, other, :save_gap) is not none { break }
+  schedule = Schedule.new(sites, @pairing)
+  @effort.spend(schedule.steps.values().sum(step => 300 + 50 * step.waits_for.size))
+  due = deadlines.of_systems(sites, schedule, kept: @pairing)
+  for role, _ in sites.systems_by_role { @sweep_role(sites, role, due) }
+}
+
+// Tries each system that has a gap of its own with each partner that could save it.
+fn Exchanger.sweep_role(edit self, sites: Sites, role: Role, due: [Int]) {
+  resources = resources_of(sites, role)
+  systems = sites.systems_by_role[role].filter(id => may_exchange(sites, id))
+  @effort.spend(systems.size * (400 + 50 * resources.size))
+  var traders = systems.map(id => @trader(sites, id, resources, due))
+  partners = List.filled_by(traders.size, at => at).filter(at => not traders[at].group.is_empty())
+  for one in 0..traders.size {
+    if not traders[one].is_short { continue }
+    @effort.spend(partners.size * (10 + resources.size))
+    for other in partners {
+      if not traders[one].could_save_gap(sites, traders[other]) { continue }
+      if @try_exchange(sites, systems[one], systems[other], :save_gap) is none { continue }
+      for at in [one, other] { traders[at] = @trader(sites, systems[at], resources, due) }
+      break
     }
   }
+}
+
+fn Exchanger.trader(self, sites: Sites, id: SystemId, resources: [Text], due: [Int]) -> Trader {
+  Trader.new(sites, id, @pairing.counterparts(id), resources, due[Int(id)], @times, @unpaired)
 }
 
 // Tries each system that's in a circle with each partner.
@@ -186,7 +196,6 @@ fn Exchanger.groups_allow(
     gets = @pairing.counterparts(giver)
     @effort.spend(50 + (had.size + gets.size) * (30 + 30 * system.capacity.size))
     if gets.size > system.max_servers or is_padded(sites, gets, taker) { return false }
-    if not gets.all(id => is_up_by(@unpaired, :server(id), @deadlines[Int(taker)])) { return false }
     if falls_short(sites, had, system) { saved_gaps += 1 }
     if falls_short(sites, gets, system) { saved_gaps -= 1 }
   }

@@ -145,7 +145,7 @@ fn Planner.rematched(self, sites: Sites, pairing: Pairing, max_steps: Int) -> Pa
 
   var effort = Effort.new(max_steps)
   outline = @outline(sites, edit effort) catch Exhausted(_) { return pairing }
-  due = deadlines.of_systems(sites, Schedule.new(sites, pairing))
+  due = deadlines.of_systems(sites, Schedule.new(sites, pairing), kept: sites.reserved)
   groups = good_groups(sites, pairing)
   seekers = @by_urgency.map(id => {
     Seeker { system: Int(id), deadline: due[Int(id)], group_size: groups[Int(id)].size }

@@ -13,7 +13,7 @@ pub fn with_fewer_gaps(sites: Sites, pairing: Pairing) -> Pairing? {
   if gaps == 0 { return none }
 
   start = Schedule.new(sites, pairing)
-  due = deadlines.of_systems(sites, start)
+  due = deadlines.of_systems(sites, start, kept: sites.reserved)
   trimmed = sites.without_top_services()
   ranked = candidates(sites, gaps - 1).sorted_by(candidate => {
     (

@@ -2,7 +2,7 @@
 """Runs the built program, $PROGRAM, on sites where it's hard to tell whether a gap could be saved."""
 import random
 
-from running import run, server, service, system
+from running import CAUTION, run, server, service, system
 
 
 def unwired_copy(seed):
@@ -31,6 +31,31 @@ def small_site_with_many_pairings():
     assert report.startswith("The standby site could cope.") and report.count("(production web)") == 5
 
 
+def half_too_small():
+    """No exchange would save a gap, and there are steps enough to be sure of that."""
+    count = 2600
+    systems = [system(f"p{n}", "web", capacity={"cpus": 4, "memory": 4}) for n in range(count)]
+    servers = [server(f"s{n}", "web", capacity={"cpus": 2 + n % 2 * 2, "memory": 4}) for n in range(count)]
+    report = run("half too small", [service("v", ["lost"])], systems + [system("lost", "absent")], servers)
+    assert report.count("Not enough cpus") == count // 2 and CAUTION not in report
+
+
+def large_servers_kept_for_their_speed():
+    """Each exchange that would save a gap would make all the services late, through a hub."""
+    count = 500
+    urgent = [system(f"u{n}", "app", depends_on=["db"]) for n in range(count)]
+    large = [system(f"l{n}", "app", capacity={"cpus": 8}) for n in range(count)]
+    shared = [system("db", "db"), system("hub", "hub", depends_on=[each["name"] for each in urgent])]
+    servers = [server(f"slow{n}", "app", start_time="10m") for n in range(count)]
+    servers += [server(f"fast{n}", "app", capacity={"cpus": 8}) for n in range(count)]
+    servers += [server("dr-db", "db", start_time="30m"), server("dr-hub", "hub", start_time="30m")]
+    services = [{**service(f"v{n}", ["hub"]), "target": "65m"} for n in range(2000)]
+    report = run("kept for speed", services, urgent + large + shared, servers, max_seconds=15)
+    assert report.startswith("The standby site could cope.") and report.count("Not enough cpus") == count
+
+
 for seed in range(6):
     unwired_copy(seed)
 small_site_with_many_pairings()
+half_too_small()
+large_servers_kept_for_their_speed()
