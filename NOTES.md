@@ -1,10 +1,9 @@
 # Notes
 
 ## Open questions
-- Should `--tier` hide a production address, an orphan, a wrong wire or an inventory's own circle?
-  Its ticket drops every gap that blocks no chosen service, and every `Blocks` line for a later tier.
-  But rules 3, 11 and 15 say that these are always reported, and the ticket doesn't name those rules,
-  so they win. All four stay in the report, and the first three keep all their `Blocks` lines.
+- Does "such unwired copies", which always get the fewest gaps, include those whose systems may be
+  split? Sharing out groups has no quick exact method, so there the search is limited. It always finds
+  a pairing that needs no group, but on a large copy it can miss one that does.
 
 ## Rules that must always hold
 1. A service is called ready only if everything it depends on is ready at the standby site.
@@ -22,9 +21,9 @@
 8. No system goes without a counterpart while a free server of its role is unpaired, and no group
    has a free member that it doesn't need.
 9. The same inventories always give the same report.
-10. Unless the report says that a better pairing may exist, it shows no circle that one exchange, as
-    README.md defines it, would remove or shrink. A system with a reserved counterpart takes no part
-    in exchanges.
+10. Unless the report says that a better pairing may exist, no exchange, as README.md defines it,
+    would remove or shrink a circle, or save a gap. A system with a reserved counterpart takes no
+    part in exchanges.
 11. No exchange gives a service a worse status, and a circle that either inventory has by itself is
     always reported.
 12. No standby domain or network hides a system, at either site, that's pointed to by its name.
@@ -41,6 +40,10 @@
 18. A `--tier` that leaves no service out gives exactly the full report.
 19. A dependency that holds a production address, as its host or as a piece of a URL after the host,
     is reported or refused, and no password is printed.
+20. With at most six systems a side, or on an unwired copy of up to 500, no other pairing that counts
+    has the same statuses, no more production systems in circles, and fewer with a gap of their own.
+    The open question above has the one exception.
+21. No service gets a worse status just to save a gap, and a pairing that has none to save stays.
 
 ## Other rules
 - A server is promised whole, to one system. List a host's virtual machines instead.
@@ -57,10 +60,11 @@
   nearest in size, so that the report can say what they lack. They join its reserved ones only if
   those are too small. A server that a started service depends on may be left unpaired instead, if
   every system of its role still gets one.
-- An exchange that shrinks a circle overrides those preferences. It may slow a service whose status
+- Shrinking a circle or saving a gap overrides those preferences. It may slow a service whose status
   stays the same, or move a gap, even having no counterpart, to a more critical system.
-- Where several exchanges are possible, the first that's found is made, and those within one circle
-  are tried first.
+- Where several exchanges are possible, the first that's found is made. Those within one circle are
+  tried first, and those that only save a gap last. If a small site can then save more gaps, it takes
+  the pairing that saves most, and of those the one that moves the fewest servers.
 - A paired server waits for its own dependencies and for its production system's.
 - A server that depends on a paired server waits for the production system that it stands in for.
 - A server that depends on an unpaired one is blocked if production has that role and the unpaired

@@ -166,8 +166,9 @@ cope. Read the PAIRS table too.
 A best one. To compare two, take the services by tier, and within a tier in the inventory's order.
 At the first whose status differs, ready beats late, and late beats blocked. A pairing doesn't count
 if it breaks a reservation, leaves a system without a counterpart while a free standby system of its
-role is unpaired, or pads a group with a free one. Among equally good pairings it prefers fast
-systems that are wired as production is, but doesn't search for the fastest or the best-wired.
+role is unpaired, or pads a group with a free one. Among equally good pairings it looks for fewer
+[circles](#circles) and [gaps](#gaps-that-come-from-the-pairing). It also prefers fast systems that are
+wired as production is, but doesn't search for the fastest or the best-wired.
 
 With at most six systems on each side, the search always runs to its end. On a larger site it's
 limited to a billion steps, which took up to 2 s, and it may spend only a share of those on any one
@@ -209,6 +210,21 @@ is ready it can't say so, and the exchanges run to their end. That took under a 
 copies of up to 5,000 systems, but takes longer if many hundreds of systems that no service needs are
 in one stubborn circle. With unrelated wiring at the two sites, 1,000 systems took 3 s, and 3,000
 took 19 s.
+
+## Gaps that come from the pairing
+A poor pairing can show a shortage that the site doesn't have, even when no service is worse off for
+it. Another pairing that counts *saves a gap* if it gives no service a worse status, puts no more
+production systems in circles, and leaves fewer with a gap of their own. One that does is reported
+instead, if it's found:
+- With at most six systems on each side, every pairing is tried.
+- On an *unwired* site, no production system depends on anything, and no standby system on another.
+  There each role is matched afresh, in about a second at most. With up to 500 systems a side, that
+  finds the fewest gaps that a pairing with no groups can have. If it takes a group to save a gap or
+  to keep a status, the search can miss that, most of all in a role of dozens, and the report doesn't
+  say so.
+- Everywhere, any one [exchange](#circles) that saves a gap is made, whether or not there's a circle.
+  Those share the other exchanges' steps and limits. So on a larger wired site, a gap can stay that
+  only moving three or more systems would save.
 
 ## What's proved, and what isn't
 The proofs start from the two inventories once their JSON is read, and are about a run that gives a
@@ -275,6 +291,8 @@ that points to another system's counterpart needs that production system too.
 
 **Only tested:**
 - That good input gets a report.
+- That ranges like `10.1.x.y` and resources that differ only in case are refused, and that no password
+  is printed.
 - Reading the JSON and the options, comparing names, whether an address is just one host, and whether
   a host is a loopback address or is in a network or a domain. The proofs take those answers as they
   come.
@@ -294,12 +312,21 @@ that points to another system's counterpart needs that production system too.
   it's compared with trying every pairing. On 10 to 80 systems it's compared with a pairing that the
   site was built around, or with trying every pairing of the site's separate parts. The search's own
   times are compared with a plain model's on up to 60 systems. It's also tried on exact copies of up
-  to 500 systems, with and without a stale database or groups.
+  to 500 systems, with and without a stale database, groups or a few unused systems.
+- That no pairing saves a gap. On small random sites, wired or not, that's compared with trying every
+  pairing, and on unwired copies of up to 500 systems, with pairing the twins.
 - That exchanges set no service back, that none is left, and that an inventory's own circle is always
   reported. Those are compared with a model that tries every exchange, on up to 40 systems. The
   exchanges' own circles and times are compared with the schedule's, on up to 34 and 60.
 - That the same inventories give the same report.
 
+## Sites that take minutes
 A network of 5,000 systems with 1,000 services took 13 s, not counting the search, and that time
-grows with the square of the size. It can take minutes if hundreds of services share a blocked system
-that depends on hundreds of others.
+grows with the square of the size. 2,000 systems of one role, with a blocked hub that 1,000 services
+share, took about a second. These can still take minutes:
+- Thousands of systems of one role, if many can't be placed. With a third of the backups stale, 2,000
+  took 10 s, and 5,000 took 3 minutes.
+- Thousands of systems of one role that each name a resource of their own. 2,000 took a minute.
+- Hundreds of services that share hundreds of sound systems, if each is blocked by a different one.
+  1,000 services that share 500 of 2,000 systems took a minute.
+- Thousands of systems in [circles](#circles) that no service needs.
