@@ -80,7 +80,7 @@ pub fn of_counterparts(sites: Sites, group: [ServerId], system: System) -> List<
 
 // Whether a system would have a gap of its own, on these servers of its role.
 pub fn falls_short(sites: Sites, group: [ServerId], system: System) -> Bool {
-  claim if group.all(id => sites.servers[id].role == system.role) {
+  claim if group.all(id => sites.servers.get(Int(id))?.role == system.role) {
     result == not can_stand_in(sites, group, system)
   }
 
