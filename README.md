@@ -328,5 +328,5 @@ share, took about a second. These can still take minutes:
   took 10 s, and 5,000 took 3 minutes.
 - Thousands of systems of one role that each name a resource of their own. 2,000 took a minute.
 - Hundreds of services that share hundreds of sound systems, if each is blocked by a different one.
-  1,000 services that share 500 of 2,000 systems took a minute.
+  1,000 services that share 500 of 2,000 systems took 85 s.
 - Thousands of systems in [circles](#circles) that no service needs.
