@@ -240,6 +240,17 @@ fn Directory.owners(self, host: Host) -> List<Part>? {
     }
   }
 
+  // Without these two, the second claim takes a long search.
+  prove every part in listed + in_range {
+    any pattern: Pattern { @lists(part, pattern) and pattern.covers(host) }
+  }
+
+  prove every given: Inventories {
+    if @has_addresses_of(given, @site) {
+      every part in listed + in_range { answers_at(given, @site, part, host) }
+    }
+  }
+
   listed + in_range
 }
 
