@@ -1407,3 +1407,318 @@ test "a twin that's too small brings no shortage in another role" with scenarios
     expect run_with(servers, production) == CommandResult { exit_code: 1, stdout }
   })
 }
+
+test "a service that's up just at its target is ready, and its chain includes an unpaired server"
+    with scenarios {
+  production = `
+    {"services": [
+      {"name": "Patient records", "tier": 1, "depends_on": ["ehr-app"], "target": "1h 30m",
+       "start_time": "15m"}],
+     "systems": [
+      {"name": "ehr-db", "role": "database", "version": "1", "also_accepts": ["2"]},
+      {"name": "ehr-app", "role": "app", "version": "1", "depends_on": ["ehr-db"]}]}
+    `
+  standby = `
+    {"outside": ["*.vendor.example"],
+     "systems": [
+      {"name": "dr-san", "role": "storage", "version": "1", "start_time": "10m"},
+      {"name": "dr-db", "role": "database", "version": "2", "depends_on": ["dr-san"],
+       "start_time": "45m"},
+      {"name": "dr-app", "role": "app", "version": "1",
+       "depends_on": ["localhost:6379", "https://api.vendor.example/v2"], "start_time": "20m"}]}
+    `
+  stdout = """
+    The standby site could cope.
+    Of 1 service: 1 ready, 0 late, 0 blocked.
+
+    SERVICES
+    Tier  Service          Status  Up after  Target  Gaps
+    1     Patient records  ready   1h 30m    1h 30m  -
+
+    PAIRS
+    Production  Role      Up after  Standby  Backup age
+    ehr-db      database  55m       dr-db    -
+    ehr-app     app       1h 15m    dr-app   -
+
+    UNPAIRED STANDBY SYSTEMS
+    Standby  Role
+    dr-san   storage
+
+    EXPLANATION
+    Patient records would be up after 1h 30m. Its slowest chain is:
+    Start                      Takes  Up after
+    dr-san (standby storage)   10m    10m
+    dr-db (standby database)   45m    55m
+    dr-app (standby app)       20m    1h 15m
+    Patient records (service)  15m    1h 30m
+
+    """
+  with_tool(() => {
+    write_file("p", production)
+    write_file("s", standby)
+    expect run_command(`p s --explain "patient records"`) == CommandResult { exit_code: 0, stdout }
+  })
+}
+
+test "a group that falls short has a line for each thing that's wrong with it" with scenarios {
+  production = `
+    {"services": [
+      {"name": "Imaging", "tier": 2, "depends_on": ["pacs"]}],
+     "systems": [
+      {"name": "pacs", "role": "archive", "version": "1", "capacity": {"cpus": 8},
+       "also_accepts": ["2"], "max_backup_age": "1h", "max_servers": 2}]}
+    `
+  servers = `
+    {"name": "dr-b", "role": "archive", "version": "1", "capacity": {"cpus": 3},
+     "start_time": "1m"},
+    {"name": "dr-a", "role": "archive", "version": "0", "capacity": {"cpus": 4},
+     "start_time": "1m", "backup_age": "26h", "stands_in_for": "pacs"}
+    `
+  stdout = """
+    The standby site could NOT cope.
+    Of 1 service: 0 ready, 0 late, 1 blocked.
+
+    SERVICES
+    Tier  Service  Status   Up after  Target  Gaps
+    2     Imaging  blocked  -         -       1
+
+    GAPS, WORST FIRST
+    1. pacs (production archive)
+       dr-a has version 0, and needs 1 or 2.
+       dr-a has a backup that's 1d 2h old, and needs one at most 1h old.
+       dr-b has no backup, and needs one at most 1h old.
+       Not enough cpus: 7 on dr-a + dr-b, of the 8 needed.
+       Blocks tier 2: Imaging
+
+    PAIRS
+    Production  Role     Up after  Standby  Backup age  Reserved
+    pacs        archive  -         dr-a     1d 2h       yes
+                                   + dr-b   -           -
+
+    """
+  with_tool(() => {
+    expect run_with(servers, production) == CommandResult { exit_code: 1, stdout }
+  })
+}
+
+test "an outdated spare is a gap only if something points to it" with scenarios {
+  production = `
+    {"services": [
+      {"name": "Lab results", "tier": 1, "depends_on": ["lab"]},
+      {"name": "Reports", "tier": 3, "depends_on": ["db"]}],
+     "systems": [
+      {"name": "lab", "role": "lab", "version": "1"},
+      {"name": "db", "role": "database", "version": "1"}]}
+    `
+  servers = `
+    {"name": "dr-lab", "role": "lab", "version": "1", "depends_on": ["dr-old"],
+     "start_time": "1m"},
+    {"name": "dr-db", "role": "database", "version": "1", "start_time": "5m"},
+    {"name": "dr-old", "role": "database", "version": "0", "start_time": "1m"},
+    {"name": "dr-older", "role": "database", "version": "0", "start_time": "1m"}
+    `
+  stdout = """
+    The standby site could NOT cope.
+    Of 2 services: 1 ready, 0 late, 1 blocked.
+
+    SERVICES
+    Tier  Service      Status   Up after  Target  Gaps
+    1     Lab results  blocked  -         -       1
+    3     Reports      ready    5m        -       -
+
+    GAPS, WORST FIRST
+    1. dr-old (standby database)
+       Its version or its backup suits no production system in its role.
+       Blocks tier 1: Lab results
+
+    PAIRS
+    Production  Role      Up after  Standby  Backup age
+    lab         lab       -         dr-lab   -
+    db          database  5m        dr-db    -
+
+    UNPAIRED STANDBY SYSTEMS
+    Standby   Role
+    dr-old    database
+    dr-older  database
+
+    """
+  with_tool(() => {
+    expect run_with(servers, production) == CommandResult { exit_code: 1, stdout }
+  })
+}
+
+test "a gap names three servers that are already promised, and a circle can be one system"
+    with scenarios {
+  production = `
+    {"services": [
+      {"name": "Portal", "tier": 1, "depends_on": ["web-5"]},
+      {"name": "Paging", "tier": 2, "depends_on": ["pager"]}],
+     "systems": [
+      {"name": "web-1", "role": "web", "version": "1"},
+      {"name": "web-2", "role": "web", "version": "1"},
+      {"name": "web-3", "role": "web", "version": "1"},
+      {"name": "web-4", "role": "web", "version": "1"},
+      {"name": "web-5", "role": "web", "version": "1"},
+      {"name": "pager", "role": "paging", "version": "1", "depends_on": ["pager"]}]}
+    `
+  servers = `
+    {"name": "dr-1", "role": "web", "version": "1", "start_time": "1m", "stands_in_for": "web-1"},
+    {"name": "dr-2", "role": "web", "version": "1", "start_time": "1m", "stands_in_for": "web-2"},
+    {"name": "dr-3", "role": "web", "version": "1", "start_time": "1m", "stands_in_for": "web-3"},
+    {"name": "dr-4", "role": "web", "version": "1", "start_time": "1m", "stands_in_for": "web-4"}
+    `
+  stdout = """
+    The standby site could NOT cope.
+    Of 2 services: 0 ready, 0 late, 2 blocked.
+
+    SERVICES
+    Tier  Service  Status   Up after  Target  Gaps
+    1     Portal   blocked  -         -       1
+    2     Paging   blocked  -         -       2, 3
+
+    GAPS, WORST FIRST
+    1. web-5 (production web)
+       No counterpart: every standby system in this role is promised to another.
+       Already promised: dr-1 to web-1, dr-2 to web-2, dr-3 to web-3, and 1 more.
+       Blocks tier 1: Portal
+
+    2. pager (production paging)
+       No counterpart: the standby site has nothing in this role.
+       Blocks tier 2: Paging
+
+    3. A circle of dependencies
+       pager (production paging) waits for itself.
+       Blocks tier 2: Paging
+
+    PAIRS
+    Production  Role    Up after  Standby  Backup age  Reserved
+    web-1       web     1m        dr-1     -           yes
+    web-2       web     1m        dr-2     -           yes
+    web-3       web     1m        dr-3     -           yes
+    web-4       web     1m        dr-4     -           yes
+    web-5       web     -         -        -           -
+    pager       paging  -         -        -           -
+
+    """
+  with_tool(() => {
+    expect run_with(servers, production) == CommandResult { exit_code: 1, stdout }
+  })
+}
+
+test "a production address among eight twins brings no shortage" with scenarios {
+  production = `
+    {"addresses": ["10.1.0.0/16"],
+     "services": [
+      {"name": "Portal", "tier": 1,
+       "depends_on": ["web-1", "web-2", "web-3", "web-4", "web-5", "web-6", "web-7", "web-8"]}],
+     "systems": [
+      {"name": "web-1", "role": "web", "version": "1", "capacity": {"cpus": 2}},
+      {"name": "web-2", "role": "web", "version": "1", "capacity": {"cpus": 4}},
+      {"name": "web-3", "role": "web", "version": "1", "capacity": {"cpus": 6}},
+      {"name": "web-4", "role": "web", "version": "1", "capacity": {"cpus": 8}},
+      {"name": "web-5", "role": "web", "version": "1", "capacity": {"cpus": 10}},
+      {"name": "web-6", "role": "web", "version": "1", "capacity": {"cpus": 12}},
+      {"name": "web-7", "role": "web", "version": "1", "capacity": {"cpus": 14}},
+      {"name": "web-8", "role": "web", "version": "1", "capacity": {"cpus": 16}}]}
+    `
+  servers = `
+    {"name": "dr-1", "role": "web", "version": "1", "capacity": {"cpus": 2},
+     "depends_on": ["10.1.4.7"], "start_time": "1m"},
+    {"name": "dr-2", "role": "web", "version": "1", "capacity": {"cpus": 4}, "start_time": "2m"},
+    {"name": "dr-3", "role": "web", "version": "1", "capacity": {"cpus": 6}, "start_time": "3m"},
+    {"name": "dr-4", "role": "web", "version": "1", "capacity": {"cpus": 8}, "start_time": "4m"},
+    {"name": "dr-5", "role": "web", "version": "1", "capacity": {"cpus": 10}, "start_time": "5m"},
+    {"name": "dr-6", "role": "web", "version": "1", "capacity": {"cpus": 12}, "start_time": "6m"},
+    {"name": "dr-7", "role": "web", "version": "1", "capacity": {"cpus": 14}, "start_time": "7m"},
+    {"name": "dr-8", "role": "web", "version": "1", "capacity": {"cpus": 16}, "start_time": "8m"}
+    `
+  stdout = """
+    The standby site could NOT cope.
+    Of 1 service: 0 ready, 0 late, 1 blocked.
+    1 standby system still points to production.
+
+    SERVICES
+    Tier  Service  Status   Up after  Target  Gaps
+    1     Portal   blocked  -         -       1
+
+    GAPS, WORST FIRST
+    1. dr-1 (standby web)
+       STILL POINTS TO PRODUCTION: 10.1.4.7.
+       Blocks tier 1: Portal
+
+    PAIRS
+    Production  Role  Up after  Standby  Backup age
+    web-1       web   -         dr-1     -
+    web-2       web   2m        dr-2     -
+    web-3       web   3m        dr-3     -
+    web-4       web   4m        dr-4     -
+    web-5       web   5m        dr-5     -
+    web-6       web   6m        dr-6     -
+    web-7       web   7m        dr-7     -
+    web-8       web   8m        dr-8     -
+
+    """
+  with_tool(() => {
+    expect run_with(servers, production) == CommandResult { exit_code: 1, stdout }
+  })
+}
+
+test "--tier keeps a 6to4 address that leads to production, and the gap's number" with scenarios {
+  production = `
+    {"services": [
+      {"name": "Patient records", "tier": 1, "depends_on": ["ehr-db"]},
+      {"name": "Rota", "tier": 2, "depends_on": ["hr"]},
+      {"name": "Billing", "tier": 3, "depends_on": ["bill"]}],
+     "systems": [
+      {"name": "ehr-db", "role": "database", "version": "1", "addresses": ["10.1.4.7"]},
+      {"name": "hr", "role": "staff", "version": "1"},
+      {"name": "bill", "role": "billing", "version": "1"}]}
+    `
+  servers = `
+    {"name": "dr-ehr", "role": "database", "version": "1", "start_time": "5m"},
+    {"name": "dr-bill", "role": "billing", "version": "1",
+     "depends_on": ["[2002:a01:407::1]:5432"], "start_time": "1m"}
+    `
+  stdout = """
+    The standby site could cope.
+    Of 1 service: 1 ready, 0 late, 0 blocked.
+    Left out by --tier 1: 2 services.
+    1 standby system still points to production.
+
+    SERVICES
+    Tier  Service          Status  Up after  Target  Gaps
+    1     Patient records  ready   5m        -       -
+
+    GAPS, WORST FIRST
+    2. dr-bill (standby billing)
+       STILL POINTS TO PRODUCTION: 2002:a01:407::1 (ehr-db).
+       Blocks tier 3: Billing
+
+    PAIRS
+    Production  Role      Up after  Standby  Backup age
+    ehr-db      database  5m        dr-ehr   -
+    hr          staff     -         -        -
+    bill        billing   -         dr-bill  -
+
+    """
+  with_tool(() => {
+    expect run_with(servers, production, "--tier 1") == CommandResult { exit_code: 1, stdout }
+  })
+}
+
+test "two spellings of an IP address can't name two systems" with scenarios {
+  production = `
+    {"services": [
+      {"name": "Records", "tier": 1, "depends_on": ["fd00::7"]}],
+     "systems": [
+      {"name": "fd00::7", "role": "database", "version": "1"},
+      {"name": "fd00:0::7", "role": "database", "version": "1"}]}
+    `
+  servers = `
+    {"name": "dr-db", "role": "database", "version": "1", "start_time": "1m"}
+    `
+  stderr = "standby: p: the name \"fd00:0::7\" is used twice\n"
+  with_tool(() => {
+    expect run_with(servers, production) == CommandResult { exit_code: 2, stderr }
+  })
+}
