@@ -8,6 +8,7 @@ import ./effort { Effort, Exhausted }
 import ./exchanges { untangle }
 import ./faults
 import ./inventory { Role }
+import ./leftovers
 import ./outline { Outline, Vacancy, amounts, is_covered, resources_of }
 import ./pairing { Pairing }
 import ./pool { Amounts, Outcome, Pool, Request }
@@ -103,7 +104,7 @@ fn Planner.draft(edit self, sites: Sites) -> Pairing {
   }
 
   var pairing = pairing_of(sites, @shares)
-  @pair_the_rest(sites, edit pairing, spares: Set())
+  leftovers.hand_out(sites, edit pairing, @by_urgency.keys(), spares: Set())
   pairing
 }
 
@@ -122,7 +123,7 @@ fn Planner.improve(
   if drafted == bounds { return Plan { pairing: draft, is_best: true } }
 
   granter.equip(outline)
-  pairing = @filled_in(sites, granter.solution.holders)
+  pairing = leftovers.filled_in(sites, granter.solution.holders, @by_urgency.keys())
   found = statuses(sites, pairing)
   if found.map(status => Int(status)) < drafted.map(status => Int(status)) {
     Plan { pairing, is_best: found == bounds }
@@ -154,7 +155,7 @@ fn Planner.rematched(self, sites: Sites, pairing: Pairing, max_steps: Int) -> Pa
   var holders = sites.servers.map(_ => Holder.undecided)
   for server, system in pairing.holders { holders[Int(server)] = :system(Int(system)) }
   unwired.rematch(outline, seekers, edit holders, effort.left)
-  found = @filled_in(sites, holders)
+  found = leftovers.filled_in(sites, holders, @by_urgency.keys())
   if faults.count_short(sites, found) < gaps { found } else { pairing }
 }
 
@@ -165,21 +166,6 @@ fn good_groups(sites: Sites, pairing: Pairing) -> List<List<Int>> {
     if not faults.of_counterparts(sites, group, sites.systems[at]).is_empty() { return [] }
     group.map(server => Int(server))
   })
-}
-
-fn Planner.filled_in(self, sites: Sites, holders: [Holder]) -> Pairing {
-  var pairing = sites.reserved, spares = Set<ServerId>()
-  for id: ServerId, server in sites.servers {
-    if server.stands_in_for is not none { continue }
-    match holders[Int(id)] {
-      :system(at) => pairing.promise(id, SystemId.at(sites.systems, at))
-      :spare => { spares.add(id) }
-      :undecided => {}
-    }
-  }
-
-  @pair_the_rest(sites, edit pairing, spares)
-  pairing
 }
 
 // Which of the servers that suit a system it may have. A working one could start by itself.
@@ -416,61 +402,4 @@ fn pairing_of(sites: Sites, shares: Map<Role, Share>) -> Pairing {
   }
 
   pairing
-}
-
-// Gives the leftover servers, apart from `spares`, to the systems that have no free one yet.
-fn Planner.pair_the_rest(self, sites: Sites, edit pairing: Pairing, spares: Set<ServerId>) {
-  waiting =
-    @by_urgency.keys().filter(id => pairing.counterparts(id) == sites.reserved.counterparts(id))
-  for role, systems in waiting.group_by(id => sites.systems[id].role) {
-    servers = sites.free_by_role.get(role) else continue
-    has_spare = servers.any(server => spares.has(server))
-    var free = servers.filter(server => not pairing.holders.has(server) and not spares.has(server))
-    var without_any = systems.count(id => pairing.counterparts(id).is_empty())
-    for id in systems {
-      vacancy = Vacancy.of(sites, id, @shares[role].resources)
-      if vacancy.places == 0 { continue }
-      if pairing.counterparts(id).is_empty() { without_any -= 1 }
-
-      // While a free server stays unpaired, every system of its role has to get one.
-      held_back = if has_spare { without_any } else { 0 }
-      max_servers = min(vacancy.places, free.size - held_back)
-      for server in @nearest(sites, id, vacancy.needs, free, max_servers) {
-        pairing.promise(server, id)
-      }
-
-      free.retain(server => not pairing.holders.has(server))
-    }
-  }
-}
-
-// The servers that come nearest to what a system needs. Size counts most, since a server that's
-// fallen behind is likelier to be the intended one than a tiny one is.
-fn Planner.nearest(
-  self,
-  sites: Sites,
-  id: SystemId,
-  needs: Amounts,
-  servers: [ServerId],
-  max_servers: Int,
-) -> List<ServerId> {
-  system = sites.systems[id]
-  resources = @shares[system.role].resources
-  var free = copy servers, lacking = copy needs
-  var group = List<ServerId>(), sizes = List<Amounts>()
-  while group.size < max_servers {
-    nearest = free.find_min_by(server => {
-      size = amounts(sites.servers[server].capacity, resources)
-      (-pool.share_met(lacking, size), not faults.suits(sites.servers[server], system))
-    }) else break
-
-    size = amounts(sites.servers[free[nearest]].capacity, resources)
-    has_any = not group.is_empty() or not sites.reserved.counterparts(id).is_empty()
-    if has_any and pool.share_met(lacking, size) == 0.0 { break }
-    pool.take_off(edit lacking, size)
-    group.push(free.remove(nearest))
-    sizes.push(size)
-  }
-
-  pool.needed_members(needs, sizes).map(at => group[at])
 }

@@ -1,7 +1,7 @@
 // A pairing that's partly decided, with what's asked of it and what follows from that.
 //
 // A sketch only makes groups that are good enough. Nothing that's up can rely on any other group,
-// so those are left with just their reserved servers, for the planner to fill in afterwards.
+// so those are left with just their reserved servers, for leftovers.stet to fill in afterwards.
 import graph
 import ./effort { Effort }
 import ./outline { Outline, Wait, no_time }
