@@ -3,6 +3,7 @@
 import ./effort { Effort }
 import ./faults
 import ./inventory { Capacity, Role }
+import ./pairing { Pairing }
 import ./pool { Amounts }
 import ./schedule { Schedule, start_time }
 import ./sites { Part, ServerId, ServiceId, Sites, SystemId }
@@ -100,6 +101,15 @@ pub fn Outline.new(
 
   services = Map.of(sites.services_by_tier(), id => (id, waits.get(:service(id))))
   Outline { systems, servers, role_count: roles.size, services }
+}
+
+// Each system's group in an outline's numbers if it's good enough, and otherwise an empty one.
+pub fn good_groups(sites: Sites, pairing: Pairing) -> List<List<Int>> {
+  List.filled_by(sites.systems.size, at => {
+    group = pairing.counterparts(SystemId.at(sites.systems, at))
+    if not faults.of_counterparts(sites, group, sites.systems[at]).is_empty() { return [] }
+    group.map(server => Int(server))
+  })
 }
 
 // A server is of no use if it doesn't suit the system that it's reserved for.

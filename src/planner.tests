@@ -2,6 +2,7 @@ import ./assessment { Assessment }
 import ./inventory { Server, Service, System }
 import ./report
 import ./samples { capacity, replica, server, service, sites_of, span, system }
+import ./sites { SystemId }
 import ./wording
 
 // Each paired system, as "system=server+server".

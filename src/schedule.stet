@@ -246,6 +246,12 @@ pub fn Schedule.status(self, sites: Sites, service: ServiceId) -> Status {
   status_after(sites, service, @ready_after.get(:service(service)))
 }
 
+// Each service's status under a pairing, most critical first.
+pub fn statuses(sites: Sites, pairing: Pairing) -> List<Status> {
+  schedule = Schedule.new(sites, pairing)
+  sites.services_by_tier().map(id => schedule.status(sites, id))
+}
+
 // `ready_after` is none for a service that can't start.
 pub fn status_after(sites: Sites, service: ServiceId, ready_after: Duration?) -> Status {
   time = ready_after else return :blocked

@@ -1,8 +1,14 @@
 // Saves gaps on a site where no system or server depends on another. There a server's time doesn't
 // depend on the pairing, so each role can be matched afresh, however many systems have to move.
+import ./deadlines
+import ./draft { Draft }
 import ./effort { Effort, Exhausted }
-import ./outline { Outline, no_time }
+import ./faults
+import ./leftovers
+import ./outline { Outline, good_groups, no_time }
+import ./pairing { Pairing }
 import ./pool { Amounts, Pool, Request }
+import ./schedule { Schedule }
 import ./sites { Sites }
 import ./sketch { Holder }
 
@@ -13,14 +19,35 @@ pub fn is_unwired(sites: Sites) -> Bool {
   sites.dependencies.all((part, needed) => part is :service(_) or needed.is_empty())
 }
 
+// Returns the pairing as it is, unless matching afresh saves a gap. If the steps run out, the gaps
+// that are left are for the exchanges to save.
+pub fn rematched(sites: Sites, draft: Draft, pairing: Pairing, max_steps: Int) -> Pairing {
+  gaps = faults.count_short(sites, pairing)
+  if gaps == 0 { return pairing }
+
+  var effort = Effort.new(max_steps)
+  outline = draft.outline(sites, edit effort) catch Exhausted(_) { return pairing }
+  due = deadlines.of_systems(sites, Schedule.new(sites, pairing), kept: sites.reserved)
+  groups = good_groups(sites, pairing)
+  seekers = draft.by_urgency.map(id => {
+    Seeker { system: Int(id), deadline: due[Int(id)], group_size: groups[Int(id)].size }
+  })
+
+  var holders = sites.servers.map(_ => Holder.undecided)
+  for server, system in pairing.holders { holders[Int(server)] = :system(Int(system)) }
+  match_roles(outline, seekers, edit holders, effort.left)
+  found = leftovers.filled_in(sites, holders, draft.by_urgency)
+  if faults.count_short(sites, found) < gaps { found } else { pairing }
+}
+
 // A system, when it has to be up, and how many servers it has now. That's 0 if they fall short.
-pub data Seeker { system: Int, deadline: Int, group_size: Int }
+type Seeker { system: Int, deadline: Int, group_size: Int }
 
 fn Seeker.has_to_start(self) -> Bool { @deadline < no_time }
 
 // Gives out the free servers again in each role where that saves a gap and keeps every deadline.
 // The roles share the steps by their sizes.
-pub fn rematch(outline: Outline, seekers: [Seeker], edit holders: List<Holder>, max_steps: Int) {
+fn match_roles(outline: Outline, seekers: [Seeker], edit holders: List<Holder>, max_steps: Int) {
   free_by_role = List
     .filled_by(holders.size, server => server)
     .filter(server => outline.servers[server].is_free)

@@ -1,14 +1,46 @@
 // Finds a best pairing by granting wishes in order of importance: that the most critical service
 // starts, then that it's on time, and so on. A wish is refused if no pairing meets it along with
 // those that were granted before it.
+import ./draft { Draft }
 import ./effort { Effort, Exhausted }
 import ./guess { Hints, Lead }
-import ./outline { Outline, no_time }
-import ./schedule { Status }
+import ./leftovers
+import ./outline { Outline, good_groups, no_time }
+import ./planner { Plan }
+import ./schedule { Status, statuses }
 import ./search
 import ./sites { Sites }
 import ./sketch { Demand, Sketch }
 import ./twins { Kinds }
+
+// The draft stays, unless the search finds a pairing that's better for the services.
+pub fn best_for_services(sites: Sites, draft: Draft, max_steps: Int) -> Plan {
+  drafted = statuses(sites, draft.pairing)
+  if drafted.all(status => status == :ready) {
+    return Plan { pairing: draft.pairing, is_best: true }
+  }
+
+  improve(sites, draft, drafted, Effort.new(max_steps)) catch Exhausted(_) {
+    Plan { pairing: draft.pairing, is_best: false }
+  }
+}
+
+fn improve(sites: Sites, draft: Draft, drafted: [Status], take effort: Effort) -> Plan {
+  outline = draft.outline(sites, edit effort)
+  by_urgency = draft.by_urgency.map(id => Int(id))
+  var granter = Granter.new(outline, good_groups(sites, draft.pairing), by_urgency, effort)
+  bounds = granter.serve(sites, outline)
+  if drafted == bounds { return Plan { pairing: draft.pairing, is_best: true } }
+
+  granter.equip(outline)
+  pairing = leftovers.filled_in(sites, granter.solution.holders, draft.by_urgency)
+  found = statuses(sites, pairing)
+  if found.map(status => Int(status)) < drafted.map(status => Int(status)) {
+    Plan { pairing, is_best: found == bounds }
+  } else {
+    Plan { pairing: draft.pairing, is_best: false }
+  }
+}
 
 type Wish = List<Demand>
 
@@ -19,11 +51,11 @@ type Answer = granted | refused | unsure
 // suits a close copy, and keeping to twins suits an exact copy whose wiring says little at first.
 type Tactic = from_solution | by_wiring | among_twins
 
-pub type Granter {
+type Granter {
   // What has been granted, and what follows from it.
   promised: Sketch,
   // A closed sketch that meets all that has been granted.
-  pub readonly solution: Sketch,
+  solution: Sketch,
   refused: Set<Wish> = Set(),
   by_urgency: List<Int>,
   kinds: Kinds?,
@@ -32,7 +64,7 @@ pub type Granter {
 
 // `groups` has a group that's good enough, or else an empty one, for each system. They're kept for
 // as long as they meet the wishes.
-pub fn Granter.new(
+fn Granter.new(
   outline: Outline,
   groups: [List<Int>],
   by_urgency: [Int],
@@ -52,7 +84,7 @@ pub fn Granter.new(
 
 // Does the best it can for each service in turn, and returns for each the best status that it
 // didn't rule out. So a pairing that has just those statuses is a best one.
-pub fn Granter.serve(edit self, sites: Sites, outline: Outline) -> List<Status> {
+fn Granter.serve(edit self, sites: Sites, outline: Outline) -> List<Status> {
   // Each wish has its service's position, and the status that's left if it's refused.
   var bounds = List<Status>(), wishes = List<Wish>(), stakes = List<(Int, Status)>()
   for at, id in sites.services_by_tier() {
@@ -75,7 +107,7 @@ pub fn Granter.serve(edit self, sites: Sites, outline: Outline) -> List<Status> 
 }
 
 // Gives each system in turn a group that's good enough, if that takes nothing from those before.
-pub fn Granter.equip(edit self, outline: Outline) {
+fn Granter.equip(edit self, outline: Outline) {
   _ = @grant(outline, @by_urgency.map(system => [Demand { system, deadline: no_time }]))
 }
 
