@@ -1,19 +1,12 @@
-// Proposes a pairing: a quick draft, a search for a better one unless every service is ready, and
-// then the changes that shrink its circles or save gaps. The schedule judges it from the
-// inventories, so a poor choice here can make a service look blocked, but can't make one look
-// ready.
-import ./deadlines
+// Proposes a pairing, by taking a quick draft through the stages that suit the site. The schedule
+// judges it from the inventories, so a poor choice here can make a service look blocked, but can't
+// make one look ready.
 import ./draft { Draft }
-import ./exchanges { untangle }
-import ./faults
-import ./inventory { Role }
-import ./leftovers
-import ./outline { Outline, Vacancy, amounts, is_covered, resources_of }
+import ./exchanges
 import ./pairing { Pairing }
 import ./reservations
-import ./schedule { Schedule, Status }
-import ./sites { Part, ServerId, ServiceId, Sites, SystemId, systems_among }
-import ./sketch { Holder }
+import ./schedule { Schedule, statuses }
+import ./sites { Sites }
 import ./small
 import ./unwired
 import ./wishes
@@ -37,28 +30,46 @@ pub fn Plan.new(sites: Sites, max_steps: Int = 1_000_000_000) -> Plan {
 
 fn propose(sites: Sites, max_steps: Int) -> Plan {
   if sites.free_by_role.all((_, free) => free.is_empty()) {
-    return Plan { pairing: sites.reserved, is_best: true }
+    Plan { pairing: sites.reserved, is_best: true }
+  } else if sites.systems.size <= max_small_site and sites.servers.size <= max_small_site {
+    for_small_site(sites)
+  } else {
+    for_larger_site(sites, max_steps)
   }
+}
 
-  is_small = sites.systems.size <= max_small_site and sites.servers.size <= max_small_site
-  steps = if is_small { unlimited } else { max_steps }
+fn for_small_site(sites: Sites) -> Plan {
   unpaired = Schedule.new(sites, Pairing.new())
-  draft = Draft.new(sites, unpaired)
-  var plan = wishes.best_for_services(sites, draft, steps)
-  if not is_small and unwired.is_unwired(sites) {
-    plan.pairing = unwired.rematched(sites, draft, plan.pairing, steps / 3)
-  }
-
-  if not untangle(sites, unpaired, edit plan.pairing, steps) { plan.is_best = false }
-  if is_small and small.with_fewer_gaps(sites, plan.pairing) is some(pairing) {
+  var plan = wishes.best_for_services(sites, Draft.new(sites, unpaired), unlimited)
+  plan.make_exchanges(sites, unpaired, unlimited)
+  if small.with_fewer_gaps(sites, plan.pairing) is some(pairing) {
+    // No pairing has fewer gaps than this one, but an exchange may still shrink its circles.
     plan.pairing = pairing
-    _ = untangle(sites, unpaired, edit plan.pairing, unlimited)
-  }
-
-  // With every service ready, the report can't say that it was cut short, so it mustn't be.
-  if not plan.is_best and schedule.statuses(sites, plan.pairing).all(status => status == :ready) {
-    plan.is_best = untangle(sites, unpaired, edit plan.pairing, unlimited)
+    plan.make_exchanges(sites, unpaired, unlimited)
   }
 
   plan
+}
+
+fn for_larger_site(sites: Sites, max_steps: Int) -> Plan {
+  unpaired = Schedule.new(sites, Pairing.new())
+  draft = Draft.new(sites, unpaired)
+  var plan = wishes.best_for_services(sites, draft, max_steps)
+  if unwired.is_unwired(sites) {
+    // Where groups are permitted, this stage tends to use all the steps that it's given. It only
+    // saves gaps, so it gets a third as many as the search, which keeps it to about a second.
+    plan.pairing = unwired.rematched(sites, draft, plan.pairing, max_steps / 3)
+  }
+
+  plan.make_exchanges(sites, unpaired, max_steps)
+  plan
+}
+
+fn Plan.make_exchanges(edit self, sites: Sites, unpaired: Schedule, max_steps: Int) {
+  if not exchanges.untangle(sites, unpaired, edit @pairing, max_steps) { @is_best = false }
+
+  // With every service ready, the report can't say that it was cut short, so it mustn't be.
+  if not @is_best and statuses(sites, @pairing).all(status => status == :ready) {
+    @is_best = exchanges.untangle(sites, unpaired, edit @pairing, unlimited)
+  }
 }
