@@ -151,19 +151,23 @@ fn Drafter.place_all(edit self, sites: Sites, systems: [SystemId], choice: Choic
 }
 
 // A system's rivals are those of its role that went ahead of it, unless it has no room even without
-// them. Finding that out takes none of the draft's steps.
+// them.
 fn Drafter.note_shortage(edit self, sites: Sites, id: SystemId, ahead: [SystemId]) {
-  role = sites.systems[id].role
-  var rivals = ahead.filter(other => sites.systems[other].role == role)
-  if not rivals.is_empty() {
-    share = copy @shares[role]
-    steps_left = replace(edit @steps_left, 0)
-    if @place(sites, id, :working) == :no_room { rivals.clear() }
-    @shares[role] = share
-    @steps_left = steps_left
-  }
-
+  var rivals = ahead.filter(other => sites.systems[other].role == sites.systems[id].role)
+  if not rivals.is_empty() and @has_no_room_for(sites, id) { rivals.clear() }
   @shortages[id] = rivals
+}
+
+// Whether a system's own steps are enough to show that the working servers have no room for it.
+fn Drafter.has_no_room_for(self, sites: Sites, id: SystemId) -> Bool {
+  match @want_of(sites, id, :working) {
+    :covered => false
+    :hopeless => true
+    :request(request) => {
+      var trial = copy @shares[sites.systems[id].role].pool, steps_left = own_steps
+      trial.add(request, edit steps_left) == :no_room
+    }
+  }
 }
 
 // Many services can share one shortage, and it's slow to find it again for each of them.
@@ -175,23 +179,35 @@ fn Drafter.has_known_shortage(self, systems: [SystemId]) -> Bool {
   })
 }
 
-fn Drafter.place(edit self, sites: Sites, id: SystemId, choice: Choice) -> Outcome {
+// What a system wants of its role's free servers. Its reserved ones may be enough by themselves, or
+// may rule out any good group.
+type Want = covered | hopeless | request(Request)
+
+fn Drafter.want_of(self, sites: Sites, id: SystemId, choice: Choice) -> Want {
   system = sites.systems[id]
   for server in sites.reserved.counterparts(id) {
-    if choice == :working and not @unpaired.ready_after.has(:server(server)) { return :no_room }
-    if not faults.suits(sites.servers[server], system) { return :no_room }
+    if choice == :working and not @unpaired.ready_after.has(:server(server)) { return :hopeless }
+    if not faults.suits(sites.servers[server], system) { return :hopeless }
   }
 
-  if is_covered(sites, id) { return :placed }
+  if is_covered(sites, id) { return :covered }
   Vacancy { needs, places } = Vacancy.of(sites, id, @shares[system.role].resources)
-  if places == 0 { return :no_room }
-  request = Request { needs, max_servers: places, options: @options(sites, id, choice) }
+  if places == 0 { return :hopeless }
+  :request(Request { needs, max_servers: places, options: @options(sites, id, choice) })
+}
 
-  allowed = @steps_left / 32
-  var steps_left = allowed + own_steps
-  outcome = @shares[system.role].add(id, request, edit steps_left)
-  @steps_left -= allowed - steps_left.clamp(0, allowed)
-  outcome
+fn Drafter.place(edit self, sites: Sites, id: SystemId, choice: Choice) -> Outcome {
+  match @want_of(sites, id, choice) {
+    :covered => :placed
+    :hopeless => :no_room
+    :request(request) => {
+      allowed = @steps_left / 32
+      var steps_left = allowed + own_steps
+      outcome = @shares[sites.systems[id].role].add(id, request, edit steps_left)
+      @steps_left -= allowed - steps_left.clamp(0, allowed)
+      outcome
+    }
+  }
 }
 
 // Unless the system is placed, the share is left as it was.
