@@ -82,7 +82,7 @@ type Drafter {
   placed: Set<SystemId> = Set(),
   // Each system that was found to have no room on working servers, and the rivals that took it.
   shortages: Map<SystemId, List<SystemId>> = Map(),
-  steps_left: Int = draft_steps,
+  effort: Effort = Effort.new(draft_steps),
 }
 
 fn Drafter.new(sites: Sites, unpaired: read Schedule) -> Drafter {
@@ -164,8 +164,8 @@ fn Drafter.has_no_room_for(self, sites: Sites, id: SystemId) -> Bool {
     :covered => false
     :hopeless => true
     :request(request) => {
-      var trial = copy @shares[sites.systems[id].role].pool, steps_left = own_steps
-      trial.add(request, edit steps_left) == :no_room
+      var trial = copy @shares[sites.systems[id].role].pool, effort = Effort.new(own_steps)
+      trial.add(request, edit effort) == :no_room
     }
   }
 }
@@ -201,21 +201,23 @@ fn Drafter.place(edit self, sites: Sites, id: SystemId, choice: Choice) -> Outco
     :covered => :placed
     :hopeless => :no_room
     :request(request) => {
-      allowed = @steps_left / 32
-      var steps_left = allowed + own_steps
-      outcome = @shares[sites.systems[id].role].add(id, request, edit steps_left)
-      @steps_left -= allowed - steps_left.clamp(0, allowed)
+      allowed = @effort.left / 32
+      var effort = Effort.new(own_steps + allowed)
+      outcome = @shares[sites.systems[id].role].add(id, request, edit effort)
+
+      // A system's own steps are free, and so are those that it takes to reach a dead end.
+      @effort.charge((effort.spent() - own_steps).clamp(0, allowed))
       outcome
     }
   }
 }
 
 // Unless the system is placed, the share is left as it was.
-fn Share.add(edit self, id: SystemId, request: Request, edit steps_left: Int) -> Outcome {
-  outcome = @pool.add(request, edit steps_left)
+fn Share.add(edit self, id: SystemId, request: Request, edit effort: Effort) -> Outcome {
+  outcome = @pool.add(request, edit effort)
   if outcome == :no_room { return :no_room }
   alone = Request { ..request, max_servers: 1 }
-  if edit @one_each is some(one_each) and one_each.add(alone, edit steps_left) == :placed {
+  if edit @one_each is some(one_each) and one_each.add(alone, edit effort) == :placed {
     if outcome == :gave_up { @pool.add_as_in(request, one_each) }
   } else if outcome == :placed {
     @one_each = none

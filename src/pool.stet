@@ -3,6 +3,7 @@
 // A request that has been met stays met, but may be moved to make room for a later one. While every
 // request is for one server, that's a bipartite matching, and is always solved. Sharing out groups
 // is bin covering, which is NP-hard, so that search gives up after some number of steps.
+import ./effort { Effort }
 
 // An amount of each of the role's resources.
 pub type Amounts = List<Int>
@@ -26,21 +27,21 @@ pub fn Pool.new(sizes: [Amounts]) -> Pool {
   Pool { sizes: Frozen.of(copy sizes), holders: sizes.map(_ => none), kinds: number_alike(sizes) }
 }
 
-// Unless the request is placed, the pool is left as it was. The work is taken off `steps_left`, and
-// once that's below 0, the search gives up at its next dead end. Steps are as in effort.stet.
-pub fn Pool.add(edit self, request: Request, edit steps_left: Int) -> Outcome {
+// Unless the request is placed, the pool is left as it was. Once the effort is exhausted, the
+// search gives up at its next dead end.
+pub fn Pool.add(edit self, request: Request, edit effort: Effort) -> Outcome {
   slack = @slack_after(request)
   if @requests.size == @sizes.size or slack.any(amount => amount < 0) { return :no_room }
   options = @useful_options(request)
   if not @could_meet_alone(request, options) { return :no_room }
 
-  var search = Search { holders: @holders, kinds: @kinds_with(options), steps_left }
+  var search = Search { holders: @holders, kinds: @kinds_with(options), effort }
   @requests.push(Frozen.of(Request { ..request, options }))
   is_placed = search.place_newest(self, slack)
-  steps_left = search.steps_left
+  effort = search.effort
   if not is_placed {
     _ = @requests.pop()
-    return if search.has_given_up() { :gave_up } else { :no_room }
+    return if effort.is_exhausted() { :gave_up } else { :no_room }
   }
 
   @holders = search.holders
@@ -143,9 +144,7 @@ fn Pool.could_meet_alone(self, request: Request, options: [Int]) -> Bool {
 
 fn Pool.is_group(self, request: Int) -> Bool { @requests[request].max_servers > 1 }
 
-type Search { holders: List<Int?>, kinds: List<Int>, steps_left: Int }
-
-fn Search.has_given_up(self) -> Bool { @steps_left < 0 }
+type Search { holders: List<Int?>, kinds: List<Int>, effort: Effort }
 
 // Tries with the earlier groups left as they are, and then with all of them made afresh.
 fn Search.place_newest(edit self, pool: Pool, slack: [i128]) -> Bool {
@@ -153,7 +152,7 @@ fn Search.place_newest(edit self, pool: Pool, slack: [i128]) -> Bool {
   if @place(pool, [newest], slack) { return true }
 
   groups = List.filled_by(newest, request => request).filter(request => pool.is_group(request))
-  if groups.is_empty() or @has_given_up() { return false }
+  if groups.is_empty() or @effort.is_exhausted() { return false }
   for edit holder in @holders {
     if holder is some(request) and pool.is_group(request) { holder = none }
   }
@@ -183,9 +182,9 @@ fn Search.seat(edit self, pool: Pool, request: Int) -> Bool {
   var is_reached = List.filled(@holders.size, false)
   var movers = Deque<(Int, Int?)>()
   movers.push_back((request, none))
-  @steps_left -= 100 + @holders.size
+  @effort.charge(100 + @holders.size)
   while movers.pop_front() is some((mover, leaving)) {
-    @steps_left -= 10 + pool.requests[mover].options.size
+    @effort.charge(10 + pool.requests[mover].options.size)
     for server in pool.requests[mover].options {
       if is_reached[server] or @is_in_group(pool, server) { continue }
       is_reached[server] = true
@@ -229,10 +228,10 @@ fn Search.complete_group(
 
   if group.servers.size == request.max_servers { return false }
   var tried_kinds = Set<Int>()
-  @steps_left -= 100
+  @effort.charge(100)
   for at in group.next_option..request.options.size {
     server = request.options[at]
-    @steps_left -= 5
+    @effort.charge(5)
     if @is_in_group(pool, server) or not group.can_use(pool.sizes[server]) { continue }
     if not tried_kinds.add(@kinds[server]) { continue }
     if @take_for_group(pool, server, waiting[0]) {
@@ -240,8 +239,8 @@ fn Search.complete_group(
       @holders[server] = none
     }
 
-    @steps_left -= 100
-    if @has_given_up() { return false }
+    @effort.charge(100)
+    if @effort.is_exhausted() { return false }
   }
 
   false

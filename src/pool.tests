@@ -3,8 +3,8 @@ import random
 fn pool_of(cpus: [Int]) -> Pool { Pool.new(cpus.map(amount => [amount])) }
 
 fn Pool.add_within(edit self, request: Request, max_steps: Int) -> Outcome {
-  var steps_left = max_steps
-  @add(request, edit steps_left)
+  var effort = Effort.new(max_steps)
+  @add(request, edit effort)
 }
 
 fn Pool.ask(edit self, cpus: Int, max_servers: Int, options: [Int]) -> Outcome {

@@ -127,10 +127,10 @@ fn Matcher.complete(edit self, matching: Matching) {
 
 fn Matcher.meet_next(edit self, take matching: Matching, max_servers: Int) -> Matching? {
   bid = @bids[matching.next_bid]
-  var steps_left = group_steps
-  outcome = matching.pool.add(Request { ..bid.request, max_servers }, edit steps_left)
+  var effort = Effort.new(group_steps)
+  outcome = matching.pool.add(Request { ..bid.request, max_servers }, edit effort)
   overhead = 500 + (60 + 4 * bid.request.needs.size) * matching.pool.holders.size
-  @effort.spend(overhead + group_steps - steps_left)
+  @effort.spend(overhead + effort.spent())
   if outcome != :placed { return none }
 
   matching.systems.push(bid.seeker.system)

@@ -142,10 +142,9 @@ fn Granter.attempt(edit self, outline: Outline, demands: [Demand], is_alone: Boo
   if demands.is_empty() { return :granted }
   for tactic in Tactic.all {
     if tactic == :among_twins and @kinds is none { continue }
-    allowed = @effort.left / if is_alone { 8 } else { 16 }
-    var effort = Effort.new(allowed)
+    var effort = Effort.new(@effort.left / if is_alone { 8 } else { 16 })
     answer = @meet(outline, demands, tactic, edit effort) catch Exhausted(_) { Answer.unsure }
-    @effort = Effort.new(@effort.left - (allowed - effort.left))
+    @effort.charge(effort.spent())
     if answer != :unsure { return answer }
   }
 
