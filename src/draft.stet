@@ -191,9 +191,9 @@ fn Drafter.want_of(self, sites: Sites, id: SystemId, choice: Choice) -> Want {
   }
 
   if is_covered(sites, id) { return :covered }
-  Vacancy { needs, places } = Vacancy.of(sites, id, @shares[system.role].resources)
-  if places == 0 { return :hopeless }
-  :request(Request { needs, max_servers: places, options: @options(sites, id, choice) })
+  vacancy = Vacancy.of(sites, id, @shares[system.role].resources)
+  if vacancy.places == 0 { return :hopeless }
+  :request(vacancy.request(@options(sites, id, choice)))
 }
 
 fn Drafter.place(edit self, sites: Sites, id: SystemId, choice: Choice) -> Outcome {

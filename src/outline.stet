@@ -4,7 +4,7 @@ import ./effort { Effort }
 import ./faults
 import ./inventory { Capacity, Role }
 import ./pairing { Pairing }
-import ./pool { Amounts }
+import ./pool { Amounts, Request }
 import ./schedule { Schedule, start_time }
 import ./sites { Part, ServerId, ServiceId, Sites, SystemId }
 
@@ -21,6 +21,7 @@ pub data SystemOutline {
   // It's none if the system is in a circle in production, or depends on one.
   waits: List<Wait>?,
   reserved: List<Int>,
+  vacancy: Vacancy,
   // The free servers that could be in its group, best first.
   options: List<Int>,
 }
@@ -95,6 +96,7 @@ pub fn Outline.new(
       max_servers: system.max_servers,
       waits: waits.get(:system(id)),
       reserved: reserved.map(server => Int(server)),
+      vacancy,
       options,
     })
   }
@@ -136,6 +138,10 @@ pub fn Vacancy.of(sites: Sites, id: SystemId, resources: [Text]) -> Vacancy {
     needs,
     places: if is_covered(sites, id) { 0 } else { system.max_servers - reserved.size },
   }
+}
+
+pub fn Vacancy.request(self, take options: List<Int>) -> Request {
+  Request { needs: @needs, max_servers: @places, options }
 }
 
 // Whether a system's reserved servers are large enough, so that a free one would be padding.

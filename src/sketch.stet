@@ -41,13 +41,9 @@ pub fn Sketch.new(outline: Outline) -> Sketch {
   }
 
   var holders = outline.servers.map(_ => Holder.undecided)
-  var lacking = outline.systems.map(system => system.needs)
   for at, system in outline.systems {
     if system.reserved.is_empty() { leftovers[system.role] -= 1 }
-    for server in system.reserved {
-      holders[server] = :system(at)
-      pool.take_off(edit lacking[at], outline.servers[server].size)
-    }
+    for server in system.reserved { holders[server] = :system(at) }
   }
 
   Sketch {
@@ -57,7 +53,7 @@ pub fn Sketch.new(outline: Outline) -> Sketch {
     is_demanded: outline.systems.map(_ => false),
     may_be_spare: outline.servers.map(_ => true),
     leftovers,
-    lacking,
+    lacking: outline.systems.map(system => system.vacancy.needs),
     times: outline.servers.map(server => server.soonest)
       + outline.systems.map(system => if system.waits is none { no_time } else { 0 }),
     deadlines: List.filled(outline.servers.size + outline.systems.size, no_time),

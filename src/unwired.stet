@@ -7,7 +7,7 @@ import ./faults
 import ./leftovers
 import ./outline { Outline, good_groups, no_time }
 import ./pairing { Pairing }
-import ./pool { Amounts, Pool, Request }
+import ./pool { Pool, Request }
 import ./schedule { Schedule }
 import ./sites { Sites }
 import ./sketch { Holder }
@@ -78,14 +78,11 @@ type Bid { seeker: Seeker, request: Request }
 
 fn Bid.new(outline: Outline, seeker: Seeker, free: [Int], holders: [Holder]) -> Bid {
   wanted = outline.systems[seeker.system]
-  var needs = copy wanted.needs
-  for server in wanted.reserved { pool.take_off(edit needs, outline.servers[server].size) }
   options = wanted.options
     .filter(server => outline.servers[server].soonest <= seeker.deadline)
     .sorted_by(server => holders[server] != :system(seeker.system))
     .map(server => free.partition_point(each => each < server))
-  max_servers = wanted.max_servers - wanted.reserved.size
-  Bid { seeker, request: Request { needs, max_servers, options } }
+  Bid { seeker, request: wanted.vacancy.request(options) }
 }
 
 // The pool's requests are numbered as in `systems`. Between them they may have `places` servers.
