@@ -43,7 +43,7 @@ pub fn Draft.new(sites: Sites, unpaired: read Schedule) -> Draft {
     if not drafter.place_all(sites, [id], :working) { _ = drafter.place_all(sites, [id], :any) }
   }
 
-  var pairing = pairing_of(sites, drafter.shares)
+  var pairing = Pairing.of_holders(sites, holders_in(sites, drafter.shares))
   leftovers.hand_out(sites, edit pairing, by_urgency, spares: Set())
   Draft { pairing, by_urgency, drafter }
 }
@@ -283,8 +283,8 @@ fn Drafter.has_set_back_a_service(self, sites: Sites, before: Map<Role, Share>) 
 
   var earlier_shares = copy @shares
   for role, share in before { earlier_shares[role] = share }
-  earlier = Schedule.new(sites, pairing_of(sites, earlier_shares))
-  now = Schedule.new(sites, pairing_of(sites, @shares))
+  earlier = Schedule.new(sites, Pairing.of_holders(sites, holders_in(sites, earlier_shares)))
+  now = Schedule.new(sites, Pairing.of_holders(sites, holders_in(sites, @shares)))
   sites.services_by_tier().any(id => Int(now.status(sites, id)) > Int(earlier.status(sites, id)))
 }
 
@@ -296,13 +296,14 @@ fn has_moved(before: Pool, after: Pool) -> Bool {
   false
 }
 
-fn pairing_of(sites: Sites, shares: Map<Role, Share>) -> Pairing {
-  var pairing = sites.reserved
+// The system that the shares give each server to.
+fn holders_in(sites: Sites, shares: Map<Role, Share>) -> List<SystemId?> {
+  var holders: List<SystemId?> = sites.servers.map(_ => none)
   for role, share in shares {
     for at, server in sites.free_by_role[role] {
-      if share.pool.holders[at] is some(request) { pairing.promise(server, share.systems[request]) }
+      holders[Int(server)] = share.pool.holders[at].map(request => share.systems[request])
     }
   }
 
-  pairing
+  holders
 }

@@ -9,16 +9,11 @@ import ./sketch { Holder }
 
 // The pairing that has these holders, with the undecided servers handed out.
 pub fn filled_in(sites: Sites, holders: [Holder], by_urgency: [SystemId]) -> Pairing {
-  var pairing = sites.reserved, spares = Set<ServerId>()
-  for id: ServerId, server in sites.servers {
-    if server.stands_in_for is not none { continue }
-    match holders[Int(id)] {
-      :system(at) => pairing.promise(id, SystemId.at(sites.systems, at))
-      :spare => { spares.add(id) }
-      :undecided => {}
-    }
-  }
+  var pairing = Pairing.of_holders(sites, holders.map(holder => {
+    if holder is :system(at) { SystemId.at(sites.systems, at) } else { none }
+  }))
 
+  spares = Set.of(sites.server_ids().filter(id => holders[Int(id)] == :spare))
   hand_out(sites, edit pairing, by_urgency, spares)
   pairing
 }

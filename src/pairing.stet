@@ -1,5 +1,5 @@
 // Which standby servers are promised to which production systems.
-import ./sites { ServerId, SystemId }
+import ./sites { ServerId, Sites, SystemId }
 
 pub type Pairing {
   pub readonly holders: Map<ServerId, SystemId> = Map(),
@@ -17,6 +17,19 @@ pub type Pairing {
   }
 
 pub fn Pairing.new() -> Pairing { Pairing {} }
+
+// Keeps every reservation, and gives each free server to the system that `holders` has in its
+// place.
+pub fn Pairing.of_holders(sites: Sites, holders: [SystemId?]) -> Pairing {
+  var pairing = sites.reserved
+  for id: ServerId, server in sites.servers {
+    if server.stands_in_for is none and holders[Int(id)] is some(system) {
+      pairing.promise(id, system)
+    }
+  }
+
+  pairing
+}
 
 pub fn Pairing.promise(edit self, server: ServerId, system: SystemId) {
   require not @holders.has(server)

@@ -23,7 +23,7 @@ pub fn with_fewer_gaps(sites: Sites, pairing: Pairing) -> Pairing? {
   })
 
   for candidate in ranked {
-    other = candidate.pairing(sites)
+    other = Pairing.of_holders(sites, candidate.holders)
     schedule = Schedule.new(trimmed, other)
     if count_in_circles(schedule) > count_in_circles(start) { continue }
     if sites.system_ids().all(id => is_up_by(schedule, :system(id), due[Int(id)])) { return other }
@@ -75,15 +75,4 @@ fn Candidate.leaves_one_out(self, sites: Sites) -> Bool {
     free = sites.free_by_role.get(sites.systems[id].role) else return false
     not @holders.has(id) and free.any(server => @holders[Int(server)] is none)
   })
-}
-
-fn Candidate.pairing(self, sites: Sites) -> Pairing {
-  var pairing = sites.reserved
-  for id: ServerId, server in sites.servers {
-    if server.stands_in_for is none and @holders[Int(id)] is some(system) {
-      pairing.promise(id, system)
-    }
-  }
-
-  pairing
 }
