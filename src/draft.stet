@@ -1,10 +1,12 @@
 // Makes a first pairing quickly, by placing one system at a time on the servers that it prefers.
 import graph
+import ./amounts
 import ./effort { Effort }
 import ./faults
+import ./groups { Vacancy, is_covered }
 import ./inventory { Role }
 import ./leftovers
-import ./outline { Outline, Vacancy, amounts, is_covered, resources_of }
+import ./outline { Outline }
 import ./pairing { Pairing }
 import ./pool { Outcome, Pool, Request }
 import ./schedule { Schedule }
@@ -92,8 +94,8 @@ fn Drafter.new(sites: Sites, unpaired: read Schedule) -> Drafter {
 
   for role, systems in sites.systems_by_role {
     servers = sites.free_by_role.get(role) else continue
-    resources = resources_of(sites, role)
-    pool = Pool.new(servers.map(id => amounts(sites.servers[id].capacity, resources)))
+    resources = amounts.resources_of(sites, role)
+    pool = Pool.new(servers.map(id => amounts.of(sites.servers[id].capacity, resources)))
     permits_groups = systems.any(id => sites.systems[id].max_servers > 1)
     one_each: Pool? = if permits_groups { pool } else { none }
     drafter.shares[role] = Share { resources, pool, one_each }

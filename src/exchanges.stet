@@ -2,16 +2,16 @@
 // all their counterparts. An exchange has to leave fewer systems in circles or fewer with a gap of
 // their own, and no more of either, with no service worse off and no group that's padded or too
 // large. A system with a reserved counterpart takes no part.
+import ./amounts
 import ./circles { Circles, Region }
 import ./deadlines
 import ./effort { Effort, Exhausted }
 import ./faults { falls_short }
+import ./groups { is_padded }
 import ./inventory { Role }
-import ./outline { amounts, resources_of }
 import ./pairing { Pairing }
-import ./pool
 import ./schedule { Schedule, ready_time, status_after, step_of }
-import ./sites { Part, ServerId, Sites, SystemId, systems_among }
+import ./sites { Part, Sites, SystemId, systems_among }
 import ./trader { Trader }
 
 // Makes exchanges until none is left, or returns false if the steps run out first. `unpaired` is
@@ -87,7 +87,7 @@ fn Exchanger.sweep_gaps(edit self, sites: Sites) {
 
 // Tries each system that has a gap of its own with each partner that could save it.
 fn Exchanger.sweep_role(edit self, sites: Sites, role: Role, due: [Int]) {
-  resources = resources_of(sites, role)
+  resources = amounts.resources_of(sites, role)
   systems = sites.systems_by_role[role].filter(id => may_exchange(sites, id))
   @effort.spend(systems.size * (400 + 50 * resources.size))
   var traders = systems.map(id => @trader(sites, id, resources, due))
@@ -201,16 +201,6 @@ fn Exchanger.groups_allow(
   }
 
   saved_gaps >= aim.gaps
-}
-
-// Whether a group has a needless member, after the system's reserved ones.
-pub fn is_padded(sites: Sites, group: [ServerId], taker: SystemId) -> Bool {
-  if group.size < 2 { return false }
-  system = sites.systems[taker]
-  reserved = sites.reserved.counterparts(taker)
-  resources = system.capacity.keys()
-  sizes = group.map(id => amounts(sites.servers[id].capacity, resources))
-  pool.needed_members(amounts(system.capacity, resources), sizes, reserved.size).size < group.size
 }
 
 // Brings the times up to date after an exchange. If a service would have a worse status, it leaves

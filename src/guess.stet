@@ -1,8 +1,8 @@
 // Fills in the rest of a sketch in one pass, by matching systems with their options. That often
 // meets every demand at once, and otherwise it shows which choice the search should settle next.
+import ./amounts { Amounts }
 import ./effort { Effort }
 import ./outline { Outline, no_time }
-import ./pool { Amounts }
 import ./sketch { Holder, Sketch, needed_members, waits_of }
 
 // Which counts for more: keeping to an earlier pairing, or being wired as production is.
@@ -70,7 +70,10 @@ fn Guess.places_left(self, system: Int) -> Int {
 
 fn Guess.lacking(self, system: Int) -> Amounts {
   var lacking = copy @sketch.lacking[system]
-  for server in @picks[system] { pool.take_off(edit lacking, @outline.servers[server].size) }
+  for server in @picks[system] {
+    amounts.take_off(edit lacking, @outline.servers[server].size)
+  }
+
   lacking
 }
 
@@ -87,9 +90,9 @@ fn Guess.pick_best(edit self, system: Int, edit effort: Effort) -> Bool {
     size = @outline.servers[server].size
     steps += 10 + 2 * size.size + 4 * @outline.servers[server].depends_on.size
     is_of_use = if has_to_be_enough {
-      pool.is_within(lacking, size)
+      amounts.is_within(lacking, size)
     } else {
-      pool.share_met(lacking, size) > 0.0
+      amounts.share_met(lacking, size) > 0.0
     }
 
     if not is_of_use { continue }

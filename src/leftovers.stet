@@ -1,9 +1,9 @@
 // Completes a pairing. A system that has no good counterpart gets the leftover servers that come
 // nearest, so that the report can say what they lack.
+import ./amounts { Amounts }
 import ./faults
-import ./outline { Vacancy, amounts, resources_of }
+import ./groups { Vacancy }
 import ./pairing { Pairing }
-import ./pool { Amounts }
 import ./sites { ServerId, Sites, SystemId }
 import ./sketch { Holder }
 
@@ -28,7 +28,7 @@ pub fn hand_out(
   waiting = by_urgency.filter(id => pairing.counterparts(id) == sites.reserved.counterparts(id))
   for role, systems in waiting.group_by(id => sites.systems[id].role) {
     servers = sites.free_by_role.get(role) else continue
-    resources = resources_of(sites, role)
+    resources = amounts.resources_of(sites, role)
     has_spare = servers.any(server => spares.has(server))
     var free = servers.filter(server => not pairing.holders.has(server) and not spares.has(server))
     var without_any = systems.count(id => pairing.counterparts(id).is_empty())
@@ -63,17 +63,17 @@ fn nearest_group(
   var group = List<ServerId>(), sizes = List<Amounts>()
   while group.size < vacancy.places {
     nearest = free.find_min_by(server => {
-      size = amounts(sites.servers[server].capacity, resources)
-      (-pool.share_met(lacking, size), not faults.suits(sites.servers[server], system))
+      size = amounts.of(sites.servers[server].capacity, resources)
+      (-amounts.share_met(lacking, size), not faults.suits(sites.servers[server], system))
     }) else break
 
-    size = amounts(sites.servers[free[nearest]].capacity, resources)
+    size = amounts.of(sites.servers[free[nearest]].capacity, resources)
     has_any = not group.is_empty() or not sites.reserved.counterparts(id).is_empty()
-    if has_any and pool.share_met(lacking, size) == 0.0 { break }
-    pool.take_off(edit lacking, size)
+    if has_any and amounts.share_met(lacking, size) == 0.0 { break }
+    amounts.take_off(edit lacking, size)
     group.push(free.remove(nearest))
     sizes.push(size)
   }
 
-  pool.needed_members(vacancy.needs, sizes).map(at => group[at])
+  amounts.needed_members(vacancy.needs, sizes).map(at => group[at])
 }

@@ -35,7 +35,7 @@ fn Sketch.drop_options(edit self, outline: Outline, system: Int, edit effort: Ef
   places = outline.systems[system].max_servers - @groups[system].size
   if places == 1 {
     @options[system].retain(
-      server => pool.is_within(@lacking[system], outline.servers[server].size)
+      server => amounts.is_within(@lacking[system], outline.servers[server].size)
     )
   } else if not (@fewest_to_add(outline, system) is some(count) and count <= places) {
     @options[system].clear()

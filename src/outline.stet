@@ -1,10 +1,11 @@
 // Both sites, cut down to what a search for a pairing needs. Systems and servers are numbered as in
 // Sites, and times are in seconds.
+import ./amounts { Amounts }
 import ./effort { Effort }
 import ./faults
-import ./inventory { Capacity, Role }
+import ./groups { Vacancy, is_covered }
+import ./inventory { Role }
 import ./pairing { Pairing }
-import ./pool { Amounts, Request }
 import ./schedule { Schedule, start_time }
 import ./sites { Part, ServerId, ServiceId, Sites, SystemId }
 
@@ -53,7 +54,7 @@ pub fn Outline.new(
 ) -> Outline {
   roles = Set.of(sites.systems_by_role.keys() + sites.servers_by_role.keys()).keys()
   numbers = Map.of_pairs(List.filled_by(roles.size, at => (roles[at], at)))
-  resources = roles.map(role => resources_of(sites, role))
+  resources = roles.map(role => amounts.resources_of(sites, role))
   for at, role in roles {
     effort.spend(cost_of_ranking(sites, role, resources[at].size))
   }
@@ -64,7 +65,7 @@ pub fn Outline.new(
     servers.push(ServerOutline {
       role,
       is_free: server.stands_in_for is none,
-      size: amounts(server.capacity, resources[role]),
+      size: amounts.of(server.capacity, resources[role]),
       takes: server.start_time.length.seconds(),
       depends_on: sites.dependencies[:server(id)].filter_map(part => {
         if part is :server(other) { Int(other) } else { none }
@@ -85,14 +86,14 @@ pub fn Outline.new(
     }
 
     if vacancy.places == 1 {
-      options.retain(server => pool.is_within(vacancy.needs, servers[server].size))
+      options.retain(server => amounts.is_within(vacancy.needs, servers[server].size))
     } else {
-      options.sort_by(server => -pool.share_met(vacancy.needs, servers[server].size))
+      options.sort_by(server => -amounts.share_met(vacancy.needs, servers[server].size))
     }
 
     systems.push(SystemOutline {
       role,
-      needs: amounts(system.capacity, resources[role]),
+      needs: amounts.of(system.capacity, resources[role]),
       max_servers: system.max_servers,
       waits: waits.get(:system(id)),
       reserved: reserved.map(server => Int(server)),
@@ -121,46 +122,6 @@ fn soonest_use(sites: Sites, unpaired: Schedule, id: ServerId) -> Int {
   }
 
   unpaired.ready_after.get(:server(id)).map(time => time.seconds()) else no_time
-}
-
-// What a system's reserved servers leave it needing, and how many free ones may join them.
-pub data Vacancy { needs: Amounts, places: Int }
-
-pub fn Vacancy.of(sites: Sites, id: SystemId, resources: [Text]) -> Vacancy {
-  system = sites.systems[id]
-  reserved = sites.reserved.counterparts(id)
-  var needs = amounts(system.capacity, resources)
-  for server in reserved {
-    pool.take_off(edit needs, amounts(sites.servers[server].capacity, resources))
-  }
-
-  Vacancy {
-    needs,
-    places: if is_covered(sites, id) { 0 } else { system.max_servers - reserved.size },
-  }
-}
-
-pub fn Vacancy.request(self, take options: List<Int>) -> Request {
-  Request { needs: @needs, max_servers: @places, options }
-}
-
-// Whether a system's reserved servers are large enough, so that a free one would be padding.
-pub fn is_covered(sites: Sites, id: SystemId) -> Bool {
-  reserved = sites.reserved.counterparts(id)
-  not reserved.is_empty()
-    and sites.systems[id].capacity.all(
-      (resource, need) => faults.total(sites, reserved, resource) >= need
-    )
-}
-
-// The resources that any of a role's systems needs.
-pub fn resources_of(sites: Sites, role: Role) -> List<Text> {
-  systems = sites.systems_by_role.get(role) else []
-  Set.of(systems.flat_map(id => sites.systems[id].capacity.keys())).keys()
-}
-
-pub fn amounts(capacity: Capacity, resources: [Text]) -> Amounts {
-  resources.map(resource => Int(capacity.get(resource) else 0))
 }
 
 // Each system that isn't covered looks at its role's free servers, and at what they depend on.

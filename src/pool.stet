@@ -3,10 +3,8 @@
 // A request that has been met stays met, but may be moved to make room for a later one. While every
 // request is for one server, that's a bipartite matching, and is always solved. Sharing out groups
 // is bin covering, which is NP-hard, so that search gives up after some number of steps.
+import ./amounts { Amounts }
 import ./effort { Effort }
-
-// An amount of each of the role's resources.
-pub type Amounts = List<Int>
 
 // `options` has the servers that are acceptable apart from their size, best first.
 pub data Request { needs: Amounts, max_servers: Int, options: List<Int> }
@@ -87,55 +85,19 @@ fn Pool.slack_after(self, request: Request) -> List<i128> {
 // For a group, free servers come first so that others stay put, and then the largest.
 fn Pool.useful_options(self, request: Request) -> List<Int> {
   if request.max_servers == 1 {
-    return request.options.filter(server => is_within(request.needs, @sizes[server]))
+    return request.options.filter(server => amounts.is_within(request.needs, @sizes[server]))
   }
 
   request.options.sorted_by(server => {
-    (@holders[server] is not none, -share_met(request.needs, @sizes[server]))
+    (@holders[server] is not none, -amounts.share_met(request.needs, @sizes[server]))
   })
-}
-
-pub fn is_within(needs: Amounts, size: Amounts) -> Bool {
-  every resource in 0..needs.size { needs[resource] <= size[resource] }
-}
-
-// Lessens what's lacking by what a server has.
-pub fn take_off(edit lacking: Amounts, size: Amounts) {
-  for resource, amount in size { lacking[resource] = max(lacking[resource] - amount, 0) }
-}
-
-// How much of each need a server meets, from 0 to 1, added up.
-pub fn share_met(needs: Amounts, size: Amounts) -> F64 {
-  var share = 0.0
-  for resource, need in needs {
-    if need > 0 { share += F64(min(size[resource], need)) / F64(need) }
-  }
-
-  share
-}
-
-// The positions of a group's members, less any that the others make needless. A group that needs
-// nothing still needs one server. The reserved members come first, and always stay.
-pub fn needed_members(needs: Amounts, sizes: [Amounts], reserved_count: Int = 0) -> List<Int> {
-  var surplus = List.filled_by(needs.size, at => sizes.sum(size => i128(size[at])) - needs[at])
-  var kept = List<Int>()
-  for member, size in reverse sizes {
-    is_needed = any at in 0..needs.size { size[at] > max(surplus[at], 0) }
-    if is_needed or member < reserved_count or (member == 0 and kept.is_empty()) {
-      kept.push(member)
-    } else {
-      for at, amount in size { surplus[at] -= amount }
-    }
-  }
-
-  kept.reversed()
 }
 
 fn Pool.could_meet_alone(self, request: Request, options: [Int]) -> Bool {
   if request.max_servers == 1 { return not options.is_empty() }
   for resource, need in request.needs {
-    amounts = options.map(server => @sizes[server][resource]).sorted()
-    largest = amounts.last_items(min(request.max_servers, amounts.size))
+    offered = options.map(server => @sizes[server][resource]).sorted()
+    largest = offered.last_items(min(request.max_servers, offered.size))
     if largest.sum(amount => i128(amount)) < need { return false }
   }
 

@@ -88,9 +88,3 @@ test "a request is placed exactly when some way of sharing meets them all" {
     expect meets(sizes, placed, pool.holders)
   }
 }
-
-test "a member is needless if the rest meet as much of every need" {
-  expect needed_members([4, 4], [[3, 3], [4, 0], [0, 4]]) == [1, 2]
-  expect needed_members([4, 9], [[4, 1], [4, 1], [4, 0]]) == [0, 1]
-  expect needed_members([0], [[1], [1]]) == [0]
-}

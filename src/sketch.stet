@@ -3,9 +3,9 @@
 // A sketch only makes groups that are good enough. Nothing that's up can rely on any other group,
 // so those are left with just their reserved servers, for leftovers.stet to fill in afterwards.
 import graph
+import ./amounts { Amounts }
 import ./effort { Effort }
 import ./outline { Outline, Wait, no_time }
-import ./pool { Amounts }
 
 part narrowing
 
@@ -102,7 +102,7 @@ pub fn Sketch.decide(edit self, outline: Outline, server: Int, holder: Holder) {
   if not @groups[system].is_empty() { @leftovers[role] -= 1 }
   @groups[system].push(server)
   @is_demanded[system] = true
-  pool.take_off(edit @lacking[system], outline.servers[server].size)
+  amounts.take_off(edit @lacking[system], outline.servers[server].size)
   if @is_complete(system) or @groups[system].size == outline.systems[system].max_servers {
     @options[system].clear()
   }
@@ -215,7 +215,7 @@ pub fn Sketch.is_hopeless(self, outline: Outline) -> Bool {
 pub fn needed_members(outline: Outline, system: Int, group: [Int]) -> List<Int> {
   sizes = group.map(server => outline.servers[server].size)
   wanted = outline.systems[system]
-  pool.needed_members(wanted.needs, sizes, wanted.reserved.size).map(at => group[at])
+  amounts.needed_members(wanted.needs, sizes, wanted.reserved.size).map(at => group[at])
 }
 
 // Adds nothing more to any group, and tells whether every demand is met. The servers that have to

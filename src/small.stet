@@ -1,7 +1,7 @@
 // Tries every pairing of a small site, for one that has fewer systems with a gap of their own.
 import ./deadlines { is_up_by }
-import ./exchanges { is_padded }
 import ./faults
+import ./groups { is_padded }
 import ./pairing { Pairing }
 import ./schedule { Schedule }
 import ./sites { ServerId, Sites, SystemId, systems_among }

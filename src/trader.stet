@@ -1,8 +1,8 @@
 // A quick test of whether two systems could save a gap by exchanging their groups. It's asked of
 // millions of pairs in a large role, so all that it compares is worked out first.
+import ./amounts { Amounts }
 import ./faults
-import ./outline { amounts, no_time }
-import ./pool { Amounts }
+import ./outline { no_time }
 import ./schedule { Schedule, start_time }
 import ./sites { Part, ServerId, Sites, SystemId }
 
@@ -33,7 +33,7 @@ pub fn Trader.new(
   Trader {
     id,
     is_short: faults.falls_short(sites, group, sites.systems[id]),
-    needs: amounts(sites.systems[id].capacity, resources),
+    needs: amounts.of(sites.systems[id].capacity, resources),
     start: last_up(times, sites.dependencies[:system(id)]),
     deadline,
     group,
