@@ -9,7 +9,7 @@ pub data Step { waits_for: List<Part>, takes: Duration, faults: List<Fault> }
 
 pub data Schedule {
   steps: Map<Part, Step>,
-  // Every part, after those that it waits for, except within a circle.
+  // Each part that has a step, after those that it waits for, except within a circle.
   order: List<Part>,
   // A part that can't start has no entry.
   ready_after: Map<Part, Duration>,
@@ -155,20 +155,35 @@ pub fn Schedule.new(sites: Sites, pairing: Pairing) -> Schedule {
   claim blocks_only_for_cause(result.steps, result.order, result.ready_after)
   claim blocks_every_knot(result.steps, result.ready_after)
 
-  var steps = Map<Part, Step>(), edges = List<(Part, Part)>()
+  var steps = Map<Part, Step>()
   for part, _ in sites.dependencies {
     invariant every done, its_step in steps { describes(its_step, sites, pairing, done) }
 
-    step = step_of(sites, pairing, part)
+    steps[part] = step_of(sites, pairing, part)
+  }
+
+  (order, circles) = order_and_circles(steps)
+  ready_after = ready_times(steps, order)
+  Schedule { steps, order, ready_after, circles }
+}
+
+// A quicker schedule, of just these parts. They have to include all that they wait for.
+pub fn Schedule.of_parts(sites: Sites, pairing: Pairing, parts: [Part]) -> Schedule {
+  steps = Map.of(parts, part => (part, step_of(sites, pairing, part)))
+  (order, circles) = order_and_circles(steps)
+  ready_after = ready_times(steps, order)
+  Schedule { steps, order, ready_after, circles }
+}
+
+fn order_and_circles(steps: Map<Part, Step>) -> (List<Part>, List<List<Part>>) {
+  var edges = List<(Part, Part)>()
+  for part, step in steps {
     for needed in step.waits_for { edges.push((part, needed)) }
-    steps[part] = step
   }
 
   groups = graph.strongly_connected_components(steps.keys(), edges)
   circles = groups.filter(group => group.size > 1 or steps[group[0]].waits_for.has(group[0]))
-  order = groups.flat_map(group => group)
-  ready_after = ready_times(steps, order)
-  Schedule { steps, order, ready_after, circles }
+  (groups.flat_map(group => group), circles)
 }
 
 // Whether `order` has each part once, after all that it waits for unless it's in a circle.

@@ -1,5 +1,4 @@
 // Both inventories together, with every dependency resolved to the thing that it names.
-import graph
 import ./address { Host, name_key }
 import ./directory { Directory, Wiring }
 import ./inventory { Inventories, Role, Server, Service, System }
@@ -214,16 +213,6 @@ pub fn Sites.server_ids(self) -> List<ServerId> {
   claim result.size == @servers.size and every at, id in result { Int(id) == at }
 
   List.filled_by(@servers.size, at => ServerId.at(@servers, at))
-}
-
-// For quick schedules of the systems alone. The services that no system waits for lose their
-// entries in `dependencies`, so a schedule leaves them out.
-pub fn Sites.without_top_services(self) -> Sites {
-  kept = graph.reachable(
-    @dependencies.keys().filter(part => part is not :service(_)),
-    part => @dependencies[part],
-  )
-  Sites { ..self, dependencies: Map.of(kept.keys(), part => (part, @dependencies[part])) }
 }
 
 pub fn Sites.name(self, part: Part) -> Str {

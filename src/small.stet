@@ -1,10 +1,11 @@
 // Tries every pairing of a small site, for one that has fewer systems with a gap of their own.
+import graph
 import ./deadlines { is_up_by }
 import ./faults
 import ./groups { is_padded }
 import ./pairing { Pairing }
 import ./schedule { Schedule }
-import ./sites { ServerId, Sites, SystemId, systems_among }
+import ./sites { Part, ServerId, Sites, SystemId, systems_among }
 
 // Of the pairings that set no service back and put no more systems in circles, returns the one with
 // the fewest gaps, and then the fewest servers moved. It's none unless that saves a gap.
@@ -14,7 +15,7 @@ pub fn with_fewer_gaps(sites: Sites, pairing: Pairing) -> Pairing? {
 
   start = Schedule.new(sites, pairing)
   due = deadlines.of_systems(sites, start, kept: sites.reserved)
-  trimmed = sites.without_top_services()
+  parts = parts_that_affect_systems(sites)
   ranked = candidates(sites, gaps - 1).sorted_by(candidate => {
     (
       candidate.gaps,
@@ -24,12 +25,19 @@ pub fn with_fewer_gaps(sites: Sites, pairing: Pairing) -> Pairing? {
 
   for candidate in ranked {
     other = Pairing.of_holders(sites, candidate.holders)
-    schedule = Schedule.new(trimmed, other)
+    schedule = Schedule.of_parts(sites, other, parts)
     if count_in_circles(schedule) > count_in_circles(start) { continue }
     if sites.system_ids().all(id => is_up_by(schedule, :system(id), due[Int(id)])) { return other }
   }
 
   none
+}
+
+// The systems and servers, and the services that a system waits for. Even a small site can have
+// thousands of other services, which would slow each candidate's schedule.
+fn parts_that_affect_systems(sites: Sites) -> List<Part> {
+  starts = sites.dependencies.keys().filter(part => part is not :service(_))
+  graph.reachable(starts, part => sites.dependencies[part]).keys()
 }
 
 fn count_in_circles(schedule: Schedule) -> Int {
