@@ -187,10 +187,10 @@ fn Gap.is_harmless(self) -> Bool {
 // One service of a tier outweighs any number from the tiers after it.
 fn blocks_more(sites: Sites, one: Gap, other: Gap) -> Bool {
   for at, service in one.blocked {
-    rival = other.blocked.get(at) else return true
+    other_service = other.blocked.get(at) else return true
     tier = sites.services[service].tier
-    rival_tier = sites.services[rival].tier
-    if tier != rival_tier { return tier < rival_tier }
+    other_tier = sites.services[other_service].tier
+    if tier != other_tier { return tier < other_tier }
   }
 
   false

@@ -16,7 +16,7 @@ import ./trader { Trader }
 
 // Makes exchanges until none is left, or returns false if the steps run out first. `unpaired` is
 // the schedule with nothing paired.
-pub fn untangle(sites: Sites, unpaired: Schedule, edit pairing: Pairing, max_steps: Int) -> Bool {
+pub fn make_all(sites: Sites, unpaired: Schedule, edit pairing: Pairing, max_steps: Int) -> Bool {
   start = Schedule.new(sites, pairing)
   if start.circles.is_empty() and faults.count_short(sites, pairing) == 0 { return true }
 
@@ -71,7 +71,7 @@ fn Exchanger.run(edit self, sites: Sites) {
   @peel(sites, systems_among(@circles.parts))
   loop {
     count = @made.size
-    for partners in Partners.all { @sweep(sites, partners) }
+    for partners in Partners.all { @sweep_circles(sites, partners) }
     if @made.size == count { @sweep_gaps(sites) }
     if @made.size == count { return }
   }
@@ -82,11 +82,11 @@ fn Exchanger.sweep_gaps(edit self, sites: Sites) {
   schedule = Schedule.new(sites, @pairing)
   @effort.spend(schedule.steps.values().sum(step => 300 + 50 * step.waits_for.size))
   due = deadlines.of_systems(sites, schedule, kept: @pairing)
-  for role, _ in sites.systems_by_role { @sweep_role(sites, role, due) }
+  for role, _ in sites.systems_by_role { @sweep_gaps_in(sites, role, due) }
 }
 
 // Tries each system that has a gap of its own with each partner that could save it.
-fn Exchanger.sweep_role(edit self, sites: Sites, role: Role, due: [Int]) {
+fn Exchanger.sweep_gaps_in(edit self, sites: Sites, role: Role, due: [Int]) {
   resources = amounts.resources_of(sites, role)
   systems = sites.systems_by_role[role].filter(id => may_exchange(sites, id))
   @effort.spend(systems.size * (400 + 50 * resources.size))
@@ -109,7 +109,7 @@ fn Exchanger.trader(self, sites: Sites, id: SystemId, resources: [Text], due: [I
 }
 
 // Tries each system that's in a circle with each partner.
-fn Exchanger.sweep(edit self, sites: Sites, partners: Partners) {
+fn Exchanger.sweep_circles(edit self, sites: Sites, partners: Partners) {
   for one: SystemId, system in sites.systems {
     @effort.spend(30)
     if not may_exchange(sites, one) { continue }

@@ -270,7 +270,7 @@ test "on 10 to 40 systems, the exchanges from a scrambled pairing lose nothing, 
     )
     var plan = Plan { pairing: pairing_of(sites, pairs), is_best: true }
     unpaired = Schedule.new(sites, Pairing.new())
-    expect exchanges.untangle(sites, unpaired, edit plan.pairing, Int.max_value())
+    expect exchanges.make_all(sites, unpaired, edit plan.pairing, Int.max_value())
 
     after = holders_in(sites, plan)
     expect world.loses_nothing(before, after) and world.exchanges(after) == []

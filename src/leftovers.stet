@@ -29,7 +29,7 @@ pub fn hand_out(
   for role, systems in waiting.group_by(id => sites.systems[id].role) {
     servers = sites.free_by_role.get(role) else continue
     resources = amounts.resources_of(sites, role)
-    has_spare = servers.any(server => spares.has(server))
+    keeps_a_spare = servers.any(server => spares.has(server))
     var free = servers.filter(server => not pairing.holders.has(server) and not spares.has(server))
     var without_any = systems.count(id => pairing.counterparts(id).is_empty())
     for id in systems {
@@ -38,7 +38,7 @@ pub fn hand_out(
       if pairing.counterparts(id).is_empty() { without_any -= 1 }
 
       // While a free server stays unpaired, every system of its role has to get one.
-      held_back = if has_spare { without_any } else { 0 }
+      held_back = if keeps_a_spare { without_any } else { 0 }
       places = min(vacancy.places, free.size - held_back)
       for server in nearest_group(sites, id, Vacancy { ..vacancy, places }, resources, free) {
         pairing.promise(server, id)

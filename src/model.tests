@@ -622,7 +622,7 @@ test "from any pairing that counts, only the model's exchanges are made, and non
   if not world.allows(before) { return }
 
   unpaired = Schedule.new(sites, Pairing.new())
-  plan.is_best = exchanges.untangle(sites, unpaired, edit plan.pairing, each(seed, 10_000_000))
+  plan.is_best = exchanges.make_all(sites, unpaired, edit plan.pairing, each(seed, 10_000_000))
   after = holders_in(sites, plan)
   expect graph.reachable([before], holders => world.exchanges(holders)).has(after)
   expect not plan.is_best or world.exchanges(after) == []

@@ -66,10 +66,10 @@ fn for_larger_site(sites: Sites, max_steps: Int) -> Plan {
 }
 
 fn Plan.make_exchanges(edit self, sites: Sites, unpaired: Schedule, max_steps: Int) {
-  if not exchanges.untangle(sites, unpaired, edit @pairing, max_steps) { @is_best = false }
+  if not exchanges.make_all(sites, unpaired, edit @pairing, max_steps) { @is_best = false }
 
   // With every service ready, the report can't say that it was cut short, so it mustn't be.
   if not @is_best and statuses(sites, @pairing).all(status => status == :ready) {
-    @is_best = exchanges.untangle(sites, unpaired, edit @pairing, unlimited)
+    @is_best = exchanges.make_all(sites, unpaired, edit @pairing, unlimited)
   }
 }

@@ -185,7 +185,7 @@ fn Search.complete_group(
   request = pool.requests[waiting[0]]
   if not group.servers.is_empty() and group.is_enough() {
     slack_left = List.filled_by(slack.size, resource => slack[resource] - group.surplus[resource])
-    return not group.has_spare(pool) and @place(pool, waiting[1..], slack_left)
+    return not group.is_padded(pool) and @place(pool, waiting[1..], slack_left)
   }
 
   if group.servers.size == request.max_servers { return false }
@@ -223,7 +223,7 @@ fn Group.can_use(self, size: Amounts) -> Bool {
   @is_enough() or any resource in 0..size.size { @surplus[resource] < 0 and size[resource] > 0 }
 }
 
-fn Group.has_spare(self, pool: Pool) -> Bool {
+fn Group.is_padded(self, pool: Pool) -> Bool {
   @servers.size > 1 and @servers.any(server => {
     every resource in 0..@surplus.size { pool.sizes[server][resource] <= @surplus[resource] }
   })

@@ -109,7 +109,7 @@ pub fn full(sites: Sites, plan: Plan, assessment: Assessment, tiers: Tiers = all
   }
 
   page.pairs(sites, plan.pairing, assessment)
-  page.spares(sites, plan.pairing)
+  page.unpaired(sites, plan.pairing)
   page.text
 }
 
@@ -253,7 +253,7 @@ fn Page.pairs(edit self, sites: Sites, pairing: Pairing, assessment: Assessment)
   @table(rows)
 }
 
-fn Page.spares(edit self, sites: Sites, pairing: Pairing) {
+fn Page.unpaired(edit self, sites: Sites, pairing: Pairing) {
   claim @text.starts_with(old @text)
 
   var rows: List<List<Text>> = [["Standby", "Role"]]

@@ -58,13 +58,13 @@ fn match_roles(outline: Outline, seekers: [Seeker], edit holders: List<Holder>, 
     .filter(seeker => not outline.systems[seeker.system].options.is_empty())
     .sorted_by(seeker => (not seeker.has_to_start(), seeker.group_size != 1))
     .group_by(seeker => outline.systems[seeker.system].role)
-  for role, rivals in by_role {
+  for role, in_role in by_role {
     free = free_by_role[role]
     pool = Pool.new(free.map(server => outline.servers[server].size))
     var matcher = Matcher {
-      bids: rivals.map(seeker => Bid.new(outline, seeker, free, holders)),
-      goal: rivals.count(seeker => seeker.group_size > 0) + 1,
-      effort: Effort.new(max_steps / seekers.size * rivals.size),
+      bids: in_role.map(seeker => Bid.new(outline, seeker, free, holders)),
+      goal: in_role.count(seeker => seeker.group_size > 0) + 1,
+      effort: Effort.new(max_steps / seekers.size * in_role.size),
     }
 
     matcher.complete(Matching { pool }) catch Exhausted(_) {}

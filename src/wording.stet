@@ -7,7 +7,7 @@ import ./reach { Deficit }
 import ./sites { Part, Sites, Stray, SystemId }
 
 // How many of the servers that a system lost to others are named.
-const rivals_named = 3
+const max_promises_named = 3
 
 pub fn heading(sites: Sites, gap: Gap) -> Text {
   claim gap.faults is [:circle(_)] or result.starts_with(sites.name(gap.part))
@@ -32,7 +32,7 @@ pub fn sentences(sites: Sites, pairing: Pairing, gap: Gap) -> List<Text> {
 
   var lines = gap.faults.map(fault => sentence(sites, pairing, gap.part, fault))
   if gap.faults is not [:circle(_)] and gap.part is :system(id) {
-    if rivals(sites, pairing, id) is some(line) { lines.push(line) }
+    if already_promised(sites, pairing, id) is some(line) { lines.push(line) }
   }
 
   lines
@@ -101,11 +101,11 @@ fn stray_sentence(sites: Sites, stray: Stray) -> Text {
 }
 
 // Names the servers in a system's role that went to other systems.
-fn rivals(sites: Sites, pairing: Pairing, id: SystemId) -> Text? {
+fn already_promised(sites: Sites, pairing: Pairing, id: SystemId) -> Text? {
   in_role = try sites.servers_by_role.get(sites.systems[id].role)
   taken = in_role.filter(server => pairing.holders.get(server) is some(holder) and holder != id)
   if taken.is_empty() { return none }
-  named = taken.first_items(rivals_named).map(server => {
+  named = taken.first_items(max_promises_named).map(server => {
     "{sites.servers[server].name} to {sites.systems[pairing.holders[server]].name}"
   })
 
