@@ -3,19 +3,12 @@ import addr
 import unicode
 import url
 
+part urls
+
 // A name is in lower case with no final dot, and an IPv4 address is never in its ::ffff: form.
 pub type Host = ip(addr.Addr) | name(Text)
 
 const name_characters = ascii_set_where(c => c is 'a'..='z' | '0'..='9' | '-' | '_')
-
-const outside_names = ascii_set_where(c => not name_characters.has(c) and c != '.')
-
-const separators = ascii_set(",;&")
-
-// How the settings end that send a client to another host, as in `failoverPartner=db2`.
-const host_settings: List<Text> = [
-  "host", "hosts", "hostname", "addr", "address", "server", "servers", "servername", "partner",
-]
 
 // Reads a host, a host with a port, or a URL. Only the host is kept, so that a password in a URL
 // can't reach the report.
@@ -31,81 +24,6 @@ fn reads_as_a_range(name: Str) -> Bool {
 }
 
 fn is_digits(text: Str) -> Bool { not text.is_empty() and text.bytes.all(c => c.is_digit()) }
-
-fn url_host(text: Str) -> Host? {
-  parts = try url_parts(text)
-  if may_mean_another_host(parts) { return none }
-  bare_host(try parts.normalized_host())
-}
-
-fn url_parts(text: Str) -> url.Parts? {
-  if text.contains("://") { url.parse(text.trim_prefix("jdbc:")) } else { none }
-}
-
-fn after_host(parts: url.Parts) -> Text {
-  "{parts.path}&{parts.query else ""}&{parts.fragment else ""}"
-}
-
-// Each piece of a URL after its host, taken as a host. Most are only words, like `index.html`.
-pub fn later_hosts(text: Str) -> List<Host> {
-  parts = url_parts(text) else return []
-  var hosts = List<Host>()
-  for stretch in unescaped(after_host(parts)).lower_ascii().split('[') {
-    var rest = stretch
-    bracketed = stretch.cut(']').0.cut('%').0  // A zone may follow, as in [fd00::7%eth0].
-    if stretch.has(']') and addr.parse(bracketed) is some(ip) {
-      hosts.push(:ip(ip.unmapped()))
-      rest = stretch[bracketed.size..]
-    }
-
-    for piece in rest.split_in(outside_names) {
-      name = piece.trim_suffix(".")
-      hosts.push(if addr.parse(name) is some(ip) { :ip(ip) } else { :name(name) })
-    }
-  }
-
-  hosts
-}
-
-// Decodes each %XX by itself, so that a bad one hides nothing. One that isn't ASCII becomes a
-// space.
-fn unescaped(text: Str) -> Text {
-  pieces = text.split('%').list()
-  var result = "{pieces[0]}"
-  for piece in pieces[1..] {
-    if piece.slice(0, 2)?.parse_digits(16) is some(code) {
-      result.push(if code < 128 { u8(code) } else { ' ' })
-      result.add(piece[2..])
-    } else {
-      result.add("%{piece}")
-    }
-  }
-
-  result
-}
-
-// Many connection strings are valid URLs by chance, and their own programs read them differently.
-fn may_mean_another_host(parts: url.Parts) -> Bool {
-  // In `//db;user=app@corp`, the host is in what a URL calls the login.
-  if parts.userinfo is some(login) and (login.has(';') or login.has(',')) { return true }
-
-  // In `//app:P@ss/word@db`, it's in what a URL calls the path.
-  rest = after_host(parts)
-  if rest.has('@') { return true }
-
-  decoded = rest.percent_decode() else rest
-  decoded.lower_ascii().split_in(separators).any(piece => names_a_host(piece))
-}
-
-// Whether a setting, or an item in a list, has a URL or a full address, or is meant for a host.
-fn names_a_host(piece: Str) -> Bool {
-  if piece.contains("://") or host_settings.any(key => piece.contains("{key}=")) { return true }
-  host = host_with_port(piece.cut_last('=').1 else piece) else return false
-  match host {
-    :ip(_) => true
-    :name(name) => name.cut_last('.').1 is some(last) and last[0].is_letter()
-  }
-}
 
 fn host_with_port(text: Str) -> Host? {
   if addr.parse(text) is not none { return bare_host(text) }
