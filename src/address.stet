@@ -14,16 +14,8 @@ const name_characters = ascii_set_where(c => c is 'a'..='z' | '0'..='9' | '-' | 
 // can't reach the report.
 pub fn Host.read(text: Str) -> Host? {
   host = try if text.contains("://") { url_host(text) } else { host_with_port(text) }
-  if host is :name(name) and reads_as_a_range(name) { none } else { host }
+  if host is :name(name) and is_likely_a_range(name) { none } else { host }
 }
-
-// Whether a name is an IP address with words for its last numbers, like 10.1.4.nnn or 10.x.y.z.
-fn reads_as_a_range(name: Str) -> Bool {
-  [first, second, _, last] = name.split('.').list() else return false
-  is_digits(first) and (is_digits(second) or (last.size == 1 and last[0].is_letter()))
-}
-
-fn is_digits(text: Str) -> Bool { not text.is_empty() and text.bytes.all(c => c.is_digit()) }
 
 fn host_with_port(text: Str) -> Host? {
   if addr.parse(text) is not none { return bare_host(text) }
@@ -56,19 +48,32 @@ pub fn printed_name(text: Str, name: Str) -> Text {
 fn host_name(text: Str) -> Text? {
   name = text.trim_suffix(".").lower_ascii()
   labels = name.split('.').list()
-  if not labels.all(is_label) { return none }
-
-  // Programs disagree on what 10.1 or 010.0.0.1 means, and 10.1.4.1-9 or 10.1.x.x means many hosts.
-  // So those are neither IP addresses nor names.
-  last = labels[labels.size - 1]
-  ends_as_a_number = last[0].is_digit() or last.bytes.all(c => c == 'x')
-  if is_digits(labels[0]) and ends_as_a_number { return none }
-  name
+  if labels.all(is_label) and not is_garbled_ip(labels) { name } else { none }
 }
 
 fn is_label(label: Str) -> Bool {
   not label.is_empty() and label.bytes.all(c => name_characters.has(c))
 }
+
+// A range of IP addresses that passed for a name would match none of its members. Two tests keep
+// ranges out, and they're asked in different places.
+//
+// This one is for text that begins and ends as an IP address does, and is no name anywhere.
+// Programs disagree on what 10.1 or 010.0.0.1 means, and 10.1.4.1-9 or 10.1.x.x means many hosts.
+fn is_garbled_ip(labels: [Str]) -> Bool {
+  last = labels[labels.size - 1]
+  is_digits(labels[0]) and (last[0].is_digit() or last.bytes.all(c => c == 'x'))
+}
+
+// This one is a guess, for a well-formed name that has words where an IP address has its last
+// numbers, like 10.1.4.nnn or 10.x.y.z. So it's asked only of an entry's own host. Such a name is
+// still good as a domain, and in a URL's setting it still counts as another host.
+fn is_likely_a_range(name: Str) -> Bool {
+  [first, second, _, last] = name.split('.').list() else return false
+  is_digits(first) and (is_digits(second) or (last.size == 1 and last[0].is_letter()))
+}
+
+fn is_digits(text: Str) -> Bool { not text.is_empty() and text.bytes.all(c => c.is_digit()) }
 
 pub Host is Shown {
   fn text(self) -> Text {

@@ -105,7 +105,11 @@ test "an IP address with words for its last numbers is refused, wherever it's wr
   }
 }
 
-expect Host.read("http://dr-db/?peer=10.1.x.y") is none
+test "a likely range is still a name in a domain or a setting, and a garbled IP address isn't" {
+  expect Pattern.read("*.10.1.x.y") is not none and Pattern.read("*.10.1.x.x") is none
+  expect Host.read("http://dr-db/?peer=10.1.x.y") is none
+  expect Host.read("http://dr-db/?peer=10.1.x.x") == host("dr-db")
+}
 
 test "a network with a scheme in front is refused where networks are listed" {
   ip = each("10.1.0.0", "[fd00::]", "[::ffff:10.1.0.0]")
