@@ -1,6 +1,5 @@
 // Network addresses, reduced to one spelling each so that they can be compared.
 import addr
-import unicode
 import url
 
 part urls
@@ -28,21 +27,8 @@ fn bare_host(text: Str) -> Host? {
   :name(try host_name(text))
 }
 
-fn bare_ip(text: Str) -> addr.Addr? {
+pub fn bare_ip(text: Str) -> addr.Addr? {
   addr.parse(text.trim_prefix("[").trim_suffix("]"))?.unmapped()
-}
-
-// What the names of services and systems are compared by. Case and spaces at either end don't
-// count, and nor does the spelling of a name that's an IP address.
-pub fn name_key(name: Str) -> Text {
-  key = unicode.name_key(name)
-  if bare_ip(key) is some(ip) { "{ip}" } else { key }
-}
-
-// How to print a text that points to `name`. It stays as it's written, unless it's another spelling
-// of an IP address, which is printed like any host.
-pub fn printed_name(text: Str, name: Str) -> Text {
-  if unicode.name_key(text) == unicode.name_key(name) { text } else { name_key(text) }
 }
 
 fn host_name(text: Str) -> Text? {

@@ -1,11 +1,12 @@
 // Looks up what the names and addresses in the inventories mean.
 import unicode
-import ./address { Host, Pattern, later_hosts, name_key, printed_name }
+import ./address { Host, Pattern, later_hosts }
 import ./inventory { Inventories, Mistake, Site }
 import ./meaning {
   answers_at, are_named, hides_production, is_address_of, is_known_name, is_named, is_reached_by,
   is_wired, keeps, key_of, leads_to, lists_address, lists_host, means, name_means, site_of,
 }
+import ./naming { lookup_key, printed_name }
 import ./sites { Part, ServerId, ServiceId, Sites, Stray, SystemId }
 
 // The names and addresses of one site. An address that's the site's, but no system's, has no part.
@@ -134,7 +135,7 @@ fn Directory.add(edit self, part: Part, name: Str, addresses: [Pattern]) {
     every key: Text {
       every other: Part {
         (@names.get(key) == other)
-          == ((old @names).get(key) == other or (other == part and key == name_key(name)))
+          == ((old @names).get(key) == other or (other == part and key == lookup_key(name)))
       }
     }
   }
@@ -152,7 +153,7 @@ fn Directory.add(edit self, part: Part, name: Str, addresses: [Pattern]) {
     fail Mistake { site: @site, message: "the name \"{name}\" is used twice" }
   }
 
-  @names[name_key(name)] = part
+  @names[lookup_key(name)] = part
   for pattern in addresses {
     if pattern is :host(host) {
       @hosts.get_or_insert(host, []).push(part)
@@ -162,7 +163,7 @@ fn Directory.add(edit self, part: Part, name: Str, addresses: [Pattern]) {
   }
 }
 
-fn Directory.find(self, name: Str) -> Part? { try @names.get(name_key(name)) }
+fn Directory.find(self, name: Str) -> Part? { try @names.get(lookup_key(name)) }
 
 pub fn Directory.find_system(self, name: Str) -> SystemId? {
   claim every given: Inventories {
@@ -184,11 +185,11 @@ pub fn Directory.find_all(self, dependent: Str, names: [inventory.Name]) -> List
   var parts = Set<Part>()
   for at, name in names {
     invariant every done in 0..at {
-      @names.get(name_key(names[done])) is some(found) and parts.has(found)
+      @names.get(lookup_key(names[done])) is some(found) and parts.has(found)
     }
 
     invariant every found in parts {
-      any done in 0..at { @names.get(name_key(names[done])) == found }
+      any done in 0..at { @names.get(lookup_key(names[done])) == found }
     }
 
     part = @find(name) else fail Mistake {

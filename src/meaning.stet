@@ -1,9 +1,10 @@
 // What the inventories' names and addresses mean, for claims. Nothing here is built. It looks
 // through the inventories as they were read, and shares no table with the code.
 import unicode
-import ./address { Host, Pattern, later_hosts, name_key, printed_name }
+import ./address { Host, Pattern, later_hosts }
 import ./directory { Link }
 import ./inventory { Inventories, Name, Site }
+import ./naming { lookup_key, printed_name }
 import ./sites { Part, ServerId, Stray, SystemId }
 
 pub spec fn site_of(part: Part) -> Site {
@@ -13,14 +14,14 @@ pub spec fn site_of(part: Part) -> Site {
 // A part's name, in the form that it's compared in.
 pub spec fn key_of(given: Inventories, part: Part) -> Text? {
   match part {
-    :service(id) => name_key((try given.production.services.get(Int(id))).name)
-    :system(id) => name_key((try given.production.systems.get(Int(id))).name)
-    :server(id) => name_key((try given.standby.systems.get(Int(id))).name)
+    :service(id) => lookup_key((try given.production.services.get(Int(id))).name)
+    :system(id) => lookup_key((try given.production.systems.get(Int(id))).name)
+    :server(id) => lookup_key((try given.standby.systems.get(Int(id))).name)
   }
 }
 
 pub spec fn is_named(given: Inventories, site: Site, part: Part, name: Str) -> Bool {
-  site_of(part) == site and key_of(given, part) == name_key(name)
+  site_of(part) == site and key_of(given, part) == lookup_key(name)
 }
 
 // Whether each of these names means something at a site, and `parts` are just what they mean.

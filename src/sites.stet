@@ -1,8 +1,9 @@
 // Both inventories together, with every dependency resolved to the thing that it names.
-import ./address { Host, name_key }
+import ./address { Host }
 import ./directory { Directory, Wiring }
 import ./inventory { Inventories, Role, Server, Service, System }
 import ./meaning { are_named, hides_production, is_wired, keeps_names, points_to_production }
+import ./naming { lookup_key }
 import ./pairing { Pairing }
 import ./reservations { Orphan, Reservations, are_as_given }
 
@@ -230,8 +231,8 @@ pub fn Sites.strays_of(self, server: ServerId) -> [Stray] {
 }
 
 pub fn Sites.find_service(self, name: Str) -> ServiceId? {
-  key = name_key(name)
-  ServiceId.at(@services, try @services.find_where(each => name_key(each.name) == key))
+  key = lookup_key(name)
+  ServiceId.at(@services, try @services.find_where(each => lookup_key(each.name) == key))
 }
 
 // The services, most critical first. Within a tier they keep the inventory's order.
