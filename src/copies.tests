@@ -5,6 +5,7 @@ import ./inventory { Name, Server, Service, System }
 import ./planner { Plan }
 import ./report
 import ./samples { capacity, pairing_of, server, service, sites_of, span, system }
+import ./sites { Sites }
 
 // Each application has a database with a role of its own, an app server and a web server. `uses`
 // has the applications whose databases each one needs, directly or not.
@@ -49,8 +50,10 @@ fn Network.add(edit self, edit rng: random.Rng, name: Str, role: Str, depends_on
   @up_after[name] = (depends_on.map(each => @up_after[each]).max() else 0s) + start_time
 }
 
+fn Network.sites(self) -> Sites { sites_of(@services, @systems, @servers) }
+
 fn could_cope(network: Network) -> Bool {
-  sites = sites_of(network.services, network.systems, network.servers)
+  sites = network.sites()
   plan = Plan.new(sites)
   text = report.full(sites, plan, Assessment.new(sites, plan.pairing))
   text.starts_with("The standby site could cope.")
@@ -122,7 +125,7 @@ test "a stale database in a copy is the worst gap, and blocks just the services 
     if twin.name == "dr-db{stale}" { twin.backup_age = span(2h) }
   }
 
-  sites = sites_of(network.services, network.systems, network.servers)
+  sites = network.sites()
   assessment = Assessment.new(sites, Plan.new(sites).pairing)
   for id in sites.services_by_tier() {
     needs_it = network.uses[Int(id)].has(stale)
@@ -162,7 +165,7 @@ test "an unwired copy has no more gaps than its twins would, if the statuses are
   set_time_limit(120s)
   (count, seeds) = each((6, 300), (9, 300), (40, 30), (500, 4))
   network = unwired_copy(each(0..seeds), count)
-  sites = sites_of(network.services, network.systems, network.servers)
+  sites = network.sites()
   plan = Plan.new(sites, max_steps: 3_000_000 + 1000 * count * count)
   found = Assessment.new(sites, plan.pairing)
   twins = Assessment.new(sites, pairing_of(sites, List.filled_by(count, at => (at, at))))

@@ -1,10 +1,10 @@
 import ./model { World }
-import ./samples { pairing_of, sites_of }
+import ./samples { pairing_of }
 
 test "a pairing meets another's deadlines just when it sets no service back" {
   seed = each(0..2000)
   world = each(World.crowded(seed), World.drifted(seed, 3))
-  sites = sites_of(world.services, world.systems, world.servers)
+  sites = world.sites()
   choices = List.filled_by(4, at => world.any_pairs(seed + at))
   for earlier in choices {
     before = Schedule.new(sites, pairing_of(sites, earlier))

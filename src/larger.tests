@@ -8,12 +8,9 @@ import ./model { Holders, World, group_of, holders_in, position, production_addr
 import ./outline { no_time }
 import ./pairing { Pairing }
 import ./planner { Plan }
-import ./samples { capacity, outline_of, pairing_of, server, service, sites_of, span, system }
+import ./samples { capacity, outline_of, pairing_of, server, service, span, system }
 import ./schedule { Schedule }
-import ./sites { Sites }
 import ./sketch { Demand, Holder, Sketch }
-
-fn sites_in(world: World) -> Sites { sites_of(world.services, world.systems, world.servers) }
 
 // A world that's built around a pairing, which meets each target with no time to spare.
 fn planted(seed: Int, count: Int) -> (World, Holders) {
@@ -73,13 +70,13 @@ test "on 10 to 40 systems, a search that's sure does as well as a pairing that's
   var improved = 0
   for seed in 0..155 {
     (world, known) = planted(seed, 10 + seed % 31)
-    sites = sites_in(world)
+    sites = world.sites()
     plan = Plan.new(sites, max_steps: 30_000_000)
-    found = holders_in(sites, plan)
+    found = holders_in(sites, plan.pairing)
     expect world.allows(known) and world.allows(found)
     if not plan.is_best { continue }
     expect world.statuses(found) <= world.statuses(known)
-    draft = holders_in(sites, Plan.new(sites, max_steps: 0))
+    draft = holders_in(sites, Plan.new(sites, max_steps: 0).pairing)
     if world.statuses(draft) > world.statuses(found) { improved += 1 }
   }
 
@@ -97,9 +94,9 @@ test "on 10 to 40 systems, reserving part of a known pairing leaves one that's a
       if rng.below(3) == 0 { entry.stands_in_for = known[at].map(name => Name(name)) }
     }
 
-    sites = sites_in(world)
+    sites = world.sites()
     plan = Plan.new(sites, max_steps: 30_000_000)
-    found = holders_in(sites, plan)
+    found = holders_in(sites, plan.pairing)
     expect world.allows(known) and world.allows(found)
     if not plan.is_best { continue }
     expect world.statuses(found) <= world.statuses(known)
@@ -161,10 +158,10 @@ test "on 12 to 80 systems in separate parts, the search agrees with trying every
     for rank, status in statuses { best.push((tiers[rank], status)) }
   }
 
-  sites = sites_in(whole)
+  sites = whole.sites()
   plan = Plan.new(sites)
-  expect plan.is_best and whole.allows(holders_in(sites, plan))
-  expect whole.statuses(holders_in(sites, plan))
+  expect plan.is_best and whole.allows(holders_in(sites, plan.pairing))
+  expect whole.statuses(holders_in(sites, plan.pairing))
     == best.sorted_by(pair => pair.0).map(pair => pair.1)
 }
 
@@ -172,7 +169,7 @@ test "a sketch never rules out a pairing that meets its demands, and ends with t
   set_time_limit(120s)
   seed = each(0..204)
   (world, known) = planted(seed, 10 + seed % 51)
-  outline = outline_of(sites_in(world), max_steps: 100_000_000)
+  outline = outline_of(world.sites(), max_steps: 100_000_000)
   times = world.systems.map(wanted => world.time(known, wanted.name)?.seconds() else no_time)
   var sketch = Sketch.new(outline), effort = Effort.new(Int.max_value())
   for at, deadline in times {
@@ -223,9 +220,9 @@ test "on 10 to 40 systems, no exchange is left, and each inventory's own circles
   var sure_with_circles = 0
   for seed in 0..93 {
     (world, _) = miswired(seed, 10 + seed % 31)
-    sites = sites_in(world)
+    sites = world.sites()
     plan = Plan.new(sites, max_steps: 30_000_000)
-    found = holders_in(sites, plan)
+    found = holders_in(sites, plan.pairing)
     expect world.allows(found)
 
     gaps = Assessment.new(sites, plan.pairing).gaps
@@ -263,16 +260,16 @@ test "on 10 to 40 systems, the exchanges from a scrambled pairing lose nothing, 
   var changed = 0
   for seed in 0..155 {
     (world, known) = planted(seed, 10 + seed % 31)
-    sites = sites_in(world)
+    sites = world.sites()
     before = scrambled(world, known, seed)
     pairs = world.systems.flat_map(
       wanted => group_of(before, wanted.name).map(at => (at, position(wanted.name)))
     )
-    var plan = Plan { pairing: pairing_of(sites, pairs), is_best: true }
+    var pairing = pairing_of(sites, pairs)
     unpaired = Schedule.new(sites, Pairing.new())
-    expect exchanges.make_all(sites, unpaired, edit plan.pairing, Int.max_value())
+    expect exchanges.make_all(sites, unpaired, edit pairing, Int.max_value())
 
-    after = holders_in(sites, plan)
+    after = holders_in(sites, pairing)
     expect world.loses_nothing(before, after) and world.exchanges(after) == []
     if after == before { continue }
     expect world.gains(before, after)

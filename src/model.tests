@@ -10,7 +10,7 @@ import ./planner { Plan }
 import ./report
 import ./samples { capacity, pairing_of, server, service, sites_of, span, system }
 import ./schedule { Schedule }
-import ./sites { ServerId, Sites }
+import ./sites { Sites }
 import ./tiers { Tiers }
 
 pub const production_address = "10.1.0.1"
@@ -19,6 +19,12 @@ pub data World { services: List<Service>, systems: List<System>, servers: List<S
 
 // The name of the system that each server is promised to.
 pub type Holders = List<Text?>
+
+pub fn World.sites(self) -> Sites { sites_of(@services, @systems, @servers) }
+
+pub fn holders_in(sites: Sites, pairing: Pairing) -> Holders {
+  sites.server_ids().map(server => pairing.holders.get(server).map(id => "p{Int(id)}"))
+}
 
 fn some_of(edit rng: random.Rng, prefix: Str, count: Int, one_in: Int) -> List<inventory.Name> {
   var names = List<inventory.Name>()
@@ -211,10 +217,10 @@ test "times, gaps and the services that they block agree with the model" {
   seed = each(0..1500)
   plain = World.random(seed, is_tangled: true)
   world = each(plain, plain.with_reservations(seed))
-  sites = sites_of(world.services, world.systems, world.servers)
+  sites = world.sites()
   plan = Plan.new(sites)
   assessment = Assessment.new(sites, plan.pairing)
-  holders = holders_in(sites, plan)
+  holders = holders_in(sites, plan.pairing)
   for part, _ in sites.dependencies {
     name = sites.name(part)
     expect assessment.schedule.ready_after.get(part) == world.time(holders, name)
@@ -244,10 +250,10 @@ test "the verdict and each service's row in the report agree with the model" {
   seed = each(0..1500)
   plain = World.drifted(seed, 3)
   world = each(plain, plain.with_reservations(seed))
-  sites = sites_of(world.services, world.systems, world.servers)
+  sites = world.sites()
   plan = Plan.new(sites)
   assessment = Assessment.new(sites, plan.pairing)
-  holders = holders_in(sites, plan)
+  holders = holders_in(sites, plan.pairing)
   sections = report.full(sites, plan, assessment).split_text("\n\n").map(section => "{section}")
 
   statuses = world.statuses(holders)
@@ -287,7 +293,7 @@ fn World.best(self, names: [Text], holders: Holders) -> List<Bool> {
 
 test "no pairing starts a more critical service than the planner's does" {
   world = World.random(each(0..400), is_tangled: false)
-  sites = sites_of(world.services, world.systems, world.servers)
+  sites = world.sites()
   ready_after = Assessment.new(sites, Plan.new(sites).pairing).schedule.ready_after
   names = world.services.sorted_by(each => each.tier).map(each => "{each.name}")
   started = ready_after.keys().map(part => "{sites.name(part)}")
@@ -344,16 +350,10 @@ pub fn World.allows(self, holders: Holders) -> Bool {
   true
 }
 
-pub fn holders_in(sites: Sites, plan: Plan) -> Holders {
-  List.filled_by(sites.servers.size, at => {
-    plan.pairing.holders.get(ServerId.at(sites.servers, at)).map(id => "p{Int(id)}")
-  })
-}
-
 test "no group is padded, and no system goes without while its role has a spare" {
   world = World.crowded(each(0..3000))
-  sites = sites_of(world.services, world.systems, world.servers)
-  expect world.allows(holders_in(sites, Plan.new(sites)))
+  sites = world.sites()
+  expect world.allows(holders_in(sites, Plan.new(sites).pairing))
 }
 
 // Each service's status, most critical first: 0 if it's ready, 1 if it's late and 2 if it's
@@ -390,22 +390,22 @@ pub fn World.pairings(self, holders: Holders = []) -> List<Holders> {
 test "on a small site no pairing is better than the one reported, and the report is sure of it" {
   seed = each(0..1000)
   world = each(World.random(seed, is_tangled: true), World.crowded(seed))
-  sites = sites_of(world.services, world.systems, world.servers)
+  sites = world.sites()
   plan = Plan.new(sites)
-  expect world.allows(holders_in(sites, plan))
-  expect world.statuses(holders_in(sites, plan)) == world.best_statuses()
+  expect world.allows(holders_in(sites, plan.pairing))
+  expect world.statuses(holders_in(sites, plan.pairing)) == world.best_statuses()
   expect not report.full(sites, plan, Assessment.new(sites, plan.pairing)).contains("may exist")
 }
 
 test "a search that's cut short gives a pairing that counts, and is sure only of a best one" {
   var world = World.crowded(each(0..500))
   world.servers.push(server("s6", "other"))  // So the site isn't small.
-  sites = sites_of(world.services, world.systems, world.servers)
+  sites = world.sites()
   best = world.best_statuses()
-  drafted = world.statuses(holders_in(sites, Plan.new(sites, max_steps: 0)))
+  drafted = world.statuses(holders_in(sites, Plan.new(sites, max_steps: 0).pairing))
   for max_steps in [5000, 30_000, 60_000, 100_000, 200_000, 1_000_000] {
     plan = Plan.new(sites, max_steps)
-    holders = holders_in(sites, plan)
+    holders = holders_in(sites, plan.pairing)
     expect world.allows(holders) and world.statuses(holders) <= drafted
     expect not plan.is_best or world.statuses(holders) == best
     expect plan.is_best or world.statuses(holders).any(status => status > 0)
@@ -517,8 +517,8 @@ test "on a small site, no pairing that's otherwise as good has fewer gaps" {
     World.drifted(seed, 3 + seed % 3),
   )
   world = each(plain, plain.with_reservations(seed))
-  sites = sites_of(world.services, world.systems, world.servers)
-  expect world.with_fewer_gaps(holders_in(sites, Plan.new(sites))) == []
+  sites = world.sites()
+  expect world.with_fewer_gaps(holders_in(sites, Plan.new(sites).pairing)) == []
 }
 
 // A copy of five systems that depend on nothing, with one faulty twin. Some may be split.
@@ -557,8 +557,8 @@ test "on an unwired copy that isn't small, no pairing that's otherwise as good h
   set_time_limit(120s)
   var world = World.unwired(each(0..1000))
   world.servers.extend([server("s5", "other"), server("s6", "other")])  // So the site isn't small.
-  sites = sites_of(world.services, world.systems, world.servers)
-  holders = holders_in(sites, Plan.new(sites))
+  sites = world.sites()
+  holders = holders_in(sites, Plan.new(sites).pairing)
   expect world.allows(holders) and world.statuses(holders) == world.best_statuses()
   expect world.with_fewer_gaps(holders) == []
 }
@@ -566,15 +566,15 @@ test "on an unwired copy that isn't small, no pairing that's otherwise as good h
 test "no circle or gap is reported that one exchange would remove or shrink" {
   seed = each(0..1500)
   world = each(World.drifted(seed, 2 + seed % 7), World.crowded(seed))
-  sites = sites_of(world.services, world.systems, world.servers)
+  sites = world.sites()
   plan = Plan.new(sites)
-  expect plan.is_best and world.allows(holders_in(sites, plan))
-  expect world.exchanges(holders_in(sites, plan)) == []
+  expect plan.is_best and world.allows(holders_in(sites, plan.pairing))
+  expect world.exchanges(holders_in(sites, plan.pairing)) == []
 }
 
 test "a circle that either inventory has by itself is always reported" {
   world = World.drifted(each(0..1500), 6)
-  sites = sites_of(world.services, world.systems, world.servers)
+  sites = world.sites()
   gaps = Assessment.new(sites, Plan.new(sites).pairing).gaps
   unpaired: Holders = world.servers.map(_ => none)
   for part, _ in sites.dependencies {
@@ -586,9 +586,9 @@ test "a circle that either inventory has by itself is always reported" {
 test "an exchange is only left undone with a caution, on a large site with a service behind" {
   seed = each(0..600)
   world = World.drifted(seed, 5 + seed % 4)
-  sites = sites_of(world.services, world.systems, world.servers)
+  sites = world.sites()
   plan = Plan.new(sites, max_steps: each(0, 5000, 30_000, 200_000))
-  holders = holders_in(sites, plan)
+  holders = holders_in(sites, plan.pairing)
   expect world.allows(holders)
   if plan.is_best {
     expect world.exchanges(holders) == []
@@ -616,16 +616,16 @@ pub fn World.any_pairs(self, seed: Int) -> List<(Int, Int)> {
 test "from any pairing that counts, only the model's exchanges are made, and none is left" {
   seed = each(0..4000)
   world = World.drifted(seed, 3 + seed % 4)
-  sites = sites_of(world.services, world.systems, world.servers)
-  var plan = Plan { pairing: pairing_of(sites, world.any_pairs(seed)), is_best: true }
-  before = holders_in(sites, plan)
+  sites = world.sites()
+  var pairing = pairing_of(sites, world.any_pairs(seed))
+  before = holders_in(sites, pairing)
   if not world.allows(before) { return }
 
   unpaired = Schedule.new(sites, Pairing.new())
-  plan.is_best = exchanges.make_all(sites, unpaired, edit plan.pairing, each(seed, 10_000_000))
-  after = holders_in(sites, plan)
+  has_finished = exchanges.make_all(sites, unpaired, edit pairing, each(seed, 10_000_000))
+  after = holders_in(sites, pairing)
   expect graph.reachable([before], holders => world.exchanges(holders)).has(after)
-  expect not plan.is_best or world.exchanges(after) == []
+  expect not has_finished or world.exchanges(after) == []
 }
 
 // A world whose servers are mostly good enough, and are wired to each other at random.
@@ -705,10 +705,10 @@ test "the warnings about wiring agree with the model, and a site that has one is
       World.rewired(seed).with_reservations(seed),
       World.drifted(seed, 5),
     ] {
-      sites = sites_of(world.services, world.systems, world.servers)
+      sites = world.sites()
       plan = Plan.new(sites)
       assessment = Assessment.new(sites, plan.pairing)
-      holders = holders_in(sites, plan)
+      holders = holders_in(sites, plan.pairing)
       warnings = world.wiring_warnings(holders)
       is_pointing = world.servers.any(each => each.depends_on.has(production_address))
       first_lines =
@@ -727,7 +727,7 @@ test "the warnings about wiring agree with the model, and a site that has one is
 test "an exact copy never gets a warning about its wiring, whatever the pairing" {
   seed = each(0..1000)
   world = each(World.drifted(seed, 2 + seed % 7), World.crowded(seed)).copied()
-  sites = sites_of(world.services, world.systems, world.servers)
+  sites = world.sites()
   for pairing in [Plan.new(sites).pairing, pairing_of(sites, world.any_pairs(seed))] {
     text = report.full(sites, Plan { pairing, is_best: true }, Assessment.new(sites, pairing))
     expect not text.contains("The wiring to")
@@ -739,9 +739,9 @@ test "the pairing is the best of those that keep every reservation, and has no e
   seed = each(0..2500)
   plain = each(World.random(seed, is_tangled: true), World.crowded(seed), World.drifted(seed, 4))
   world = plain.with_reservations(seed)
-  sites = sites_of(world.services, world.systems, world.servers)
+  sites = world.sites()
   plan = Plan.new(sites)
-  holders = holders_in(sites, plan)
+  holders = holders_in(sites, plan.pairing)
   expect plan.is_best and world.allows(holders)
   expect world.statuses(holders) == world.best_statuses()
   expect world.exchanges(holders) == []
@@ -750,9 +750,9 @@ test "the pairing is the best of those that keep every reservation, and has no e
 test "a search that's cut short keeps every reservation, and is sure if no server is free" {
   seed = each(0..600)
   world = World.drifted(seed, 8).with_reservations(seed)
-  sites = sites_of(world.services, world.systems, world.servers)
+  sites = world.sites()
   plan = Plan.new(sites, max_steps: each(0, 30_000, 200_000))
-  expect world.allows(holders_in(sites, plan))
+  expect world.allows(holders_in(sites, plan.pairing))
   expect plan.is_best or world.servers.any(each => each.stands_in_for is none)
 }
 
@@ -761,7 +761,7 @@ test "the lines about wrong wires and orphans agree with the model" {
   var wrong_count = 0
   for seed in 0..5000 {
     world = World.rewired(seed).with_reservations(seed)
-    sites = sites_of(world.services, world.systems, world.servers)
+    sites = world.sites()
     plan = Plan.new(sites)
     text = report.full(sites, plan, Assessment.new(sites, plan.pairing))
     expected = world.servers.flat_map(each => world.wrong_wires(each))
@@ -781,7 +781,7 @@ test "an exact copy has no orphan or wrong wire, whichever of its twins are rese
     if each(false, true) { twin.stands_in_for = world.systems[at].name }
   }
 
-  sites = sites_of(world.services, world.systems, world.servers)
+  sites = world.sites()
   assessment = Assessment.new(sites, Plan.new(sites).pairing)
   expect assessment.gaps.all(gap => gap.part is not :server(_) or gap.faults is [:circle(_)])
   expect assessment.deficits.is_empty()
@@ -842,7 +842,7 @@ test "under --tier, the report and the exit code are what the model makes of the
     World.drifted(seed, 5).with_reservations(seed),
     World.rewired(seed).with_reservations(seed),
   )
-  sites = sites_of(world.services, world.systems, world.servers)
+  sites = world.sites()
   plan = Plan { ..Plan.new(sites), is_best: seed % 2 == 0 }
   assessment = Assessment.new(sites, plan.pairing)
   full = report.full(sites, plan, assessment)

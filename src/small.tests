@@ -1,14 +1,13 @@
 import ./model { World, holders_in }
-import ./planner { Plan }
-import ./samples { pairing_of, sites_of }
+import ./samples { pairing_of }
 
 test "from any pairing that counts, it saves all the gaps that the model can, or changes nothing" {
   set_time_limit(120s)
   seed = each(0..1500)
   world = each(World.crowded(seed), World.drifted(seed, 3 + seed % 2))
-  sites = sites_of(world.services, world.systems, world.servers)
+  sites = world.sites()
   pairing = pairing_of(sites, world.any_pairs(seed))
-  before = holders_in(sites, Plan { pairing, is_best: true })
+  before = holders_in(sites, pairing)
   if not world.allows(before) { return }
 
   allowed = world.pairings().filter(other => {
@@ -19,6 +18,6 @@ test "from any pairing that counts, it saves all the gaps that the model can, or
   fewest = allowed.map(other => world.count_with_gaps(other)).min()
   found = with_fewer_gaps(sites, pairing)
   expect (found is none) == (world.count_with_gaps(before) == fewest)
-  after = holders_in(sites, Plan { pairing: found else pairing, is_best: true })
+  after = holders_in(sites, found else pairing)
   expect allowed.has(after) and world.count_with_gaps(after) == fewest
 }
