@@ -1,11 +1,11 @@
-import ./model { World }
 import ./samples { pairing_of }
+import ./worlds
 
 test "a pairing meets another's deadlines just when it sets no service back" {
   seed = each(0..2000)
-  world = each(World.crowded(seed), World.drifted(seed, 3))
+  world = each(worlds.crowded(seed), worlds.drifted(seed, 3))
   sites = world.sites()
-  choices = List.filled_by(4, at => world.any_pairs(seed + at))
+  choices = List.filled_by(4, at => worlds.any_pairs(world, seed + at))
   for earlier in choices {
     before = Schedule.new(sites, pairing_of(sites, earlier))
     for later in choices {

@@ -11,6 +11,7 @@ import ./planner { Plan }
 import ./samples { capacity, outline_of, pairing_of, server, service, span, system }
 import ./schedule { Schedule }
 import ./sketch { Demand, Holder, Sketch }
+import ./worlds
 
 // A world that's built around a pairing, which meets each target with no time to spare.
 fn planted(seed: Int, count: Int) -> (World, Holders) {
@@ -151,7 +152,7 @@ test "on 12 to 80 systems in separate parts, the search agrees with trying every
   seed = each(0..36)
   var whole = World { services: [], systems: [], servers: [] }, best = List<(Int, Int)>()
   for at in 0..3 + seed % 18 {
-    small = World.crowded(5000 + 20 * seed + at)
+    small = worlds.crowded(5000 + 20 * seed + at)
     add_apart(edit whole, small)
     tiers = small.services.map(entry => entry.tier).sorted()
     statuses = small.best_statuses() else panic("some pairing counts")

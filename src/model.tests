@@ -1,17 +1,17 @@
 // Compares the whole assessment with a slow, plain model, on small random sites. The model works
 // from the names in the inventories, and calls none of the program's rules.
 import graph
-import random
 import ./assessment { Assessment }
 import ./exchanges
 import ./inventory { Server, Service, System }
 import ./pairing { Pairing }
 import ./planner { Plan }
 import ./report
-import ./samples { capacity, pairing_of, server, service, sites_of, span, system }
+import ./samples { pairing_of, server, service, sites_of, span, system }
 import ./schedule { Schedule }
 import ./sites { Sites }
 import ./tiers { Tiers }
+import ./worlds
 
 pub const production_address = "10.1.0.1"
 
@@ -26,51 +26,6 @@ pub fn holders_in(sites: Sites, pairing: Pairing) -> Holders {
   sites.server_ids().map(server => pairing.holders.get(server).map(id => "p{Int(id)}"))
 }
 
-fn some_of(edit rng: random.Rng, prefix: Str, count: Int, one_in: Int) -> List<inventory.Name> {
-  var names = List<inventory.Name>()
-  for at in 0..count {
-    if rng.below(one_in) == 0 { names.push("{prefix}{at}") }
-  }
-
-  names
-}
-
-// A tangled world also has circles, targets and dependencies between standby servers.
-fn World.random(seed: Int, is_tangled: Bool) -> World {
-  var rng = random.new(u64(seed)), world = World { services: [], systems: [], servers: [] }
-  for at in 0..3 {
-    var entry = service("v{at}", 1 + rng.below(3), ["p{rng.below(4)}"])
-    entry.depends_on =
-      entry.depends_on + some_of(edit rng, "p", 4, 8) + some_of(edit rng, "v", at, 5)
-    entry.start_time = span(rng.below(2) * 1m)
-    if is_tangled and rng.below(2) == 0 { entry.target = span(rng.below(9) * 1m) }
-    world.services.push(entry)
-  }
-
-  for at in 0..4 {
-    var entry = system("p{at}", "r{rng.below(2)}")
-    entry.depends_on = some_of(edit rng, "p", at, 5)
-    if is_tangled { entry.depends_on += some_of(edit rng, "v", 3, 30) }
-    entry.capacity = capacity(rng.below(5), rng.below(2))
-    entry.max_servers = 1 + rng.below(2)
-    if rng.below(3) == 0 { entry.also_accepts = ["2"] }
-    if rng.below(4) == 0 { entry.max_backup_age = span(1h) }
-    world.systems.push(entry)
-  }
-
-  for at in 0..6 {
-    var entry = server("s{at}", "r{rng.below(2)}", start_time: rng.below(5) * 1m)
-    if is_tangled { entry.depends_on = some_of(edit rng, "s", 6, 12) }
-    if rng.below(8) == 0 { entry.depends_on.push(production_address) }
-    entry.capacity = capacity(1 + rng.below(4), rng.below(4))
-    if rng.below(6) == 0 { entry.version = "2" }
-    if rng.below(4) > 0 { entry.backup_age = span(rng.below(4) * 30m) }
-    world.servers.push(entry)
-  }
-
-  world
-}
-
 pub fn position(name: Str) -> Int {
   name[1..].to_int() else panic("a name is a letter and a number")
 }
@@ -82,24 +37,6 @@ pub fn group_of(holders: Holders, name: Str) -> List<Int> {
 fn is_current(standby: Server, wanted: System) -> Bool {
   if standby.version != "1" and wanted.also_accepts.is_empty() { return false }
   wanted.max_backup_age is none or (standby.backup_age is some(age) and age.length <= 1h)
-}
-
-// The same world, where from a few to all of the servers are reserved, each for a system with room.
-// Now and then one is an orphan.
-pub fn World.with_reservations(self, seed: Int) -> World {
-  var rng = random.new(u64(seed) + 4_000_000), world = copy self
-  one_in = 1 + rng.below(5)
-  for (at, taker) in @any_pairs(seed) {
-    if rng.below(one_in) == 0 { world.servers[at].stands_in_for = @systems[taker].name }
-  }
-
-  for edit entry in world.servers {
-    if rng.below(15) > 0 { continue }
-    misfits = @systems.filter(each => each.role != entry.role).map(each => each.name)
-    entry.stands_in_for = rng.choice(misfits + ["gone", "v0"])
-  }
-
-  world
 }
 
 fn World.reserved_for(self, standby: Server) -> Text? {
@@ -215,8 +152,8 @@ fn World.leads_to(self, holders: Holders, name: Str, goal: Str, path: [Text] = [
 
 test "times, gaps and the services that they block agree with the model" {
   seed = each(0..1500)
-  plain = World.random(seed, is_tangled: true)
-  world = each(plain, plain.with_reservations(seed))
+  plain = worlds.basic(seed, is_tangled: true)
+  world = each(plain, worlds.with_reservations(plain, seed))
   sites = world.sites()
   plan = Plan.new(sites)
   assessment = Assessment.new(sites, plan.pairing)
@@ -248,8 +185,8 @@ test "times, gaps and the services that they block agree with the model" {
 
 test "the verdict and each service's row in the report agree with the model" {
   seed = each(0..1500)
-  plain = World.drifted(seed, 3)
-  world = each(plain, plain.with_reservations(seed))
+  plain = worlds.drifted(seed, 3)
+  world = each(plain, worlds.with_reservations(plain, seed))
   sites = world.sites()
   plan = Plan.new(sites)
   assessment = Assessment.new(sites, plan.pairing)
@@ -292,34 +229,12 @@ fn World.best(self, names: [Text], holders: Holders) -> List<Bool> {
 }
 
 test "no pairing starts a more critical service than the planner's does" {
-  world = World.random(each(0..400), is_tangled: false)
+  world = worlds.basic(each(0..400), is_tangled: false)
   sites = world.sites()
   ready_after = Assessment.new(sites, Plan.new(sites).pairing).schedule.ready_after
   names = world.services.sorted_by(each => each.tier).map(each => "{each.name}")
   started = ready_after.keys().map(part => "{sites.name(part)}")
   expect names.map(name => started.has(name)) == world.best(names, [])
-}
-
-// A tangled world whose systems compete for the same servers, often in groups.
-pub fn World.crowded(seed: Int) -> World {
-  var rng = random.new(u64(seed) + 1_000_000), world = World.random(seed, is_tangled: true)
-  for edit entry in world.services {
-    if rng.below(2) == 0 { entry.target = span((2 + rng.below(6)) * 1m) }
-  }
-
-  for edit entry in world.systems {
-    entry.max_servers = 1 + rng.below(3)
-    if rng.below(3) == 0 {
-      entry.capacity = capacity(3 + rng.below(3), 3 + rng.below(3))
-    }
-  }
-
-  for edit entry in world.servers {
-    if rng.below(3) == 0 { entry.capacity = capacity(rng.below(6), rng.below(6)) }
-    if rng.below(4) == 0 { entry.depends_on.push("s{rng.below(6)}") }
-  }
-
-  world
 }
 
 // How much of each of a system's needs these servers meet.
@@ -351,7 +266,7 @@ pub fn World.allows(self, holders: Holders) -> Bool {
 }
 
 test "no group is padded, and no system goes without while its role has a spare" {
-  world = World.crowded(each(0..3000))
+  world = worlds.crowded(each(0..3000))
   sites = world.sites()
   expect world.allows(holders_in(sites, Plan.new(sites).pairing))
 }
@@ -389,7 +304,7 @@ pub fn World.pairings(self, holders: Holders = []) -> List<Holders> {
 
 test "on a small site no pairing is better than the one reported, and the report is sure of it" {
   seed = each(0..1000)
-  world = each(World.random(seed, is_tangled: true), World.crowded(seed))
+  world = each(worlds.basic(seed, is_tangled: true), worlds.crowded(seed))
   sites = world.sites()
   plan = Plan.new(sites)
   expect world.allows(holders_in(sites, plan.pairing))
@@ -398,7 +313,7 @@ test "on a small site no pairing is better than the one reported, and the report
 }
 
 test "a search that's cut short gives a pairing that counts, and is sure only of a best one" {
-  var world = World.crowded(each(0..500))
+  var world = worlds.crowded(each(0..500))
   world.servers.push(server("s6", "other"))  // So the site isn't small.
   sites = world.sites()
   best = world.best_statuses()
@@ -410,42 +325,6 @@ test "a search that's cut short gives a pairing that counts, and is sure only of
     expect not plan.is_best or world.statuses(holders) == best
     expect plan.is_best or world.statuses(holders).any(status => status > 0)
   }
-}
-
-// A world whose systems depend on others of their role, and whose servers copy that wiring, but
-// have drifted. Many of its pairings have circles.
-pub fn World.drifted(seed: Int, count: Int) -> World {
-  var rng = random.new(u64(seed)), world = World { services: [], systems: [], servers: [] }
-  for at in 0..1 + rng.below(3) {
-    var entry = service("v{at}", 1 + rng.below(3), ["p{rng.below(count)}"])
-    if rng.below(2) == 0 { entry.target = span(rng.below(9) * 1m) }
-    world.services.push(entry)
-  }
-
-  for at in 0..count {
-    var entry = system("p{at}", if rng.below(5) == 0 { "r1" } else { "r0" })
-    entry.depends_on = some_of(edit rng, "p", at, 3)
-    entry.capacity = capacity(2 + rng.below(2), rng.below(2))
-    entry.max_servers = 1 + rng.below(2)
-    world.systems.push(entry)
-  }
-
-  for at in 0..count - 1 + rng.below(3) {
-    original = world.systems[if at < count { at } else { rng.below(count) }]
-    var entry = server("s{at}", "{original.role}", start_time: rng.below(5) * 1m)
-    entry.depends_on = original.depends_on.map(name => inventory.Name("s{position(name)}"))
-    entry.depends_on += some_of(edit rng, "s", count - 1, 4 * count)
-    entry.capacity = if rng.below(3) == 0 { capacity(1, rng.below(2)) } else { original.capacity }
-    if rng.below(12) == 0 { entry.version = "2" }
-    if rng.below(20) == 0 { entry.depends_on.push(production_address) }
-    world.servers.push(entry)
-  }
-
-  for edit entry in world.systems {
-    entry.depends_on += some_of(edit rng, "p", count, 12 * count) + some_of(edit rng, "v", 1, 20)
-  }
-
-  world
 }
 
 // All that `name` waits for, however indirectly. That includes itself only if it's in a circle.
@@ -512,50 +391,18 @@ test "on a small site, no pairing that's otherwise as good has fewer gaps" {
   set_time_limit(120s)
   seed = each(0..800)
   plain = each(
-    World.random(seed, is_tangled: true),
-    World.crowded(seed),
-    World.drifted(seed, 3 + seed % 3),
+    worlds.basic(seed, is_tangled: true),
+    worlds.crowded(seed),
+    worlds.drifted(seed, 3 + seed % 3),
   )
-  world = each(plain, plain.with_reservations(seed))
+  world = each(plain, worlds.with_reservations(plain, seed))
   sites = world.sites()
   expect world.with_fewer_gaps(holders_in(sites, Plan.new(sites).pairing)) == []
 }
 
-// A copy of five systems that depend on nothing, with one faulty twin. Some may be split.
-fn World.unwired(seed: Int) -> World {
-  var rng = random.new(u64(seed))
-  systems = List.filled_by(5, at => {
-    System {
-      ..system("p{at}", "r0", cpus: 2 + rng.below(8)),
-      max_servers: 1 + rng.below(1 + seed % 3),
-    }
-  })
-
-  services = List.filled_by(2, at => {
-    var entry = service("v{at}", 1, ["p{rng.below(5)}", "p{rng.below(5)}"])
-    if rng.below(2) == 0 { entry.target = span((3 + rng.below(3)) * 1m) }
-    entry
-  })
-
-  var world = World { services, systems, servers: [] }.copied()
-  for at, edit twin in world.servers {
-    twin.start_time = span(rng.below(5) * 1m)
-    if rng.below(12) == 0 { twin.stands_in_for = systems[at].name }
-  }
-
-  edit faulty = world.servers[rng.below(5)]
-  if rng.below(2) == 0 {
-    faulty.capacity = capacity(1)
-  } else {
-    faulty.depends_on = [production_address]
-  }
-
-  world
-}
-
 test "on an unwired copy that isn't small, no pairing that's otherwise as good has fewer gaps" {
   set_time_limit(120s)
-  var world = World.unwired(each(0..1000))
+  var world = worlds.unwired(each(0..1000))
   world.servers.extend([server("s5", "other"), server("s6", "other")])  // So the site isn't small.
   sites = world.sites()
   holders = holders_in(sites, Plan.new(sites).pairing)
@@ -565,7 +412,7 @@ test "on an unwired copy that isn't small, no pairing that's otherwise as good h
 
 test "no circle or gap is reported that one exchange would remove or shrink" {
   seed = each(0..1500)
-  world = each(World.drifted(seed, 2 + seed % 7), World.crowded(seed))
+  world = each(worlds.drifted(seed, 2 + seed % 7), worlds.crowded(seed))
   sites = world.sites()
   plan = Plan.new(sites)
   expect plan.is_best and world.allows(holders_in(sites, plan.pairing))
@@ -573,7 +420,7 @@ test "no circle or gap is reported that one exchange would remove or shrink" {
 }
 
 test "a circle that either inventory has by itself is always reported" {
-  world = World.drifted(each(0..1500), 6)
+  world = worlds.drifted(each(0..1500), 6)
   sites = world.sites()
   gaps = Assessment.new(sites, Plan.new(sites).pairing).gaps
   unpaired: Holders = world.servers.map(_ => none)
@@ -585,7 +432,7 @@ test "a circle that either inventory has by itself is always reported" {
 
 test "an exchange is only left undone with a caution, on a large site with a service behind" {
   seed = each(0..600)
-  world = World.drifted(seed, 5 + seed % 4)
+  world = worlds.drifted(seed, 5 + seed % 4)
   sites = world.sites()
   plan = Plan.new(sites, max_steps: each(0, 5000, 30_000, 200_000))
   holders = holders_in(sites, plan.pairing)
@@ -598,26 +445,11 @@ test "an exchange is only left undone with a caution, on a large site with a ser
   }
 }
 
-// Gives each server to any system of its role that has room, however badly that turns out.
-pub fn World.any_pairs(self, seed: Int) -> List<(Int, Int)> {
-  var rng = random.new(u64(seed) + 2_000_000), pairs = List<(Int, Int)>()
-  for at, standby in @servers {
-    takers = List.filled_by(@systems.size, taker => taker).filter(taker => {
-      @systems[taker].role == standby.role
-        and pairs.count(pair => pair.1 == taker) < @systems[taker].max_servers
-    })
-
-    if rng.choice(takers) is some(taker) { pairs.push((at, taker)) }
-  }
-
-  pairs
-}
-
 test "from any pairing that counts, only the model's exchanges are made, and none is left" {
   seed = each(0..4000)
-  world = World.drifted(seed, 3 + seed % 4)
+  world = worlds.drifted(seed, 3 + seed % 4)
   sites = world.sites()
-  var pairing = pairing_of(sites, world.any_pairs(seed))
+  var pairing = pairing_of(sites, worlds.any_pairs(world, seed))
   before = holders_in(sites, pairing)
   if not world.allows(before) { return }
 
@@ -626,37 +458,6 @@ test "from any pairing that counts, only the model's exchanges are made, and non
   after = holders_in(sites, pairing)
   expect graph.reachable([before], holders => world.exchanges(holders)).has(after)
   expect not has_finished or world.exchanges(after) == []
-}
-
-// A world whose servers are mostly good enough, and are wired to each other at random.
-fn World.rewired(seed: Int) -> World {
-  var rng = random.new(u64(seed) + 3_000_000), world = World.drifted(seed, 3 + seed % 4).copied()
-  for at in world.servers.size..world.servers.size + rng.below(3) {
-    world.servers.push(server("s{at}", "r{rng.below(2)}", cpus: 1 + rng.below(2), start_time: 0s))
-  }
-
-  count = world.servers.size
-  for edit entry in world.servers {
-    if rng.below(2) == 0 { entry.depends_on = some_of(edit rng, "s", count, count) }
-    if rng.below(6) == 0 { entry.capacity = capacity(1 + rng.below(4), 1) }
-  }
-
-  world
-}
-
-// The same production site, with a twin of each system for its servers.
-fn World.copied(self) -> World {
-  servers = @systems.map(original => {
-    systems = original.depends_on.filter(name => name.starts_with("p"))
-    Server {
-      ..server("s{position(original.name)}", "{original.role}", start_time: 1m),
-      capacity: original.capacity,
-      backup_age: span(0s),
-      depends_on: systems.map(name => inventory.Name("s{position(name)}")),
-    }
-  })
-
-  World { ..self, servers }
 }
 
 fn World.is_pointed_to(self, standby: Server) -> Bool {
@@ -701,9 +502,9 @@ test "the warnings about wiring agree with the model, and a site that has one is
   var only_trouble = 0
   for seed in 0..1500 {
     for world in [
-      World.rewired(seed),
-      World.rewired(seed).with_reservations(seed),
-      World.drifted(seed, 5),
+      worlds.rewired(seed),
+      worlds.with_reservations(worlds.rewired(seed), seed),
+      worlds.drifted(seed, 5),
     ] {
       sites = world.sites()
       plan = Plan.new(sites)
@@ -726,9 +527,9 @@ test "the warnings about wiring agree with the model, and a site that has one is
 
 test "an exact copy never gets a warning about its wiring, whatever the pairing" {
   seed = each(0..1000)
-  world = each(World.drifted(seed, 2 + seed % 7), World.crowded(seed)).copied()
+  world = worlds.copied(each(worlds.drifted(seed, 2 + seed % 7), worlds.crowded(seed)))
   sites = world.sites()
-  for pairing in [Plan.new(sites).pairing, pairing_of(sites, world.any_pairs(seed))] {
+  for pairing in [Plan.new(sites).pairing, pairing_of(sites, worlds.any_pairs(world, seed))] {
     text = report.full(sites, Plan { pairing, is_best: true }, Assessment.new(sites, pairing))
     expect not text.contains("The wiring to")
   }
@@ -737,8 +538,8 @@ test "an exact copy never gets a warning about its wiring, whatever the pairing"
 test "the pairing is the best of those that keep every reservation, and has no exchange left" {
   set_time_limit(120s)
   seed = each(0..2500)
-  plain = each(World.random(seed, is_tangled: true), World.crowded(seed), World.drifted(seed, 4))
-  world = plain.with_reservations(seed)
+  plain = each(worlds.basic(seed, is_tangled: true), worlds.crowded(seed), worlds.drifted(seed, 4))
+  world = worlds.with_reservations(plain, seed)
   sites = world.sites()
   plan = Plan.new(sites)
   holders = holders_in(sites, plan.pairing)
@@ -749,7 +550,7 @@ test "the pairing is the best of those that keep every reservation, and has no e
 
 test "a search that's cut short keeps every reservation, and is sure if no server is free" {
   seed = each(0..600)
-  world = World.drifted(seed, 8).with_reservations(seed)
+  world = worlds.with_reservations(worlds.drifted(seed, 8), seed)
   sites = world.sites()
   plan = Plan.new(sites, max_steps: each(0, 30_000, 200_000))
   expect world.allows(holders_in(sites, plan.pairing))
@@ -760,7 +561,7 @@ test "the lines about wrong wires and orphans agree with the model" {
   set_time_limit(120s)
   var wrong_count = 0
   for seed in 0..5000 {
-    world = World.rewired(seed).with_reservations(seed)
+    world = worlds.with_reservations(worlds.rewired(seed), seed)
     sites = world.sites()
     plan = Plan.new(sites)
     text = report.full(sites, plan, Assessment.new(sites, plan.pairing))
@@ -776,7 +577,7 @@ test "the lines about wrong wires and orphans agree with the model" {
 
 test "an exact copy has no orphan or wrong wire, whichever of its twins are reserved" {
   seed = each(0..200)
-  var world = each(World.drifted(seed, 4), World.crowded(seed)).copied()
+  var world = worlds.copied(each(worlds.drifted(seed, 4), worlds.crowded(seed)))
   for at, edit twin in world.servers {
     if each(false, true) { twin.stands_in_for = world.systems[at].name }
   }
@@ -838,9 +639,9 @@ test "under --tier, the report and the exit code are what the model makes of the
   set_time_limit(120s)
   seed = each(0..1000)
   world = each(
-    World.random(seed, is_tangled: true),
-    World.drifted(seed, 5).with_reservations(seed),
-    World.rewired(seed).with_reservations(seed),
+    worlds.basic(seed, is_tangled: true),
+    worlds.with_reservations(worlds.drifted(seed, 5), seed),
+    worlds.with_reservations(worlds.rewired(seed), seed),
   )
   sites = world.sites()
   plan = Plan { ..Plan.new(sites), is_best: seed % 2 == 0 }

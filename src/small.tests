@@ -1,12 +1,13 @@
-import ./model { World, holders_in }
+import ./model { holders_in }
 import ./samples { pairing_of }
+import ./worlds
 
 test "from any pairing that counts, it saves all the gaps that the model can, or changes nothing" {
   set_time_limit(120s)
   seed = each(0..1500)
-  world = each(World.crowded(seed), World.drifted(seed, 3 + seed % 2))
+  world = each(worlds.crowded(seed), worlds.drifted(seed, 3 + seed % 2))
   sites = world.sites()
-  pairing = pairing_of(sites, world.any_pairs(seed))
+  pairing = pairing_of(sites, worlds.any_pairs(world, seed))
   before = holders_in(sites, pairing)
   if not world.allows(before) { return }
 
