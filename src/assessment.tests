@@ -1,5 +1,9 @@
 import ./inventory { Server }
+import ./model { Holders, holders_in, position, production_address }
+import ./planner { Plan }
+import ./report
 import ./samples { pairing_of, server, service, sites_of, system }
+import ./worlds
 
 // Each gap in order, as "where it is: what it blocks".
 fn gaps_of(sites: Sites, pairs: [(Int, Int)]) -> List<Text> {
@@ -54,4 +58,48 @@ test "a circle is one gap" {
   services = [service("A", 1, ["B"]), service("B", 2, ["A"]), service("C", 3, ["B"])]
   gaps = gaps_of(sites_of(services, [], []), [])
   expect gaps.size == 1 and gaps[0].ends_with(": A B C")
+}
+
+test "times, gaps and the services that they block agree with the model" {
+  seed = each(0..1500)
+  plain = worlds.basic(seed, is_tangled: true)
+  world = each(plain, worlds.with_reservations(plain, seed))
+  sites = world.sites()
+  plan = Plan.new(sites)
+  assessment = Assessment.new(sites, plan.pairing)
+  holders = holders_in(sites, plan.pairing)
+  for part, _ in sites.dependencies {
+    name = sites.name(part)
+    expect assessment.schedule.ready_after.get(part) == world.time(holders, name)
+    is_listed = assessment.gaps.any(gap => gap.part == part and gap.faults is not [:circle(_)])
+    is_needed = world.services.any(each => world.leads_to(holders, each.name, name))
+    always_matters =
+      part is not :server(_) or world.is_always_reported(world.servers[position(name)])
+    expect is_listed == (world.is_broken(holders, name) and (is_needed or always_matters))
+  }
+
+  for id in sites.services_by_tier() {
+    name = sites.services[id].name
+    for gap in assessment.gaps {
+      expect gap.blocked.has(id) == world.leads_to(holders, name, sites.name(gap.part))
+    }
+
+    is_blocked = world.time(holders, name) is none
+    expect assessment.gaps.any(gap => gap.blocked.has(id)) == is_blocked
+    expect report.explanation(sites, assessment, id).contains("\nGap ") == is_blocked
+  }
+
+  pointing = world.servers.count(each => each.depends_on.has(production_address))
+  expect report.full(sites, plan, assessment).count("STILL POINTS TO PRODUCTION") == pointing
+}
+
+test "a circle that either inventory has by itself is always reported" {
+  world = worlds.drifted(each(0..1500), 6)
+  sites = world.sites()
+  gaps = Assessment.new(sites, Plan.new(sites).pairing).gaps
+  unpaired: Holders = world.servers.map(_ => none)
+  for part, _ in sites.dependencies {
+    if not world.is_in_circle(unpaired, sites.name(part)) { continue }
+    expect gaps.any(gap => gap.faults is [:circle(members)] and members.has(part))
+  }
 }

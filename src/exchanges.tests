@@ -1,6 +1,10 @@
+import graph
 import random
 import ./inventory { System }
+import ./model { holders_in }
+import ./planner { Plan }
 import ./samples { pairing_of, server, service, sites_of, span, system }
+import ./worlds
 
 // Neither side has a circle by itself, so many of the systems can start.
 fn random_sites(edit rng: random.Rng, count: Int, group_size: Int) -> Sites {
@@ -55,4 +59,43 @@ test "the times are the schedule's after each exchange, whether it's made or ref
       for part in exchanger.circles.parts { expect exchanger.times.get(part) == expected.get(part) }
     }
   }
+}
+
+test "no circle or gap is reported that one exchange would remove or shrink" {
+  seed = each(0..1500)
+  world = each(worlds.drifted(seed, 2 + seed % 7), worlds.crowded(seed))
+  sites = world.sites()
+  plan = Plan.new(sites)
+  expect plan.is_best and world.allows(holders_in(sites, plan.pairing))
+  expect world.exchanges(holders_in(sites, plan.pairing)) == []
+}
+
+test "an exchange is only left undone with a caution, on a large site with a service behind" {
+  seed = each(0..600)
+  world = worlds.drifted(seed, 5 + seed % 4)
+  sites = world.sites()
+  plan = Plan.new(sites, max_steps: each(0, 5000, 30_000, 200_000))
+  holders = holders_in(sites, plan.pairing)
+  expect world.allows(holders)
+  if plan.is_best {
+    expect world.exchanges(holders) == []
+  } else {
+    expect max(world.systems.size, world.servers.size) > 6
+    expect world.statuses(holders).any(status => status > 0)
+  }
+}
+
+test "from any pairing that counts, only the model's exchanges are made, and none is left" {
+  seed = each(0..4000)
+  world = worlds.drifted(seed, 3 + seed % 4)
+  sites = world.sites()
+  var pairing = pairing_of(sites, worlds.any_pairs(world, seed))
+  before = holders_in(sites, pairing)
+  if not world.allows(before) { return }
+
+  unpaired = Schedule.new(sites, Pairing.new())
+  has_finished = make_all(sites, unpaired, edit pairing, each(seed, 10_000_000))
+  after = holders_in(sites, pairing)
+  expect graph.reachable([before], holders => world.exchanges(holders)).has(after)
+  expect not has_finished or world.exchanges(after) == []
 }

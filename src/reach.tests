@@ -1,8 +1,10 @@
 import ./assessment { Assessment }
 import ./inventory { Capacity, Server, System }
+import ./model { holders_in, production_address }
 import ./planner { Plan }
 import ./report
-import ./samples { server, service, sites_of, system }
+import ./samples { pairing_of, server, service, sites_of, system }
+import ./worlds
 
 // The report's first paragraph, from its third line on. The one service needs the first system.
 fn warnings(systems: [System], servers: [Server], is_best: Bool = true) -> List<Text> {
@@ -58,4 +60,41 @@ test "a warning comes after the other lines of the first paragraph" {
     "There were too many pairings to try, so a better pairing may exist.",
     "The wiring to sql reaches 1 cpus, of the 8 needed. Nothing points to large.",
   ]
+}
+
+test "the warnings about wiring agree with the model, and a site that has one isn't all clear" {
+  var only_trouble = 0
+  for seed in 0..1500 {
+    for world in [
+      worlds.rewired(seed),
+      worlds.with_reservations(worlds.rewired(seed), seed),
+      worlds.drifted(seed, 5),
+    ] {
+      sites = world.sites()
+      plan = Plan.new(sites)
+      assessment = Assessment.new(sites, plan.pairing)
+      holders = holders_in(sites, plan.pairing)
+      warnings = world.wiring_warnings(holders)
+      is_pointing = world.servers.any(each => each.depends_on.has(production_address))
+      first_lines =
+        report.full(sites, plan, assessment).cut_text("\n\n").0.lines().map(line => "{line}")
+      expect first_lines[if is_pointing { 3 } else { 2 }..] == warnings
+
+      is_otherwise_clear = not is_pointing and world.statuses(holders).all(status => status == 0)
+      expect assessment.is_all_clear(sites) == (is_otherwise_clear and warnings.is_empty())
+      if is_otherwise_clear and not warnings.is_empty() { only_trouble += 1 }
+    }
+  }
+
+  expect only_trouble >= 50  // So the worlds do put the rule to the test.
+}
+
+test "an exact copy never gets a warning about its wiring, whatever the pairing" {
+  seed = each(0..1000)
+  world = worlds.copied(each(worlds.drifted(seed, 2 + seed % 7), worlds.crowded(seed)))
+  sites = world.sites()
+  for pairing in [Plan.new(sites).pairing, pairing_of(sites, worlds.any_pairs(world, seed))] {
+    text = report.full(sites, Plan { pairing, is_best: true }, Assessment.new(sites, pairing))
+    expect not text.contains("The wiring to")
+  }
 }

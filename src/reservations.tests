@@ -1,5 +1,8 @@
 import ./inventory { Server, System }
+import ./model { holders_in }
+import ./planner { Plan }
 import ./samples { pairing_of, replica, server, service, sites_of, system }
+import ./worlds
 
 fn sites_with(servers: [Server]) -> Sites {
   sites_of(
@@ -49,4 +52,26 @@ test "the check refuses a pairing that leaves out a reserved server, moves one o
   expect not check_kept(sites, pairing_of(sites, []))
   expect not check_kept(sites, pairing_of(sites, [(0, 1)]))
   expect not check_kept(sites, pairing_of(sites, [(0, 0), (1, 1)]))
+}
+
+test "the pairing is the best of those that keep every reservation, and has no exchange left" {
+  set_time_limit(120s)
+  seed = each(0..2500)
+  plain = each(worlds.basic(seed, is_tangled: true), worlds.crowded(seed), worlds.drifted(seed, 4))
+  world = worlds.with_reservations(plain, seed)
+  sites = world.sites()
+  plan = Plan.new(sites)
+  holders = holders_in(sites, plan.pairing)
+  expect plan.is_best and world.allows(holders)
+  expect world.statuses(holders) == world.best_statuses()
+  expect world.exchanges(holders) == []
+}
+
+test "a search that's cut short keeps every reservation, and is sure if no server is free" {
+  seed = each(0..600)
+  world = worlds.with_reservations(worlds.drifted(seed, 8), seed)
+  sites = world.sites()
+  plan = Plan.new(sites, max_steps: each(0, 30_000, 200_000))
+  expect world.allows(holders_in(sites, plan.pairing))
+  expect plan.is_best or world.servers.any(each => each.stands_in_for is none)
 }

@@ -1,4 +1,5 @@
 import ./model { holders_in }
+import ./planner { Plan }
 import ./samples { pairing_of }
 import ./worlds
 
@@ -21,4 +22,17 @@ test "from any pairing that counts, it saves all the gaps that the model can, or
   expect (found is none) == (world.count_with_gaps(before) == fewest)
   after = holders_in(sites, found else pairing)
   expect allowed.has(after) and world.count_with_gaps(after) == fewest
+}
+
+test "on a small site, no pairing that's otherwise as good has fewer gaps" {
+  set_time_limit(120s)
+  seed = each(0..800)
+  plain = each(
+    worlds.basic(seed, is_tangled: true),
+    worlds.crowded(seed),
+    worlds.drifted(seed, 3 + seed % 3),
+  )
+  world = each(plain, worlds.with_reservations(plain, seed))
+  sites = world.sites()
+  expect world.with_fewer_gaps(holders_in(sites, Plan.new(sites).pairing)) == []
 }

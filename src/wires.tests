@@ -4,6 +4,7 @@ import ./planner { Plan }
 import ./report
 import ./samples { replica, server, service, sites_of, system }
 import ./wording
+import ./worlds
 
 // The system "app" has these dependencies, and its replica has these wires.
 fn sites_with(depends_on: [Str], wires: [Str]) -> Sites {
@@ -71,4 +72,35 @@ test "a wrong wire is explained, and leaves the site all clear only if it blocks
   unneeded = sites_of(sites.services[1..], sites.systems, sites.servers)
   harmless = Assessment.new(unneeded, Plan.new(unneeded).pairing)
   expect harmless.gaps.size == 1 and harmless.is_all_clear(unneeded)
+}
+
+test "the lines about wrong wires and orphans agree with the model" {
+  set_time_limit(120s)
+  var wrong_count = 0
+  for seed in 0..5000 {
+    world = worlds.with_reservations(worlds.rewired(seed), seed)
+    sites = world.sites()
+    plan = Plan.new(sites)
+    text = report.full(sites, plan, Assessment.new(sites, plan.pairing))
+    expected = world.servers.flat_map(each => world.wrong_wires(each))
+    found = text.lines().filter(line => line.contains("which stands in for"))
+    expect found.map(line => "{line.trim()}").sorted() == expected.sorted()
+    expect text.count("   Stands in for ") == world.servers.count(each => world.is_orphan(each))
+    wrong_count += expected.size
+  }
+
+  expect wrong_count >= 500  // So the worlds do put the rule to the test.
+}
+
+test "an exact copy has no orphan or wrong wire, whichever of its twins are reserved" {
+  seed = each(0..200)
+  var world = worlds.copied(each(worlds.drifted(seed, 4), worlds.crowded(seed)))
+  for at, edit twin in world.servers {
+    if each(false, true) { twin.stands_in_for = world.systems[at].name }
+  }
+
+  sites = world.sites()
+  assessment = Assessment.new(sites, Plan.new(sites).pairing)
+  expect assessment.gaps.all(gap => gap.part is not :server(_) or gap.faults is [:circle(_)])
+  expect assessment.deficits.is_empty()
 }
