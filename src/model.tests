@@ -4,7 +4,7 @@
 import graph
 import ./inventory { Server, Service, System }
 import ./pairing { Pairing }
-import ./samples { server, service, sites_of }
+import ./samples { sites_of }
 import ./sites { Sites }
 
 pub const production_address = "10.1.0.1"
