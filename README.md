@@ -1,56 +1,147 @@
 # standby
 
-Says whether a hospital network's standby site could cope if production were lost. It pairs each
-production system with standby systems of the same role, and reports which services could start, how
-long they would take, and which gaps block the most critical ones. It only reads its two files.
+A hospital network keeps a second computing site for disasters, but production keeps changing without
+it. This command tells you whether that standby site could cope if production were lost.
+
+You give it an inventory of each site. It pairs each production system with standby systems of the
+same role, which are that system's *counterparts*. Then it reports which services could start, how
+long they would take, and which gaps block the most critical ones. It only reads its two files, and
+never contacts either site.
+
+## Running it
+From the top of this project, build the program and run it on the example:
 
     stet build
     tmp/main example/production.json example/standby.json
-    tmp/main example/production.json example/standby.json --explain Pharmacy
-    tmp/main example/production.json example/standby.json --tier 2
 
-[example/report.txt](example/report.txt) is the whole report. Its worst gap is:
+The report begins like this, and [example/report.txt](example/report.txt) has all of it:
 
+    The standby site could NOT cope.
+    Of 8 services: 3 ready, 1 late, 4 blocked.
+    1 standby system still points to production.
+
+    SERVICES
+    Tier  Service          Status   Up after  Target  Gaps
+    1     Sign-in          ready    10m       30m     -
+    1     Patient records  ready    1h 30m    2h      -
+    1     Lab results      blocked  -         2h      1
+    1     Pharmacy         blocked  -         4h      1, 2
+    2     Imaging          late     5h 10m    4h      -
+    3     Patient portal   ready    1h 30m    1d      -
+    3     Billing          blocked  -         -       1, 3
+    4     Intranet         blocked  -         -       4
+
+    GAPS, WORST FIRST
     1. dr-link (standby interface-engine)
        STILL POINTS TO PRODUCTION: 10.1.4.7 (ehr-db).
        Blocks tier 1: Lab results, Pharmacy
        Blocks tier 3: Billing
 
+    2. rx-01 (production dispensing)
+       No counterpart: the standby site has nothing in this role.
+       Blocks tier 1: Pharmacy
+
+A service is *ready* if it could start within its target, *late* if it would take longer, and
+*blocked* if it couldn't start at all. Each thing starts as soon as all that it depends on is up,
+and any number can start at once. A *gap* is something to fix, such as a missing counterpart, a
+stale backup or a standby system that still points to production. After the gaps, the PAIRS table
+shows which standby systems stand in for which production systems.
+
+Two options help with a long report:
+
+    tmp/main example/production.json example/standby.json --explain Pharmacy
+    tmp/main example/production.json example/standby.json --tier 2
+
 `--explain SERVICE` ends the report with the chain from that service to each of its gaps, or, if it
-could start, with the chain that takes longest.
+could start, with the chain that takes longest. `--tier N` reports on
+[the critical tiers alone](#the-critical-tiers-alone).
 
-It exits with 0 if every service could start within its target, nothing points to production and the
-[wiring](#wiring) reaches enough, and otherwise with 1. It exits with 2 if the input can't be used,
-and with 3 if output was lost.
+The program exits with 0 if every service is ready, nothing points to production and the
+[wiring](#wiring) reaches enough. Otherwise it exits with 1, as it does for the example. It exits
+with 2 if the input can't be used, and with 3 if output was lost.
 
-## The critical tiers alone
-`--tier N` *chooses* the services of tiers 1 to N, and *leaves out* the rest. Without it, all are
-chosen. The verdict, the counts and SERVICES cover only the chosen ones:
+To check your own sites, write [their inventories](#the-inventories), and read the [limits](#limits)
+before you rely on an all-clear.
 
-    The standby site could NOT cope.
-    Of 5 services: 2 ready, 1 late, 2 blocked.
-    Left out by --tier 2: 3 services.
-    1 standby system still points to production.
+## What's proved, and what's only tested
+These rules are proved, for every run that gives a report:
+- A service is called ready only if everything that it depends on could start, on counterparts that
+  are good enough, and within its target.
+- No standby system is promised twice.
+- A standby system that points to a production address, other than a loopback one, is always
+  reported, with every service that it blocks.
+- Every blocked service is traced to a gap, and the exit code follows the rule above.
 
-- A chosen service has the same status, time and gaps as in the full report. The pairing is the same
-  too, and PAIRS and UNPAIRED STANDBY SYSTEMS stay whole.
-- The gaps that block a chosen service keep their numbers, and lose their `Blocks` lines for later
-  tiers. The other gaps go.
-- **But some gaps are never hidden.** A production address, an [orphan](#replicas) or a
-  [wrong wire](#wiring) stays, with every service that it blocks, in any tier. A [circle](#circles)
-  that either inventory has by itself stays too, and lists only chosen services.
-- A left-out service that's late or blocked is no reason to exit with 1. A production address still
-  is, and so is wiring that reaches too little.
-- `--explain` works for a chosen service, even through left-out ones. For a left-out service it exits
-  with 2.
+The proofs start once the JSON is read, and they judge the pairing that's shown. Reading the files,
+finding the host in a URL and matching it with a network or a domain are only tested. So is most of
+the report's text, and so is the choice of a best pairing, so a gap or a late service might go away
+under another. [The full list](#the-proofs-and-tests-in-full) is at the end. To run the proofs and
+the tests:
 
-N has to be a whole number, 1 or more, that chooses some service, or it exits with 2. One that leaves
-no service out gives exactly the full report.
+    stet prove --thorough
+    stet test --thorough --scripts
+
+## Limits
+Below, a *wire* is an entry in a standby system's `depends_on`, and a *spare* is a standby system
+that's left unpaired.
+
+### Faults that can go unnoticed
+- Nothing ensures that each standby system points to the right counterpart. Apart from
+  [wrong wires](#wiring), that's judged only by totals of capacity, so read the PAIRS table too. Two
+  apps that point to one database can pass, if something else points to the other database.
+- A wire to a stale spare can pass, even to one of another role. So can a wire to the wrong replica,
+  where the right one is behind a service.
+- A replica that isn't [reserved](#replicas) can be given to another system of its role, and only
+  PAIRS shows that.
+- A production system's name with a domain added isn't taken as production's, and nor is a service's
+  name. A wire to either is called unknown, and passes if `outside` or a standby domain covers it.
+- A 6to4 or NAT64 entry in production's `addresses` doesn't match a wire to the IPv4 address inside
+  it.
+- A standby system that still has a production address in its own `addresses` isn't reported, though
+  anything that points to that address is.
+- One host is taken from each entry in `depends_on`. A second host in a URL can go unnoticed if
+  production's `addresses` don't have it, as with a system's bare name, or if it's in the login, is
+  escaped twice or is an IPv6 address with no brackets. So list each host by itself.
+
+### Answers that can be worse than the truth
+- A real name such as `10.1.example.com` is refused as a range.
+- A ready service's time can be longer than another pairing would give.
+- On a site of more than six systems on a side, [the search](#which-pairing-is-reported) can be cut
+  short, and the report then says so. That depends on the site more than on its size. Most exact
+  copies of 500 systems are settled in under a second, even if either site has a few unused systems.
+  But a copy of just 60 whose stacks differ only in their start times can be too much. So can a copy
+  with one wire or size changed, if only wires and sizes tell its stacks apart, and a few dozen
+  systems that compete for groups of odd-sized servers. Reserving the twins helps.
+- Where an unwired copy needs a group to save a gap or to keep a status, the search may miss it,
+  most of all in a role of dozens. The report doesn't say so.
+- On a wired site of more than six systems on a side, a gap can stay that only moving three or more
+  systems would save. So one stale backup can read as three gaps.
+- On any site, a [circle](#circles) that no single exchange removes may still come from the pairing,
+  so look at the PAIRS table as well as the wiring.
+
+### Large sites
+The draft, the search and the exchanges that [choose the pairing](#which-pairing-is-reported) each
+have a billion steps. The search's took up to 2 s, and the exchanges' up to 1 s. With the draft's,
+1,000 systems of one role took about 2 s in all. Matching an unwired site afresh adds about a second.
+
+A network of 5,000 systems with 1,000 services took 13 s, not counting the search, and that time
+grows with the square of the size. These can take minutes:
+- Thousands of systems of one role are slow if many can't be placed. With a third of the backups
+  stale, 2,000 took 10 s, and 5,000 took 3 minutes.
+- Thousands of systems of one role are slow if each names a resource of its own. 2,000 took a minute.
+- Hundreds of services that share hundreds of sound systems are slow if each is blocked by a
+  different one. 1,000 services that share 500 of 2,000 systems took 85 s, against a second when one
+  hub blocked them all.
+- When every service is ready, the exchanges run to their end. That took under a second on close
+  copies of up to 5,000 systems, but it's slow if many hundreds that no service needs are in one
+  stubborn [circle](#circles). With unrelated wiring at the two sites, 1,000 systems took 3 s, and
+  3,000 took 19 s.
 
 ## The inventories
-Both are JSON, as in [example/](example). Fields in bold are required, and an unknown field is
-refused. Times are written as `45s`, `1h 30m` or `7d`. Names, roles and hosts ignore case. Since
-`Mbps` isn't `MBps`, two resources that differ only in case are refused, wherever they are.
+Both inventories are JSON files, like those in [example/](example). Fields in bold are required, and
+an unknown field is refused. Times are written as `45s`, `1h 30m` or `7d`. Names, roles and hosts
+ignore case. Since `Mbps` isn't `MBps`, two resources that differ only in case are refused, wherever
+they are.
 
 | Production | |
 |-|-|
@@ -85,14 +176,13 @@ In a standby system's `addresses`, an IPv4 or IPv6 entry with any bit set past i
 one host, as `ip addr` prints it. `10.2.0.0/24` is a network. In production's inventory and in
 `outside`, both forms mean the network.
 
-Each entry in a standby system's `depends_on` is one address. If a URL is refused because it could
-mean another host too, as with `?host=`, list its hosts one by one.
+Each entry in a standby system's `depends_on` is one address. It's a gap if it's production's, even
+if the standby inventory lists it too, or if neither inventory knows it.
 
+A URL is refused if it could mean another host too, as with `?host=`, so list its hosts one by one.
 That includes a URL with a production address after its host. That part has each `%XX` decoded once,
 and is split at every character that a host name can't have, except within a bracketed IPv6 address.
 The URL is refused if a piece matches an entry in production's `addresses`, the site's or a system's.
-
-Each thing starts as soon as all that it depends on is up, and any number can start at once.
 
 ## Replicas
 If a standby system is a replica of one particular system, say so:
@@ -128,6 +218,9 @@ Now ehr-db isn't given the billing replica when its own is stale:
       Stands in for lis-01, whose role is lab.
 
 ## Wiring
+The wires between standby systems are checked in two ways: one by one between reserved systems, and
+otherwise by totals.
+
 Say that S is reserved for A and points, by name or address, to T, which is reserved for B. That's a
 *wrong wire* if both of these hold:
 - B isn't A, and isn't in A's `depends_on`.
@@ -158,42 +251,36 @@ If less is reached than is needed, it exits with 1, and the report's first parag
 That names the counterparts, of the role's systems that count, that no other standby system points
 to, in the standby inventory's order. The lines are ordered by role and then by resource.
 
-Totals can hide a wire that leads to the wrong place. And the warning changes nothing else in the
-report: a status takes the repointing as done, so the first line can still say that the site could
-cope. Read the PAIRS table too.
+The warning changes nothing else in the report. A status takes the repointing as done, so the first
+line can still say that the site could cope.
 
 ## Which pairing is reported
-A best one. To compare two, take the services by tier, and within a tier in the inventory's order.
-At the first whose status differs, ready beats late, and late beats blocked. A pairing doesn't count
-if it breaks a reservation, leaves a system without a counterpart while a free standby system of its
-role is unpaired, or pads a group with a free one. Among equally good pairings it looks for fewer
-[circles](#circles) and [gaps](#gaps-that-come-from-the-pairing). It also prefers fast systems that are
-wired as production is, but doesn't search for the fastest or the best-wired.
+The report shows a best pairing. To compare two, take the services by tier, and within a tier in the
+inventory's order. At the first whose status differs, ready beats late, and late beats blocked.
 
-With at most six systems on each side, the search always runs to its end. On a larger site it's
-limited to a billion steps, which took up to 2 s, and it may spend only a share of those on any one
-service. It counts steps and not time, so the same inventories always give the same report. If the
-limit leaves any doubt, the report has the best pairing that was found, and says under the counts:
+A pairing doesn't *count* if it breaks a reservation, leaves a system without a counterpart while a
+free standby system of its role is unpaired, or pads a group with a free one that it doesn't need.
+Among equally good pairings, the program looks for fewer [circles](#circles) and
+[gaps](#gaps-that-come-from-the-pairing). It also prefers fast systems that are wired as production
+is, but doesn't search for the fastest or the best-wired.
+
+The search starts from a quick draft. With at most six systems on each side, it always runs to its
+end. On a larger site its steps are [limited](#limits), and it may spend only a share of them on any
+one service. It counts steps and not time, so the same inventories always give the same report. If
+the limit leaves any doubt, or the exchanges below run out of steps, the report has the best pairing
+that was found, and says under the counts:
 
     There were too many pairings to try, so a better pairing may exist.
 
 That line never appears when every service is ready, or when no standby system is free. Under
 `--tier` it appears just when it does in the full report, even if every chosen service is ready.
 
-Where the limit is met depends on the site more than on its size. The search settles most exact
-copies of 500 systems in under a second, even if either site has a few more systems that depend on
-nothing and that nothing depends on. But a copy whose stacks differ only in their start times can be
-too much for it. So can a copy with one wire or size changed, if only wires and sizes tell its stacks
-apart, and a few dozen systems that compete for groups of odd-sized servers.
-
-The search starts from a quick draft, which has about as many steps again for sharing out groups.
-With those, 1,000 systems of one role took about 2 s in all.
-
-## Circles
-A circle of dependencies that either inventory has by itself is always reported. One can also come
-from the pairing, when neither site has it: a depends on b in production, and b's counterpart
-depends on a's. So after the search, two production systems of one role, at least one of them in a
-circle, exchange their whole sets of counterparts if afterwards:
+### Circles
+A circle of dependencies is a gap, since the standby site starts cold. One that either inventory has
+by itself is always reported. One can also come from the pairing, when neither site has it: a
+depends on b in production, and b's counterpart depends on a's. So after the search, two production
+systems of one role, at least one of them in a circle, *exchange* their whole sets of counterparts
+if afterwards:
 - fewer production systems are in circles,
 - no service has a worse status,
 - no more production systems have a gap of their own (no counterpart, or a version, backup or
@@ -201,43 +288,47 @@ circle, exchange their whole sets of counterparts if afterwards:
 - no group is padded or larger than permitted.
 
 A system with a reserved counterpart takes no part. That goes on until no such exchange is left. Any
-other circle is reported, and may still come from the pairing, so look at the PAIRS table as well as
-the wiring.
+other circle is reported.
 
-On a site of more than six systems on a side, the exchanges have a billion steps of their own, which
-took up to 1 s. If those run out, the report says that a better pairing may exist. When every service
-is ready it can't say so, and the exchanges run to their end. That took under a second on close
-copies of up to 5,000 systems, but takes longer if many hundreds of systems that no service needs are
-in one stubborn circle. With unrelated wiring at the two sites, 1,000 systems took 3 s, and 3,000
-took 19 s.
-
-## Gaps that come from the pairing
+### Gaps that come from the pairing
 A poor pairing can show a shortage that the site doesn't have, even when no service is worse off for
 it. Another pairing that counts *saves a gap* if it gives no service a worse status, puts no more
 production systems in circles, and leaves fewer with a gap of their own. One that does is reported
 instead, if it's found:
 - With at most six systems on each side, every pairing is tried.
 - On an *unwired* site, no production system depends on anything, and no standby system on another.
-  There each role is matched afresh, in about a second at most. With up to 500 systems a side, that
-  finds the fewest gaps that a pairing with no groups can have. If it takes a group to save a gap or
-  to keep a status, the search can miss that, most of all in a role of dozens, and the report doesn't
-  say so.
+  There each role is matched afresh. With up to 500 systems a side, that finds the fewest gaps that a
+  pairing with no groups can have.
 - Everywhere, any one [exchange](#circles) that saves a gap is made, whether or not there's a circle.
-  Those share the other exchanges' steps and limits. So on a larger wired site, a gap can stay that
-  only moving three or more systems would save.
 
-## What's proved, and what isn't
+## The critical tiers alone
+`--tier N` *chooses* the services of tiers 1 to N, and *leaves out* the rest. Without it, all are
+chosen. The verdict, the counts and SERVICES cover only the chosen ones:
+
+    The standby site could NOT cope.
+    Of 5 services: 2 ready, 1 late, 2 blocked.
+    Left out by --tier 2: 3 services.
+    1 standby system still points to production.
+
+- A chosen service has the same status, time and gaps as in the full report. The pairing is the same
+  too, and PAIRS and UNPAIRED STANDBY SYSTEMS stay whole.
+- The gaps that block a chosen service keep their numbers, and lose their `Blocks` lines for later
+  tiers. The other gaps go.
+- **But some gaps are never hidden.** A production address, an [orphan](#replicas) or a
+  [wrong wire](#wiring) stays, with every service that it blocks, in any tier. A [circle](#circles)
+  that either inventory has by itself stays too, and lists only chosen services.
+- A left-out service that's late or blocked is no reason to exit with 1. A production address still
+  is, and so is wiring that reaches too little.
+- `--explain` works for a chosen service, even through left-out ones. For a left-out service it exits
+  with 2.
+
+N has to be a whole number, 1 or more, that chooses some service, or it exits with 2. One that leaves
+no service out gives exactly the full report.
+
+## The proofs and tests in full
 The proofs start from the two inventories once their JSON is read, and are about a run that gives a
-report. They have three limits:
-- **They take one host from each entry in a standby system's `depends_on`.** Finding that host, and
-  splitting the rest of a URL, is only tested. A second host can go unnoticed if production's
-  `addresses` don't have it, as with a system's bare name, or if it's in the login, is escaped twice
-  or is an IPv6 address with no brackets. So list each host by itself.
-- **They judge the pairing that's shown.** That it's a best one is only tested, so a gap or a late
-  service might go away under another.
-- **They don't say that each standby system points to the right counterpart.** Apart from
-  [wrong wires](#wiring), that's judged only by totals of capacity. So two apps that point to one
-  database, or an app that points to a stale spare, can still be called ready.
+report. They take one host from each entry in a standby system's `depends_on`. Finding that host, and
+splitting the rest of a URL, is only tested.
 
 **Proved, of the inventories** ([src/meaning.stet](src/meaning.stet) says what an entry means):
 - Each service and system, at either site, depends on all that its `depends_on` means, and no more.
@@ -279,8 +370,8 @@ that points to another system's counterpart needs that production system too.
 - The full report has a paragraph for each gap. Its heading names the system, unless it's a circle.
   Indented below are the name of every service that it blocks, and `STILL POINTS TO PRODUCTION` with
   each production address. Control characters are replaced.
-- Under `--tier`, a production address, an orphan or a wrong wire still has all of that. Any other gap
-  that blocks a chosen service has a paragraph that names each chosen one that it blocks.
+- Under `--tier`, a production address, an orphan or a wrong wire still has all of that. Any other
+  gap that blocks a chosen service has a paragraph that names each chosen one that it blocks.
 
 **Checked on every run,** so that a slip would stop the program:
 - The pairing promises no standby system twice, crosses no roles and keeps to `max_servers`.
@@ -291,8 +382,8 @@ that points to another system's counterpart needs that production system too.
 
 **Only tested:**
 - That good input gets a report.
-- That ranges like `10.1.x.y` and resources that differ only in case are refused, and that no password
-  is printed.
+- That ranges like `10.1.x.y` and resources that differ only in case are refused, and that no
+  password is printed.
 - Reading the JSON and the options, comparing names, whether an address is just one host, and whether
   a host is a loopback address or is in a network or a domain. The proofs take those answers as they
   come.
@@ -319,14 +410,3 @@ that points to another system's counterpart needs that production system too.
   reported. Those are compared with a model that tries every exchange, on up to 40 systems. The
   exchanges' own circles and times are compared with the schedule's, on up to 34 and 60.
 - That the same inventories give the same report.
-
-## Sites that take minutes
-A network of 5,000 systems with 1,000 services took 13 s, not counting the search, and that time
-grows with the square of the size. 2,000 systems of one role, with a blocked hub that 1,000 services
-share, took about a second. These can still take minutes:
-- Thousands of systems of one role, if many can't be placed. With a third of the backups stale, 2,000
-  took 10 s, and 5,000 took 3 minutes.
-- Thousands of systems of one role that each name a resource of their own. 2,000 took a minute.
-- Hundreds of services that share hundreds of sound systems, if each is blocked by a different one.
-  1,000 services that share 500 of 2,000 systems took 85 s.
-- Thousands of systems in [circles](#circles) that no service needs.
