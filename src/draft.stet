@@ -207,7 +207,7 @@ fn Drafter.place(edit self, sites: Sites, id: SystemId, choice: Choice) -> Outco
       var effort = Effort.new(own_steps + allowed)
       outcome = @shares[sites.systems[id].role].add(id, request, edit effort)
 
-      // A system's own steps are free, and so are those that it takes to reach a dead end.
+      // The draft pays only for what it allowed, and not for a system's own steps or an overrun.
       @effort.charge((effort.spent() - own_steps).clamp(0, allowed))
       outcome
     }
